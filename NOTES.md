@@ -1,0 +1,14 @@
+# Notes
+
+## Open questions about the spec
+- **How far does an exception reach?** It's taken to cover the whole item. If "vinegar with base" is excepted from "acid with base", an item tagged both vinegar and nitric acid is excepted too. That's what lets a tag such as "sealed" work, but a kit of several substances has to be listed as several items.
+- **Can a newcomer "safely join" a group that already has a clash?** It's taken that it can, if it adds no clash of its own.
+- **What does "behave alike" compare?** It's taken to compare the answers against the items that the matrix was made for, and not against every item that could exist.
+
+## Rules that must always hold
+1. Swapping the two items swaps their roles and changes nothing else.
+2. The most severe rule that applies wins, unless an exception names it. An exception lifts no other rule.
+3. The compact matrix gives the same answer as the rules for every pair, and items that behave alike share a class.
+4. A group's clashes are all listed, each once, and nothing else is.
+5. A newcomer is offered every group where it clashes with nobody, and no other.
+6. A misspelled name is refused. It never makes a pair look safe.
