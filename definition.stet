@@ -3,7 +3,27 @@
 // A kind of thing. Whatever has this tag also has its parents, their parents, and so on.
 pub data Tag { name: Text, parents: List<Text> = [] }
 
-pub type NameKind = tag
+// Under a symmetric rule the two items act on each other, and the order of its tags doesn't matter.
+// Under a one-way rule, the item with the first tag acts on the item with the second.
+pub type Direction = symmetric | one_way
+
+// What happens when an item with the first tag meets an item with the second.
+pub data Rule {
+  name: Text,
+  first: Text,
+  second: Text,
+  outcome: Text,
+  direction: Direction = :symmetric,
+}
+
+pub data Definition {
+  // From the mildest to the most severe.
+  outcomes: List<Text>,
+  tags: List<Tag>,
+  rules: List<Rule>,
+}
+
+pub type NameKind = tag | outcome | rule
 
 // Why a definition or a question was refused.
 pub type Problem =

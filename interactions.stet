@@ -1,10 +1,74 @@
 // Decides what happens when two tagged things meet, and checks groups for pairs that must be kept
 // apart.
+//
+// An item is the list of its tags' names. Each call fails with a Problem if it's given a name that
+// the definition doesn't have, since ignoring a misspelled tag would make its item look harmless.
 
 pub module
 
 import ./definition
+import ./hierarchy { Hierarchy }
+import ./names { Names }
+import ./rulebook { Profile, Rulebook, TagPair }
+import ./verdict
 
+pub type Definition = definition.Definition
 pub type Tag = definition.Tag
-pub type NameKind = definition.NameKind
+pub type Rule = definition.Rule
+pub type Direction = definition.Direction
 pub type Problem = definition.Problem
+pub type NameKind = definition.NameKind
+pub type Verdict = verdict.Verdict
+pub type Actor = rulebook.Actor
+
+// A definition that has been checked and indexed. It never changes.
+pub type RuleSet { hierarchy: Hierarchy, outcomes: Names, book: Rulebook }
+
+pub fn RuleSet.new(given: Definition) -> RuleSet fails Problem {
+  hierarchy = Hierarchy.new(given.tags)
+  outcomes = Names.new(:outcome, given.outcomes)
+  _ = Names.new(:rule, given.rules.map(rule => rule.name))
+  rules = given.rules.map(rule => rulebook.Rule {
+    tags: tag_pair(hierarchy.names, rule.first, rule.second),
+    direction: rule.direction,
+    severity: outcomes.number(rule.outcome),
+  })
+
+  RuleSet { hierarchy, outcomes, book: Rulebook.new(rules, given.tags.size) }
+}
+
+fn tag_pair(tags: Names, first: Str, second: Str) -> TagPair fails Problem {
+  TagPair { first: tags.number(first), second: tags.number(second) }
+}
+
+// Returns what happens when the two items meet, or none if no rule stands between them.
+pub fn RuleSet.resolve(self, first: [Text], second: [Text]) -> Verdict? fails Problem {
+  claim succeeds == (@knows(first) and @knows(second))
+
+  verdict.of(try @book.decide(@profile(first), @profile(second)), @outcomes)
+}
+
+fn RuleSet.profile(self, item: [Text]) -> Profile fails Problem {
+  claim succeeds == @knows(item)
+
+  @book.profile(@hierarchy.with_ancestors(item))
+}
+
+// Whether all of the item's tags are in the definition.
+pub spec fn RuleSet.knows(self, item: [Text]) -> Bool {
+  every tag in item { @hierarchy.names.all.has(tag) }
+}
+
+// Swapping the two items swaps their roles and changes nothing else.
+pub proof fn swapping_only_swaps_roles(rules: RuleSet, a: [Text], b: [Text]) {
+  claim if rules.resolve(a, b) returns forward and rules.resolve(b, a) returns backward {
+    match (forward, backward) {
+      (none, none) => true
+      (some(one), some(other)) => one.outcome == other.outcome
+        and one.severity == other.severity
+        and (one.actor == :first) == (other.actor == :second)
+        and (one.actor == :second) == (other.actor == :first)
+      else => false
+    }
+  }
+}

@@ -1,0 +1,165 @@
+// Decides what happens to a pair of items. Tags, outcomes and rules all go by number here.
+import bitset { BitSet }
+import ./definition { Direction }
+
+// An item as the rules see it: the tags that it has or inherits, less those that no rule mentions.
+pub type Profile { pub readonly tags: List<Size>, members: BitSet }
+  claim every tag: Size { @members.has(tag) == @tags.has(tag) }
+
+pub fn Profile.of(tags: [Size]) -> Profile {
+  claim result.tags == tags
+
+  Profile { tags, members: BitSet.of(tags) }
+}
+
+pub data TagPair { first: Size, second: Size }
+
+pub data Rule { tags: TagPair, direction: Direction, severity: Size }
+
+// Which of the two items acts on the other, in the order that the caller gave them.
+pub type Actor = first | second | both
+
+pub fn Actor.swapped(self) -> Actor {
+  match self {
+    :first => :second
+    :second => :first
+    :both => :both
+  }
+}
+
+pub data Ruling { severity: Size, actor: Actor }
+
+pub type Rulebook {
+  pub readonly rules: List<Rule>,
+  // For each tag, the rules under which an item with that tag may be the actor.
+  rules_by_tag: List<List<Size>>,
+  mentioned: BitSet,
+}
+  claim every number, rule in @rules { is_indexed(@rules_by_tag, number, rule) }
+
+pub fn Rulebook.new(take rules: List<Rule>, tag_count: Size) -> Rulebook {
+  claim result.rules == old rules
+
+  var rules_by_tag = List.filled(tag_count, List<Size>()), mentioned = BitSet.new()
+  for number, rule in rules {
+    invariant every earlier in 0..number { is_indexed(rules_by_tag, earlier, rules[earlier]) }
+
+    rules_by_tag[rule.tags.first].push(number)
+    if rule.direction == :symmetric { rules_by_tag[rule.tags.second].push(number) }
+    mentioned.add(rule.tags.first)
+    mentioned.add(rule.tags.second)
+  }
+
+  Rulebook { rules, rules_by_tag, mentioned }
+}
+
+// The tags are sorted, so that items that only differ in ways no rule sees get equal profiles.
+pub fn Rulebook.profile(self, tags: Set<Size>) -> Profile {
+  Profile.of(tags.keys().filter(tag => @mentioned.has(tag)).sorted())
+}
+
+// Returns none if no rule stands between the two.
+pub fn Rulebook.decide(self, first: Profile, second: Profile) -> Ruling? {
+  claim is_right_ruling(@rules, first, second, result)
+
+  match (@worst_from(first, second), @worst_from(second, first)) {
+    (none, none) => none
+    (some(forward), none) => Ruling { severity: forward, actor: :first }
+    (none, some(backward)) => Ruling { severity: backward, actor: :second }
+    (some(forward), some(backward)) => Ruling {
+      severity: max(forward, backward),
+      actor: if forward > backward { :first } else if forward < backward { :second } else { :both },
+    }
+  }
+}
+
+// Returns the severity of the worst that the actor does to the target.
+fn Rulebook.worst_from(self, actor: Profile, target: Profile) -> Size? {
+  claim every rule in @rules {
+    if stands(rule, actor, target) { covers(result, rule) }
+  }
+
+  claim if result is some(severity) { acts_at(@rules, actor, target, severity) }
+
+  var worst: Size? = none
+  for tags_done, tag in actor.tags {
+    invariant every done in actor.tags[..tags_done] {
+      covers_all(worst, @rules, @rules_by_tag[done], actor, target)
+    }
+
+    for rules_done, number in @rules_by_tag[tag] {
+      invariant every done in actor.tags[..tags_done] {
+        covers_all(worst, @rules, @rules_by_tag[done], actor, target)
+      }
+
+      invariant covers_all(worst, @rules, @rules_by_tag[tag][..rules_done], actor, target)
+
+      rule = @rules[number]
+      if not rule.fits(rule.tags, actor, target) { continue }
+      if worst is some(severity) and severity >= rule.severity { continue }
+      worst = rule.severity
+    }
+  }
+
+  worst
+}
+
+// Whether the two items have this pair of tags, read in this rule's direction.
+pub fn Rule.fits(self, pair: TagPair, actor: Profile, target: Profile) -> Bool {
+  claim result == have_tags(pair, @direction, actor, target)
+
+  if actor.members.has(pair.first) and target.members.has(pair.second) { return true }
+  @direction == :symmetric and actor.members.has(pair.second) and target.members.has(pair.first)
+}
+
+// The claims above are written in these terms, which are never compiled.
+
+// The ruling has the severity of the worst rule that stands, either way round, and its actors are
+// just the items that act at that severity.
+pub spec fn is_right_ruling(rules: [Rule], a: Profile, b: Profile, ruling: Ruling?) -> Bool {
+  match ruling {
+    none => every rule in rules { not stands(rule, a, b) and not stands(rule, b, a) }
+    some(Ruling { severity, actor }) => (every rule in rules {
+      if stands(rule, a, b) or stands(rule, b, a) { rule.severity <= severity }
+    })
+      and (actor is :first | :both) == acts_at(rules, a, b, severity)
+      and (actor is :second | :both) == acts_at(rules, b, a, severity)
+  }
+}
+
+// Whether the actor acts on the target under this rule.
+pub spec fn stands(rule: Rule, actor: Profile, target: Profile) -> Bool {
+  have_tags(rule.tags, rule.direction, actor, target)
+}
+
+pub spec fn have_tags(pair: TagPair, direction: Direction, a: Profile, b: Profile) -> Bool {
+  in_order = a.tags.has(pair.first) and b.tags.has(pair.second)
+  reversed = b.tags.has(pair.first) and a.tags.has(pair.second)
+  match direction {
+    :one_way => in_order
+    :symmetric => in_order or reversed
+  }
+}
+
+pub spec fn acts_at(rules: [Rule], actor: Profile, target: Profile, severity: Int) -> Bool {
+  any rule in rules { rule.severity == severity and stands(rule, actor, target) }
+}
+
+spec fn covers(worst: Size?, rule: Rule) -> Bool {
+  worst is some(severity) and severity >= rule.severity
+}
+
+spec fn covers_all(worst: Size?, rules: [Rule], numbers: [Size], a: Profile, b: Profile) -> Bool {
+  every number in numbers {
+    if number < rules.size and stands(rules[number], a, b) { covers(worst, rules[number]) }
+  }
+}
+
+spec fn is_indexed(rules_by_tag: [List<Size>], number: Int, rule: Rule) -> Bool {
+  is_listed(rules_by_tag, rule.tags.first, number)
+    and (rule.direction == :one_way or is_listed(rules_by_tag, rule.tags.second, number))
+}
+
+spec fn is_listed(rules_by_tag: [List<Size>], tag: Size, number: Int) -> Bool {
+  tag < rules_by_tag.size and any listed in rules_by_tag[tag] { listed == number }
+}
