@@ -16,11 +16,17 @@ pub data Rule {
   direction: Direction = :symmetric,
 }
 
+// Lifts the named rule where an item with the first tag meets an item with the second. Any tags
+// will do, and not only kinds of the rule's. They're read in that rule's direction, so for a
+// one-way rule the first is the actor's.
+pub data Exception { rule: Text, first: Text, second: Text }
+
 pub data Definition {
   // From the mildest to the most severe.
   outcomes: List<Text>,
   tags: List<Tag>,
   rules: List<Rule>,
+  exceptions: List<Exception> = [],
 }
 
 pub type NameKind = tag | outcome | rule

@@ -15,6 +15,7 @@ import ./verdict
 pub type Definition = definition.Definition
 pub type Tag = definition.Tag
 pub type Rule = definition.Rule
+pub type Exception = definition.Exception
 pub type Direction = definition.Direction
 pub type Problem = definition.Problem
 pub type NameKind = definition.NameKind
@@ -27,12 +28,18 @@ pub type RuleSet { hierarchy: Hierarchy, outcomes: Names, book: Rulebook }
 pub fn RuleSet.new(given: Definition) -> RuleSet fails Problem {
   hierarchy = Hierarchy.new(given.tags)
   outcomes = Names.new(:outcome, given.outcomes)
-  _ = Names.new(:rule, given.rules.map(rule => rule.name))
-  rules = given.rules.map(rule => rulebook.Rule {
+  rule_names = Names.new(:rule, given.rules.map(rule => rule.name))
+  var rules = given.rules.map(rule => rulebook.Rule {
     tags: tag_pair(hierarchy.names, rule.first, rule.second),
     direction: rule.direction,
     severity: outcomes.number(rule.outcome),
+    exceptions: [],
   })
+
+  for exception in given.exceptions {
+    pair = tag_pair(hierarchy.names, exception.first, exception.second)
+    rules[rule_names.number(exception.rule)].exceptions.push(pair)
+  }
 
   RuleSet { hierarchy, outcomes, book: Rulebook.new(rules, given.tags.size) }
 }

@@ -14,7 +14,7 @@ pub fn Profile.of(tags: [Size]) -> Profile {
 
 pub data TagPair { first: Size, second: Size }
 
-pub data Rule { tags: TagPair, direction: Direction, severity: Size }
+pub data Rule { tags: TagPair, direction: Direction, severity: Size, exceptions: List<TagPair> }
 
 // Which of the two items acts on the other, in the order that the caller gave them.
 pub type Actor = first | second | both
@@ -46,11 +46,19 @@ pub fn Rulebook.new(take rules: List<Rule>, tag_count: Size) -> Rulebook {
 
     rules_by_tag[rule.tags.first].push(number)
     if rule.direction == :symmetric { rules_by_tag[rule.tags.second].push(number) }
-    mentioned.add(rule.tags.first)
-    mentioned.add(rule.tags.second)
+    rule.add_tags_to(edit mentioned)
   }
 
   Rulebook { rules, rules_by_tag, mentioned }
+}
+
+fn Rule.add_tags_to(self, edit tags: BitSet) {
+  tags.add(@tags.first)
+  tags.add(@tags.second)
+  for pair in @exceptions {
+    tags.add(pair.first)
+    tags.add(pair.second)
+  }
 }
 
 // The tags are sorted, so that items that only differ in ways no rule sees get equal profiles.
@@ -97,6 +105,7 @@ fn Rulebook.worst_from(self, actor: Profile, target: Profile) -> Size? {
       rule = @rules[number]
       if not rule.fits(rule.tags, actor, target) { continue }
       if worst is some(severity) and severity >= rule.severity { continue }
+      if rule.exceptions.any(pair => rule.fits(pair, actor, target)) { continue }
       worst = rule.severity
     }
   }
@@ -127,9 +136,11 @@ pub spec fn is_right_ruling(rules: [Rule], a: Profile, b: Profile, ruling: Rulin
   }
 }
 
-// Whether the actor acts on the target under this rule.
+// Whether the actor acts on the target under this rule: it applies, and none of its exceptions
+// does.
 pub spec fn stands(rule: Rule, actor: Profile, target: Profile) -> Bool {
   have_tags(rule.tags, rule.direction, actor, target)
+    and every pair in rule.exceptions { not have_tags(pair, rule.direction, actor, target) }
 }
 
 pub spec fn have_tags(pair: TagPair, direction: Direction, a: Profile, b: Profile) -> Bool {

@@ -1,5 +1,5 @@
 // Definitions that several test files share.
-import interactions { Actor, Definition, Rule, Tag, Verdict }
+import interactions { Actor, Definition, Exception, Rule, Tag, Verdict }
 
 pub fn symmetric(first: Str, second: Str, outcome: Str) -> Rule {
   Rule { name: "{first} with {second}", first, second, outcome }
@@ -32,6 +32,10 @@ pub fn warehouse() -> Definition {
       one_way("smelly", "food", "caution"),
     ],
   }
+}
+
+pub fn warehouse_except(rule: Str, first: Str, second: Str) -> Definition {
+  Definition { ..warehouse(), exceptions: [Exception { rule, first, second }] }
 }
 
 pub fn caution(actor: Actor) -> Verdict { Verdict { outcome: "caution", severity: 0, actor } }
