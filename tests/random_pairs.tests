@@ -1,0 +1,68 @@
+import interactions { Definition, RuleSet }
+import ./model
+import ./worlds { World }
+
+test "every pair gets the model's verdict" (seed: u64) {
+  World { definition, items } = World(seed)
+  rules = RuleSet.new(definition)
+  for a in items {
+    for b in items {
+      expect rules.resolve(a, b) == model.resolve(definition, a, b)
+    }
+  }
+}
+
+test "the order of the tags, rules and exceptions changes nothing" (seed: u64) {
+  World { definition, items } = World(seed)
+  rules = RuleSet.new(definition)
+  reordered = RuleSet.new(Definition {
+    outcomes: definition.outcomes,
+    tags: definition.tags.reversed(),
+    rules: definition.rules.reversed(),
+    exceptions: definition.exceptions.reversed(),
+  })
+
+  for a in items {
+    for b in items {
+      expect rules.resolve(a, b) == reordered.resolve(a.reversed(), b)
+    }
+  }
+}
+
+fn severity(rules: RuleSet, a: [Text], b: [Text]) -> Int { rules.resolve(a, b)?.severity else -1 }
+
+test "a new rule never makes a pair safer, and an exception never makes it worse" (seed: u64) {
+  World { definition, items } = World(seed)
+  rules = RuleSet.new(definition)
+  strict = RuleSet.new(Definition { ..definition, exceptions: [] })
+  fewer = RuleSet.new(Definition {
+    ..definition,
+    rules: definition.rules[1..],
+    exceptions: definition.exceptions.filter(each => each.rule != definition.rules[0].name),
+  })
+
+  for a in items {
+    for b in items {
+      expect severity(fewer, a, b) <= severity(rules, a, b) <= severity(strict, a, b)
+    }
+  }
+}
+
+test "the random worlds have every kind of answer, and exceptions that matter" {
+  var answers = Map<Text, Int>()
+  for seed in 0..100 {
+    World { definition, items } = World(u64(seed))
+    rules = RuleSet.new(definition)
+    strict = RuleSet.new(Definition { ..definition, exceptions: [] })
+    for a in items {
+      for b in items {
+        answers.increment(
+          if rules.resolve(a, b) is some(found) { found.actor.name } else { "none" }
+        )
+        if rules.resolve(a, b) != strict.resolve(a, b) { answers.increment("excepted") }
+      }
+    }
+  }
+
+  for kind in ["first", "second", "both", "none", "excepted"] { expect answers[kind] >= 100 }
+}
