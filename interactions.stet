@@ -7,6 +7,7 @@
 pub module
 
 import ./definition
+import ./groups
 import ./hierarchy { Hierarchy }
 import ./names { Names }
 import ./rulebook { Profile, Rulebook, TagPair }
@@ -21,6 +22,9 @@ pub type Problem = definition.Problem
 pub type NameKind = definition.NameKind
 pub type Verdict = verdict.Verdict
 pub type Actor = rulebook.Actor
+
+// Two items that have to be kept apart, by their positions in the group. `first` is the lower.
+pub data Clash { first: Size, second: Size, verdict: Verdict }
 
 // A definition that has been checked and indexed. It never changes.
 pub type RuleSet { hierarchy: Hierarchy, outcomes: Names, book: Rulebook }
@@ -52,13 +56,28 @@ fn tag_pair(tags: Names, first: Str, second: Str) -> TagPair fails Problem {
 pub fn RuleSet.resolve(self, first: [Text], second: [Text]) -> Verdict? fails Problem {
   claim succeeds == (@knows(first) and @knows(second))
 
-  verdict.of(try @book.decide(@profile(first), @profile(second)), @outcomes)
+  ruling = try @book.decide(Profile.of(@tags_of(first)), Profile.of(@tags_of(second)))
+  verdict.of(ruling, @outcomes)
 }
 
-fn RuleSet.profile(self, item: [Text]) -> Profile fails Problem {
+// Returns each pair in the group whose outcome is `at_least` or a worse one, once, in order of
+// their positions. An item isn't paired with itself, but it is with an equal one.
+pub fn RuleSet.clashes(self, group: [List<Text>], at_least: Str) -> List<Clash> fails Problem {
+  claim succeeds == (@outcomes.all.has(at_least) and group.all(item => @knows(item)))
+
+  limit = @outcomes.number(at_least)
+  groups.clashes(@book, group.map(item => @tags_of(item)), limit).map(clash => Clash {
+    first: clash.first,
+    second: clash.second,
+    verdict: verdict.of(clash.ruling, @outcomes),
+  })
+}
+
+// Returns the tags that the item has or inherits, as far as the rules care.
+fn RuleSet.tags_of(self, item: [Text]) -> List<Size> fails Problem {
   claim succeeds == @knows(item)
 
-  @book.profile(@hierarchy.with_ancestors(item))
+  @book.relevant(@hierarchy.with_ancestors(item))
 }
 
 // Whether all of the item's tags are in the definition.

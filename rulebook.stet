@@ -2,7 +2,7 @@
 import bitset { BitSet }
 import ./definition { Direction }
 
-// An item as the rules see it: the tags that it has or inherits, less those that no rule mentions.
+// The tags that an item has or inherits, in a form that's quick both to list and to test.
 pub type Profile { pub readonly tags: List<Size>, members: BitSet }
   claim every tag: Size { @members.has(tag) == @tags.has(tag) }
 
@@ -61,14 +61,15 @@ fn Rule.add_tags_to(self, edit tags: BitSet) {
   }
 }
 
-// The tags are sorted, so that items that only differ in ways no rule sees get equal profiles.
-pub fn Rulebook.profile(self, tags: Set<Size>) -> Profile {
-  Profile.of(tags.keys().filter(tag => @mentioned.has(tag)).sorted())
+// Returns those of an item's tags that a rule or an exception mentions. They're sorted, so that
+// items that only differ in ways that no rule sees get equal lists.
+pub fn Rulebook.relevant(self, tags: Set<Size>) -> List<Size> {
+  tags.keys().filter(tag => @mentioned.has(tag)).sorted()
 }
 
 // Returns none if no rule stands between the two.
 pub fn Rulebook.decide(self, first: Profile, second: Profile) -> Ruling? {
-  claim is_right_ruling(@rules, first, second, result)
+  claim is_right_ruling(@rules, first.tags, second.tags, result)
 
   match (@worst_from(first, second), @worst_from(second, first)) {
     (none, none) => none
@@ -84,23 +85,23 @@ pub fn Rulebook.decide(self, first: Profile, second: Profile) -> Ruling? {
 // Returns the severity of the worst that the actor does to the target.
 fn Rulebook.worst_from(self, actor: Profile, target: Profile) -> Size? {
   claim every rule in @rules {
-    if stands(rule, actor, target) { covers(result, rule) }
+    if stands(rule, actor.tags, target.tags) { covers(result, rule) }
   }
 
-  claim if result is some(severity) { acts_at(@rules, actor, target, severity) }
+  claim if result is some(severity) { acts_at(@rules, actor.tags, target.tags, severity) }
 
   var worst: Size? = none
   for tags_done, tag in actor.tags {
     invariant every done in actor.tags[..tags_done] {
-      covers_all(worst, @rules, @rules_by_tag[done], actor, target)
+      covers_all(worst, @rules, @rules_by_tag[done], actor.tags, target.tags)
     }
 
     for rules_done, number in @rules_by_tag[tag] {
       invariant every done in actor.tags[..tags_done] {
-        covers_all(worst, @rules, @rules_by_tag[done], actor, target)
+        covers_all(worst, @rules, @rules_by_tag[done], actor.tags, target.tags)
       }
 
-      invariant covers_all(worst, @rules, @rules_by_tag[tag][..rules_done], actor, target)
+      invariant covers_all(worst, @rules, @rules_by_tag[tag][..rules_done], actor.tags, target.tags)
 
       rule = @rules[number]
       if not rule.fits(rule.tags, actor, target) { continue }
@@ -115,17 +116,18 @@ fn Rulebook.worst_from(self, actor: Profile, target: Profile) -> Size? {
 
 // Whether the two items have this pair of tags, read in this rule's direction.
 pub fn Rule.fits(self, pair: TagPair, actor: Profile, target: Profile) -> Bool {
-  claim result == have_tags(pair, @direction, actor, target)
+  claim result == have_tags(pair, @direction, actor.tags, target.tags)
 
   if actor.members.has(pair.first) and target.members.has(pair.second) { return true }
   @direction == :symmetric and actor.members.has(pair.second) and target.members.has(pair.first)
 }
 
-// The claims above are written in these terms, which are never compiled.
+// The claims above are written in these terms, which are never compiled. They take each item as the
+// list of its tags.
 
 // The ruling has the severity of the worst rule that stands, either way round, and its actors are
 // just the items that act at that severity.
-pub spec fn is_right_ruling(rules: [Rule], a: Profile, b: Profile, ruling: Ruling?) -> Bool {
+pub spec fn is_right_ruling(rules: [Rule], a: [Size], b: [Size], ruling: Ruling?) -> Bool {
   match ruling {
     none => every rule in rules { not stands(rule, a, b) and not stands(rule, b, a) }
     some(Ruling { severity, actor }) => (every rule in rules {
@@ -138,21 +140,21 @@ pub spec fn is_right_ruling(rules: [Rule], a: Profile, b: Profile, ruling: Rulin
 
 // Whether the actor acts on the target under this rule: it applies, and none of its exceptions
 // does.
-pub spec fn stands(rule: Rule, actor: Profile, target: Profile) -> Bool {
+pub spec fn stands(rule: Rule, actor: [Size], target: [Size]) -> Bool {
   have_tags(rule.tags, rule.direction, actor, target)
     and every pair in rule.exceptions { not have_tags(pair, rule.direction, actor, target) }
 }
 
-pub spec fn have_tags(pair: TagPair, direction: Direction, a: Profile, b: Profile) -> Bool {
-  in_order = a.tags.has(pair.first) and b.tags.has(pair.second)
-  reversed = b.tags.has(pair.first) and a.tags.has(pair.second)
+pub spec fn have_tags(pair: TagPair, direction: Direction, a: [Size], b: [Size]) -> Bool {
+  in_order = a.has(pair.first) and b.has(pair.second)
+  reversed = b.has(pair.first) and a.has(pair.second)
   match direction {
     :one_way => in_order
     :symmetric => in_order or reversed
   }
 }
 
-pub spec fn acts_at(rules: [Rule], actor: Profile, target: Profile, severity: Int) -> Bool {
+pub spec fn acts_at(rules: [Rule], actor: [Size], target: [Size], severity: Int) -> Bool {
   any rule in rules { rule.severity == severity and stands(rule, actor, target) }
 }
 
@@ -160,7 +162,7 @@ spec fn covers(worst: Size?, rule: Rule) -> Bool {
   worst is some(severity) and severity >= rule.severity
 }
 
-spec fn covers_all(worst: Size?, rules: [Rule], numbers: [Size], a: Profile, b: Profile) -> Bool {
+spec fn covers_all(worst: Size?, rules: [Rule], numbers: [Size], a: [Size], b: [Size]) -> Bool {
   every number in numbers {
     if number < rules.size and stands(rules[number], a, b) { covers(worst, rules[number]) }
   }
@@ -173,4 +175,10 @@ spec fn is_indexed(rules_by_tag: [List<Size>], number: Int, rule: Rule) -> Bool 
 
 spec fn is_listed(rules_by_tag: [List<Size>], tag: Size, number: Int) -> Bool {
   tag < rules_by_tag.size and any listed in rules_by_tag[tag] { listed == number }
+}
+
+// No pair has two right rulings.
+pub proof fn ruling_is_unique(rules: [Rule], a: [Size], b: [Size], one: Ruling?, other: Ruling?) {
+  require is_right_ruling(rules, a, b, one) and is_right_ruling(rules, a, b, other)
+  claim one == other
 }

@@ -1,0 +1,136 @@
+// Finds the pairs that have to be kept apart. Each item is the list of its tags' numbers, and
+// `limit` is the lowest severity that counts as a clash.
+import ./roster { Roster }
+import ./rulebook { Profile, Rule, Rulebook, Ruling, is_right_ruling, stands }
+
+pub data Clash { first: Size, second: Size, ruling: Ruling }
+
+// An item that something clashes with, by its position.
+data Opponent { at: Size, ruling: Ruling }
+
+pub fn clashes(book: Rulebook, items: [List<Size>], limit: Size) -> List<Clash> {
+  // Each clash is real, none is missed, and none is repeated.
+  claim every clash in result { is_real(book.rules, items, limit, clash) }
+  claim has_all_before(book.rules, items, limit, result, items.size)
+  claim is_in_order(result)
+
+  roster = Roster.of(items)
+  opponents = roster.profiles.map(profile => opponents_of(book, profile, roster, limit))
+  var found = List<Clash>()
+  for first, profile in roster.profile_of {
+    invariant every clash in found {
+      is_real(book.rules, items, limit, clash) and clash.first < first
+    }
+
+    invariant has_all_before(book.rules, items, limit, found, first)
+    invariant is_in_order(found)
+
+    for done, Opponent { at: second, ruling } in opponents[profile] {
+      invariant every clash in found { is_real(book.rules, items, limit, clash) }
+      invariant every clash in found {
+        clash.first < first
+          or (clash.first == first and done > 0 and clash.second <= opponents[profile][done - 1].at)
+      }
+
+      invariant has_all_before(book.rules, items, limit, found, first)
+      invariant every opponent in opponents[profile][..done] {
+        if opponent.at > first { lists(found, first, opponent.at) }
+      }
+
+      invariant is_in_order(found)
+
+      if second > first { found.push(Clash { first, second, ruling }) }
+    }
+  }
+
+  found
+}
+
+// Returns the items that this profile clashes with, in order.
+fn opponents_of(book: Rulebook, profile: Profile, roster: Roster, limit: Size) -> List<Opponent> {
+  claim every opponent in result {
+    opponent.at < roster.profile_of.size
+      and opponent.ruling.severity >= limit
+      and is_right_ruling(book.rules, profile.tags, roster.tags(opponent.at), opponent.ruling)
+  }
+
+  claim every at in 0..roster.profile_of.size {
+    if must_part(book.rules, profile.tags, roster.tags(at), limit) {
+      any opponent in result { opponent.at == at }
+    }
+  }
+
+  claim every i in 1..result.size { result[i - 1].at < result[i].at }
+
+  rulings = roster.profiles.map(other => clash_between(book, profile, other, limit))
+  var found = List<Opponent>()
+  for at, other in roster.profile_of {
+    invariant every opponent in found {
+      opponent.at < at and rulings[roster.profile_of[opponent.at]] == opponent.ruling
+    }
+
+    invariant every i in 0..at {
+      if rulings[roster.profile_of[i]] is not none {
+        any opponent in found { opponent.at == i }
+      }
+    }
+
+    if rulings[other] is some(ruling) { found.push(Opponent { at, ruling }) }
+  }
+
+  found
+}
+
+// Returns the pair's ruling, if it's severe enough to keep them apart.
+fn clash_between(book: Rulebook, a: Profile, b: Profile, limit: Size) -> Ruling? {
+  claim (result is not none) == must_part(book.rules, a.tags, b.tags, limit)
+  claim if result is some(ruling) {
+    ruling.severity >= limit and is_right_ruling(book.rules, a.tags, b.tags, ruling)
+  }
+
+  ruling = try book.decide(a, b)
+  if ruling.severity >= limit { ruling } else { none }
+}
+
+// The claims above are written in these terms, which are never compiled.
+
+// Whether either item harms the other by any rule that's severe enough. This doesn't ask which
+// wins.
+pub spec fn must_part(rules: [Rule], a: [Size], b: [Size], limit: Int) -> Bool {
+  any rule in rules {
+    rule.severity >= limit and (stands(rule, a, b) or stands(rule, b, a))
+  }
+}
+
+spec fn is_real(rules: [Rule], items: [List<Size>], limit: Int, clash: Clash) -> Bool {
+  clash.first < clash.second < items.size
+    and clash.ruling.severity >= limit
+    and is_right_ruling(rules, items[clash.first], items[clash.second], clash.ruling)
+}
+
+// Every pair that must part is listed, if its first item is before `end`.
+spec fn has_all_before(
+  rules: [Rule],
+  items: [List<Size>],
+  limit: Int,
+  found: [Clash],
+  end: Int,
+) -> Bool {
+  every second in 0..items.size {
+    every first in 0..second {
+      if first < end and must_part(rules, items[first], items[second], limit) {
+        lists(found, first, second)
+      }
+    }
+  }
+}
+
+spec fn lists(found: [Clash], first: Int, second: Int) -> Bool {
+  any clash in found { clash.first == first and clash.second == second }
+}
+
+spec fn is_in_order(found: [Clash]) -> Bool {
+  every i in 1..found.size {
+    (found[i - 1].first, found[i - 1].second) < (found[i].first, found[i].second)
+  }
+}

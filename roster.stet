@@ -1,0 +1,30 @@
+// A list of items, with those that have the same tags folded into one profile. A large stock has
+// far fewer profiles than items, so work that's done for each pair of profiles stays small.
+import ./rulebook { Profile }
+
+pub type Roster { pub readonly profiles: List<Profile>, pub readonly profile_of: List<Size> }
+  claim every profile in @profile_of { profile < @profiles.size }
+
+pub fn Roster.of(items: [List<Size>]) -> Roster {
+  claim result.profile_of.size == items.size
+  claim every i in 0..items.size { result.tags(i) == items[i] }
+
+  var distinct = Set<List<Size>>(), profile_of = List<Size>()
+  for at, tags in items {
+    invariant profile_of.size == at
+    invariant every i in 0..at {
+      profile_of[i] < distinct.size and distinct.keys()[profile_of[i]] == items[i]
+    }
+
+    distinct.add(tags)
+    profile_of.push(distinct.position(tags) else panic("it was just added"))
+  }
+
+  Roster { profiles: distinct.keys().map(tags => Profile.of(tags)), profile_of }
+}
+
+pub spec fn Roster.tags(self, item: Int) -> [Size] {
+  require 0 <= item < @profile_of.size
+
+  @profiles[@profile_of[item]].tags
+}
