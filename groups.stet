@@ -81,6 +81,14 @@ fn opponents_of(book: Rulebook, profile: Profile, roster: Roster, limit: Size) -
   found
 }
 
+// Whether the newcomer clashes with none of the members.
+pub fn can_join(book: Rulebook, newcomer: Profile, members: [List<Size>], limit: Size) -> Bool {
+  claim result
+    == every member in members { not must_part(book.rules, newcomer.tags, member, limit) }
+
+  members.all(member => clash_between(book, newcomer, Profile.of(member), limit) is none)
+}
+
 // Returns the pair's ruling, if it's severe enough to keep them apart.
 fn clash_between(book: Rulebook, a: Profile, b: Profile, limit: Size) -> Ruling? {
   claim (result is not none) == must_part(book.rules, a.tags, b.tags, limit)

@@ -66,11 +66,38 @@ pub fn RuleSet.clashes(self, group: [List<Text>], at_least: Str) -> List<Clash> 
   claim succeeds == (@outcomes.all.has(at_least) and group.all(item => @knows(item)))
 
   limit = @outcomes.number(at_least)
-  groups.clashes(@book, group.map(item => @tags_of(item)), limit).map(clash => Clash {
+  groups.clashes(@book, @tags_of_each(group), limit).map(clash => Clash {
     first: clash.first,
     second: clash.second,
     verdict: verdict.of(clash.ruling, @outcomes),
   })
+}
+
+// Returns the positions of the groups in which the newcomer would clash with nobody, in order. It
+// doesn't look for clashes that a group already has.
+pub fn RuleSet.joinable_groups(
+  self,
+  newcomer: [Text],
+  existing: [List<List<Text>>],
+  at_least: Str,
+) -> List<Size> fails Problem {
+  claim succeeds
+    == (@outcomes.all.has(at_least)
+      and @knows(newcomer)
+      and existing.all(group => group.all(item => @knows(item))))
+
+  limit = @outcomes.number(at_least)
+  profile = Profile.of(@tags_of(newcomer))
+  var found = List<Size>()
+  for at, group in existing {
+    if groups.can_join(@book, profile, @tags_of_each(group), limit) { found.push(at) }
+  }
+
+  found
+}
+
+fn RuleSet.tags_of_each(self, items: [List<Text>]) -> List<List<Size>> fails Problem {
+  items.map(item => @tags_of(item))
 }
 
 // Returns the tags that the item has or inherits, as far as the rules care.

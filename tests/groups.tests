@@ -49,3 +49,41 @@ test "a random group has the model's clashes" (seed: u64) {
     expect rules.clashes(items, outcome) == expected
   }
 }
+
+test "a newcomer can join the groups where it harms nobody, and nobody harms it" {
+  rules = RuleSet.new(warehouse())
+  shelves: List<List<List<Text>>> = [[["food"], ["base"]], [], [["metal"]], [["smelly"], ["fuel"]]]
+  expect rules.joinable_groups(["vinegar"], shelves, "separate") == [1, 3]
+  expect rules.joinable_groups(["nitric acid"], shelves, "isolate") == [0, 1, 2]
+  expect rules.joinable_groups(["food"], shelves, "caution") == [0, 1, 2]
+  expect rules.joinable_groups(["food"], [], "caution").is_empty()
+}
+
+test "a clash that a group already has doesn't keep a newcomer out" {
+  rules = RuleSet.new(warehouse())
+  expect rules.joinable_groups(["food"], [[["acid"], ["base"]]], "caution") == [0]
+}
+
+test "joinable_groups refuses an unknown name, even in a group that's ruled out" {
+  rules = RuleSet.new(warehouse())
+  expect rules.joinable_groups([], [], "x") fails :unknown(:outcome, "x")
+  expect rules.joinable_groups(["x"], [], "caution") fails :unknown(:tag, "x")
+  expect rules.joinable_groups(["acid"], [[["base"], ["x"]]], "caution") fails :unknown(:tag, "x")
+}
+
+test "a group is offered just when joining it adds no clash" (seed: u64) {
+  World { definition, items } = World(seed)
+  rules = RuleSet.new(definition)
+  shelves = items.chunks(3).map(chunk => copy chunk)
+  for outcome in definition.outcomes {
+    for newcomer in items {
+      var expected = List<Size>()
+      for at, shelf in shelves {
+        joined = shelf + [newcomer]
+        if rules.clashes(joined, outcome) == rules.clashes(shelf, outcome) { expected.push(at) }
+      }
+
+      expect rules.joinable_groups(newcomer, shelves, outcome) == expected
+    }
+  }
+}
