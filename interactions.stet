@@ -6,9 +6,11 @@
 
 pub module
 
+import ./classes { Classes }
 import ./definition
 import ./groups
 import ./hierarchy { Hierarchy }
+import ./matrix
 import ./names { Names }
 import ./rulebook { Profile, Rulebook, TagPair }
 import ./verdict
@@ -22,6 +24,7 @@ pub type Problem = definition.Problem
 pub type NameKind = definition.NameKind
 pub type Verdict = verdict.Verdict
 pub type Actor = rulebook.Actor
+pub type Matrix = matrix.Matrix
 
 // Two items that have to be kept apart, by their positions in the group. `first` is the lower.
 pub data Clash { first: Size, second: Size, verdict: Verdict }
@@ -58,6 +61,13 @@ pub fn RuleSet.resolve(self, first: [Text], second: [Text]) -> Verdict? fails Pr
 
   ruling = try @book.decide(Profile.of(@tags_of(first)), Profile.of(@tags_of(second)))
   verdict.of(ruling, @outcomes)
+}
+
+// Works out every pair of these items at once, for lookups that take constant time.
+pub fn RuleSet.matrix(self, items: [List<Text>]) -> Matrix fails Problem {
+  claim succeeds == items.all(item => @knows(item))
+
+  matrix.of(Classes.new(@book, @tags_of_each(items)), @outcomes)
 }
 
 // Returns each pair in the group whose outcome is `at_least` or a worse one, once, in order of
