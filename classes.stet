@@ -20,25 +20,128 @@ fn unpack(cell: Cell) -> Ruling? {
 
 // Classes are numbered in the order of their first items.
 pub type Classes { pub readonly class_of: List<Size>, cells: List<List<Cell>> }
+  claim every class in @class_of { class < @cells.size }
+  claim every row in @cells { row.size == @cells.size }
 
 pub fn Classes.new(book: Rulebook, items: [List<Size>]) -> Classes {
+  claim result.class_of.size == items.size
+  claim every i in 0..items.size {
+    every j in 0..items.size {
+      is_right_ruling(book.rules, items[i], items[j], result.of_items(i, j))
+    }
+  }
+
   roster = Roster.of(items)
+  Classes { class_of, cells } = merge(book, roster.profiles)
+  Classes { class_of: roster.profile_of.map(profile => class_of[profile]), cells }
+}
 
-  // A profile's row has its rulings with every profile, and equal rows make one class. Only rows
-  // need comparing, since each column is a row with its roles swapped.
-  var rows = Set<List<Cell>>(), class_of_profile = List<Size>(), examples = List<Size>()
-  for number, profile in roster.profiles {
-    row = roster.profiles.map(other => pack(book.decide(profile, other)))
+// Sorts profiles into classes. A profile's row has its rulings with every profile, and equal rows
+// make one class. Only rows need comparing, since each column is a row with its roles swapped.
+fn merge(book: Rulebook, profiles: [Profile]) -> Classes {
+  claim result.class_of.size == profiles.size
+  claim every p in 0..profiles.size {
+    every q in 0..profiles.size {
+      is_right_cell(
+        book.rules,
+        profiles,
+        p,
+        q,
+        result.cells[result.class_of[p]][result.class_of[q]],
+      )
+    }
+  }
+
+  var rows = Set<List<Cell>>(), class_of = List<Size>(), examples = List<Size>()
+  for number in 0..profiles.size {
+    invariant class_of.size == number and examples.size == rows.size
+    invariant every p in 0..number {
+      class_of[p] < rows.size and is_right_row(book.rules, profiles, p, rows.keys()[class_of[p]])
+    }
+
+    invariant every c in 0..examples.size { examples[c] < number and class_of[examples[c]] == c }
+
+    row = row_of(book, profiles, number)
     if rows.add(row) { examples.push(number) }
-    class_of_profile.push(rows.position(row) else panic("it was just added"))
+    class_of.push(rows.position(row) else panic("it was just added"))
   }
 
-  Classes {
-    class_of: roster.profile_of.map(profile => class_of_profile[profile]),
-    cells: rows.map(row => examples.map(example => row[example])),
+  prove every p in 0..profiles.size {
+    every q in 0..profiles.size {
+      is_right_cell(book.rules, profiles, p, q, rows.keys()[class_of[p]][examples[class_of[q]]])
+    }
+  } by {
+    columns_agree(
+      book.rules,
+      profiles,
+      p,
+      examples[class_of[q]],
+      q,
+      rows.keys()[class_of[p]],
+      rows.keys()[class_of[q]],
+    )
   }
+
+  Classes { class_of, cells: rows.keys().map(row => examples.map(example => row[example])) }
+}
+
+fn row_of(book: Rulebook, profiles: [Profile], number: Size) -> List<Cell> {
+  claim is_right_row(book.rules, profiles, number, result)
+
+  profiles.map(other => pack(book.decide(profiles[number], other)))
 }
 
 pub fn Classes.count(self) -> Size { @cells.size }
 
 pub fn Classes.ruling(self, first: Size, second: Size) -> Ruling? { unpack(@cells[first][second]) }
+
+// The claims above are written in these terms, which are never compiled.
+
+pub spec fn Classes.of_items(self, i: Int, j: Int) -> Ruling? {
+  require 0 <= i < @class_of.size and 0 <= j < @class_of.size
+
+  unpack(@cells[@class_of[i]][@class_of[j]])
+}
+
+spec fn is_right_cell(rules: [Rule], profiles: [Profile], p: Int, q: Int, cell: Cell) -> Bool {
+  0 <= p < profiles.size
+    and 0 <= q < profiles.size
+    and is_right_ruling(rules, profiles[p].tags, profiles[q].tags, unpack(cell))
+}
+
+spec fn is_right_row(rules: [Rule], profiles: [Profile], p: Int, row: [Cell]) -> Bool {
+  row.size == profiles.size
+    and every q in 0..row.size { is_right_cell(rules, profiles, p, q, row[q]) }
+}
+
+// If two profiles share a row, then any other row's cell for one of them is right for the other.
+proof fn columns_agree(
+  rules: [Rule],
+  profiles: [Profile],
+  p: Size,
+  example: Size,
+  q: Size,
+  row: [Cell],
+  shared: [Cell],
+) {
+  require p < profiles.size and example < profiles.size and q < profiles.size
+  require is_right_row(rules, profiles, p, row)
+  require is_right_row(rules, profiles, example, shared)
+    and is_right_row(rules, profiles, q, shared)
+  claim is_right_cell(rules, profiles, p, q, row[example])
+
+  rulebook.swapping_keeps_it_right(
+    rules,
+    profiles[example].tags,
+    profiles[p].tags,
+    unpack(shared[p]),
+  )
+  rulebook.ruling_is_unique(
+    rules,
+    profiles[p].tags,
+    profiles[example].tags,
+    unpack(row[example]),
+    rulebook.swapped(unpack(shared[p])),
+  )
+  rulebook.swapping_keeps_it_right(rules, profiles[q].tags, profiles[p].tags, unpack(shared[p]))
+}

@@ -182,3 +182,13 @@ pub proof fn ruling_is_unique(rules: [Rule], a: [Size], b: [Size], one: Ruling?,
   require is_right_ruling(rules, a, b, one) and is_right_ruling(rules, a, b, other)
   claim one == other
 }
+
+pub spec fn swapped(ruling: Ruling?) -> Ruling? {
+  Ruling { severity, actor } = try ruling
+  Ruling { severity, actor: actor.swapped() }
+}
+
+pub proof fn swapping_keeps_it_right(rules: [Rule], a: [Size], b: [Size], ruling: Ruling?) {
+  require is_right_ruling(rules, a, b, ruling)
+  claim is_right_ruling(rules, b, a, swapped(ruling))
+}
