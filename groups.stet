@@ -83,8 +83,7 @@ fn opponents_of(book: Rulebook, profile: Profile, roster: Roster, limit: Size) -
 
 // Whether the newcomer clashes with none of the members.
 pub fn can_join(book: Rulebook, newcomer: Profile, members: [List<Size>], limit: Size) -> Bool {
-  claim result
-    == every member in members { not must_part(book.rules, newcomer.tags, member, limit) }
+  claim result == is_safe(book.rules, newcomer.tags, members, limit)
 
   members.all(member => clash_between(book, newcomer, Profile.of(member), limit) is none)
 }
@@ -108,6 +107,10 @@ pub spec fn must_part(rules: [Rule], a: [Size], b: [Size], limit: Int) -> Bool {
   any rule in rules {
     rule.severity >= limit and (stands(rule, a, b) or stands(rule, b, a))
   }
+}
+
+pub spec fn is_safe(rules: [Rule], newcomer: [Size], members: [List<Size>], limit: Int) -> Bool {
+  every member in members { not must_part(rules, newcomer, member, limit) }
 }
 
 spec fn is_real(rules: [Rule], items: [List<Size>], limit: Int, clash: Clash) -> Bool {

@@ -12,8 +12,8 @@ import ./groups
 import ./hierarchy { Hierarchy }
 import ./matrix
 import ./names { Names }
-import ./rulebook { Profile, Rulebook, TagPair }
-import ./verdict
+import ./rulebook { Profile, Rulebook, TagPair, is_right_ruling }
+import ./verdict { ruling_in }
 
 pub type Definition = definition.Definition
 pub type Tag = definition.Tag
@@ -59,6 +59,15 @@ fn tag_pair(tags: Names, first: Str, second: Str) -> TagPair fails Problem {
 pub fn RuleSet.resolve(self, first: [Text], second: [Text]) -> Verdict? fails Problem {
   claim succeeds == (@knows(first) and @knows(second))
 
+  // The most severe rule that applies wins, unless an exception names it.
+  claim if succeeds {
+    @tags_of(first) returns a
+      and @tags_of(second) returns b
+      and is_right_ruling(@book.rules, a, b, ruling_in(result))
+  }
+
+  claim if succeeds and result is some(found) { found.outcome == @outcomes.name(found.severity) }
+
   ruling = try @book.decide(Profile.of(@tags_of(first)), Profile.of(@tags_of(second)))
   verdict.of(ruling, @outcomes)
 }
@@ -67,6 +76,17 @@ pub fn RuleSet.resolve(self, first: [Text], second: [Text]) -> Verdict? fails Pr
 pub fn RuleSet.matrix(self, items: [List<Text>]) -> Matrix fails Problem {
   claim succeeds == items.all(item => @knows(item))
 
+  // The matrix gives the same answer as the rules for every pair.
+  claim if succeeds {
+    result.item_count() == items.size and every i in 0..items.size {
+      every j in 0..items.size {
+        if result.between(i, j) returns found and @resolve(items[i], items[j]) returns expected {
+          found == expected
+        }
+      }
+    }
+  }
+
   matrix.of(Classes.new(@book, @tags_of_each(items)), @outcomes)
 }
 
@@ -74,6 +94,34 @@ pub fn RuleSet.matrix(self, items: [List<Text>]) -> Matrix fails Problem {
 // their positions. An item isn't paired with itself, but it is with an equal one.
 pub fn RuleSet.clashes(self, group: [List<Text>], at_least: Str) -> List<Clash> fails Problem {
   claim succeeds == (@outcomes.all.has(at_least) and group.all(item => @knows(item)))
+
+  // Each clash has the pair's own verdict, none is missed, and none is repeated.
+  claim if succeeds {
+    every clash in result {
+      clash.first < clash.second < group.size
+        and clash.verdict.severity >= @outcomes.number(at_least)
+        and if @resolve(group[clash.first], group[clash.second]) returns found {
+          found == clash.verdict
+        }
+    }
+  }
+
+  claim if succeeds {
+    every j in 0..group.size {
+      every i in 0..j {
+        if @resolve(group[i], group[j]) returns some(found)
+            and found.severity >= @outcomes.number(at_least) {
+          any clash in result { clash.first == i and clash.second == j }
+        }
+      }
+    }
+  }
+
+  claim if succeeds {
+    every i in 1..result.size {
+      (result[i - 1].first, result[i - 1].second) < (result[i].first, result[i].second)
+    }
+  }
 
   limit = @outcomes.number(at_least)
   groups.clashes(@book, @tags_of_each(group), limit).map(clash => Clash {
@@ -96,10 +144,30 @@ pub fn RuleSet.joinable_groups(
       and @knows(newcomer)
       and existing.all(group => group.all(item => @knows(item))))
 
+  // A group is offered just when no rule that's severe enough stands between the newcomer and a
+  // member.
+  claim if succeeds {
+    every at in result { at < existing.size }
+  }
+
+  claim if succeeds {
+    every at in 0..existing.size {
+      @tags_of_each(existing[at]) returns members
+        and result.has(at)
+          == groups.is_safe(@book.rules, @tags_of(newcomer), members, @outcomes.number(at_least))
+    }
+  }
+
   limit = @outcomes.number(at_least)
   profile = Profile.of(@tags_of(newcomer))
   var found = List<Size>()
   for at, group in existing {
+    invariant every offered in found { offered < at }
+    invariant every done in 0..at {
+      @tags_of_each(existing[done]) returns members
+        and found.has(done) == groups.is_safe(@book.rules, profile.tags, members, limit)
+    }
+
     if groups.can_join(@book, profile, @tags_of_each(group), limit) { found.push(at) }
   }
 
@@ -107,6 +175,12 @@ pub fn RuleSet.joinable_groups(
 }
 
 fn RuleSet.tags_of_each(self, items: [List<Text>]) -> List<List<Size>> fails Problem {
+  claim succeeds == items.all(item => @knows(item))
+  claim if succeeds {
+    result.size == items.size
+      and every i in 0..items.size { @tags_of(items[i]) returns tags and result[i] == tags }
+  }
+
   items.map(item => @tags_of(item))
 }
 

@@ -2,7 +2,7 @@
 // class.
 import ./classes { Classes }
 import ./names { Names }
-import ./verdict { Verdict }
+import ./verdict { Verdict, ruling_in }
 
 // Two items share a class if they get the same verdict with every item in the list, themselves
 // included. A matrix doesn't need the rule set that made it.
@@ -32,6 +32,8 @@ pub fn Matrix.members(self) -> List<List<Size>> {
 // happens when the item meets another just like it.
 pub fn Matrix.between(self, first: Size, second: Size) -> Verdict? {
   require first < @item_count() and second < @item_count()
+  claim ruling_in(result) == @classes.of_items(first, second)
+  claim if result is some(found) { found.outcome == @outcomes.name(found.severity) }
 
   @between_classes(@class_of(first), @class_of(second))
 }

@@ -128,6 +128,8 @@ pub fn Rule.fits(self, pair: TagPair, actor: Profile, target: Profile) -> Bool {
 // The ruling has the severity of the worst rule that stands, either way round, and its actors are
 // just the items that act at that severity.
 pub spec fn is_right_ruling(rules: [Rule], a: [Size], b: [Size], ruling: Ruling?) -> Bool {
+  opaque
+
   match ruling {
     none => every rule in rules { not stands(rule, a, b) and not stands(rule, b, a) }
     some(Ruling { severity, actor }) => (every rule in rules {
@@ -179,7 +181,10 @@ spec fn is_listed(rules_by_tag: [List<Size>], tag: Size, number: Int) -> Bool {
 
 // No pair has two right rulings.
 pub proof fn ruling_is_unique(rules: [Rule], a: [Size], b: [Size], one: Ruling?, other: Ruling?) {
+  about is_right_ruling(rules, a, b, one), is_right_ruling(rules, a, b, other)
+
   require is_right_ruling(rules, a, b, one) and is_right_ruling(rules, a, b, other)
+
   claim one == other
 }
 

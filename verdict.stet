@@ -10,7 +10,13 @@ pub fn Verdict.swapped(self) -> Verdict { Verdict { ..self, actor: @actor.swappe
 
 pub fn of(ruling: Ruling, outcomes: Names) -> Verdict {
   claim result.severity == ruling.severity and result.actor == ruling.actor
+  claim result.outcome == outcomes.name(ruling.severity)
 
   Ruling { severity, actor } = ruling
   Verdict { outcome: outcomes.name(severity), severity, actor }
+}
+
+pub spec fn ruling_in(answer: Verdict?) -> Ruling? {
+  Verdict { severity, actor, .. } = try answer
+  Ruling { severity, actor }
 }
