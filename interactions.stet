@@ -12,6 +12,7 @@ import ./groups
 import ./hierarchy { Hierarchy }
 import ./matrix
 import ./names { Names }
+import ./reasons
 import ./rulebook { Profile, Rulebook, TagPair, is_right_ruling }
 import ./verdict { ruling_in }
 
@@ -24,13 +25,14 @@ pub type Problem = definition.Problem
 pub type NameKind = definition.NameKind
 pub type Verdict = verdict.Verdict
 pub type Actor = rulebook.Actor
+pub type Reason = reasons.Reason
 pub type Matrix = matrix.Matrix
 
 // Two items that have to be kept apart, by their positions in the group. `first` is the lower.
 pub data Clash { first: Size, second: Size, verdict: Verdict }
 
 // A definition that has been checked and indexed. It never changes.
-pub type RuleSet { hierarchy: Hierarchy, outcomes: Names, book: Rulebook }
+pub type RuleSet { hierarchy: Hierarchy, outcomes: Names, rule_names: Names, book: Rulebook }
 
 pub fn RuleSet.new(given: Definition) -> RuleSet fails Problem {
   hierarchy = Hierarchy.new(given.tags)
@@ -48,7 +50,7 @@ pub fn RuleSet.new(given: Definition) -> RuleSet fails Problem {
     rules[rule_names.number(exception.rule)].exceptions.push(pair)
   }
 
-  RuleSet { hierarchy, outcomes, book: Rulebook.new(rules, given.tags.size) }
+  RuleSet { hierarchy, outcomes, rule_names, book: Rulebook.new(rules, given.tags.size) }
 }
 
 fn tag_pair(tags: Names, first: Str, second: Str) -> TagPair fails Problem {
@@ -68,8 +70,17 @@ pub fn RuleSet.resolve(self, first: [Text], second: [Text]) -> Verdict? fails Pr
 
   claim if succeeds and result is some(found) { found.outcome == @outcomes.name(found.severity) }
 
-  ruling = try @book.decide(Profile.of(@tags_of(first)), Profile.of(@tags_of(second)))
+  ruling = try @book.decide(@profile_of(first), @profile_of(second))
   verdict.of(ruling, @outcomes)
+}
+
+// Returns each way in which a rule applies to the two items, most severe first. That includes rules
+// that lose, and those that an exception lifts.
+pub fn RuleSet.explain(self, first: [Text], second: [Text]) -> List<Reason> fails Problem {
+  claim succeeds == (@knows(first) and @knows(second))
+
+  words = reasons.Vocabulary { tags: @hierarchy.names, outcomes: @outcomes, rules: @rule_names }
+  reasons.between(@book.rules, words, @profile_of(first), @profile_of(second))
 }
 
 // Works out every pair of these items at once, for lookups that take constant time.
@@ -159,7 +170,7 @@ pub fn RuleSet.joinable_groups(
   }
 
   limit = @outcomes.number(at_least)
-  profile = Profile.of(@tags_of(newcomer))
+  profile = @profile_of(newcomer)
   var found = List<Size>()
   for at, group in existing {
     invariant every offered in found { offered < at }
@@ -173,6 +184,8 @@ pub fn RuleSet.joinable_groups(
 
   found
 }
+
+fn RuleSet.profile_of(self, item: [Text]) -> Profile fails Problem { Profile.of(@tags_of(item)) }
 
 fn RuleSet.tags_of_each(self, items: [List<Text>]) -> List<List<Size>> fails Problem {
   claim succeeds == items.all(item => @knows(item))

@@ -12,6 +12,8 @@ pub fn Profile.of(tags: [Size]) -> Profile {
   Profile { tags, members: BitSet.of(tags) }
 }
 
+pub fn Profile.has(self, tag: Size) -> Bool { @members.has(tag) }
+
 pub data TagPair { first: Size, second: Size }
 
 pub data Rule { tags: TagPair, direction: Direction, severity: Size, exceptions: List<TagPair> }
@@ -118,8 +120,8 @@ fn Rulebook.worst_from(self, actor: Profile, target: Profile) -> Size? {
 pub fn Rule.fits(self, pair: TagPair, actor: Profile, target: Profile) -> Bool {
   claim result == have_tags(pair, @direction, actor.tags, target.tags)
 
-  if actor.members.has(pair.first) and target.members.has(pair.second) { return true }
-  @direction == :symmetric and actor.members.has(pair.second) and target.members.has(pair.first)
+  if actor.has(pair.first) and target.has(pair.second) { return true }
+  @direction == :symmetric and actor.has(pair.second) and target.has(pair.first)
 }
 
 // The claims above are written in these terms, which are never compiled. They take each item as the
