@@ -2,6 +2,7 @@
 
 ## Open questions about the spec
 - **How far does an exception reach?** It's taken to cover the whole item. If "vinegar with base" is excepted from "acid with base", an item tagged both vinegar and nitric acid is excepted too. That's what lets a tag such as "sealed" work, but a kit of several substances has to be listed as several items.
+- **Does an exception to a symmetric rule care which item plays which part?** It's taken to lift the rule for the pair. If both items are bases, and one is vinegar and the other nitric acid, the exception above lifts the rule, though the nitric acid meets a base too. Use one-way rules where each direction has to be judged apart.
 - **Can a newcomer "safely join" a group that already has a clash?** It's taken that it can, if it adds no clash of its own.
 - **What does "behave alike" compare?** It's taken to compare the answers against the items that the matrix was made for, and not against every item that could exist.
 
@@ -12,3 +13,11 @@
 4. A group's clashes are all listed, each once, and nothing else is.
 5. A newcomer is offered every group where it clashes with nobody, and no other.
 6. A misspelled name is refused. It never makes a pair look safe.
+
+## Other rules
+- A tag may be declared before or after its parents, and repeating one on an item changes nothing.
+- An item with no tags is allowed, and no rule applies to it.
+- In a group, an item isn't paired with itself, but two equal items are a pair.
+- `between(i, i)` is what happens when an item meets another just like it, and it counts when classes are merged.
+- Classes are numbered from 0, in the order of their first items.
+- `explain` lists a rule once for each way round that its tags fit, except that a symmetric rule with one tag on both sides is listed once.

@@ -1,3 +1,77 @@
 # interactions
 
-Decides what happens when two tagged things meet, and checks groups for pairs that must be kept apart.
+A Stet package that decides what happens when two tagged things meet, and checks groups for pairs that must be kept apart. It suits stored goods, game objects and plugins. You give it a hierarchy of tags, outcomes ranked by severity, rules for pairs of tags, and exceptions.
+
+Add it to a project with `stet add PATH_TO_THIS_FOLDER local/interactions`.
+
+```stet
+import local/interactions { Definition, Exception, Rule, RuleSet, Tag }
+
+fn main() {
+  rules = RuleSet.new(Definition {
+    outcomes: ["caution", "separate"],  // The mildest comes first.
+    tags: [
+      Tag { name: "acid" },
+      Tag { name: "vinegar", parents: ["acid"] },
+      Tag { name: "base" },
+      Tag { name: "metal" },
+    ],
+    rules: [
+      Rule { name: "heat", first: "acid", second: "base", outcome: "separate" },
+      Rule { name: "rust", first: "acid", second: "metal", outcome: "caution", direction: :one_way },
+    ],
+    exceptions: [Exception { rule: "heat", first: "vinegar", second: "base" }],
+  })
+
+  // An item is the list of its tags.
+  if rules.resolve(["metal"], ["vinegar"]) is some(verdict) {
+    Console.print("{verdict.outcome}, {verdict.actor.name} acts")  // caution, second acts
+  }
+
+  for clash in rules.clashes([["acid"], ["vinegar"], ["base"]], "separate") {
+    Console.print("keep {clash.first} from {clash.second}")  // keep 0 from 2
+  }
+
+  shelves: List<List<List<Text>>> = [[["metal"]], [["base"], ["metal"]], [["base"]]]
+  Console.print("{rules.joinable_groups(["vinegar"], shelves, "caution")}")  // [2]
+
+  matrix = rules.matrix([["acid"], ["metal"], ["vinegar"]])
+  Console.print("{matrix.members()}")  // [[0, 2], [1]]
+}
+```
+
+demo/main.stet is a longer example. Build it with `stet build demo/main.stet -o tmp/demo`, and run `tmp/demo`.
+
+## Calls
+| Call | What it returns |
+|-|-|
+| `RuleSet.new(definition)` | A checked rule set. It refuses an unknown or repeated name, and a tag that's its own ancestor. |
+| `rules.resolve(a, b)` | The pair's `Verdict`, or none if no rule stands. It has the `outcome`, its `severity` (0 is the mildest), and the `actor`: `:first`, `:second` or `:both`. |
+| `rules.explain(a, b)` | Each rule that applies, most severe first, with the tag that each item stands for and any exceptions that lift it. |
+| `rules.clashes(group, at_least)` | Each pair of positions whose outcome is `at_least` or worse, with its verdict, in order. |
+| `rules.joinable_groups(newcomer, groups, at_least)` | The positions of the groups where the newcomer would clash with nobody. It doesn't look for clashes that a group already has. |
+| `rules.matrix(items)` | A `Matrix`, in which items that get the same verdict with every item in the list share a class. |
+| `matrix.between(i, j)`, `matrix.between_classes(c, d)` | A verdict, in constant time. A position that's out of range panics. |
+| `matrix.class_of(i)`, `members()`, `class_count()`, `item_count()` | Which items are in which class. |
+
+Each call that takes names fails with a `Problem` if one isn't in the definition. Names have to match exactly.
+
+## How a pair is decided
+1. An item has its own tags and all their ancestors. A tag can have several parents.
+2. A rule applies if one item has its first tag and the other has its second. Under a symmetric rule (the default) both items act. Under a one-way rule, the one with the first tag does.
+3. An exception lifts the one rule that it names, if the items have its two tags. For a one-way rule, its first tag is the actor's, and only that direction is lifted. For a symmetric rule the order doesn't matter, and the rule is lifted for the pair. An exception covers the whole item, so list a kit of several substances as several items.
+4. The most severe rule that's left wins. If several tie, an item acts if it does under any of them. Order never matters, and a narrower rule doesn't beat a broader one: to be milder in one case, add an exception and a milder rule.
+
+## Speed
+With 50,000 tags, 2,000 rules and 2,000 exceptions, `resolve` takes about 3 µs and a matrix lookup about 70 ns. A matrix of 100,000 items in 2,000 classes takes about a second to make, and keeps four bytes for each pair of classes. The time for `matrix` and `clashes` grows with the square of the number of different items, where only the tags that rules and exceptions mention count as a difference.
+
+## What's proved
+These hold for every call that returns. Freedom from panics is only tested.
+- Swapping the two items swaps their roles and changes nothing else.
+- `resolve` gives the outcome of the most severe rule that applies and isn't lifted, or none if there's no such rule. Its actors are just the items that act at that severity.
+- `matrix.between` gives the same verdict as `resolve` for every pair.
+- `clashes` lists every pair at or above the limit, once and in order, with the verdict that `resolve` gives, and no other pair.
+- `joinable_groups` offers a group just when no rule at or above the limit stands between the newcomer and any member, in either direction.
+- Those calls and `explain` fail just when they're given an unknown name.
+
+The proofs start from the rules as `RuleSet.new` stored them, and from the tags that were found for each item. **Checking and storing the definition, and finding an item's tags, are only tested,** by examples and against a plain model on random definitions. So are what `explain` returns, what `members` lists, and that the classes are as few as can be.

@@ -42,6 +42,11 @@ test "an exception covers the whole item" {
   expect rules.resolve(["vinegar", "nitric acid"], ["base"]) is none
 }
 
+test "an exception to a symmetric rule lifts it for the pair, even if the rule fits both ways" {
+  rules = RuleSet.new(warehouse_except("acid with base", "vinegar", "base"))
+  expect rules.resolve(["vinegar", "base"], ["nitric acid", "base"]) is none
+}
+
 test "an exception with an unknown name is refused" {
   expect RuleSet.new(warehouse_except("x", "acid", "base")) fails :unknown(:rule, "x")
   expect RuleSet.new(warehouse_except("acid with base", "x", "base")) fails :unknown(:tag, "x")
