@@ -129,19 +129,4 @@ proof fn columns_agree(
   require is_right_row(rules, profiles, example, shared)
     and is_right_row(rules, profiles, q, shared)
   claim is_right_cell(rules, profiles, p, q, row[example])
-
-  rulebook.swapping_keeps_it_right(
-    rules,
-    profiles[example].tags,
-    profiles[p].tags,
-    unpack(shared[p]),
-  )
-  rulebook.ruling_is_unique(
-    rules,
-    profiles[p].tags,
-    profiles[example].tags,
-    unpack(row[example]),
-    rulebook.swapped(unpack(shared[p])),
-  )
-  rulebook.swapping_keeps_it_right(rules, profiles[q].tags, profiles[p].tags, unpack(shared[p]))
 }

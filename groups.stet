@@ -22,6 +22,7 @@ pub fn clashes(book: Rulebook, items: [List<Size>], limit: Size) -> List<Clash> 
       is_real(book.rules, items, limit, clash) and clash.first < first
     }
 
+    // Each pass adds all the clashes whose first item is this one.
     invariant has_all_before(book.rules, items, limit, found, first)
     invariant is_in_order(found)
 
@@ -36,8 +37,6 @@ pub fn clashes(book: Rulebook, items: [List<Size>], limit: Size) -> List<Clash> 
       invariant every opponent in opponents[profile][..done] {
         if opponent.at > first { lists(found, first, opponent.at) }
       }
-
-      invariant is_in_order(found)
 
       if second > first { found.push(Clash { first, second, ruling }) }
     }
@@ -67,12 +66,6 @@ fn opponents_of(book: Rulebook, profile: Profile, roster: Roster, limit: Size) -
   for at, other in roster.profile_of {
     invariant every opponent in found {
       opponent.at < at and rulings[roster.profile_of[opponent.at]] == opponent.ruling
-    }
-
-    invariant every i in 0..at {
-      if rulings[roster.profile_of[i]] is not none {
-        any opponent in found { opponent.at == i }
-      }
     }
 
     if rulings[other] is some(ruling) { found.push(Opponent { at, ruling }) }

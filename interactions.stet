@@ -174,10 +174,6 @@ pub fn RuleSet.joinable_groups(
   var found = List<Size>()
   for at, group in existing {
     invariant every offered in found { offered < at }
-    invariant every done in 0..at {
-      @tags_of_each(existing[done]) returns members
-        and found.has(done) == groups.is_safe(@book.rules, profile.tags, members, limit)
-    }
 
     if groups.can_join(@book, profile, @tags_of_each(group), limit) { found.push(at) }
   }

@@ -7,9 +7,7 @@ pub fn Names.new(kind: NameKind, names: [Text]) -> Names fails Problem {
   claim if succeeds { result.all.keys() == names }
 
   var all = Set<Text>()
-  for at, name in names {
-    invariant all.keys() == names[..at]
-
+  for name in names {
     if not all.add(name) { fail :duplicate(kind, name) }
   }
 

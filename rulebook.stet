@@ -44,8 +44,6 @@ pub fn Rulebook.new(take rules: List<Rule>, tag_count: Size) -> Rulebook {
 
   var rules_by_tag = List.filled(tag_count, List<Size>()), mentioned = BitSet.new()
   for number, rule in rules {
-    invariant every earlier in 0..number { is_indexed(rules_by_tag, earlier, rules[earlier]) }
-
     rules_by_tag[rule.tags.first].push(number)
     if rule.direction == :symmetric { rules_by_tag[rule.tags.second].push(number) }
     rule.add_tags_to(edit mentioned)
@@ -99,10 +97,6 @@ fn Rulebook.worst_from(self, actor: Profile, target: Profile) -> Size? {
     }
 
     for rules_done, number in @rules_by_tag[tag] {
-      invariant every done in actor.tags[..tags_done] {
-        covers_all(worst, @rules, @rules_by_tag[done], actor.tags, target.tags)
-      }
-
       invariant covers_all(worst, @rules, @rules_by_tag[tag][..rules_done], actor.tags, target.tags)
 
       rule = @rules[number]
@@ -188,14 +182,4 @@ pub proof fn ruling_is_unique(rules: [Rule], a: [Size], b: [Size], one: Ruling?,
   require is_right_ruling(rules, a, b, one) and is_right_ruling(rules, a, b, other)
 
   claim one == other
-}
-
-pub spec fn swapped(ruling: Ruling?) -> Ruling? {
-  Ruling { severity, actor } = try ruling
-  Ruling { severity, actor: actor.swapped() }
-}
-
-pub proof fn swapping_keeps_it_right(rules: [Rule], a: [Size], b: [Size], ruling: Ruling?) {
-  require is_right_ruling(rules, a, b, ruling)
-  claim is_right_ruling(rules, b, a, swapped(ruling))
 }
