@@ -1,19 +1,33 @@
-// Random definitions and items. They have few tags, so that rules overlap and tie, and exceptions
-// apply.
+// Random definitions and items.
 import interactions { Definition, Exception, Rule, Tag }
 import random
 
 pub data World { definition: Definition, items: List<List<Text>> }
 
+// The most that a world may have of each thing.
+data Shape { tags: Size, parents: Size, item_tags: Size, exceptions: Size, outcomes: Size }
+
+// With few tags, rules overlap and tie, and exceptions apply.
+const crowded = Shape { tags: 8, parents: 2, item_tags: 3, exceptions: 5, outcomes: 4 }
+
+// With more, a rule can hang on one tag that's far down a list of parents, or of an item's tags.
+const wide = Shape { tags: 24, parents: 6, item_tags: 8, exceptions: 16, outcomes: 8 }
+
+// Returns a crowded world for an even seed, and a wide one for an odd seed.
 pub fn World.new(seed: u64) -> World {
   var rng = random.new(seed)
-  tag_count = 1 + rng.below(8)
-  outcomes = List.filled_by(1 + rng.below(4), i => "outcome {i}")
+  shape = if seed % 2 == 0 { crowded } else { wide }
+  tag_count = 1 + rng.below(shape.tags)
+  outcomes = List.filled_by(1 + rng.below(shape.outcomes), i => "outcome {i}")
 
-  // A tag's parents have lower numbers, which rules out a cycle.
-  var tags = List.filled_by(tag_count, i => Tag {
-    name: "tag {i}",
-    parents: if i == 0 { [] } else { some_tags(edit rng, i, 2) },
+  // A tag's parents have lower numbers, which rules out a cycle. Most of a wide world's tags have
+  // none, or every item would inherit nearly all of them.
+  var tags = List.filled_by(tag_count, i => {
+    is_root = i == 0 or (shape == wide and rng.below(3) > 0)
+    Tag {
+      name: "tag {i}",
+      parents: if is_root { [] } else { some_tags(edit rng, i, shape.parents) },
+    }
   })
 
   rng.shuffle(edit tags)
@@ -25,13 +39,13 @@ pub fn World.new(seed: u64) -> World {
     direction: if rng.below(3) == 0 { :symmetric } else { :one_way },
   })
 
-  exceptions = List.filled_by(rng.below(6), _ => Exception {
+  exceptions = List.filled_by(rng.below(shape.exceptions + 1), _ => Exception {
     rule: rules[rng.below(rules.size)].name,
     first: a_tag(edit rng, tag_count),
     second: a_tag(edit rng, tag_count),
   })
 
-  items = List.filled_by(rng.below(10), _ => some_tags(edit rng, tag_count, 3))
+  items = List.filled_by(rng.below(10), _ => some_tags(edit rng, tag_count, shape.item_tags))
   World { definition: Definition { outcomes, tags, rules, exceptions }, items }
 }
 
