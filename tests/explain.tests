@@ -1,4 +1,4 @@
-import interactions { Exception, Reason, RuleSet }
+import interactions { Definition, Exception, Reason, RuleSet }
 import ./model
 import ./samples { caution, isolate, separate, warehouse, warehouse_except }
 import ./worlds { World }
@@ -33,6 +33,22 @@ test "a rule that's lifted in one direction is listed for each" {
   expect reasons[1].lifted_by.is_empty()
 }
 
+test "a symmetric rule is listed for each way round that its two tags fit" {
+  reasons = RuleSet.new(warehouse()).explain(["acid", "base"], ["vinegar", "base"])
+  expect reasons.map(reason => (reason.rule, reason.first_as, reason.second_as))
+    == [("acid with base", "acid", "base"), ("acid with base", "base", "acid")]
+}
+
+test "every exception that lifts a rule is listed, in order, and no other" {
+  sealed = Exception { rule: "acid with base", first: "sealed", second: "base" }
+  weak = Exception { rule: "acid with base", first: "base", second: "vinegar" }
+  unmet = Exception { rule: "acid with base", first: "food", second: "base" }
+  unrelated = Exception { rule: "acid on metal", first: "sealed", second: "base" }
+  rules = RuleSet.new(Definition { ..warehouse(), exceptions: [sealed, unmet, unrelated, weak] })
+  expect rules.explain(["vinegar", "sealed"], ["base"]).map(reason => reason.lifted_by)
+    == [[sealed, weak]]
+}
+
 test "explain refuses an unknown tag" {
   expect RuleSet.new(warehouse()).explain([], ["x"]) fails :unknown(:tag, "x")
 }
@@ -50,6 +66,16 @@ test "the reasons that stand are the rules by which the model's items act" (seed
         expect actors.any(actor => actor != :second) == model.acts(definition, rule, a, b)
         expect actors.any(actor => actor != :first) == model.acts(definition, rule, b, a)
       }
+    }
+  }
+}
+
+test "every pair gets the model's reasons, in its order" (seed: u64) {
+  World { definition, items } = World(seed)
+  rules = RuleSet.new(definition)
+  for a in items {
+    for b in items {
+      expect rules.explain(a, b) == model.explain(definition, a, b)
     }
   }
 }
