@@ -31,6 +31,11 @@ test "a cycle is refused, and only its own tags are named" {
   ])
 }
 
+test "a cycle through a later parent is refused" {
+  tags = [tag("root"), tag("a", ["root", "b"]), tag("b", ["root", "root", "a"])]
+  expect Hierarchy.new(tags) fails :tag_cycle(["a", "b"])
+}
+
 test "a hierarchy can be very deep" {
   depth = 20_000
   tags = List.filled_by(depth, i => if i == 0 { tag("0") } else { tag("{i}", ["{i - 1}"]) })

@@ -1,6 +1,6 @@
 // A slow, plain reading of the spec. It works on the definition's names, and calls none of the
 // package's code.
-import interactions { Actor, Definition, Exception, Reason, Rule, Verdict }
+import interactions { Actor, Definition, Exception, NameKind, Problem, Reason, Rule, Verdict }
 
 fn is_kind_of(definition: Definition, tag: Str, ancestor: Str) -> Bool {
   declared = definition.tags.first_where(each => each.name == tag) else panic("an unknown tag")
@@ -77,4 +77,41 @@ pub fn explain(definition: Definition, a: [Text], b: [Text]) -> List<Reason> {
   }
 
   reasons
+}
+
+// Every name that's declared twice, or used and not declared.
+pub fn name_problems(definition: Definition) -> List<Problem> {
+  Definition { outcomes, tags, rules, exceptions } = definition
+  used_tags = tags.flat_map(tag => tag.parents)
+    + rules.flat_map(rule => [rule.first, rule.second])
+    + exceptions.flat_map(exception => [exception.first, exception.second])
+  problems_among(:tag, tags.map(tag => tag.name), used_tags)
+    + problems_among(:outcome, outcomes, rules.map(rule => rule.outcome))
+    + problems_among(:rule, rules.map(rule => rule.name), exceptions.map(each => each.rule))
+}
+
+fn problems_among(kind: NameKind, declared: [Text], used: [Text]) -> List<Problem> {
+  repeated = declared.filter(name => declared.count(other => other == name) > 1)
+  unknown = used.filter(name => not declared.has(name))
+  repeated.map(name => Problem.duplicate(kind, name))
+    + unknown.map(name => Problem.unknown(kind, name))
+}
+
+// Takes away tags that have no parent left, until only cycles and their descendants remain.
+pub fn has_cycle(definition: Definition) -> Bool {
+  var left = copy definition.tags
+  while left.find_where(tag => not left.any(other => tag.parents.has(other.name))) is some(root) {
+    left.remove(root)
+  }
+
+  not left.is_empty()
+}
+
+// Whether these are different tags, each with the next as a parent, and the last with the first.
+pub fn is_cycle(definition: Definition, names: [Text]) -> Bool {
+  not names.is_empty() and Set.of(names).size == names.size and every i in 0..names.size {
+    definition.tags.any(
+      tag => tag.name == names[i] and tag.parents.has(names[(i + 1) % names.size])
+    )
+  }
 }
