@@ -1,9 +1,9 @@
 // The tags, and which of them are kinds of which. A tag may have several parents.
 part proofs/hierarchy
 
-import graph
+import ./cycles
 import ./definition { Problem, Tag }
-import ./meaning { Steps, are_distinct, has_tag, inherits }
+import ./meaning { Steps, are_distinct, has_tag, inherits, is_valid_hierarchy }
 import ./names { Names }
 
 pub type Hierarchy {
@@ -15,21 +15,26 @@ pub type Hierarchy {
   claim is_numbering(@tags, @parents)
 
 pub fn Hierarchy.new(tags: [Tag]) -> Hierarchy fails Problem {
+  claim succeeds == is_valid_hierarchy(tags)
   claim if succeeds { result.tags == tags }
+  claim never panics
+  claim terminates
 
   names = Names.new(:tag, tags.map(tag => tag.name))
   parents = tags.map(tag => tag.parents.map(parent => names.number(parent)))
+  prove is_numbering(tags, parents)
 
   // A cycle would give a broad tag the exceptions that were meant for a narrow one.
-  ancestry = graph.Graph.of(parents, (edit edges, numbers) => {
-    for number in numbers { edges.add(number) }
-  })
-
-  _ = ancestry.reverse_toposort() catch cycle {
-    fail :tag_cycle(cycle.nodes.map(number => tags[number].name))
+  match cycles.search(parents) {
+    :cycle(numbers) => {
+      proof cycle_leads_back(tags, parents, numbers)
+      fail :tag_cycle(numbers.map(number => tags[number].name))
+    }
+    :no_cycle(marks) => {
+      proof ranking_has_no_cycle(tags, parents, marks)
+      Hierarchy { names, parents, tags: proof_only(tags) }
+    }
   }
-
-  Hierarchy { names, parents, tags: proof_only(tags) }
 }
 
 // Returns the numbers of the item's tags and of all their ancestors. The search is written out,

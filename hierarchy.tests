@@ -42,6 +42,23 @@ test "a hierarchy can be very deep" {
   expect Hierarchy.new(tags).with_ancestors(["{depth - 1}"]).size == depth
 }
 
+test "a cycle can be very long" {
+  length = 20_000
+  tags = List.filled_by(length, i => tag("{i}", ["{(i + 1) % length}"]))
+  expect Hierarchy.new(tags) fails :tag_cycle(names) and names == tags.map(each => each.name)
+}
+
+test "a tag that's reached along a great many paths is visited once" {
+  var tags: List<Tag> = [tag("left 100"), tag("right 100")]
+  for i in 0..100 {
+    for side in ["left", "right"] {
+      tags.push(tag("{side} {i}", ["left {i + 1}", "right {i + 1}"]))
+    }
+  }
+
+  expect Hierarchy.new(tags).with_ancestors(["left 0"]).size == 201
+}
+
 test "a problem says what's wrong" {
   expect "{Problem.unknown(:tag, "asid")}" == `no tag is named "asid"`
   expect "{Problem.duplicate(:tag, "acid")}" == `more than one tag is named "acid"`

@@ -22,6 +22,21 @@ pub spec fn inherits(tags: [Tag], item: [Text], name: Text, steps: Int) -> Bool 
   }
 }
 
+// Whether each tag is declared once, its parents are declared, and it isn't its own ancestor.
+pub spec fn is_valid_hierarchy(tags: [Tag]) -> Bool {
+  are_distinct(tags.map(tag => tag.name))
+    and (every tag in tags { are_declared(tags, tag.parents) })
+    and every tag in tags { not has_tag(tags, tag.parents, tag.name) }
+}
+
+pub spec fn are_declared(tags: [Tag], names: [Text]) -> Bool {
+  every name in names { is_declared(tags, name) }
+}
+
+pub spec fn is_declared(tags: [Tag], name: Text) -> Bool {
+  any tag in tags { tag.name == name }
+}
+
 pub spec fn are_distinct(names: [Text]) -> Bool {
   every j in 0..names.size {
     every i in 0..j { names[i] != names[j] }

@@ -1,9 +1,11 @@
 // Gives each name of one kind a number, which is its position in the definition.
 import ./definition { NameKind, Problem }
+import ./meaning { are_distinct }
 
 pub type Names { kind: NameKind, pub readonly all: Set<Text> }
 
 pub fn Names.new(kind: NameKind, names: [Text]) -> Names fails Problem {
+  claim succeeds == are_distinct(names)
   claim if succeeds { result.all.keys() == names }
 
   var all = Set<Text>()

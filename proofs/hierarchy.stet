@@ -52,3 +52,65 @@ proof fn closed_misses_nothing(
     }
   }
 }
+
+proof fn cycle_leads_back(tags: [Tag], parents: [List<Size>], cycle: [Size]) {
+  require is_numbering(tags, parents) and cycles.is_cycle(parents, cycle)
+  claim any tag in tags { has_tag(tags, tag.parents, tag.name) }
+
+  last = tags[cycle[cycle.size - 1]]
+  cycle_is_inherited(tags, parents, cycle, cycle.size - 1)
+  prove has_tag(tags, last.parents, last.name)
+}
+
+// Each tag in a cycle is an ancestor of its last one.
+proof fn cycle_is_inherited(tags: [Tag], parents: [List<Size>], cycle: [Size], at: Int) {
+  require is_numbering(tags, parents) and cycles.is_cycle(parents, cycle) and 0 <= at < cycle.size
+  claim has_tag(tags, tags[cycle[cycle.size - 1]].parents, tags[cycle[at]].name)
+
+  item = tags[cycle[cycle.size - 1]].parents
+  if at == 0 {
+    has_own_tag(tags, item, tags[cycle[0]].name)
+  } else {
+    cycle_is_inherited(tags, parents, cycle, at - 1)
+    has_parent_too(tags, item, tags[cycle[at - 1]], tags[cycle[at]].name)
+  }
+}
+
+proof fn ranking_has_no_cycle(tags: [Tag], parents: [List<Size>], marks: [cycles.Mark]) {
+  require is_numbering(tags, parents) and cycles.is_ranking(parents, marks)
+  claim every tag in tags { not has_tag(tags, tag.parents, tag.name) }
+
+  prove every number in 0..tags.size {
+    every steps: Steps {
+      not inherits(tags, tags[number].parents, tags[number].name, steps.count)
+    }
+  } by {
+    ancestors_rank_lower(tags, parents, marks, number, number, steps.count)
+  }
+}
+
+proof fn ancestors_rank_lower(
+  tags: [Tag],
+  parents: [List<Size>],
+  marks: [cycles.Mark],
+  start: Size,
+  ancestor: Size,
+  steps: Int,
+) {
+  require is_numbering(tags, parents) and cycles.is_ranking(parents, marks)
+  require start < tags.size and ancestor < tags.size
+  decreases steps
+  claim if inherits(tags, tags[start].parents, tags[ancestor].name, steps) {
+    marks[start] is :ranked(rank) and cycles.is_ranked_below(marks, ancestor, rank)
+  }
+
+  if steps > 0 {
+    prove every child in 0..tags.size {
+      if inherits(tags, tags[start].parents, tags[child].name, steps - 1) {
+        marks[start] is :ranked(rank) and cycles.is_ranked_below(marks, child, rank)
+      }
+    } by {
+      ancestors_rank_lower(tags, parents, marks, start, child, steps - 1)
+    }
+  }
+}
