@@ -11,9 +11,11 @@ import ./definition
 import ./groups
 import ./hierarchy { Hierarchy }
 import ./matrix
+import ./meaning
 import ./names { Names }
+import ./numbering
 import ./reasons
-import ./rulebook { Profile, Rulebook, TagPair, is_right_ruling }
+import ./rulebook { Profile, Rulebook, is_right_ruling }
 import ./verdict { ruling_in }
 
 pub type Definition = definition.Definition
@@ -32,29 +34,33 @@ pub type Matrix = matrix.Matrix
 pub data Clash { first: Size, second: Size, verdict: Verdict }
 
 // A definition that has been checked and indexed. It never changes.
-pub type RuleSet { hierarchy: Hierarchy, outcomes: Names, rule_names: Names, book: Rulebook }
+pub type RuleSet {
+  // What `new` was given. Only claims read it, and it takes no memory.
+  pub readonly given: ProofOnly<Definition>,
+  hierarchy: Hierarchy,
+  outcomes: Names,
+  rule_names: Names,
+  book: Rulebook,
+}
+  claim @hierarchy.tags == @given.tags
+  claim numbering.are_names_of(@given, @hierarchy.names, @outcomes, @rule_names)
+  claim numbering.are_rules_of(@given, @given.exceptions, @book.rules)
 
 pub fn RuleSet.new(given: Definition) -> RuleSet fails Problem {
+  claim succeeds == meaning.is_valid(given)
+  claim if succeeds { result.given == given }
+
   hierarchy = Hierarchy.new(given.tags)
   outcomes = Names.new(:outcome, given.outcomes)
   rule_names = Names.new(:rule, given.rules.map(rule => rule.name))
-  var rules = given.rules.map(rule => rulebook.Rule {
-    tags: tag_pair(hierarchy.names, rule.first, rule.second),
-    direction: rule.direction,
-    severity: outcomes.number(rule.outcome),
-    exceptions: [],
-  })
-
-  for exception in given.exceptions {
-    pair = tag_pair(hierarchy.names, exception.first, exception.second)
-    rules[rule_names.number(exception.rule)].exceptions.push(pair)
+  rules = numbering.rules_of(given, hierarchy.names, outcomes, rule_names)
+  RuleSet {
+    given: proof_only(given),
+    hierarchy,
+    outcomes,
+    rule_names,
+    book: Rulebook.new(rules, given.tags.size),
   }
-
-  RuleSet { hierarchy, outcomes, rule_names, book: Rulebook.new(rules, given.tags.size) }
-}
-
-fn tag_pair(tags: Names, first: Str, second: Str) -> TagPair fails Problem {
-  TagPair { first: tags.number(first), second: tags.number(second) }
 }
 
 // Returns what happens when the two items meet, or none if no rule stands between them.

@@ -1,6 +1,6 @@
 // What a definition means, in the user's own names. The package's claims are written in these
 // terms, which are never compiled. Nothing here calls the code that it judges.
-import ./definition { Tag }
+import ./definition { Definition, Tag }
 
 // A number of steps from a tag to a parent. Unlike an Int, it has no upper limit.
 pub spec data Steps { count: Int }
@@ -20,6 +20,27 @@ pub spec fn inherits(tags: [Tag], item: [Text], name: Text, steps: Int) -> Bool 
   any child in tags {
     child.parents.has(name) and inherits(tags, item, child.name, steps - 1)
   }
+}
+
+// Whether each name is declared once, each that's used is declared, and the tags have no cycle.
+pub spec fn is_valid(given: Definition) -> Bool {
+  is_valid_hierarchy(given.tags)
+    and are_distinct(given.outcomes)
+    and are_distinct(given.rules.map(rule => rule.name))
+    and uses_declared_names(given)
+}
+
+pub spec fn uses_declared_names(given: Definition) -> Bool {
+  (every rule in given.rules {
+    is_declared(given.tags, rule.first)
+      and is_declared(given.tags, rule.second)
+      and given.outcomes.has(rule.outcome)
+  })
+    and every exception in given.exceptions {
+      is_declared(given.tags, exception.first)
+        and is_declared(given.tags, exception.second)
+        and any rule in given.rules { rule.name == exception.rule }
+    }
 }
 
 // Whether each tag is declared once, its parents are declared, and it isn't its own ancestor.
