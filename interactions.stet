@@ -68,6 +68,19 @@ pub fn RuleSet.resolve(self, first: [Text], second: [Text]) -> Verdict? fails Pr
   claim succeeds == (@knows(first) and @knows(second))
 
   // The most severe rule that applies wins, unless an exception names it.
+  claim if succeeds { meaning.is_right_verdict(@given, first, second, result) } by {
+    numbering.same_verdict(
+      @given,
+      @book.rules,
+      first,
+      @tags_of(first),
+      second,
+      @tags_of(second),
+      result,
+    )
+  }
+
+  // The same by number, which is how the other calls' proofs compare their answers with this one.
   claim if succeeds {
     @tags_of(first) returns a
       and @tags_of(second) returns b
@@ -202,14 +215,13 @@ fn RuleSet.tags_of_each(self, items: [List<Text>]) -> List<List<Size>> fails Pro
 // Returns the tags that the item has or inherits, as far as the rules care.
 fn RuleSet.tags_of(self, item: [Text]) -> List<Size> fails Problem {
   claim succeeds == @knows(item)
+  claim if succeeds { numbering.are_tags_of(@given, @book.rules, item, result) }
 
   @book.relevant(@hierarchy.with_ancestors(item))
 }
 
 // Whether all of the item's tags are in the definition.
-pub spec fn RuleSet.knows(self, item: [Text]) -> Bool {
-  every tag in item { @hierarchy.names.all.has(tag) }
-}
+pub spec fn RuleSet.knows(self, item: [Text]) -> Bool { meaning.are_declared(@given.tags, item) }
 
 // Swapping the two items swaps their roles and changes nothing else.
 pub proof fn swapping_only_swaps_roles(rules: RuleSet, a: [Text], b: [Text]) {

@@ -1,6 +1,61 @@
 // What a definition means, in the user's own names. The package's claims are written in these
 // terms, which are never compiled. Nothing here calls the code that it judges.
-import ./definition { Definition, Tag }
+import ./definition { Definition, Exception, Rule, Tag }
+import ./verdict { Verdict }
+
+// The verdict has the outcome of the most severe rule under which either item acts, and its actors
+// are just the items that act with that outcome. There's none if neither acts under any rule.
+pub spec fn is_right_verdict(given: Definition, a: [Text], b: [Text], verdict: Verdict?) -> Bool {
+  opaque
+
+  match verdict {
+    none => not must_part(given, a, b, 0)
+    some(Verdict { outcome, severity, actor }) => given.outcomes.get(severity) == outcome
+      and not must_part(given, a, b, severity + 1)
+      and (actor is :first | :both) == acts_with(given, outcome, a, b)
+      and (actor is :second | :both) == acts_with(given, outcome, b, a)
+  }
+}
+
+// Whether either item acts on the other under a rule that's at least this severe.
+pub spec fn must_part(given: Definition, a: [Text], b: [Text], limit: Int) -> Bool {
+  any rule in given.rules {
+    severity_of(given, rule.outcome) >= limit
+      and (acts(given, rule, a, b) or acts(given, rule, b, a))
+  }
+}
+
+pub spec fn severity_of(given: Definition, outcome: Text) -> Int {
+  given.outcomes.find(outcome) else -1
+}
+
+pub spec fn acts_with(given: Definition, outcome: Text, actor: [Text], target: [Text]) -> Bool {
+  any rule in given.rules { rule.outcome == outcome and acts(given, rule, actor, target) }
+}
+
+// Whether the rule applies with the items in these roles, and no exception lifts it.
+pub spec fn acts(given: Definition, rule: Rule, actor: [Text], target: [Text]) -> Bool {
+  meet(given.tags, rule, rule.first, rule.second, actor, target)
+    and every exception in given.exceptions {
+      not lifts(given.tags, exception, rule, actor, target)
+    }
+}
+
+pub spec fn lifts(
+  tags: [Tag],
+  exception: Exception,
+  rule: Rule,
+  actor: [Text],
+  target: [Text],
+) -> Bool {
+  exception.rule == rule.name and meet(tags, rule, exception.first, exception.second, actor, target)
+}
+
+// Whether a has the first tag and b the second, or the other way round if the rule is symmetric.
+pub spec fn meet(tags: [Tag], rule: Rule, first: Text, second: Text, a: [Text], b: [Text]) -> Bool {
+  (has_tag(tags, a, first) and has_tag(tags, b, second))
+    or (rule.direction == :symmetric and has_tag(tags, b, first) and has_tag(tags, a, second))
+}
 
 // A number of steps from a tag to a parent. Unlike an Int, it has no upper limit.
 pub spec data Steps { count: Int }

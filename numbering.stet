@@ -1,8 +1,11 @@
 // Turns a definition's rules into the numbers that the rulebook works with.
+part proofs/numbering
+
 import ./definition { Definition, Exception, Problem }
-import ./meaning { uses_declared_names }
+import ./meaning { has_tag, uses_declared_names }
 import ./names { Names }
-import ./rulebook { Rule, TagPair }
+import ./rulebook { Rule, TagPair, is_mentioned }
+import ./verdict { Verdict, ruling_in }
 
 // Returns the rules in their order, each with the exceptions that name it.
 pub fn rules_of(given: Definition, tags: Names, outcomes: Names, rule_names: Names) -> List<Rule>
@@ -68,4 +71,16 @@ pub spec fn is_pair_of(given: Definition, pair: TagPair, first: Text, second: Te
     and pair.second < given.tags.size
     and given.tags[pair.first].name == first
     and given.tags[pair.second].name == second
+}
+
+// Whether the numbers are of tags that the item has, and include each one that a rule mentions.
+pub spec fn are_tags_of(given: Definition, rules: [Rule], item: [Text], numbers: [Size]) -> Bool {
+  (every number in numbers {
+    number < given.tags.size and has_tag(given.tags, item, given.tags[number].name)
+  })
+    and every number, tag in given.tags {
+      if is_mentioned(rules, number) and has_tag(given.tags, item, tag.name) {
+        any each in numbers { each == number }
+      }
+    }
 }

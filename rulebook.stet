@@ -38,6 +38,7 @@ pub type Rulebook {
   mentioned: BitSet,
 }
   claim every number, rule in @rules { is_indexed(@rules_by_tag, number, rule) }
+  claim every rule in @rules { has_tags_of(@mentioned, rule) }
 
 pub fn Rulebook.new(take rules: List<Rule>, tag_count: Size) -> Rulebook {
   claim result.rules == old rules
@@ -53,6 +54,11 @@ pub fn Rulebook.new(take rules: List<Rule>, tag_count: Size) -> Rulebook {
 }
 
 fn Rule.add_tags_to(self, edit tags: BitSet) {
+  claim has_tags_of(tags, self)
+  claim every tag: Size {
+    if (old tags).has(tag) { tags.has(tag) }
+  }
+
   tags.add(@tags.first)
   tags.add(@tags.second)
   for pair in @exceptions {
@@ -64,6 +70,11 @@ fn Rule.add_tags_to(self, edit tags: BitSet) {
 // Returns those of an item's tags that a rule or an exception mentions. They're sorted, so that
 // items that only differ in ways that no rule sees get equal lists.
 pub fn Rulebook.relevant(self, tags: Set<Size>) -> List<Size> {
+  claim every tag in result { tags.has(tag) }
+  claim every tag in tags {
+    if is_mentioned(@rules, tag) { result.has(tag) }
+  }
+
   tags.keys().filter(tag => @mentioned.has(tag)).sorted()
 }
 
@@ -154,6 +165,20 @@ pub spec fn have_tags(pair: TagPair, direction: Direction, a: [Size], b: [Size])
 
 pub spec fn acts_at(rules: [Rule], actor: [Size], target: [Size], severity: Int) -> Bool {
   any rule in rules { rule.severity == severity and stands(rule, actor, target) }
+}
+
+pub spec fn is_mentioned(rules: [Rule], tag: Int) -> Bool {
+  any rule in rules {
+    is_in(rule.tags, tag) or any pair in rule.exceptions { is_in(pair, tag) }
+  }
+}
+
+spec fn is_in(pair: TagPair, tag: Int) -> Bool { tag == pair.first or tag == pair.second }
+
+spec fn has_tags_of(tags: BitSet, rule: Rule) -> Bool {
+  tags.has(rule.tags.first)
+    and tags.has(rule.tags.second)
+    and every pair in rule.exceptions { tags.has(pair.first) and tags.has(pair.second) }
 }
 
 spec fn covers(worst: Size?, rule: Rule) -> Bool {

@@ -1,0 +1,84 @@
+// The lemmas that turn what's proved of numbers into what's claimed of names.
+part of numbering
+
+// Whether `rules` stands for the definition, and x and y stand for the items a and b.
+pub spec fn stand_for(
+  given: Definition,
+  rules: [Rule],
+  a: [Text],
+  x: [Size],
+  b: [Text],
+  y: [Size],
+) -> Bool {
+  meaning.are_distinct(given.outcomes)
+    and are_rules_of(given, given.exceptions, rules)
+    and are_tags_of(given, rules, a, x)
+    and are_tags_of(given, rules, b, y)
+}
+
+pub proof fn same_rule_stands(
+  given: Definition,
+  rules: [Rule],
+  a: [Text],
+  x: [Size],
+  b: [Text],
+  y: [Size],
+  number: Int,
+) {
+  require stand_for(given, rules, a, x, b, y) and 0 <= number < rules.size
+  claim rulebook.stands(rules[number], x, y) == meaning.acts(given, given.rules[number], a, b)
+
+  rule = rules[number]
+  named = given.rules[number]
+  own = given.exceptions.filter(exception => exception.rule == named.name)
+  prove is_rule_of(given, given.exceptions, named, rule)
+  prove is_mentioned(rules, rule.tags.first) and is_mentioned(rules, rule.tags.second)
+  prove rulebook.have_tags(rule.tags, rule.direction, x, y)
+    == meaning.meet(given.tags, named, named.first, named.second, a, b)
+  prove every i, pair in rule.exceptions {
+    rulebook.have_tags(pair, rule.direction, x, y) == meaning.lifts(given.tags, own[i], named, a, b)
+  } by {
+    prove is_mentioned(rules, pair.first) and is_mentioned(rules, pair.second)
+  }
+}
+
+pub proof fn same_verdict(
+  given: Definition,
+  rules: [Rule],
+  a: [Text],
+  x: [Size],
+  b: [Text],
+  y: [Size],
+  verdict: Verdict?,
+) {
+  require stand_for(given, rules, a, x, b, y)
+  require rulebook.is_right_ruling(rules, x, y, ruling_in(verdict))
+  require if verdict is some(found) { given.outcomes.get(found.severity) == found.outcome }
+  claim meaning.is_right_verdict(given, a, b, verdict)
+
+  same_rules_stand(given, rules, a, x, b, y)
+}
+
+pub proof fn same_rules_stand(
+  given: Definition,
+  rules: [Rule],
+  a: [Text],
+  x: [Size],
+  b: [Text],
+  y: [Size],
+) {
+  require stand_for(given, rules, a, x, b, y)
+  claim rules.size == given.rules.size
+  claim every number, rule in rules {
+    rulebook.stands(rule, x, y) == meaning.acts(given, given.rules[number], a, b)
+      and rulebook.stands(rule, y, x) == meaning.acts(given, given.rules[number], b, a)
+  } by {
+    same_rule_stands(given, rules, a, x, b, y, number)
+    same_rule_stands(given, rules, b, y, a, x, number)
+  }
+
+  claim every number, rule in rules {
+    rule.severity == meaning.severity_of(given, given.rules[number].outcome)
+      and given.outcomes.get(rule.severity) == given.rules[number].outcome
+  }
+}
