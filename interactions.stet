@@ -117,6 +117,24 @@ pub fn RuleSet.matrix(self, items: [List<Text>]) -> Matrix fails Problem {
     }
   }
 
+  claim if succeeds {
+    every i in 0..items.size {
+      every j in 0..items.size {
+        meaning.is_right_verdict(@given, items[i], items[j], result.between(i, j))
+      }
+    }
+  } by {
+    numbering.same_verdict(
+      @given,
+      @book.rules,
+      items[i],
+      @tags_of(items[i]),
+      items[j],
+      @tags_of(items[j]),
+      result.between(i, j),
+    )
+  }
+
   matrix.of(Classes.new(@book, @tags_of_each(items)), @outcomes)
 }
 
@@ -153,6 +171,29 @@ pub fn RuleSet.clashes(self, group: [List<Text>], at_least: Str) -> List<Clash> 
     }
   }
 
+  // By the definition, a pair is listed just when a rule that's severe enough stands between them.
+  claim if succeeds {
+    every j in 0..group.size {
+      every i in 0..j {
+        meaning.must_part(@given, group[i], group[j], meaning.severity_of(@given, at_least))
+          == any clash in result { clash.first == i and clash.second == j }
+      }
+    }
+  } by {
+    spec x = @tags_of(group[i])
+    spec y = @tags_of(group[j])
+    prove @outcomes.number(at_least) == meaning.severity_of(@given, at_least)
+    numbering.same_pairs_part(
+      @given,
+      @book.rules,
+      group[i],
+      x,
+      group[j],
+      y,
+      @outcomes.number(at_least),
+    )
+  }
+
   limit = @outcomes.number(at_least)
   groups.clashes(@book, @tags_of_each(group), limit).map(clash => Clash {
     first: clash.first,
@@ -181,11 +222,14 @@ pub fn RuleSet.joinable_groups(
   }
 
   claim if succeeds {
-    every at in 0..existing.size {
-      @tags_of_each(existing[at]) returns members
-        and result.has(at)
-          == groups.is_safe(@book.rules, @tags_of(newcomer), members, @outcomes.number(at_least))
+    every at, group in existing {
+      result.has(at)
+        == meaning.can_join(@given, newcomer, group, meaning.severity_of(@given, at_least))
     }
+  }
+
+  claim if succeeds {
+    every i in 1..result.size { result[i - 1] < result[i] }
   }
 
   limit = @outcomes.number(at_least)
@@ -193,8 +237,29 @@ pub fn RuleSet.joinable_groups(
   var found = List<Size>()
   for at, group in existing {
     invariant every offered in found { offered < at }
+    invariant every done in 0..at {
+      found.has(done) == meaning.can_join(@given, newcomer, existing[done], limit)
+    }
 
-    if groups.can_join(@book, profile, @tags_of_each(group), limit) { found.push(at) }
+    members = @tags_of_each(group)
+    prove every i in 0..group.size {
+      groups.must_part(@book.rules, profile.tags, members[i], limit)
+        == meaning.must_part(@given, newcomer, group[i], limit)
+    } by {
+      numbering.same_pairs_part(
+        @given,
+        @book.rules,
+        newcomer,
+        profile.tags,
+        group[i],
+        members[i],
+        limit,
+      )
+    }
+
+    prove groups.is_safe(@book.rules, profile.tags, members, limit)
+      == meaning.can_join(@given, newcomer, group, limit)
+    if groups.can_join(@book, profile, members, limit) { found.push(at) }
   }
 
   found
@@ -204,6 +269,11 @@ fn RuleSet.profile_of(self, item: [Text]) -> Profile fails Problem { Profile.of(
 
 fn RuleSet.tags_of_each(self, items: [List<Text>]) -> List<List<Size>> fails Problem {
   claim succeeds == items.all(item => @knows(item))
+  claim if succeeds {
+    result.size == items.size
+      and every i, item in items { numbering.are_tags_of(@given, @book.rules, item, result[i]) }
+  }
+
   claim if succeeds {
     result.size == items.size
       and every i in 0..items.size { @tags_of(items[i]) returns tags and result[i] == tags }

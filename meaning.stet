@@ -19,10 +19,16 @@ pub spec fn is_right_verdict(given: Definition, a: [Text], b: [Text], verdict: V
 
 // Whether either item acts on the other under a rule that's at least this severe.
 pub spec fn must_part(given: Definition, a: [Text], b: [Text], limit: Int) -> Bool {
+  opaque
+
   any rule in given.rules {
     severity_of(given, rule.outcome) >= limit
       and (acts(given, rule, a, b) or acts(given, rule, b, a))
   }
+}
+
+pub spec fn can_join(given: Definition, newcomer: [Text], group: [List<Text>], limit: Int) -> Bool {
+  every member in group { not must_part(given, newcomer, member, limit) }
 }
 
 pub spec fn severity_of(given: Definition, outcome: Text) -> Int {

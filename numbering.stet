@@ -2,6 +2,7 @@
 part proofs/numbering
 
 import ./definition { Definition, Exception, Problem }
+import ./groups
 import ./meaning { has_tag, uses_declared_names }
 import ./names { Names }
 import ./rulebook { Rule, TagPair, is_mentioned }
@@ -75,6 +76,8 @@ pub spec fn is_pair_of(given: Definition, pair: TagPair, first: Text, second: Te
 
 // Whether the numbers are of tags that the item has, and include each one that a rule mentions.
 pub spec fn are_tags_of(given: Definition, rules: [Rule], item: [Text], numbers: [Size]) -> Bool {
+  opaque
+
   (every number in numbers {
     number < given.tags.size and has_tag(given.tags, item, given.tags[number].name)
   })

@@ -82,3 +82,18 @@ pub proof fn same_rules_stand(
       and given.outcomes.get(rule.severity) == given.rules[number].outcome
   }
 }
+
+pub proof fn same_pairs_part(
+  given: Definition,
+  rules: [Rule],
+  a: [Text],
+  x: [Size],
+  b: [Text],
+  y: [Size],
+  limit: Int,
+) {
+  require stand_for(given, rules, a, x, b, y)
+  claim groups.must_part(rules, x, y, limit) == meaning.must_part(given, a, b, limit)
+
+  same_rules_stand(given, rules, a, x, b, y)
+}
