@@ -6,7 +6,12 @@ import ./rulebook { Actor, Profile, Rule, Rulebook, Ruling, is_right_ruling }
 // A `Ruling?` packed into four bytes, since there's one for every pair.
 type Cell = u32
 
+// The most outcomes that fit in a cell, which has three values for each and one for none.
+pub const max_outcomes = Int(u32.max_value()) / 3
+
 fn pack(ruling: Ruling?) -> Cell {
+  proved require if ruling is some(given) { given.severity < max_outcomes }
+  claim never panics
   claim unpack(result) == ruling
 
   Ruling { severity, actor } = ruling else return 0
@@ -24,6 +29,12 @@ pub type Classes { pub readonly class_of: List<Size>, cells: List<List<Cell>> }
   claim every row in @cells { row.size == @cells.size }
 
 pub fn Classes.new(book: Rulebook, items: [List<Size>]) -> Classes {
+  proved require are_below(book.rules, max_outcomes) and every item in items { book.knows(item) }
+  claim never panics
+  claim every limit: Size {
+    if are_below(book.rules, limit) { result.is_below(limit) }
+  }
+
   claim result.class_of.size == items.size
   claim every i in 0..items.size {
     every j in 0..items.size {
@@ -39,6 +50,13 @@ pub fn Classes.new(book: Rulebook, items: [List<Size>]) -> Classes {
 // Sorts profiles into classes. A profile's row has its rulings with every profile, and equal rows
 // make one class. Only rows need comparing, since each column is a row with its roles swapped.
 fn merge(book: Rulebook, profiles: [Profile]) -> Classes {
+  proved require are_below(book.rules, max_outcomes)
+    and every profile in profiles { book.knows(profile.tags) }
+  claim never panics
+  claim every limit: Size {
+    if are_below(book.rules, limit) { result.is_below(limit) }
+  }
+
   claim result.class_of.size == profiles.size
   claim every p in 0..profiles.size {
     every q in 0..profiles.size {
@@ -82,10 +100,26 @@ fn merge(book: Rulebook, profiles: [Profile]) -> Classes {
     )
   }
 
+  prove every c in 0..rows.size {
+    is_right_row(book.rules, profiles, examples[c], rows.keys()[c])
+  }
+
+  prove every row in rows.keys() { row.size == profiles.size }
+  prove every row in rows.keys() {
+    every cell in row {
+      if unpack(cell) is some(ruling) {
+        any rule in book.rules { rule.severity == ruling.severity }
+      }
+    }
+  }
+
   Classes { class_of, cells: rows.keys().map(row => examples.map(example => row[example])) }
 }
 
 fn row_of(book: Rulebook, profiles: [Profile], number: Size) -> List<Cell> {
+  proved require number < profiles.size and are_below(book.rules, max_outcomes)
+  proved require every profile in profiles { book.knows(profile.tags) }
+  claim never panics
   claim is_right_row(book.rules, profiles, number, result)
 
   profiles.map(other => pack(book.decide(profiles[number], other)))
@@ -101,6 +135,19 @@ pub spec fn Classes.of_items(self, i: Int, j: Int) -> Ruling? {
   require 0 <= i < @class_of.size and 0 <= j < @class_of.size
 
   unpack(@cells[@class_of[i]][@class_of[j]])
+}
+
+pub spec fn are_below(rules: [Rule], limit: Int) -> Bool {
+  every rule in rules { rule.severity < limit }
+}
+
+// Whether every severity in the table is below the limit.
+pub spec fn Classes.is_below(self, limit: Int) -> Bool {
+  every row in @cells {
+    every cell in row {
+      if unpack(cell) is some(ruling) { ruling.severity < limit }
+    }
+  }
 }
 
 spec fn is_right_cell(rules: [Rule], profiles: [Profile], p: Int, q: Int, cell: Cell) -> Bool {

@@ -9,6 +9,9 @@ pub data Clash { first: Size, second: Size, ruling: Ruling }
 data Opponent { at: Size, ruling: Ruling }
 
 pub fn clashes(book: Rulebook, items: [List<Size>], limit: Size) -> List<Clash> {
+  proved require every item in items { book.knows(item) }
+  claim never panics
+
   // Each clash is real, none is missed, and none is repeated.
   claim every clash in result { is_real(book.rules, items, limit, clash) }
   claim has_all_before(book.rules, items, limit, result, items.size)
@@ -47,6 +50,9 @@ pub fn clashes(book: Rulebook, items: [List<Size>], limit: Size) -> List<Clash> 
 
 // Returns the items that this profile clashes with, in order.
 fn opponents_of(book: Rulebook, profile: Profile, roster: Roster, limit: Size) -> List<Opponent> {
+  proved require book.knows(profile.tags)
+    and every other in roster.profiles { book.knows(other.tags) }
+  claim never panics
   claim every opponent in result {
     opponent.at < roster.profile_of.size
       and opponent.ruling.severity >= limit
@@ -76,6 +82,8 @@ fn opponents_of(book: Rulebook, profile: Profile, roster: Roster, limit: Size) -
 
 // Whether the newcomer clashes with none of the members.
 pub fn can_join(book: Rulebook, newcomer: Profile, members: [List<Size>], limit: Size) -> Bool {
+  proved require book.knows(newcomer.tags) and every member in members { book.knows(member) }
+  claim never panics
   claim result == is_safe(book.rules, newcomer.tags, members, limit)
 
   members.all(member => clash_between(book, newcomer, Profile.of(member), limit) is none)
@@ -83,6 +91,8 @@ pub fn can_join(book: Rulebook, newcomer: Profile, members: [List<Size>], limit:
 
 // Returns the pair's ruling, if it's severe enough to keep them apart.
 fn clash_between(book: Rulebook, a: Profile, b: Profile, limit: Size) -> Ruling? {
+  proved require book.knows(a.tags) and book.knows(b.tags)
+  claim never panics
   claim (result is not none) == must_part(book.rules, a.tags, b.tags, limit)
   claim if result is some(ruling) {
     ruling.severity >= limit and is_right_ruling(book.rules, a.tags, b.tags, ruling)

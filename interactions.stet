@@ -42,11 +42,13 @@ pub type RuleSet {
   rule_names: Names,
   book: Rulebook,
 }
-  claim @hierarchy.tags == @given.tags
+  claim @hierarchy.tags == @given.tags and @book.tag_count() == @given.tags.size
   claim numbering.are_names_of(@given, @hierarchy.names, @outcomes, @rule_names)
   claim numbering.are_rules_of(@given, @given.exceptions, @book.rules)
 
 pub fn RuleSet.new(given: Definition) -> RuleSet fails Problem {
+  claim never panics
+  claim terminates
   claim succeeds == meaning.is_valid(given)
   claim if succeeds { result.given == given }
 
@@ -65,6 +67,8 @@ pub fn RuleSet.new(given: Definition) -> RuleSet fails Problem {
 
 // Returns what happens when the two items meet, or none if no rule stands between them.
 pub fn RuleSet.resolve(self, first: [Text], second: [Text]) -> Verdict? fails Problem {
+  claim never panics
+  claim terminates
   claim succeeds == (@knows(first) and @knows(second))
 
   // The most severe rule that applies wins, unless an exception names it.
@@ -96,6 +100,8 @@ pub fn RuleSet.resolve(self, first: [Text], second: [Text]) -> Verdict? fails Pr
 // Returns each way in which a rule applies to the two items, most severe first. That includes rules
 // that lose, and those that an exception lifts.
 pub fn RuleSet.explain(self, first: [Text], second: [Text]) -> List<Reason> fails Problem {
+  claim never panics
+  claim terminates
   claim succeeds == (@knows(first) and @knows(second))
 
   words = reasons.Vocabulary { tags: @hierarchy.names, outcomes: @outcomes, rules: @rule_names }
@@ -104,6 +110,9 @@ pub fn RuleSet.explain(self, first: [Text], second: [Text]) -> List<Reason> fail
 
 // Works out every pair of these items at once, for lookups that take constant time.
 pub fn RuleSet.matrix(self, items: [List<Text>]) -> Matrix fails Problem {
+  require @outcomes.all.size <= classes.max_outcomes
+  claim never panics
+  claim terminates
   claim succeeds == items.all(item => @knows(item))
 
   // The matrix gives the same answer as the rules for every pair.
@@ -141,6 +150,8 @@ pub fn RuleSet.matrix(self, items: [List<Text>]) -> Matrix fails Problem {
 // Returns each pair in the group whose outcome is `at_least` or a worse one, once, in order of
 // their positions. An item isn't paired with itself, but it is with an equal one.
 pub fn RuleSet.clashes(self, group: [List<Text>], at_least: Str) -> List<Clash> fails Problem {
+  claim never panics
+  claim terminates
   claim succeeds == (@outcomes.all.has(at_least) and group.all(item => @knows(item)))
 
   // Each clash has the pair's own verdict, none is missed, and none is repeated.
@@ -210,6 +221,8 @@ pub fn RuleSet.joinable_groups(
   existing: [List<List<Text>>],
   at_least: Str,
 ) -> List<Size> fails Problem {
+  claim never panics
+  claim terminates
   claim succeeds
     == (@outcomes.all.has(at_least)
       and @knows(newcomer)
@@ -270,8 +283,9 @@ fn RuleSet.profile_of(self, item: [Text]) -> Profile fails Problem { Profile.of(
 fn RuleSet.tags_of_each(self, items: [List<Text>]) -> List<List<Size>> fails Problem {
   claim succeeds == items.all(item => @knows(item))
   claim if succeeds {
-    result.size == items.size
-      and every i, item in items { numbering.are_tags_of(@given, @book.rules, item, result[i]) }
+    result.size == items.size and every i, item in items {
+      numbering.are_tags_of(@given, @book.rules, item, result[i]) and @book.knows(result[i])
+    }
   }
 
   claim if succeeds {
@@ -285,7 +299,9 @@ fn RuleSet.tags_of_each(self, items: [List<Text>]) -> List<List<Size>> fails Pro
 // Returns the tags that the item has or inherits, as far as the rules care.
 fn RuleSet.tags_of(self, item: [Text]) -> List<Size> fails Problem {
   claim succeeds == @knows(item)
-  claim if succeeds { numbering.are_tags_of(@given, @book.rules, item, result) }
+  claim if succeeds {
+    numbering.are_tags_of(@given, @book.rules, item, result) and @book.knows(result)
+  }
 
   @book.relevant(@hierarchy.with_ancestors(item))
 }

@@ -6,12 +6,15 @@ pub type Roster { pub readonly profiles: List<Profile>, pub readonly profile_of:
   claim every profile in @profile_of { profile < @profiles.size }
 
 pub fn Roster.of(items: [List<Size>]) -> Roster {
+  claim never panics
   claim result.profile_of.size == items.size
+  claim every profile in result.profiles { items.has(profile.tags) }
   claim every i in 0..items.size { result.tags(i) == items[i] }
 
   var distinct = Set<List<Size>>(), profile_of = List<Size>()
   for at, tags in items {
     invariant profile_of.size == at
+    invariant every each in distinct.keys() { items.has(each) }
     invariant every i in 0..at {
       profile_of[i] < distinct.size and distinct.keys()[profile_of[i]] == items[i]
     }

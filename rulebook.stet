@@ -38,10 +38,18 @@ pub type Rulebook {
   mentioned: BitSet,
 }
   claim every number, rule in @rules { is_indexed(@rules_by_tag, number, rule) }
+  claim every numbers in @rules_by_tag {
+    every number in numbers { number < @rules.size }
+  }
   claim every rule in @rules { has_tags_of(@mentioned, rule) }
 
 pub fn Rulebook.new(take rules: List<Rule>, tag_count: Size) -> Rulebook {
-  claim result.rules == old rules
+  proved require every rule in rules {
+    rule.tags.first < tag_count and rule.tags.second < tag_count
+  }
+
+  claim result.rules == old rules and result.tag_count() == tag_count
+  claim never panics
 
   var rules_by_tag = List.filled(tag_count, List<Size>()), mentioned = BitSet.new()
   for number, rule in rules {
@@ -80,7 +88,9 @@ pub fn Rulebook.relevant(self, tags: Set<Size>) -> List<Size> {
 
 // Returns none if no rule stands between the two.
 pub fn Rulebook.decide(self, first: Profile, second: Profile) -> Ruling? {
+  proved require @knows(first.tags) and @knows(second.tags)
   claim is_right_ruling(@rules, first.tags, second.tags, result)
+  claim never panics
 
   match (@worst_from(first, second), @worst_from(second, first)) {
     (none, none) => none
@@ -95,6 +105,8 @@ pub fn Rulebook.decide(self, first: Profile, second: Profile) -> Ruling? {
 
 // Returns the severity of the worst that the actor does to the target.
 fn Rulebook.worst_from(self, actor: Profile, target: Profile) -> Size? {
+  proved require @knows(actor.tags)
+  claim never panics
   claim every rule in @rules {
     if stands(rule, actor.tags, target.tags) { covers(result, rule) }
   }
@@ -131,6 +143,12 @@ pub fn Rule.fits(self, pair: TagPair, actor: Profile, target: Profile) -> Bool {
 
 // The claims above are written in these terms, which are never compiled. They take each item as the
 // list of its tags.
+
+pub spec fn Rulebook.tag_count(self) -> Int { @rules_by_tag.size }
+
+pub spec fn Rulebook.knows(self, tags: [Size]) -> Bool {
+  every tag in tags { tag < @tag_count() }
+}
 
 // The ruling has the severity of the worst rule that stands, either way round, and its actors are
 // just the items that act at that severity.
