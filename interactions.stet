@@ -104,8 +104,19 @@ pub fn RuleSet.explain(self, first: [Text], second: [Text]) -> List<Reason> fail
   claim terminates
   claim succeeds == (@knows(first) and @knows(second))
 
+  claim if succeeds { meaning.are_right_reasons(@given, first, second, result) }
+  claim if succeeds {
+    reasons.has_no_repeats(result) and reasons.is_worst_first(result)
+  }
+
   words = reasons.Vocabulary { tags: @hierarchy.names, outcomes: @outcomes, rules: @rule_names }
-  reasons.between(@book.rules, words, @profile_of(first), @profile_of(second))
+  reasons.between(
+    @book.rules,
+    words,
+    @profile_of(first),
+    @profile_of(second),
+    proof_only(reasons.Question { given: @given, a: first, b: second }),
+  )
 }
 
 // Works out every pair of these items at once, for lookups that take constant time.

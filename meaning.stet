@@ -1,6 +1,7 @@
 // What a definition means, in the user's own names. The package's claims are written in these
 // terms, which are never compiled. Nothing here calls the code that it judges.
 import ./definition { Definition, Exception, Rule, Tag }
+import ./reasons { Reason }
 import ./verdict { Verdict }
 
 // The verdict has the outcome of the most severe rule under which either item acts, and its actors
@@ -61,6 +62,73 @@ pub spec fn lifts(
 pub spec fn meet(tags: [Tag], rule: Rule, first: Text, second: Text, a: [Text], b: [Text]) -> Bool {
   (has_tag(tags, a, first) and has_tag(tags, b, second))
     or (rule.direction == :symmetric and has_tag(tags, b, first) and has_tag(tags, a, second))
+}
+
+// Whether each reason is true of some rule, and each way round that a rule fits has a reason.
+pub spec fn are_right_reasons(given: Definition, a: [Text], b: [Text], reasons: [Reason]) -> Bool {
+  (every reason in reasons {
+    any rule in given.rules { is_reason(given, rule, a, b, reason) }
+  }) and every rule in given.rules { is_explained(given, rule, a, b, reasons) }
+}
+
+// Whether all that the reason says is true of this rule and these items.
+pub spec fn is_reason(given: Definition, rule: Rule, a: [Text], b: [Text], reason: Reason) -> Bool {
+  opaque
+
+  has_tag(given.tags, a, reason.first_as)
+    and has_tag(given.tags, b, reason.second_as)
+    and given.outcomes.get(reason.verdict.severity) == rule.outcome
+    and reason.verdict.outcome == rule.outcome
+    and (reason.verdict.actor == :both) == (rule.direction == :symmetric)
+    and ((is_forward(rule, reason) and are_lifting(given, rule, a, b, reason.lifted_by))
+      or (is_backward(rule, reason) and are_lifting(given, rule, b, a, reason.lifted_by)))
+}
+
+pub spec fn is_explained(
+  given: Definition,
+  rule: Rule,
+  a: [Text],
+  b: [Text],
+  reasons: [Reason],
+) -> Bool {
+  fits_forward = has_tag(given.tags, a, rule.first) and has_tag(given.tags, b, rule.second)
+  fits_backward = has_tag(given.tags, b, rule.first) and has_tag(given.tags, a, rule.second)
+  (not fits_forward or any reason in reasons { is_forward(rule, reason) })
+    and (not fits_backward or any reason in reasons { is_backward(rule, reason) })
+}
+
+// Whether the reason casts the first item as the rule's first tag.
+pub spec fn is_forward(rule: Rule, reason: Reason) -> Bool {
+  reason.rule == rule.name
+    and reason.first_as == rule.first
+    and reason.second_as == rule.second
+    and reason.verdict.actor != :second
+}
+
+// Whether the reason casts the second item as the rule's first tag.
+pub spec fn is_backward(rule: Rule, reason: Reason) -> Bool {
+  reason.rule == rule.name
+    and reason.first_as == rule.second
+    and reason.second_as == rule.first
+    and reason.verdict.actor != :first
+}
+
+// Whether just the exceptions that lift the rule are listed.
+pub spec fn are_lifting(
+  given: Definition,
+  rule: Rule,
+  actor: [Text],
+  target: [Text],
+  listed: [Exception],
+) -> Bool {
+  opaque
+
+  (every exception in listed {
+    given.exceptions.has(exception) and lifts(given.tags, exception, rule, actor, target)
+  })
+    and every exception in given.exceptions {
+      if lifts(given.tags, exception, rule, actor, target) { listed.has(exception) }
+    }
 }
 
 // A number of steps from a tag to a parent. Unlike an Int, it has no upper limit.

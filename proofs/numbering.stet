@@ -16,7 +16,48 @@ pub spec fn stand_for(
     and are_tags_of(given, rules, b, y)
 }
 
-pub proof fn same_rule_stands(
+pub proof fn same_tags_fit(
+  given: Definition,
+  rules: [Rule],
+  item: [Text],
+  numbers: [Size],
+  number: Int,
+) {
+  require are_rules_of(given, given.exceptions, rules) and are_tags_of(given, rules, item, numbers)
+  require 0 <= number < rules.size
+  claim numbers.has(rules[number].tags.first)
+    == has_tag(given.tags, item, given.rules[number].first)
+  claim numbers.has(rules[number].tags.second)
+    == has_tag(given.tags, item, given.rules[number].second)
+
+  prove is_mentioned(rules, rules[number].tags.first)
+    and is_mentioned(rules, rules[number].tags.second)
+}
+
+pub proof fn same_exceptions_lift(
+  given: Definition,
+  rules: [Rule],
+  a: [Text],
+  x: [Size],
+  b: [Text],
+  y: [Size],
+  number: Int,
+) {
+  require stand_for(given, rules, a, x, b, y) and 0 <= number < rules.size
+
+  spec named = given.rules[number]
+  spec own = given.exceptions.filter(exception => exception.rule == named.name)
+
+  claim is_rule_of(given, given.exceptions, named, rules[number])
+  claim every i, pair in rules[number].exceptions {
+    rulebook.have_tags(pair, named.direction, x, y)
+      == meaning.lifts(given.tags, own[i], named, a, b)
+  } by {
+    prove is_mentioned(rules, pair.first) and is_mentioned(rules, pair.second)
+  }
+}
+
+proof fn same_rule_stands(
   given: Definition,
   rules: [Rule],
   a: [Text],
@@ -28,18 +69,9 @@ pub proof fn same_rule_stands(
   require stand_for(given, rules, a, x, b, y) and 0 <= number < rules.size
   claim rulebook.stands(rules[number], x, y) == meaning.acts(given, given.rules[number], a, b)
 
-  rule = rules[number]
-  named = given.rules[number]
-  own = given.exceptions.filter(exception => exception.rule == named.name)
-  prove is_rule_of(given, given.exceptions, named, rule)
-  prove is_mentioned(rules, rule.tags.first) and is_mentioned(rules, rule.tags.second)
-  prove rulebook.have_tags(rule.tags, rule.direction, x, y)
-    == meaning.meet(given.tags, named, named.first, named.second, a, b)
-  prove every i, pair in rule.exceptions {
-    rulebook.have_tags(pair, rule.direction, x, y) == meaning.lifts(given.tags, own[i], named, a, b)
-  } by {
-    prove is_mentioned(rules, pair.first) and is_mentioned(rules, pair.second)
-  }
+  same_tags_fit(given, rules, a, x, number)
+  same_tags_fit(given, rules, b, y, number)
+  same_exceptions_lift(given, rules, a, x, b, y, number)
 }
 
 pub proof fn same_verdict(
