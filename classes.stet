@@ -1,7 +1,7 @@
 // Merges items that behave alike into classes, and keeps one ruling for each pair of classes. Each
 // item is the list of its tags' numbers.
-import ./roster { Roster }
-import ./rulebook { Actor, Profile, Rule, Rulebook, Ruling, is_right_ruling }
+import ./roster { Roster, is_numbered_in_order }
+import ./rulebook { Actor, Profile, Rule, Rulebook, Ruling, is_right_ruling, ruling_is_unique }
 
 // A `Ruling?` packed into four bytes, since there's one for every pair.
 type Cell = u32
@@ -27,6 +27,11 @@ fn unpack(cell: Cell) -> Ruling? {
 pub type Classes { pub readonly class_of: List<Size>, cells: List<List<Cell>> }
   claim every class in @class_of { class < @cells.size }
   claim every row in @cells { row.size == @cells.size }
+  claim is_numbered_in_order(@class_of, @cells.size)
+  // No two classes could be merged.
+  claim every d in 0..@cells.size {
+    every c in 0..d { rows_differ(@cells[c], @cells[d]) }
+  }
 
 pub fn Classes.new(book: Rulebook, items: [List<Size>]) -> Classes {
   proved require are_below(book.rules, max_outcomes) and every item in items { book.knows(item) }
@@ -44,6 +49,14 @@ pub fn Classes.new(book: Rulebook, items: [List<Size>]) -> Classes {
 
   roster = Roster.of(items)
   Classes { class_of, cells } = merge(book, roster.profiles)
+  prove every at, profile in roster.profile_of {
+    every lower in 0..class_of[profile] {
+      any earlier in 0..at { class_of[roster.profile_of[earlier]] == lower }
+    }
+  } by {
+    prove any before in 0..profile { class_of[before] == lower }
+  }
+
   Classes { class_of: roster.profile_of.map(profile => class_of[profile]), cells }
 }
 
@@ -73,6 +86,7 @@ fn merge(book: Rulebook, profiles: [Profile]) -> Classes {
   var rows = Set<List<Cell>>(), class_of = List<Size>(), examples = List<Size>()
   for number in 0..profiles.size {
     invariant class_of.size == number and examples.size == rows.size
+    invariant is_numbered_in_order(class_of, rows.size)
     invariant every p in 0..number {
       class_of[p] < rows.size and is_right_row(book.rules, profiles, p, rows.keys()[class_of[p]])
     }
@@ -113,7 +127,35 @@ fn merge(book: Rulebook, profiles: [Profile]) -> Classes {
     }
   }
 
-  Classes { class_of, cells: rows.keys().map(row => examples.map(example => row[example])) }
+  // A row loses nothing when it's cut down to one column for each class.
+  prove every c in 0..rows.size {
+    every q in 0..profiles.size { rows.keys()[c][examples[class_of[q]]] == rows.keys()[c][q] }
+  } by {
+    prove is_right_cell(book.rules, profiles, examples[c], q, rows.keys()[c][examples[class_of[q]]])
+    cell_is_unique(
+      book.rules,
+      profiles,
+      examples[c],
+      q,
+      rows.keys()[c][examples[class_of[q]]],
+      rows.keys()[c][q],
+    )
+  }
+
+  cells = rows.keys().map(row => examples.map(example => row[example]))
+  prove every c in 0..rows.size {
+    every q in 0..profiles.size { cells[c][class_of[q]] == rows.keys()[c][q] }
+  }
+
+  prove every d in 0..rows.size {
+    every c in 0..d { rows_differ(cells[c], cells[d]) }
+  } by {
+    prove rows.keys()[c] != rows.keys()[d]
+    prove any q in 0..profiles.size { rows.keys()[c][q] != rows.keys()[d][q] }
+    prove any q in 0..profiles.size { cells[c][class_of[q]] != cells[d][class_of[q]] }
+  }
+
+  Classes { class_of, cells }
 }
 
 fn row_of(book: Rulebook, profiles: [Profile], number: Size) -> List<Cell> {
@@ -150,6 +192,10 @@ pub spec fn Classes.is_below(self, limit: Int) -> Bool {
   }
 }
 
+spec fn rows_differ(one: [Cell], other: [Cell]) -> Bool {
+  any column in 0..min(one.size, other.size) { one[column] != other[column] }
+}
+
 spec fn is_right_cell(rules: [Rule], profiles: [Profile], p: Int, q: Int, cell: Cell) -> Bool {
   0 <= p < profiles.size
     and 0 <= q < profiles.size
@@ -176,4 +222,33 @@ proof fn columns_agree(
   require is_right_row(rules, profiles, example, shared)
     and is_right_row(rules, profiles, q, shared)
   claim is_right_cell(rules, profiles, p, q, row[example])
+}
+
+proof fn cell_is_unique(
+  rules: [Rule],
+  profiles: [Profile],
+  p: Int,
+  q: Int,
+  one: Cell,
+  other: Cell,
+) {
+  require is_right_cell(rules, profiles, p, q, one) and is_right_cell(rules, profiles, p, q, other)
+  claim one == other
+
+  ruling_is_unique(rules, profiles[p].tags, profiles[q].tags, unpack(one), unpack(other))
+}
+
+// Some item tells apart any two that are in different classes.
+pub proof fn some_item_tells_apart(classes: Classes, i: Size, j: Size) {
+  require i < classes.class_of.size and j < classes.class_of.size
+  claim if classes.class_of[i] != classes.class_of[j] {
+    any k in 0..classes.class_of.size { classes.of_items(i, k) != classes.of_items(j, k) }
+  } by {
+    spec one = classes.cells[classes.class_of[i]]
+    spec other = classes.cells[classes.class_of[j]]
+    prove rows_differ(one, other)
+    prove any k in 0..classes.class_of.size {
+      one[classes.class_of[k]] != other[classes.class_of[k]]
+    }
+  }
 }

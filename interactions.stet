@@ -329,6 +329,7 @@ pub proof fn swapping_only_swaps_roles(rules: RuleSet, a: [Text], b: [Text]) {
         and one.severity == other.severity
         and (one.actor == :first) == (other.actor == :second)
         and (one.actor == :second) == (other.actor == :first)
+        and one.swapped() == other
       else => false
     }
   }

@@ -4,6 +4,7 @@ import ./rulebook { Profile }
 
 pub type Roster { pub readonly profiles: List<Profile>, pub readonly profile_of: List<Size> }
   claim every profile in @profile_of { profile < @profiles.size }
+  claim is_numbered_in_order(@profile_of, @profiles.size)
 
 pub fn Roster.of(items: [List<Size>]) -> Roster {
   claim never panics
@@ -13,7 +14,7 @@ pub fn Roster.of(items: [List<Size>]) -> Roster {
 
   var distinct = Set<List<Size>>(), profile_of = List<Size>()
   for at, tags in items {
-    invariant profile_of.size == at
+    invariant profile_of.size == at and is_numbered_in_order(profile_of, distinct.size)
     invariant every each in distinct.keys() { items.has(each) }
     invariant every i in 0..at {
       profile_of[i] < distinct.size and distinct.keys()[profile_of[i]] == items[i]
@@ -30,4 +31,16 @@ pub spec fn Roster.tags(self, item: Int) -> [Size] {
   require 0 <= item < @profile_of.size
 
   @profiles[@profile_of[item]].tags
+}
+
+// Whether each number below `count` is used, and is first used before any higher one is.
+pub spec fn is_numbered_in_order(numbers: [Size], count: Int) -> Bool {
+  (every number in 0..count {
+    any each in numbers { each == number }
+  })
+    and every at, number in numbers {
+      every lower in 0..number {
+        any earlier in 0..at { numbers[earlier] == lower }
+      }
+    }
 }
