@@ -9,7 +9,7 @@ pub module
 import ./classes { Classes }
 import ./definition
 import ./groups
-import ./hierarchy { Hierarchy }
+import ./hierarchy { Hierarchy, has_own_tag, has_parent_too }
 import ./matrix
 import ./meaning
 import ./names { Names }
@@ -333,4 +333,33 @@ pub proof fn swapping_only_swaps_roles(rules: RuleSet, a: [Text], b: [Text]) {
       else => false
     }
   }
+}
+
+// A hazard that the user wrote down, and made no exception to, is never played down. This is worded
+// without meaning.stet, so that a slip there can't hide one.
+pub proof fn no_hazard_is_played_down(
+  given: Definition,
+  rule: Rule,
+  kind: Tag,
+  a: [Text],
+  b: [Text],
+) {
+  require given.rules.has(rule)
+    and every exception in given.exceptions { exception.rule != rule.name }
+  require a.has(rule.first)
+    or (given.tags.has(kind) and a.has(kind.name) and kind.parents.has(rule.first))
+  require b.has(rule.second)
+  claim if RuleSet.new(given) returns rules and rules.resolve(a, b) returns answer {
+    answer is some(found) and given.outcomes[..found.severity + 1].has(rule.outcome)
+  }
+
+  has_own_tag(given.tags, b, rule.second)
+  if a.has(rule.first) {
+    has_own_tag(given.tags, a, rule.first)
+  } else {
+    has_own_tag(given.tags, a, kind.name)
+    has_parent_too(given.tags, a, kind, rule.first)
+  }
+
+  prove meaning.acts(given, rule, a, b)
 }

@@ -1,14 +1,14 @@
 // The lemmas that tie a search of the tags' numbers to what their names mean.
 part of hierarchy
 
-proof fn has_own_tag(tags: [Tag], item: [Text], name: Text) {
+pub proof fn has_own_tag(tags: [Tag], item: [Text], name: Text) {
   require item.has(name)
   claim has_tag(tags, item, name)
 
   prove inherits(tags, item, name, Steps { count: 0 }.count)
 }
 
-proof fn has_parent_too(tags: [Tag], item: [Text], child: Tag, name: Text) {
+pub proof fn has_parent_too(tags: [Tag], item: [Text], child: Tag, name: Text) {
   require tags.has(child) and child.parents.has(name) and has_tag(tags, item, child.name)
   claim has_tag(tags, item, name)
 
