@@ -234,8 +234,6 @@ proof fn cell_is_unique(
 ) {
   require is_right_cell(rules, profiles, p, q, one) and is_right_cell(rules, profiles, p, q, other)
   claim one == other
-
-  ruling_is_unique(rules, profiles[p].tags, profiles[q].tags, unpack(one), unpack(other))
 }
 
 // Some item tells apart any two that are in different classes.
@@ -243,12 +241,5 @@ pub proof fn some_item_tells_apart(classes: Classes, i: Size, j: Size) {
   require i < classes.class_of.size and j < classes.class_of.size
   claim if classes.class_of[i] != classes.class_of[j] {
     any k in 0..classes.class_of.size { classes.of_items(i, k) != classes.of_items(j, k) }
-  } by {
-    spec one = classes.cells[classes.class_of[i]]
-    spec other = classes.cells[classes.class_of[j]]
-    prove rows_differ(one, other)
-    prove any k in 0..classes.class_of.size {
-      one[classes.class_of[k]] != other[classes.class_of[k]]
-    }
   }
 }

@@ -22,7 +22,6 @@ pub fn Hierarchy.new(tags: [Tag]) -> Hierarchy fails Problem {
 
   names = Names.new(:tag, tags.map(tag => tag.name))
   parents = tags.map(tag => tag.parents.map(parent => names.number(parent)))
-  prove is_numbering(tags, parents)
 
   // A cycle would give a broad tag the exceptions that were meant for a narrow one.
   match cycles.search(parents) {

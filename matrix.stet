@@ -45,8 +45,6 @@ pub fn Matrix.members(self) -> List<List<Size>> {
 
   var members = List.filled(@class_count(), List<Size>())
   for item, class in @classes.class_of {
-    invariant members.size == @class_count()
-    invariant every done in 0..item { members[@classes.class_of[done]].has(done) }
     invariant every c, items in members {
       (every each in items { each < item and @classes.class_of[each] == c })
         and every i in 1..items.size { items[i - 1] < items[i] }

@@ -15,7 +15,6 @@ pub fn Roster.of(items: [List<Size>]) -> Roster {
   var distinct = Set<List<Size>>(), profile_of = List<Size>()
   for at, tags in items {
     invariant profile_of.size == at and is_numbered_in_order(profile_of, distinct.size)
-    invariant every each in distinct.keys() { items.has(each) }
     invariant every i in 0..at {
       profile_of[i] < distinct.size and distinct.keys()[profile_of[i]] == items[i]
     }

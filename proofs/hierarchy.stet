@@ -4,8 +4,6 @@ part of hierarchy
 pub proof fn has_own_tag(tags: [Tag], item: [Text], name: Text) {
   require item.has(name)
   claim has_tag(tags, item, name)
-
-  prove inherits(tags, item, name, Steps { count: 0 }.count)
 }
 
 pub proof fn has_parent_too(tags: [Tag], item: [Text], child: Tag, name: Text) {
@@ -57,9 +55,7 @@ proof fn cycle_leads_back(tags: [Tag], parents: [List<Size>], cycle: [Size]) {
   require is_numbering(tags, parents) and cycles.is_cycle(parents, cycle)
   claim any tag in tags { has_tag(tags, tag.parents, tag.name) }
 
-  last = tags[cycle[cycle.size - 1]]
   cycle_is_inherited(tags, parents, cycle, cycle.size - 1)
-  prove has_tag(tags, last.parents, last.name)
 }
 
 // Each tag in a cycle is an ancestor of its last one.

@@ -29,9 +29,6 @@ pub proof fn same_tags_fit(
     == has_tag(given.tags, item, given.rules[number].first)
   claim numbers.has(rules[number].tags.second)
     == has_tag(given.tags, item, given.rules[number].second)
-
-  prove is_mentioned(rules, rules[number].tags.first)
-    and is_mentioned(rules, rules[number].tags.second)
 }
 
 pub proof fn same_exceptions_lift(
@@ -52,8 +49,6 @@ pub proof fn same_exceptions_lift(
   claim every i, pair in rules[number].exceptions {
     rulebook.have_tags(pair, named.direction, x, y)
       == meaning.lifts(given.tags, own[i], named, a, b)
-  } by {
-    prove is_mentioned(rules, pair.first) and is_mentioned(rules, pair.second)
   }
 }
 
@@ -69,8 +64,6 @@ proof fn same_rule_stands(
   require stand_for(given, rules, a, x, b, y) and 0 <= number < rules.size
   claim rulebook.stands(rules[number], x, y) == meaning.acts(given, given.rules[number], a, b)
 
-  same_tags_fit(given, rules, a, x, number)
-  same_tags_fit(given, rules, b, y, number)
   same_exceptions_lift(given, rules, a, x, b, y, number)
 }
 
