@@ -1,7 +1,9 @@
 // Merges items that behave alike into classes, and keeps one ruling for each pair of classes. Each
 // item is the list of its tags' numbers.
+part proofs/classes
+
 import ./roster { Roster, is_numbered_in_order }
-import ./rulebook { Actor, Profile, Rule, Rulebook, Ruling, is_right_ruling, ruling_is_unique }
+import ./rulebook { Actor, Profile, Rule, Rulebook, Ruling, is_right_ruling }
 
 // A `Ruling?` packed into four bytes, since there's one for every pair.
 type Cell = u32
@@ -205,41 +207,4 @@ spec fn is_right_cell(rules: [Rule], profiles: [Profile], p: Int, q: Int, cell: 
 spec fn is_right_row(rules: [Rule], profiles: [Profile], p: Int, row: [Cell]) -> Bool {
   row.size == profiles.size
     and every q in 0..row.size { is_right_cell(rules, profiles, p, q, row[q]) }
-}
-
-// If two profiles share a row, then any other row's cell for one of them is right for the other.
-proof fn columns_agree(
-  rules: [Rule],
-  profiles: [Profile],
-  p: Size,
-  example: Size,
-  q: Size,
-  row: [Cell],
-  shared: [Cell],
-) {
-  require p < profiles.size and example < profiles.size and q < profiles.size
-  require is_right_row(rules, profiles, p, row)
-  require is_right_row(rules, profiles, example, shared)
-    and is_right_row(rules, profiles, q, shared)
-  claim is_right_cell(rules, profiles, p, q, row[example])
-}
-
-proof fn cell_is_unique(
-  rules: [Rule],
-  profiles: [Profile],
-  p: Int,
-  q: Int,
-  one: Cell,
-  other: Cell,
-) {
-  require is_right_cell(rules, profiles, p, q, one) and is_right_cell(rules, profiles, p, q, other)
-  claim one == other
-}
-
-// Some item tells apart any two that are in different classes.
-pub proof fn some_item_tells_apart(classes: Classes, i: Size, j: Size) {
-  require i < classes.class_of.size and j < classes.class_of.size
-  claim if classes.class_of[i] != classes.class_of[j] {
-    any k in 0..classes.class_of.size { classes.of_items(i, k) != classes.of_items(j, k) }
-  }
 }

@@ -1,0 +1,40 @@
+// The lemmas about merging profiles into classes.
+part of classes
+
+// If two profiles share a row, then any other row's cell for one of them is right for the other.
+proof fn columns_agree(
+  rules: [Rule],
+  profiles: [Profile],
+  p: Size,
+  example: Size,
+  q: Size,
+  row: [Cell],
+  shared: [Cell],
+) {
+  require p < profiles.size and example < profiles.size and q < profiles.size
+  require is_right_row(rules, profiles, p, row)
+  require is_right_row(rules, profiles, example, shared)
+    and is_right_row(rules, profiles, q, shared)
+  claim is_right_cell(rules, profiles, p, q, row[example])
+}
+
+// No pair has two right cells.
+proof fn cell_is_unique(
+  rules: [Rule],
+  profiles: [Profile],
+  p: Int,
+  q: Int,
+  one: Cell,
+  other: Cell,
+) {
+  require is_right_cell(rules, profiles, p, q, one) and is_right_cell(rules, profiles, p, q, other)
+  claim one == other
+}
+
+// Some item tells apart any two that are in different classes.
+pub proof fn some_item_tells_apart(classes: Classes, i: Size, j: Size) {
+  require i < classes.class_of.size and j < classes.class_of.size
+  claim if classes.class_of[i] != classes.class_of[j] {
+    any k in 0..classes.class_of.size { classes.of_items(i, k) != classes.of_items(j, k) }
+  }
+}
