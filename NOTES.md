@@ -13,6 +13,8 @@
 4. A group's clashes are all listed, each once, and nothing else is.
 5. A newcomer is offered every group where it clashes with nobody, and no other.
 6. A misspelled name is refused. It never makes a pair look safe.
+7. An item has every one of its tags and their ancestors, and a tag that's its own ancestor is refused.
+8. A valid definition is accepted, and every question about its names gets an answer.
 
 ## Other rules
 - A tag may be declared before or after its parents, and repeating one on an item changes nothing.

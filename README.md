@@ -66,12 +66,23 @@ Each call that takes names fails with a `Problem` if one isn't in the definition
 With 50,000 tags, 2,000 rules and 2,000 exceptions, `resolve` takes about 3 µs and a matrix lookup about 70 ns. A matrix of 100,000 items in 2,000 classes takes about a second to make, and keeps four bytes for each pair of classes. The time for `matrix` and `clashes` grows with the square of the number of different items, where only the tags that rules and exceptions mention count as a difference.
 
 ## What's proved
-These hold for every call that returns. Freedom from panics is only tested.
-- Swapping the two items swaps their roles and changes nothing else.
+The proofs reach from the definition and the items as you wrote them, by name, to the answers. meaning.stet states what a definition means, and calls none of the package's code.
+- `RuleSet.new` accepts a definition just when no name is declared twice or used without being declared, and no tag is its own ancestor. The other calls that take names fail just when one is unknown.
+- An item counts as having its own tags and all their ancestors, and no others.
 - `resolve` gives the outcome of the most severe rule that applies and isn't lifted, or none if there's no such rule. Its actors are just the items that act at that severity.
-- `matrix.between` gives the same verdict as `resolve` for every pair.
+- Swapping the two items swaps their roles in the verdict and changes nothing else in it.
+- `explain` lists each way round that a rule fits, once and most severe first, with just the exceptions that lift it. It lists nothing else.
+- `matrix.between` gives the same verdict as `resolve` for every pair, and `between_classes` agrees with it.
+- Two items share a class just when they get the same verdict with every item in the list. Classes are numbered in the order of their first items, and `members` lists just each class's items, in order.
 - `clashes` lists every pair at or above the limit, once and in order, with the verdict that `resolve` gives, and no other pair.
-- `joinable_groups` offers a group just when no rule at or above the limit stands between the newcomer and any member, in either direction.
-- Those calls and `explain` fail just when they're given an unknown name.
+- `joinable_groups` offers a group just when no rule at or above the limit stands between the newcomer and any member, in either direction. It lists each once, in order.
+- Each of these calls ends without a panic, provided that it passes the checks below. The proofs don't cover running out of memory, or how long a call takes.
 
-The proofs start from the rules as `RuleSet.new` stored them, and from the tags that were found for each item. **Checking and storing the definition, and finding an item's tags, are only tested,** by examples and against a plain model on random definitions. So are what `explain` returns, what `members` lists, and that the classes are as few as can be.
+**Checked at run time,** with a panic: a position or a class that's given to a matrix has to be in range, and `rules.matrix` takes at most 1,431,655,765 outcomes, which is what fits in its four bytes for a pair.
+
+**Only tested:**
+- What a `Problem` says: which name or cycle it blames, and its text.
+- The order of `explain`'s reasons where they're equally severe, and that `lifted_by` keeps the definition's order and its repeats.
+- The demo, and that a large catalog works (test/large.stet).
+
+The tests also compare the answers with a separate, plain model of the spec, on random definitions that are valid and on damaged ones. That's the check that meaning.stet says what was meant.

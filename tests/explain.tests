@@ -49,6 +49,13 @@ test "every exception that lifts a rule is listed, in order, and no other" {
     == [[sealed, weak]]
 }
 
+test "an exception that's given twice is listed twice" {
+  var definition = warehouse_except("acid with base", "vinegar", "base")
+  definition.exceptions.push(copy definition.exceptions[0])
+  expect RuleSet.new(definition).explain(["vinegar"], ["base"])[0].lifted_by
+    == definition.exceptions
+}
+
 test "explain refuses an unknown tag" {
   expect RuleSet.new(warehouse()).explain([], ["x"]) fails :unknown(:tag, "x")
 }
