@@ -1,6 +1,6 @@
 // Checks that a pair isn't slowed by rules and exceptions that don't fit it, even where they share
 // a broad tag with it. Each time is compared with another, so the machine's speed doesn't matter.
-import interactions { Definition, Exception, Rule, RuleSet, Tag }
+import interactions { Definition, Direction, Exception, Rule, RuleSet, Tag }
 
 // Returns the best of three times, which leaves out what else the machine was doing.
 fn time_of<E>(work: fn() fails E) -> Duration fails E {
@@ -55,6 +55,74 @@ fn is_large_matrix_quick() -> Bool {
   not answers.has(false)
 }
 
+// What a definition is padded with, and which of its two tags is one that every item has.
+type Padding = rules | exceptions
+type BroadSide = first | second | neither
+
+type Call = resolve | matrix | clashes | joinable_groups
+
+const installed_count = 100
+const most_padding = 10_000
+
+// One rule fits every pair. The padding fits none, since it names plugins that aren't installed.
+fn padded(padding: Padding, side: BroadSide, direction: Direction, count: Size) -> RuleSet {
+  var definition = plugins(installed_count + most_padding)
+  untried = Rule { name: "untried", first: "plugin", second: "plugin", outcome: "warn", direction }
+  definition.rules.push(untried)
+
+  // Without a rule each, matrix and clashes would treat the installed plugins as one.
+  for name in List.filled_by(installed_count, i => "plugin {i}") {
+    definition.rules.push(Rule { ..untried, name, first: name, second: name })
+  }
+
+  for i in 0..count {
+    absent = "plugin {installed_count + i}"
+    first: Text = if side == :first { "plugin" } else { absent }
+    second: Text = if side == :second { "plugin" } else { absent }
+    match padding {
+      :rules => definition.rules.push(Rule { ..untried, name: absent, first, second })
+      :exceptions => definition.exceptions.push(Exception { rule: "untried", first, second })
+    }
+  }
+
+  RuleSet.new(definition)
+}
+
+// Times the call on every pair of the installed plugins.
+fn call_time(rules: RuleSet, call: Call) -> Duration {
+  items = one_of_each(installed_count)
+  groups = [items]
+  time_of(() => {
+    match call {
+      :resolve => { _ = items.map(a => items.map(b => rules.resolve(a, b))) }
+      :matrix => { _ = rules.matrix(items) }
+      :clashes => { _ = rules.clashes(items, "refuse") }
+      :joinable_groups => {
+        _ = items.map(item => rules.joinable_groups(item, groups, "refuse"))
+      }
+    }
+  })
+}
+
+// A call that looks through the padding takes about a hundred times as long with all of it.
+fn is_padding_free(padding: Padding, side: BroadSide, direction: Direction) -> Bool {
+  light = padded(padding, side, direction, most_padding / 100)
+  heavy = padded(padding, side, direction, most_padding)
+  answers = Call.all.map(call => {
+    what = "{call.name}, {direction.name} {padding.name}, broad side {side.name}"
+    is_within(10, call_time(light, call), call_time(heavy, call), what)
+  })
+
+  not answers.has(false)
+}
+
 fn main() -> u8 {
-  if is_large_matrix_quick() { 0 } else { 1 }
+  var answers: List<Bool> = [is_large_matrix_quick()]
+  for padding in Padding.all {
+    for side in BroadSide.all {
+      for direction in Direction.all { answers.push(is_padding_free(padding, side, direction)) }
+    }
+  }
+
+  if answers.has(false) { 1 } else { 0 }
 }
