@@ -65,6 +65,8 @@ Each call that takes names fails with a `Problem` if one isn't in the definition
 ## Speed
 With 50,000 tags, 2,000 rules and 2,000 exceptions, `resolve` takes about 3 µs and a matrix lookup about 70 ns. A matrix of 100,000 items in 2,000 classes takes about a second to make, and keeps four bytes for each pair of classes. The time for `matrix` and `clashes` grows with the square of the number of different items, where only the tags that rules and exceptions mention count as a difference.
 
+The time for one pair grows with the two items' tags and ancestors, and with the rules that apply to them. Any number of other rules can share a broad tag with them, and a rule can have any number of exceptions. Only `explain` looks through them all.
+
 ## What's proved
 The proofs reach from the definition and the items as you wrote them, by name, to the answers. meaning.stet states what a definition means, and calls none of the package's code.
 - `RuleSet.new` accepts a definition just when no name is declared twice or used without being declared, and no tag is its own ancestor. The other calls that take names fail just when one is unknown.
@@ -83,6 +85,6 @@ The proofs reach from the definition and the items as you wrote them, by name, t
 **Only tested:**
 - What a `Problem` says: which name or cycle it blames, and its text.
 - The order of `explain`'s reasons where they're equally severe, and that `lifted_by` keeps the definition's order and its repeats.
-- The demo, and that a large catalog works (test/large.stet).
+- The demo, that a large catalog works (test/large.stet), and that rules and exceptions don't slow the pairs that they don't fit (test/broad_tags.stet).
 
 The tests also compare the answers with a separate, plain model of the spec, on random definitions that are valid and on damaged ones. That's the check that meaning.stet says what was meant.

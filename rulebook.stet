@@ -16,6 +16,8 @@ pub fn Profile.has(self, tag: Size) -> Bool { @members.has(tag) }
 
 pub data TagPair { first: Size, second: Size }
 
+fn TagPair.swapped(self) -> TagPair { TagPair { first: @second, second: @first } }
+
 pub data Rule { tags: TagPair, direction: Direction, severity: Size, exceptions: List<TagPair> }
 
 // Which of the two items acts on the other, in the order that the caller gave them.
@@ -31,15 +33,28 @@ pub fn Actor.swapped(self) -> Actor {
 
 pub data Ruling { severity: Size, actor: Actor }
 
+// Looking up a pair of tags takes about as long as trying this many rules or exceptions in turn.
+const lookup_cost = 4
+
 pub type Rulebook {
   pub readonly rules: List<Rule>,
   // For each tag, the rules under which an item with that tag may be the actor.
   rules_by_tag: List<List<Size>>,
+  // The same for each pair of an actor's tag and a target's.
+  rules_by_pair: Map<TagPair, List<Size>>,
+  // Each rule's exceptions, in a form that's quick to test.
+  exception_sets: List<Set<TagPair>>,
   mentioned: BitSet,
 }
   claim every number, rule in @rules { is_indexed(@rules_by_tag, number, rule) }
   claim every numbers in @rules_by_tag {
     every number in numbers { number < @rules.size }
+  }
+  claim is_pair_index(@rules_by_pair, @rules)
+  claim @exception_sets.size == @rules.size and every number, rule in @rules {
+    every pair: TagPair {
+      @exception_sets[number].has(pair) == rule.exceptions.has(pair)
+    }
   }
   claim every rule in @rules { has_tags_of(@mentioned, rule) }
 
@@ -58,7 +73,23 @@ pub fn Rulebook.new(take rules: List<Rule>, tag_count: Size) -> Rulebook {
     rule.add_tags_to(edit mentioned)
   }
 
-  Rulebook { rules, rules_by_tag, mentioned }
+  rules_by_pair = index_by_pair(rules)
+  exception_sets = rules.map(rule => Set.of(rule.exceptions))
+  Rulebook { rules, rules_by_tag, rules_by_pair, exception_sets, mentioned }
+}
+
+fn index_by_pair(rules: [Rule]) -> Map<TagPair, List<Size>> {
+  claim is_pair_index(result, rules)
+
+  var index = Map<TagPair, List<Size>>()
+  for number, rule in rules {
+    invariant is_pair_index(index, rules[..number])
+
+    index.get_or_insert(rule.tags, []).push(number)
+    if rule.direction == :symmetric { index.get_or_insert(rule.tags.swapped(), []).push(number) }
+  }
+
+  index
 }
 
 fn Rule.add_tags_to(self, edit tags: BitSet) {
@@ -115,22 +146,74 @@ fn Rulebook.worst_from(self, actor: Profile, target: Profile) -> Size? {
 
   var worst: Size? = none
   for tags_done, tag in actor.tags {
+    invariant if worst is some(severity) { acts_at(@rules, actor.tags, target.tags, severity) }
     invariant every done in actor.tags[..tags_done] {
-      covers_all(worst, @rules, @rules_by_tag[done], actor.tags, target.tags)
+      every other in target.tags {
+        covers_pair(worst, @rules, done, other, actor.tags, target.tags)
+      }
     }
 
-    for rules_done, number in @rules_by_tag[tag] {
-      invariant covers_all(worst, @rules, @rules_by_tag[tag][..rules_done], actor.tags, target.tags)
+    // A broad tag can have far more rules than the target has tags, and then they're looked up.
+    if @rules_by_tag[tag].size <= lookup_cost * target.tags.size {
+      @raise(edit worst, @rules_by_tag[tag], actor, target)
+      continue
+    }
 
-      rule = @rules[number]
-      if not rule.fits(rule.tags, actor, target) { continue }
-      if worst is some(severity) and severity >= rule.severity { continue }
-      if rule.exceptions.any(pair => rule.fits(pair, actor, target)) { continue }
-      worst = rule.severity
+    for others_done, other in target.tags {
+      invariant every done in target.tags[..others_done] {
+        covers_pair(worst, @rules, tag, done, actor.tags, target.tags)
+      }
+
+      numbers = @rules_by_pair.get(TagPair { first: tag, second: other }) else continue
+      @raise(edit worst, numbers, actor, target)
     }
   }
 
   worst
+}
+
+// Raises `worst` to the severity of each of these rules under which the actor acts on the target.
+fn Rulebook.raise(self, edit worst: Size?, numbers: [Size], actor: Profile, target: Profile) {
+  proved require every number in numbers { number < @rules.size }
+  claim never panics
+  claim covers_all(worst, @rules, numbers, actor.tags, target.tags)
+  claim (worst else -1) >= (old worst else -1)
+  claim worst == old worst
+    or (worst is some(severity) and acts_at(@rules, actor.tags, target.tags, severity))
+
+  for done, number in numbers {
+    invariant covers_all(worst, @rules, numbers[..done], actor.tags, target.tags)
+
+    rule = @rules[number]
+    if not rule.fits(rule.tags, actor, target) { continue }
+    if worst is some(severity) and severity >= rule.severity { continue }
+    if not @is_lifted(number, actor, target) { worst = rule.severity }
+  }
+}
+
+// Whether an exception lifts this rule. A few are tried in turn, and many are looked up.
+fn Rulebook.is_lifted(self, number: Size, actor: Profile, target: Profile) -> Bool {
+  proved require number < @rules.size
+  claim never panics
+  claim result == any pair in @rules[number].exceptions {
+    have_tags(pair, @rules[number].direction, actor.tags, target.tags)
+  }
+
+  rule = @rules[number]
+  pair_count: i128 = actor.tags.size * target.tags.size
+  if rule.exceptions.size <= lookup_cost * pair_count {
+    return rule.exceptions.any(pair => rule.fits(pair, actor, target))
+  }
+
+  exceptions = @exception_sets[number]
+  has_any_pair(exceptions, actor.tags, target.tags)
+    or (rule.direction == :symmetric and has_any_pair(exceptions, target.tags, actor.tags))
+}
+
+fn has_any_pair(pairs: Set<TagPair>, firsts: [Size], seconds: [Size]) -> Bool {
+  claim result == any pair in pairs { firsts.has(pair.first) and seconds.has(pair.second) }
+
+  firsts.any(first => seconds.any(second => pairs.has(TagPair { first, second })))
 }
 
 // Whether the two items have this pair of tags, read in this rule's direction.
@@ -207,6 +290,38 @@ spec fn covers_all(worst: Size?, rules: [Rule], numbers: [Size], a: [Size], b: [
   every number in numbers {
     if number < rules.size and stands(rules[number], a, b) { covers(worst, rules[number]) }
   }
+}
+
+// Whether `worst` covers each rule that stands and is between these two tags.
+spec fn covers_pair(
+  worst: Size?,
+  rules: [Rule],
+  first: Size,
+  second: Size,
+  a: [Size],
+  b: [Size],
+) -> Bool {
+  pair = TagPair { first, second }
+  every rule in rules {
+    if (rule.tags == pair or (rule.direction == :symmetric and rule.tags.swapped() == pair))
+        and stands(rule, a, b) {
+      covers(worst, rule)
+    }
+  }
+}
+
+spec fn is_pair_index(index: Map<TagPair, List<Size>>, rules: [Rule]) -> Bool {
+  (every _, numbers in index {
+    every number in numbers { number < rules.size }
+  })
+    and every number, rule in rules {
+      is_filed(index, rule.tags, number)
+        and (rule.direction == :one_way or is_filed(index, rule.tags.swapped(), number))
+    }
+}
+
+spec fn is_filed(index: Map<TagPair, List<Size>>, pair: TagPair, number: Int) -> Bool {
+  index.get(pair) is some(numbers) and any filed in numbers { filed == number }
 }
 
 spec fn is_indexed(rules_by_tag: [List<Size>], number: Int, rule: Rule) -> Bool {

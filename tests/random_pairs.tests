@@ -1,4 +1,4 @@
-import interactions { Definition, RuleSet }
+import interactions { Definition, Exception, Rule, RuleSet, Tag }
 import ./model
 import ./worlds { World }
 
@@ -26,6 +26,38 @@ test "the order of the tags, rules and exceptions changes nothing" (seed: u64) {
     for b in items {
       expect rules.resolve(a, b) == reordered.resolve(a.reversed(), b)
     }
+  }
+}
+
+// Gives each tag more rules, and each rule more exceptions, all about tags that no item has.
+fn padded(take definition: Definition, count: Size) -> Definition {
+  unused = List.filled_by(count, i => "unused {i}")
+  exceptions = definition.rules.flat_map(rule => unused.map(second => Exception {
+    rule: rule.name,
+    first: rule.first,
+    second,
+  }))
+
+  rules = definition.tags.flat_map(tag => unused.map(second => Rule {
+    name: "{tag.name} with {second}",
+    first: tag.name,
+    second,
+    outcome: definition.outcomes[0],
+  }))
+
+  definition.tags.append(unused.map(name => Tag { name }))
+  definition.rules.append(rules)
+  definition.exceptions.append(exceptions)
+  definition
+}
+
+// Short lists are tried in turn, and long ones are looked up, so this tries both and a mix.
+test "rules and exceptions for other tags change nothing, however many" (seed: u64) {
+  World { definition, items } = World(seed)
+  expected = items.map(a => items.map(b => model.resolve(definition, a, b)))
+  for count in [10, 150] {
+    rules = RuleSet.new(padded(definition, count))
+    expect items.map(a => items.map(b => rules.resolve(a, b))) == expected
   }
 }
 
