@@ -1,8 +1,23 @@
-// A program that has to prove its own guards can make a matrix.
+// A program that has to prove its own guards can make every call, with any definition and items.
+// `stet prove` fails here if a call requires something that an importer has no way to test.
 
 must only panic explicitly
 
 import interactions { Definition, Rule, RuleSet, Tag }
+
+pub fn make_every_call(definition: Definition, a: [Text], b: [Text], at_least: Str) {
+  rules = RuleSet.new(definition)
+  items: List<List<Text>> = [a, b]
+  _ = rules.resolve(a, b).map(verdict => verdict.swapped())
+  _ = rules.explain(a, b)
+  _ = rules.clashes(items, at_least)
+  _ = rules.joinable_groups(a, [items], at_least)
+
+  matrix = rules.matrix(items)
+  _ = matrix.members()
+  for item in 0..matrix.item_count() { _ = (matrix.class_of(item), matrix.between(0, item)) }
+  for class in 0..matrix.class_count() { _ = matrix.between_classes(0, class) }
+}
 
 fn main() {
   definition = Definition {
@@ -11,7 +26,5 @@ fn main() {
     rules: [Rule { name: "fumes", first: "fuel", second: "fuel", outcome: "caution" }],
   }
 
-  make_matrix(definition)
+  make_every_call(definition, ["fuel"], ["fuel"], "caution")
 }
-
-pub fn make_matrix(definition: Definition) { _ = RuleSet.new(definition).matrix([["fuel"]]) }
