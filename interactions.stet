@@ -121,8 +121,7 @@ pub fn RuleSet.explain(self, first: [Text], second: [Text]) -> List<Reason> fail
 
 // Works out every pair of these items at once, for lookups that take constant time.
 pub fn RuleSet.matrix(self, items: [List<Text>]) -> Matrix fails Problem {
-  require @outcomes.all.size <= classes.max_outcomes
-  claim never panics
+  claim never panics except [too_many_outcomes]
   claim terminates
   claim succeeds == items.all(item => @knows(item))
 
@@ -155,7 +154,15 @@ pub fn RuleSet.matrix(self, items: [List<Text>]) -> Matrix fails Problem {
     )
   }
 
+  if @outcomes.all.size > classes.max_outcomes { too_many_outcomes(self) }
   matrix.of(Classes.new(@book, @tags_of_each(items)), @outcomes)
+}
+
+// As a `require`, this limit would be for each importer to prove.
+fn too_many_outcomes(rules: RuleSet) -> never {
+  proved require rules.given.outcomes.size > 1_431_655_765  // The README promises this many.
+
+  panic("a matrix takes {classes.max_outcomes} outcomes, and not {rules.outcomes.all.size}")
 }
 
 // Returns each pair in the group whose outcome is `at_least` or a worse one, once, in order of
