@@ -171,7 +171,11 @@ fn row_of(book: Rulebook, profiles: [Profile], number: Size) -> List<Cell> {
 
 pub fn Classes.count(self) -> Size { @cells.size }
 
-pub fn Classes.ruling(self, first: Size, second: Size) -> Ruling? { unpack(@cells[first][second]) }
+pub fn Classes.ruling(self, first: Size, second: Size) -> Ruling? {
+  require first < @count() and second < @count()
+
+  unpack(@cells[first][second])
+}
 
 // The claims above are written in these terms, which are never compiled.
 

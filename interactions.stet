@@ -6,6 +6,8 @@
 
 pub module
 
+must only panic explicitly
+
 import ./classes { Classes }
 import ./definition
 import ./groups

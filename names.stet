@@ -23,4 +23,8 @@ pub fn Names.number(self, name: Str) -> Size fails Problem {
   @all.position(name) else fail :unknown(@kind, name)
 }
 
-pub fn Names.name(self, number: Size) -> Str { @all.key_at(number) }
+pub fn Names.name(self, number: Size) -> Str {
+  require number < @all.size
+
+  @all.key_at(number)
+}

@@ -9,6 +9,7 @@ pub data Verdict { outcome: Text, severity: Size, actor: Actor }
 pub fn Verdict.swapped(self) -> Verdict { Verdict { ..self, actor: @actor.swapped() } }
 
 pub fn of(ruling: Ruling, outcomes: Names) -> Verdict {
+  require ruling.severity < outcomes.all.size
   claim result.severity == ruling.severity and result.actor == ruling.actor
   claim result.outcome == outcomes.name(ruling.severity)
 
