@@ -1,10 +1,10 @@
 # Notes
 
 ## Open questions about the spec
-- **How far does an exception reach?** It's taken to cover the whole item. If "vinegar with base" is excepted from "acid with base", an item tagged both vinegar and nitric acid is excepted too. That's what lets a tag such as "sealed" work, but a kit of several substances has to be listed as several items.
-- **Does an exception to a symmetric rule care which item plays which part?** It's taken to lift the rule for the pair. If both items are bases, and one is vinegar and the other nitric acid, the exception above lifts the rule, though the nitric acid meets a base too. Use one-way rules where each direction has to be judged apart.
-- **Can a newcomer "safely join" a group that already has a clash?** It's taken that it can, if it adds no clash of its own.
-- **What does "behave alike" compare?** It's taken to compare the answers against the items that the matrix was made for, and not against every item that could exist.
+- **How far does an exception reach?** It's taken to cover the whole item. If "vinegar with base" is excepted from "acid with base", an item tagged both vinegar and nitric acid is excepted too, and so is a tag with both as parents. That's what lets a tag such as "sealed" work, but a kit of several substances has to be listed as several items. The alternative is to keep the rule while the item is an acid by some tag that the exception doesn't cover.
+- **Does an exception to a symmetric rule care which item plays which part?** It's taken to lift the rule for the pair. If both items are bases, and one is vinegar and the other nitric acid, the exception above lifts the rule, though the nitric acid meets a base too. An exception that's meant for a sealed acid beside a base that's food also lifts it for a sealed base beside an acid that's food. Use one-way rules where each direction has to be judged apart. The alternative is to match an exception's tags with the rule's in order, and lift only that way round. That reports more clashes, but an exception's order would then matter.
+- **Can a newcomer "safely join" a group that already has a clash?** It's taken that it can, if it adds no clash of its own. The alternative is to leave such a group out.
+- **What does "behave alike" compare?** It's taken to compare the answers against the items that the matrix was made for, and not against every item that could exist. That would give more classes, but a new item would never split one.
 
 ## Rules that must always hold
 1. Swapping the two items swaps their roles and changes nothing else.
@@ -23,3 +23,4 @@
 - `between(i, i)` is what happens when an item meets another just like it, and it counts when classes are merged.
 - Classes are numbered from 0, in the order of their first items.
 - `explain` lists a rule once for each way round that its tags fit, except that a symmetric rule with one tag on both sides is listed once.
+- Equally severe reasons are in the rules' order. If a rule fits both ways, the way in which the first item has its first tag comes first, so swapping the items also swaps those two reasons.

@@ -63,7 +63,7 @@ Each call that takes names fails with a `Problem` if one isn't in the definition
 4. The most severe rule that's left wins. If several tie, an item acts if it does under any of them. Order never matters, and a narrower rule doesn't beat a broader one: to be milder in one case, add an exception and a milder rule.
 
 ## Speed
-With 50,000 tags, 2,000 rules and 2,000 exceptions, `resolve` takes about 3 µs and a matrix lookup about 70 ns. A matrix of 100,000 items in 2,000 classes takes about a second to make, and keeps four bytes for each pair of classes. The time for `matrix` and `clashes` grows with the square of the number of different items, where only the tags that rules and exceptions mention count as a difference.
+With 50,000 tags, 2,000 rules and 2,000 exceptions, `resolve` takes about 3 µs and a matrix lookup about 70 ns. A matrix of 100,000 items in 2,000 classes takes about a second to make, and keeps four bytes for each pair of classes. While it's being made, it needs about eight for each pair of a class and a different item. The time for `matrix` and `clashes` grows with the square of the number of different items, where only the tags that rules and exceptions mention count as a difference.
 
 The time for one pair grows with the two items' tags and ancestors, and with the rules that apply to them. Any number of other rules can share a broad tag with them, and a rule can have any number of exceptions. Only `explain` looks through them all.
 
@@ -80,7 +80,7 @@ The proofs reach from the definition and the items as you wrote them, by name, t
 - `joinable_groups` offers a group just when no rule at or above the limit stands between the newcomer and any member, in either direction. It lists each once, in order.
 - Each of these calls ends without a panic, provided that it passes the checks below. The proofs don't cover running out of memory, or how long a call takes.
 
-**Checked at run time,** with a panic: a position or a class that's given to a matrix has to be in range, and `rules.matrix` takes at most 1,431,655,765 outcomes, which is what fits in its four bytes for a pair.
+**Checked at run time,** with a panic: a position or a class that's given to a matrix has to be in range, and `rules.matrix` takes at most 1,431,655,765 outcomes, which is what fits in its four bytes for a pair. A program that says `must only panic explicitly` can make every call. One that says `must not panic` is refused, since stet doesn't apply this package's claims there.
 
 **Only tested:**
 - What a `Problem` says: which name or cycle it blames, and its text.

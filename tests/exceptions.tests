@@ -1,4 +1,4 @@
-import interactions { RuleSet }
+import interactions { RuleSet, Tag }
 import ./samples { caution, isolate, separate, symmetric, warehouse_except }
 
 test "an exception lifts its rule for its own tags only" {
@@ -42,9 +42,22 @@ test "an exception covers the whole item" {
   expect rules.resolve(["vinegar", "nitric acid"], ["base"]) is none
 }
 
+test "an exception covers a tag that inherits it from just one of its parents" {
+  var definition = warehouse_except("acid with base", "vinegar", "base")
+  definition.tags.push(Tag { name: "blend", parents: ["vinegar", "nitric acid"] })
+  expect RuleSet.new(definition).resolve(["blend"], ["base"]) is none
+}
+
 test "an exception to a symmetric rule lifts it for the pair, even if the rule fits both ways" {
   rules = RuleSet.new(warehouse_except("acid with base", "vinegar", "base"))
+  expect rules.resolve(["vinegar", "base"], ["nitric acid"]) == separate(:both)
   expect rules.resolve(["vinegar", "base"], ["nitric acid", "base"]) is none
+}
+
+test "an exception to a symmetric rule can't tie its tags to the rule's" {
+  rules = RuleSet.new(warehouse_except("acid with base", "sealed", "food"))
+  expect rules.resolve(["acid", "sealed"], ["base", "food"]) is none
+  expect rules.resolve(["acid", "food"], ["base", "sealed"]) is none
 }
 
 test "an exception with an unknown name is refused" {
