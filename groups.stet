@@ -21,6 +21,7 @@ pub fn clashes(book: Rulebook, items: [List<Size>], limit: Size) -> List<Clash> 
   opponents = roster.profiles.map(profile => opponents_of(book, profile, roster, limit))
   var found = List<Clash>()
   for first, profile in roster.profile_of {
+    // The clashes so far are real, and come before any that this pass adds.
     invariant every clash in found {
       is_real(book.rules, items, limit, clash) and clash.first < first
     }

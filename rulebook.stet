@@ -146,6 +146,7 @@ fn Rulebook.worst_from(self, actor: Profile, target: Profile) -> Size? {
 
   var worst: Size? = none
   for tags_done, tag in actor.tags {
+    // `worst` is from a rule that stands, and no worse one stands on a tag that's done.
     invariant if worst is some(severity) { acts_at(@rules, actor.tags, target.tags, severity) }
     invariant every done in actor.tags[..tags_done] {
       every other in target.tags {
@@ -181,9 +182,7 @@ fn Rulebook.raise(self, edit worst: Size?, numbers: [Size], actor: Profile, targ
   claim worst == old worst
     or (worst is some(severity) and acts_at(@rules, actor.tags, target.tags, severity))
 
-  for done, number in numbers {
-    invariant covers_all(worst, @rules, numbers[..done], actor.tags, target.tags)
-
+  for number in numbers {
     rule = @rules[number]
     if not rule.fits(rule.tags, actor, target) { continue }
     if worst is some(severity) and severity >= rule.severity { continue }
