@@ -1,5 +1,5 @@
 import interactions { RuleSet, Tag }
-import ./samples { caution, isolate, separate, symmetric, warehouse_except }
+import ./samples { caution, isolate, one_way, separate, symmetric, warehouse_except }
 
 test "an exception lifts its rule for its own tags only" {
   rules = RuleSet.new(warehouse_except("acid with base", "vinegar", "base"))
@@ -9,10 +9,14 @@ test "an exception lifts its rule for its own tags only" {
   expect rules.resolve(["nitric acid"], ["base"]) == separate(:both)
 }
 
-test "an exception to a symmetric rule can have its tags in either order" {
+test "an exception to a symmetric rule isn't turned round" {
   rules = RuleSet.new(warehouse_except("acid with base", "base", "vinegar"))
-  expect rules.resolve(["vinegar"], ["base"]) is none
-  expect rules.resolve(["base"], ["vinegar"]) is none
+  expect rules.resolve(["vinegar"], ["base"]) == separate(:both)
+  expect rules.resolve(["base"], ["vinegar"]) == separate(:both)
+
+  // As written, it's for an acid that's also a base, beside a base that's also vinegar.
+  expect rules.explain(["acid", "base"], ["vinegar", "base"]).map(reason => reason.lifted_by.size)
+    == [1, 0]
 }
 
 test "an exception leaves the rules that it doesn't name, whether milder or worse" {
@@ -48,16 +52,30 @@ test "an exception covers a tag that inherits it from just one of its parents" {
   expect RuleSet.new(definition).resolve(["blend"], ["base"]) is none
 }
 
-test "an exception to a symmetric rule lifts it for the pair, even if the rule fits both ways" {
+test "an exception to a symmetric rule leaves the way round that it doesn't fit" {
   rules = RuleSet.new(warehouse_except("acid with base", "vinegar", "base"))
   expect rules.resolve(["vinegar", "base"], ["nitric acid"]) == separate(:both)
-  expect rules.resolve(["vinegar", "base"], ["nitric acid", "base"]) is none
+  expect rules.resolve(["vinegar", "base"], ["nitric acid", "base"]) == separate(:both)
 }
 
-test "an exception to a symmetric rule can't tie its tags to the rule's" {
+test "an exception to a symmetric rule ties its tags to the rule's" {
   rules = RuleSet.new(warehouse_except("acid with base", "sealed", "food"))
   expect rules.resolve(["acid", "sealed"], ["base", "food"]) is none
-  expect rules.resolve(["acid", "food"], ["base", "sealed"]) is none
+  expect rules.resolve(["acid", "food"], ["base", "sealed"]) == separate(:both)
+}
+
+test "a symmetric rule between a tag and its ancestor has two ways round" {
+  var definition = warehouse_except("vinegar with acid", "sealed", "food")
+  definition.rules.push(symmetric("vinegar", "acid", "caution"))
+  rules = RuleSet.new(definition)
+  expect rules.resolve(["vinegar", "sealed"], ["acid", "food"]) is none
+  expect rules.resolve(["vinegar", "sealed"], ["vinegar", "food"]) == caution(:both)
+}
+
+test "a one-way rule with one tag on both sides has two ways round" {
+  var definition = warehouse_except("metal on metal", "sealed", "metal")
+  definition.rules.push(one_way("metal", "metal", "caution"))
+  expect RuleSet.new(definition).resolve(["metal", "sealed"], ["metal"]) == caution(:second)
 }
 
 test "an exception with an unknown name is refused" {

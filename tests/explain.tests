@@ -41,10 +41,12 @@ test "a symmetric rule is listed for each way round that its two tags fit" {
 
 test "every exception that lifts a rule is listed, in order, and no other" {
   sealed = Exception { rule: "acid with base", first: "sealed", second: "base" }
-  weak = Exception { rule: "acid with base", first: "base", second: "vinegar" }
+  weak = Exception { rule: "acid with base", first: "vinegar", second: "base" }
+  backwards = Exception { rule: "acid with base", first: "base", second: "vinegar" }
   unmet = Exception { rule: "acid with base", first: "food", second: "base" }
   unrelated = Exception { rule: "acid on metal", first: "sealed", second: "base" }
-  rules = RuleSet.new(Definition { ..warehouse(), exceptions: [sealed, unmet, unrelated, weak] })
+  exceptions: List<Exception> = [sealed, unmet, unrelated, backwards, weak]
+  rules = RuleSet.new(Definition { ..warehouse(), exceptions })
   expect rules.explain(["vinegar", "sealed"], ["base"]).map(reason => reason.lifted_by)
     == [[sealed, weak]]
 }
