@@ -372,3 +372,23 @@ pub proof fn no_hazard_is_played_down(
 
   prove meaning.acts(given, rule, a, b)
 }
+
+// An exception never hides a way round of a rule that it doesn't fit, whatever other tags the items
+// have. Of meaning.stet, this relies only on which tags an item has.
+pub proof fn no_way_round_is_hidden(given: Definition, rule: Rule, a: [Text], b: [Text]) {
+  require given.rules.has(rule) and meaning.meet(given.tags, rule.first, rule.second, a, b)
+  require every exception in given.exceptions {
+    if exception.rule == rule.name {
+      not meaning.meet(given.tags, exception.first, exception.second, a, b)
+        and if rule.direction == :symmetric and rule.first == rule.second {
+          not meaning.meet(given.tags, exception.first, exception.second, b, a)
+        }
+    }
+  }
+
+  claim if RuleSet.new(given) returns rules and rules.resolve(a, b) returns answer {
+    answer is some(found) and given.outcomes[..found.severity + 1].has(rule.outcome)
+  }
+
+  prove meaning.acts(given, rule, a, b)
+}

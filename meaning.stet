@@ -40,28 +40,31 @@ pub spec fn acts_with(given: Definition, outcome: Text, actor: [Text], target: [
   any rule in given.rules { rule.outcome == outcome and acts(given, rule, actor, target) }
 }
 
-// Whether the rule applies with the items in these roles, and no exception lifts it.
+// Under a one-way rule that stands, the item with its first tag acts. Under a symmetric rule that
+// stands either way round, both do.
 pub spec fn acts(given: Definition, rule: Rule, actor: [Text], target: [Text]) -> Bool {
-  meet(given.tags, rule, rule.first, rule.second, actor, target)
-    and every exception in given.exceptions {
-      not lifts(given.tags, exception, rule, actor, target)
-    }
+  stands_this_way(given, rule, actor, target)
+    or (rule.direction == :symmetric and stands_this_way(given, rule, target, actor))
 }
 
-pub spec fn lifts(
-  tags: [Tag],
-  exception: Exception,
-  rule: Rule,
-  actor: [Text],
-  target: [Text],
-) -> Bool {
-  exception.rule == rule.name and meet(tags, rule, exception.first, exception.second, actor, target)
+// Whether a has the rule's first tag and b its second, and no exception lifts that way round.
+pub spec fn stands_this_way(given: Definition, rule: Rule, a: [Text], b: [Text]) -> Bool {
+  meet(given.tags, rule.first, rule.second, a, b)
+    and every exception in given.exceptions { not lifts(given.tags, exception, rule, a, b) }
 }
 
-// Whether a has the first tag and b the second, or the other way round if the rule is symmetric.
-pub spec fn meet(tags: [Tag], rule: Rule, first: Text, second: Text, a: [Text], b: [Text]) -> Bool {
-  (has_tag(tags, a, first) and has_tag(tags, b, second))
-    or (rule.direction == :symmetric and has_tag(tags, b, first) and has_tag(tags, a, second))
+// Whether the exception lifts the way round in which a has the rule's first tag. A symmetric rule
+// with one tag on both sides has only one way round, so there the items can be in either order.
+pub spec fn lifts(tags: [Tag], exception: Exception, rule: Rule, a: [Text], b: [Text]) -> Bool {
+  is_unordered = rule.direction == :symmetric and rule.first == rule.second
+  exception.rule == rule.name
+    and (meet(tags, exception.first, exception.second, a, b)
+      or (is_unordered and meet(tags, exception.first, exception.second, b, a)))
+}
+
+// Whether a has the first tag and b the second.
+pub spec fn meet(tags: [Tag], first: Text, second: Text, a: [Text], b: [Text]) -> Bool {
+  has_tag(tags, a, first) and has_tag(tags, b, second)
 }
 
 // Whether each reason is true of some rule, and each way round that a rule fits has a reason.
@@ -113,21 +116,21 @@ pub spec fn is_backward(rule: Rule, reason: Reason) -> Bool {
     and reason.verdict.actor != :first
 }
 
-// Whether just the exceptions that lift the rule are listed.
+// Whether just the exceptions are listed that lift the way round in which a has the first tag.
 pub spec fn are_lifting(
   given: Definition,
   rule: Rule,
-  actor: [Text],
-  target: [Text],
+  a: [Text],
+  b: [Text],
   listed: [Exception],
 ) -> Bool {
   opaque
 
   (every exception in listed {
-    given.exceptions.has(exception) and lifts(given.tags, exception, rule, actor, target)
+    given.exceptions.has(exception) and lifts(given.tags, exception, rule, a, b)
   })
     and every exception in given.exceptions {
-      if lifts(given.tags, exception, rule, actor, target) { listed.has(exception) }
+      if lifts(given.tags, exception, rule, a, b) { listed.has(exception) }
     }
 }
 

@@ -12,21 +12,25 @@ fn meet(definition: Definition, a: [Text], a_tag: Str, b: [Text], b_tag: Str) ->
     and b.any(tag => is_kind_of(definition, tag, b_tag))
 }
 
-// The exceptions that keep a from acting on b under this rule.
+// The exceptions that lift the way round in which a has the rule's first tag.
 fn lifting(definition: Definition, rule: Rule, a: [Text], b: [Text]) -> List<Exception> {
   definition.exceptions.filter(exception => {
     exception.rule == rule.name
       and (meet(definition, a, exception.first, b, exception.second)
         or (rule.direction == :symmetric
+          and rule.first == rule.second
           and meet(definition, b, exception.first, a, exception.second)))
   })
 }
 
+fn stands_this_way(definition: Definition, rule: Rule, a: [Text], b: [Text]) -> Bool {
+  meet(definition, a, rule.first, b, rule.second) and lifting(definition, rule, a, b).is_empty()
+}
+
 // Whether a acts on b under this rule.
 pub fn acts(definition: Definition, rule: Rule, a: [Text], b: [Text]) -> Bool {
-  applies = meet(definition, a, rule.first, b, rule.second)
-    or (rule.direction == :symmetric and meet(definition, b, rule.first, a, rule.second))
-  applies and lifting(definition, rule, a, b).is_empty()
+  stands_this_way(definition, rule, a, b)
+    or (rule.direction == :symmetric and stands_this_way(definition, rule, b, a))
 }
 
 pub fn resolve(definition: Definition, a: [Text], b: [Text]) -> Verdict? {

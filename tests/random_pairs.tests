@@ -80,6 +80,21 @@ test "a new rule never makes a pair safer, and an exception never makes it worse
   }
 }
 
+test "a rule between two tags is as strict when it's symmetric as when it's one-way" (seed: u64) {
+  World { definition, items } = World(seed)
+  var directed = copy definition
+  for edit rule in directed.rules {
+    if rule.first != rule.second { rule.direction = :one_way }
+  }
+
+  (rules, directed_rules) = (RuleSet.new(definition), RuleSet.new(directed))
+  for a in items {
+    for b in items {
+      expect severity(rules, a, b) == severity(directed_rules, a, b)
+    }
+  }
+}
+
 test "the random worlds have every kind of answer, and exceptions that matter" {
   var answers = Map<Text, Int>()
   for seed in 0..100 {
