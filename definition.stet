@@ -3,8 +3,8 @@
 // A kind of thing. Whatever has this tag also has its parents, their parents, and so on.
 pub data Tag { name: Text, parents: List<Text> = [] }
 
-// Under a symmetric rule the two items act on each other, and the order of its tags doesn't matter.
-// Under a one-way rule, the item with the first tag acts on the item with the second.
+// Under a symmetric rule the two items act on each other. Under a one-way rule, the item with the
+// first tag acts on the item with the second.
 pub type Direction = symmetric | one_way
 
 // What happens when an item with the first tag meets an item with the second.
@@ -16,9 +16,9 @@ pub data Rule {
   direction: Direction = :symmetric,
 }
 
-// Lifts the named rule where an item with the first tag meets an item with the second. Any tags
-// will do, and not only kinds of the rule's. They're read in that rule's direction, so for a
-// one-way rule the first is the actor's.
+// Lifts the named rule where the item with the rule's first tag has this first tag, and the other
+// has this second one. So the order matters, unless the rule is symmetric and has one tag on both
+// sides. Any tags will do, and not only kinds of the rule's.
 pub data Exception { rule: Text, first: Text, second: Text }
 
 pub data Definition {

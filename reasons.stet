@@ -14,7 +14,7 @@ pub data Reason {
   second_as: Text,
   // What this rule would give if there were no others, and no exceptions.
   verdict: Verdict,
-  // The rule stands if this is empty.
+  // The exceptions that lift this way round. The rule stands if this is empty.
   lifted_by: List<Exception>,
 }
 
@@ -62,7 +62,7 @@ pub fn between(
     }
 
     // A symmetric rule with one tag on both sides would only say the same again.
-    if rule.direction == :symmetric and rule.tags.first == rule.tags.second { continue }
+    if rule.is_unordered() { continue }
     if second.has(rule.tags.first) and first.has(rule.tags.second) {
       found.push(swapped(reason(rules, number, words, second, first, proof_only(asked.swapped()))))
     }
@@ -110,7 +110,7 @@ fn reason(
     second_as: words.tags.name(rule.tags.second),
     verdict: verdict.of(Ruling { severity: rule.severity, actor: acting }, words.outcomes),
     lifted_by: rule.exceptions
-      .filter(pair => rule.fits(pair, actor, target))
+      .filter(pair => rule.is_lifted_by(pair, actor, target))
       .map(pair => Exception {
         rule: name,
         first: words.tags.name(pair.first),

@@ -20,6 +20,9 @@ fn TagPair.swapped(self) -> TagPair { TagPair { first: @second, second: @first }
 
 pub data Rule { tags: TagPair, direction: Direction, severity: Size, exceptions: List<TagPair> }
 
+// Whether the rule has only one way round, since nothing tells its two sides apart.
+pub fn Rule.is_unordered(self) -> Bool { @direction == :symmetric and @tags.first == @tags.second }
+
 // Which of the two items acts on the other, in the order that the caller gave them.
 pub type Actor = first | second | both
 
@@ -184,29 +187,41 @@ fn Rulebook.raise(self, edit worst: Size?, numbers: [Size], actor: Profile, targ
 
   for number in numbers {
     rule = @rules[number]
-    if not rule.fits(rule.tags, actor, target) { continue }
+    if not rule.fits(actor, target) { continue }
     if worst is some(severity) and severity >= rule.severity { continue }
-    if not @is_lifted(number, actor, target) { worst = rule.severity }
+    if @acts(number, actor, target) { worst = rule.severity }
   }
 }
 
-// Whether an exception lifts this rule. A few are tried in turn, and many are looked up.
-fn Rulebook.is_lifted(self, number: Size, actor: Profile, target: Profile) -> Bool {
+// Whether the actor acts on the target under this rule. Each way round is judged by itself.
+fn Rulebook.acts(self, number: Size, actor: Profile, target: Profile) -> Bool {
   proved require number < @rules.size
   claim never panics
-  claim result == any pair in @rules[number].exceptions {
-    have_tags(pair, @rules[number].direction, actor.tags, target.tags)
-  }
+  claim result == stands(@rules[number], actor.tags, target.tags)
 
   rule = @rules[number]
-  pair_count: i128 = actor.tags.size * target.tags.size
+  if rule.tags.fits(actor, target) and not @is_lifted(number, actor, target) { return true }
+  if rule.direction == :one_way or rule.is_unordered() { return false }
+  rule.tags.fits(target, actor) and not @is_lifted(number, target, actor)
+}
+
+// Whether an exception lifts the way round in which a has this rule's first tag. A few are tried in
+// turn, and many are looked up.
+fn Rulebook.is_lifted(self, number: Size, a: Profile, b: Profile) -> Bool {
+  proved require number < @rules.size
+  claim never panics
+  claim result
+    == any pair in @rules[number].exceptions { lifts(pair, @rules[number], a.tags, b.tags) }
+
+  rule = @rules[number]
+  pair_count: i128 = a.tags.size * b.tags.size
   if rule.exceptions.size <= lookup_cost * pair_count {
-    return rule.exceptions.any(pair => rule.fits(pair, actor, target))
+    return rule.exceptions.any(pair => rule.is_lifted_by(pair, a, b))
   }
 
   exceptions = @exception_sets[number]
-  has_any_pair(exceptions, actor.tags, target.tags)
-    or (rule.direction == :symmetric and has_any_pair(exceptions, target.tags, actor.tags))
+  has_any_pair(exceptions, a.tags, b.tags)
+    or (rule.is_unordered() and has_any_pair(exceptions, b.tags, a.tags))
 }
 
 fn has_any_pair(pairs: Set<TagPair>, firsts: [Size], seconds: [Size]) -> Bool {
@@ -215,12 +230,22 @@ fn has_any_pair(pairs: Set<TagPair>, firsts: [Size], seconds: [Size]) -> Bool {
   firsts.any(first => seconds.any(second => pairs.has(TagPair { first, second })))
 }
 
-// Whether the two items have this pair of tags, read in this rule's direction.
-pub fn Rule.fits(self, pair: TagPair, actor: Profile, target: Profile) -> Bool {
-  claim result == have_tags(pair, @direction, actor.tags, target.tags)
+// Whether the exception lifts the way round in which a has this rule's first tag.
+pub fn Rule.is_lifted_by(self, exception: TagPair, a: Profile, b: Profile) -> Bool {
+  claim result == lifts(exception, self, a.tags, b.tags)
 
-  if actor.has(pair.first) and target.has(pair.second) { return true }
-  @direction == :symmetric and actor.has(pair.second) and target.has(pair.first)
+  exception.fits(a, b) or (@is_unordered() and exception.fits(b, a))
+}
+
+// Whether the actor would act on the target if this rule had no exceptions.
+fn Rule.fits(self, actor: Profile, target: Profile) -> Bool {
+  @tags.fits(actor, target) or (@direction == :symmetric and @tags.swapped().fits(actor, target))
+}
+
+fn TagPair.fits(self, a: Profile, b: Profile) -> Bool {
+  claim result == have_tags(self, a.tags, b.tags)
+
+  a.has(@first) and b.has(@second)
 }
 
 // The claims above are written in these terms, which are never compiled. They take each item as the
@@ -247,20 +272,24 @@ pub spec fn is_right_ruling(rules: [Rule], a: [Size], b: [Size], ruling: Ruling?
   }
 }
 
-// Whether the actor acts on the target under this rule: it applies, and none of its exceptions
-// does.
+// Whether the actor acts on the target under this rule. For a symmetric one, either way round will
+// do.
 pub spec fn stands(rule: Rule, actor: [Size], target: [Size]) -> Bool {
-  have_tags(rule.tags, rule.direction, actor, target)
-    and every pair in rule.exceptions { not have_tags(pair, rule.direction, actor, target) }
+  stands_this_way(rule, actor, target)
+    or (rule.direction == :symmetric and stands_this_way(rule, target, actor))
 }
 
-pub spec fn have_tags(pair: TagPair, direction: Direction, a: [Size], b: [Size]) -> Bool {
-  in_order = a.has(pair.first) and b.has(pair.second)
-  reversed = b.has(pair.first) and a.has(pair.second)
-  match direction {
-    :one_way => in_order
-    :symmetric => in_order or reversed
-  }
+pub spec fn stands_this_way(rule: Rule, a: [Size], b: [Size]) -> Bool {
+  have_tags(rule.tags, a, b) and every pair in rule.exceptions { not lifts(pair, rule, a, b) }
+}
+
+pub spec fn lifts(exception: TagPair, rule: Rule, a: [Size], b: [Size]) -> Bool {
+  is_unordered = rule.direction == :symmetric and rule.tags.first == rule.tags.second
+  have_tags(exception, a, b) or (is_unordered and have_tags(exception, b, a))
+}
+
+pub spec fn have_tags(pair: TagPair, a: [Size], b: [Size]) -> Bool {
+  a.has(pair.first) and b.has(pair.second)
 }
 
 pub spec fn acts_at(rules: [Rule], actor: [Size], target: [Size], severity: Int) -> Bool {

@@ -11,6 +11,7 @@ pub spec fn stand_for(
   y: [Size],
 ) -> Bool {
   meaning.are_distinct(given.outcomes)
+    and meaning.are_distinct(given.tags.map(tag => tag.name))
     and are_rules_of(given, given.exceptions, rules)
     and are_tags_of(given, rules, a, x)
     and are_tags_of(given, rules, b, y)
@@ -47,8 +48,7 @@ pub proof fn same_exceptions_lift(
 
   claim is_rule_of(given, given.exceptions, named, rules[number])
   claim every i, pair in rules[number].exceptions {
-    rulebook.have_tags(pair, named.direction, x, y)
-      == meaning.lifts(given.tags, own[i], named, a, b)
+    rulebook.lifts(pair, rules[number], x, y) == meaning.lifts(given.tags, own[i], named, a, b)
   }
 }
 
@@ -65,6 +65,7 @@ proof fn same_rule_stands(
   claim rulebook.stands(rules[number], x, y) == meaning.acts(given, given.rules[number], a, b)
 
   same_exceptions_lift(given, rules, a, x, b, y, number)
+  same_exceptions_lift(given, rules, b, y, a, x, number)
 }
 
 pub proof fn same_verdict(
