@@ -20,10 +20,11 @@ fn is_within(factor: Int, usual: Duration, found: Duration, what: Str) -> Bool {
   is_quick
 }
 
-// Each plugin has a tag of its own, under one that they all share.
+// Each plugin has a tag of its own, under two that they all share.
 fn plugins(count: Size) -> Definition {
   var tags = List.filled_by(count, i => Tag { name: "plugin {i}", parents: ["plugin"] })
-  tags.insert(0, Tag { name: "plugin" })
+  tags.insert(0, Tag { name: "plugin", parents: ["software"] })
+  tags.insert(0, Tag { name: "software" })
   Definition { outcomes: ["warn", "refuse"], tags, rules: [] }
 }
 
@@ -59,15 +60,29 @@ fn is_large_matrix_quick() -> Bool {
 type Padding = rules | exceptions
 type BroadSide = first | second | neither
 
+// The rule that fits every pair. Exceptions lift each of these kinds in its own way.
+table Kind  | direction: Direction | second: Str {
+  one_way   | :one_way             | "plugin"
+  unordered | :symmetric           | "plugin"
+  two_ways  | :symmetric           | "software"
+}
+
 type Call = resolve | matrix | clashes | joinable_groups
 
 const installed_count = 100
 const most_padding = 10_000
 
 // One rule fits every pair. The padding fits none, since it names plugins that aren't installed.
-fn padded(padding: Padding, side: BroadSide, direction: Direction, count: Size) -> RuleSet {
+fn padded(padding: Padding, side: BroadSide, kind: Kind, count: Size) -> RuleSet {
   var definition = plugins(installed_count + most_padding)
-  untried = Rule { name: "untried", first: "plugin", second: "plugin", outcome: "warn", direction }
+  untried = Rule {
+    name: "untried",
+    first: "plugin",
+    second: kind.second,
+    outcome: "warn",
+    direction: kind.direction,
+  }
+
   definition.rules.push(untried)
 
   // Without a rule each, matrix and clashes would treat the installed plugins as one.
@@ -105,11 +120,11 @@ fn call_time(rules: RuleSet, call: Call) -> Duration {
 }
 
 // A call that looks through the padding takes about a hundred times as long with all of it.
-fn is_padding_free(padding: Padding, side: BroadSide, direction: Direction) -> Bool {
-  light = padded(padding, side, direction, most_padding / 100)
-  heavy = padded(padding, side, direction, most_padding)
+fn is_padding_free(padding: Padding, side: BroadSide, kind: Kind) -> Bool {
+  light = padded(padding, side, kind, most_padding / 100)
+  heavy = padded(padding, side, kind, most_padding)
   answers = Call.all.map(call => {
-    what = "{call.name}, {direction.name} {padding.name}, broad side {side.name}"
+    what = "{call.name}, {kind.name} {padding.name}, broad side {side.name}"
     is_within(10, call_time(light, call), call_time(heavy, call), what)
   })
 
@@ -120,7 +135,7 @@ fn main() -> u8 {
   var answers: List<Bool> = [is_large_matrix_quick()]
   for padding in Padding.all {
     for side in BroadSide.all {
-      for direction in Direction.all { answers.push(is_padding_free(padding, side, direction)) }
+      for kind in Kind.all { answers.push(is_padding_free(padding, side, kind)) }
     }
   }
 
