@@ -47,7 +47,7 @@ demo/main.stet is a longer example. Build it with `stet build demo/main.stet -o 
 |-|-|
 | `RuleSet.new(definition)` | A checked rule set. It refuses an unknown or repeated name, and a tag that's its own ancestor. |
 | `rules.resolve(a, b)` | The pair's `Verdict`, or none if no rule stands. It has the `outcome`, its `severity` (0 is the mildest), and the `actor`: `:first`, `:second` or `:both`. |
-| `rules.explain(a, b)` | Each rule that applies, most severe first, with the tag that each item stands for and any exceptions that lift it. |
+| `rules.explain(a, b)` | Each rule that applies, most severe first, with the tag that each item stands for and any exceptions that lift it that way round. |
 | `rules.clashes(group, at_least)` | Each pair of positions whose outcome is `at_least` or worse, with its verdict, in order. |
 | `rules.joinable_groups(newcomer, groups, at_least)` | The positions of the groups where the newcomer would clash with nobody. It doesn't look for clashes that a group already has. |
 | `rules.matrix(items)` | A `Matrix`, in which items that get the same verdict with every item in the list share a class. |
@@ -59,8 +59,24 @@ Each call that takes names fails with a `Problem` if one isn't in the definition
 ## How a pair is decided
 1. An item has its own tags and all their ancestors. A tag can have several parents.
 2. A rule applies if one item has its first tag and the other has its second. Under a symmetric rule (the default) both items act. Under a one-way rule, the one with the first tag does.
-3. An exception lifts the one rule that it names, if the items have its two tags. For a one-way rule, its first tag is the actor's, and only that direction is lifted. For a symmetric rule the order doesn't matter, and the rule is lifted for the pair. An exception covers the whole item, so list a kit of several substances as several items.
-4. The most severe rule that's left wins. If several tie, an item acts if it does under any of them. Order never matters, and a narrower rule doesn't beat a broader one: to be milder in one case, add an exception and a milder rule.
+3. An exception lifts the one rule that it names, and only the way round that it fits. Its first tag goes with the item that has the rule's first tag, and its second with the item that has the rule's second.
+4. If a rule fits a pair both ways round, each way is judged by itself, and the rule stands if either is left. Under a symmetric rule that stands, both items still act.
+5. The most severe rule that's left wins. If several tie, an item acts if it does under any of them. It doesn't matter which rule is listed first, and a narrower rule doesn't beat a broader one: to be milder in one case, add an exception and a milder rule.
+
+## Writing an exception
+**The order of its tags matters,** even for a symmetric rule. Write them in the rule's order. An exception that's written backwards is accepted, and isn't turned round. Say that "heat" has `first: "acid", second: "base"`, and that vinegar and nitric are acids:
+
+| Exception (first, second) | Items, in either order | Verdict |
+|-|-|-|
+| vinegar, base | [vinegar] with [base] | none |
+| base, vinegar | [vinegar] with [base] | separate, since the exception is backwards |
+| vinegar, base | [vinegar, base] with [nitric, base] | separate, since the nitric acid meets a base too |
+| sealed, food | [acid, sealed] with [base, food] | none |
+| sealed, food | [acid, food] with [base, sealed] | separate, since it isn't the acid that's sealed |
+
+A symmetric rule with the very same tag on both sides, such as plugin with plugin, has only one way round. Its exceptions lift it in either order.
+
+**An exception covers the whole item.** Tags can't tell whether [vinegar, nitric] is two substances or one that's described twice. So the exception for vinegar with base lets that item stand beside [base], and does the same for a tag that has both vinegar and nitric as parents. List a kit of several substances as several items.
 
 ## Speed
 With 50,000 tags, 2,000 rules and 2,000 exceptions, `resolve` takes about 3 µs and a matrix lookup about 70 ns. A matrix of 100,000 items in 2,000 classes takes about a second to make, and keeps four bytes for each pair of classes. While it's being made, it needs about eight for each pair of a class and a different item. The time for `matrix` and `clashes` grows with the square of the number of different items, where only the tags that rules and exceptions mention count as a difference.
@@ -72,8 +88,9 @@ The proofs reach from the definition and the items as you wrote them, by name, t
 - `RuleSet.new` accepts a definition just when no name is declared twice or used without being declared, and no tag is its own ancestor. The other calls that take names fail just when one is unknown.
 - An item counts as having its own tags and all their ancestors, and no others.
 - `resolve` gives the outcome of the most severe rule that applies and isn't lifted, or none if there's no such rule. Its actors are just the items that act at that severity.
+- An exception never hides a way round that it doesn't fit: the pair still gets that rule's outcome, or a worse one.
 - Swapping the two items swaps their roles in the verdict and changes nothing else in it.
-- `explain` lists each way round that a rule fits, once and most severe first, with just the exceptions that lift it. It lists nothing else.
+- `explain` lists each way round that a rule fits, once and most severe first, with just the exceptions that lift that way. It lists nothing else.
 - `matrix.between` gives the same verdict as `resolve` for every pair, and `between_classes` agrees with it.
 - Two items share a class just when they get the same verdict with every item in the list. Classes are numbered in the order of their first items, and `members` lists just each class's items, in order.
 - `clashes` lists every pair at or above the limit, once and in order, with the verdict that `resolve` gives, and no other pair.
