@@ -31,6 +31,7 @@ pub fn clashes(book: Rulebook, items: [List<Size>], limit: Size) -> List<Clash> 
     invariant is_in_order(found)
 
     for done, Opponent { at: second, ruling } in opponents[profile] {
+      // The clashes so far are real, and come before any with this opponent or a later one.
       invariant every clash in found { is_real(book.rules, items, limit, clash) }
       invariant every clash in found {
         clash.first < first
