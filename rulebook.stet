@@ -239,6 +239,10 @@ pub fn Rule.is_lifted_by(self, exception: TagPair, a: Profile, b: Profile) -> Bo
 
 // Whether the actor would act on the target if this rule had no exceptions.
 fn Rule.fits(self, actor: Profile, target: Profile) -> Bool {
+  claim result
+    == (have_tags(@tags, actor.tags, target.tags)
+      or (@direction == :symmetric and have_tags(@tags, target.tags, actor.tags)))
+
   @tags.fits(actor, target) or (@direction == :symmetric and @tags.swapped().fits(actor, target))
 }
 
