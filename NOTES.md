@@ -14,6 +14,9 @@ None.
 8. A valid definition is accepted, and every question about its names gets an answer.
 9. An exception never hides a way round of a rule that it doesn't fit. A symmetric rule with the very same tag on both sides has only one way round.
 10. An exception covers the whole item, whichever of its tags or their parents bring it under the rule.
+11. A plan adds no clash to any group, and puts no more in a group than it has room for.
+12. Each delivered item is placed once or left over, and is left over only if no group of the finished plan, and no new one that's still allowed, could take it.
+13. Each member that's named as in the way is in that group, and has that verdict with the item.
 
 ## Other rules
 - A tag may be declared before or after its parents, and repeating one on an item changes nothing.
@@ -23,3 +26,4 @@ None.
 - Classes are numbered from 0, in the order of their first items.
 - `explain` lists a rule once for each way round that its tags fit, except that a symmetric rule with one tag on both sides is listed once.
 - Equally severe reasons are in the rules' order. If a rule fits both ways, the way in which the first item has its first tag comes first, so swapping the items also swaps those two reasons.
+- If `place` is given several unknown names, it blames the outcome first, then the delivery's, and then the existing groups'.
