@@ -92,7 +92,7 @@ pub fn can_join(book: Rulebook, newcomer: Profile, members: [List<Size>], limit:
 }
 
 // Returns the pair's ruling, if it's severe enough to keep them apart.
-fn clash_between(book: Rulebook, a: Profile, b: Profile, limit: Size) -> Ruling? {
+pub fn clash_between(book: Rulebook, a: Profile, b: Profile, limit: Size) -> Ruling? {
   proved require book.knows(a.tags) and book.knows(b.tags)
   claim never panics
   claim (result is not none) == must_part(book.rules, a.tags, b.tags, limit)

@@ -12,10 +12,13 @@ import ./classes { Classes }
 import ./definition
 import ./groups
 import ./hierarchy { Hierarchy, has_own_tag, has_parent_too }
+import ./kinds { Kinds }
 import ./matrix
 import ./meaning
 import ./names { Names }
 import ./numbering
+import ./placing
+import ./plans
 import ./reasons
 import ./rulebook { Profile, Rulebook, is_right_ruling }
 import ./verdict { ruling_in }
@@ -31,6 +34,12 @@ pub type Verdict = verdict.Verdict
 pub type Actor = rulebook.Actor
 pub type Reason = reasons.Reason
 pub type Matrix = matrix.Matrix
+pub type Amount = plans.Amount
+pub type DeliveredItem = plans.DeliveredItem
+pub type Group = plans.Group
+pub type NewGroups = plans.NewGroups
+pub type Plan = plans.Plan
+pub type Placement = plans.Placement
 
 // Two items that have to be kept apart, by their positions in the group. `first` is the lower.
 pub data Clash { first: Size, second: Size, verdict: Verdict }
@@ -296,6 +305,31 @@ pub fn RuleSet.joinable_groups(
   }
 
   found
+}
+
+// Plans a whole delivery. The items that clash with the most others go first, and each takes the
+// first group where it has room and clashes with nobody, or else opens a new one, or else is left
+// over. A cleverer plan may need fewer groups, or leave less over.
+pub fn RuleSet.place(
+  self,
+  delivery: [DeliveredItem],
+  existing: [Group],
+  new_groups: NewGroups,
+  at_least: Str,
+) -> Plan fails Problem {
+  limit = @outcomes.number(at_least)
+  items = delivery.map(item => @tags_of(item.tags))
+  members = existing.map(group => @tags_of_each(group.members))
+  kinds = Kinds.new(@book, items, members, limit)
+  layout = placing.lay_out(kinds, delivery, existing, new_groups)
+  Plan {
+    placements: layout.group_of.map(found => if found is some(group) {
+      Placement.in_group(group)
+    } else {
+      Placement.left_over
+    }),
+    rooms_left: layout.rooms,
+  }
 }
 
 fn RuleSet.profile_of(self, item: [Text]) -> Profile fails Problem { Profile.of(@tags_of(item)) }

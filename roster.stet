@@ -12,18 +12,37 @@ pub fn Roster.of(items: [List<Size>]) -> Roster {
   claim every profile in result.profiles { items.has(profile.tags) }
   claim every i in 0..items.size { result.tags(i) == items[i] }
 
-  var distinct = Set<List<Size>>(), profile_of = List<Size>()
-  for at, tags in items {
-    invariant profile_of.size == at and is_numbered_in_order(profile_of, distinct.size)
-    invariant every i in 0..at {
-      profile_of[i] < distinct.size and distinct.keys()[profile_of[i]] == items[i]
-    }
+  var distinct = Set<List<Size>>()
+  profile_of = number_each(edit distinct, items)
+  Roster { profiles: distinct.keys().map(tags => Profile.of(tags)), profile_of }
+}
 
-    distinct.add(tags)
-    profile_of.push(distinct.position(tags) else panic("it was just added"))
+// Returns each item's position in `distinct`, and adds those that it doesn't have yet.
+pub fn number_each(edit distinct: Set<List<Size>>, items: [List<Size>]) -> List<Size> {
+  claim never panics
+  claim are_positions_in(distinct.keys(), items, result)
+  claim distinct.size >= old distinct.size
+  claim every at, tags in distinct.keys() {
+    if at < old distinct.size { tags == (old distinct).keys()[at] } else { items.has(tags) }
   }
 
-  Roster { profiles: distinct.keys().map(tags => Profile.of(tags)), profile_of }
+  claim if old distinct.size == 0 { is_numbered_in_order(result, distinct.size) }
+
+  var numbers = List<Size>()
+  for at, tags in items {
+    invariant are_positions_in(distinct.keys(), items[..at], numbers)
+    invariant if old distinct.size == 0 { is_numbered_in_order(numbers, distinct.size) }
+
+    distinct.add(tags)
+    numbers.push(distinct.position(tags) else panic("it was just added"))
+  }
+
+  numbers
+}
+
+pub spec fn are_positions_in(distinct: [List<Size>], items: [List<Size>], numbers: [Size]) -> Bool {
+  numbers.size == items.size
+    and every i, number in numbers { number < distinct.size and distinct[number] == items[i] }
 }
 
 pub spec fn Roster.tags(self, item: Int) -> [Size] {

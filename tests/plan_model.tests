@@ -1,0 +1,59 @@
+// A slow, plain reading of how a delivery is placed. It calls none of the package's code.
+import interactions { Definition, DeliveredItem, Group, NewGroups, Placement, Plan, Verdict }
+import ./model
+
+pub fn place(
+  definition: Definition,
+  delivery: [DeliveredItem],
+  existing: [Group],
+  new_groups: NewGroups,
+  limit: Size,
+) -> Plan {
+  var groups = copy existing, opened = 0
+  var placements = List.filled(delivery.size, Placement.left_over)
+  for at in placing_order(definition, delivery, limit) {
+    DeliveredItem { tags, size } = delivery[at]
+    found = groups.find_where(group => {
+      group.room >= size
+        and group.members.all(member => clash(definition, tags, member, limit) is none)
+    })
+
+    if found is some(number) {
+      placements[at] = :in_group(number)
+      groups[number].members.push(tags)
+      groups[number].room -= size
+    } else if opened < new_groups.at_most and size <= new_groups.room {
+      placements[at] = :in_group(groups.size)
+      groups.push(Group { members: [tags], room: new_groups.room - size })
+      opened += 1
+    }
+  }
+
+  Plan { placements, rooms_left: groups.map(group => group.room) }
+}
+
+fn placing_order(definition: Definition, delivery: [DeliveredItem], limit: Size) -> List<Int> {
+  var counts = List.filled(delivery.size, 0), order = List<Int>()
+  for at, item in delivery {
+    for other_at, other in delivery {
+      if other_at != at and clash(definition, item.tags, other.tags, limit) is not none {
+        counts[at] += 1
+      }
+    }
+
+    // An item only goes ahead of an earlier one that's less awkward.
+    beaten = order.find_where(earlier => {
+      counts[earlier] < counts[at]
+        or (counts[earlier] == counts[at] and delivery[earlier].size < item.size)
+    })
+
+    order.insert(beaten else order.size, at)
+  }
+
+  order
+}
+
+fn clash(definition: Definition, a: [Text], b: [Text], limit: Size) -> Verdict? {
+  verdict = try model.resolve(definition, a, b)
+  if verdict.severity >= limit { verdict } else { none }
+}
