@@ -17,6 +17,7 @@ import ./matrix
 import ./meaning
 import ./names { Names }
 import ./numbering
+import ./obstacles
 import ./placing
 import ./plans
 import ./reasons
@@ -40,6 +41,8 @@ pub type Group = plans.Group
 pub type NewGroups = plans.NewGroups
 pub type Plan = plans.Plan
 pub type Placement = plans.Placement
+pub type Obstacle = plans.Obstacle
+pub type Member = plans.Member
 
 // Two items that have to be kept apart, by their positions in the group. `first` is the lower.
 pub data Clash { first: Size, second: Size, verdict: Verdict }
@@ -323,11 +326,7 @@ pub fn RuleSet.place(
   kinds = Kinds.new(@book, items, members, limit)
   layout = placing.lay_out(kinds, delivery, existing, new_groups)
   Plan {
-    placements: layout.group_of.map(found => if found is some(group) {
-      Placement.in_group(group)
-    } else {
-      Placement.left_over
-    }),
+    placements: obstacles.placements(kinds, delivery, layout, @outcomes),
     rooms_left: layout.rooms,
   }
 }

@@ -2,6 +2,7 @@
 // Items are of one kind if they have the same tags, so the rules are asked once for each pair of
 // kinds, however many items there are.
 import ./groups { clash_between }
+import ./plans { Member }
 import ./roster { number_each }
 import ./rulebook { Profile, Rulebook, Ruling }
 
@@ -38,3 +39,10 @@ pub fn Kinds.delivered_count(self) -> Size { @clashes.size }
 
 // Returns the ruling for a delivered kind with any other, if they clash.
 pub fn Kinds.clash(self, kind: Size, other: Size) -> Ruling? { @clashes[kind][other] }
+
+pub fn Kinds.of_member(self, group: Size, member: Member) -> Size {
+  match member {
+    :existing(at) => @existing[group][at]
+    :delivered(at) => @delivered[at]
+  }
+}

@@ -1,7 +1,7 @@
 import interactions {
-  Amount, Definition, DeliveredItem, Exception, Group, NewGroups, Plan, RuleSet, Tag,
+  Amount, Definition, DeliveredItem, Exception, Group, NewGroups, Obstacle, Plan, RuleSet, Tag,
 }
-import ./samples { one_way, symmetric }
+import ./samples { caution, one_way, separate, symmetric }
 
 fn stockroom() -> RuleSet {
   RuleSet.new(Definition {
@@ -55,14 +55,16 @@ test "larger items go first, an exact fit is allowed, and one that fits nowhere 
   delivery = [item("food", 2), item("food", 7), item("food", 4), item("food", 4), item("food", 0)]
   plan =
     stockroom().place(delivery, [shelf(["food"], 6)], NewGroups { at_most: 2, room: 5 }, "caution")
-  expect plan.placements == [:in_group(0), :left_over, :in_group(0), :in_group(1), :in_group(0)]
+  expect plan.placements == [:in_group(0), :left_over([]), :in_group(0), :in_group(1), :in_group(0)]
   expect plan.rooms_left == [0, 1]
 }
 
-test "an item is kept out by a clash, or by a lack of room" {
+test "each group that has room for a left-over item names its worst clash" {
   shelves = [shelf(["metal", "base", "base"], 5), shelf(["food"], 0), shelf(["metal"], 1)]
   plan = stockroom().place([item("nitric", 1)], shelves, no_new_groups, "caution")
-  expect plan.placements == [:left_over]
+  base = Obstacle { group: 0, member: :existing(1), verdict: separate(:both) }
+  metal = Obstacle { group: 2, member: :existing(0), verdict: caution(:first) }
+  expect plan.placements == [:left_over([base, metal])]
   expect plan.rooms_left == [5, 0, 1]
 }
 
@@ -70,15 +72,21 @@ test "an item of size zero still clashes" {
   delivery = [item("magnet", 1), item("magnet", 1), item("magnet", 0)]
   plan = stockroom()
     .place(delivery, [shelf(["magnet"], 5)], NewGroups { at_most: 2, room: 5 }, "separate")
-  expect plan.placements == [:in_group(1), :in_group(2), :left_over]
+  magnets: List<Obstacle> = [
+    Obstacle { group: 0, member: :existing(0), verdict: separate(:both) },
+    Obstacle { group: 1, member: :delivered(0), verdict: separate(:both) },
+    Obstacle { group: 2, member: :delivered(1), verdict: separate(:both) },
+  ]
+  expect plan.placements == [:in_group(1), :in_group(2), :left_over(magnets)]
   expect plan.rooms_left == [5, 4, 4]
 }
 
-test "the others are still placed after one is left over" {
+test "the others are still placed after one is left over, and can then be in its way" {
   delivery = [item("nitric", 3), item("base", 3), item("base", 2), item("metal", 1)]
   shelves = [shelf(["metal"], 3), shelf(["metal"], 9)]
   plan = stockroom().place(delivery, shelves, no_new_groups, "caution")
-  expect plan.placements == [:left_over, :in_group(0), :in_group(1), :in_group(1)]
+  base = Obstacle { group: 1, member: :delivered(2), verdict: separate(:both) }
+  expect plan.placements == [:left_over([base]), :in_group(0), :in_group(1), :in_group(1)]
   expect plan.rooms_left == [0, 6]
 }
 
@@ -135,4 +143,26 @@ test "sizes, rooms and the count of new groups can be as large as any Int" {
     .place(delivery, [shelf([], most)], NewGroups { at_most: most, room: most }, "caution")
   expect plan.placements == [:in_group(2), :in_group(0), :in_group(1)]
   expect plan.rooms_left == [0, 0, most - 1]
+}
+
+test "in a tie, an existing member is named before a delivered one, and then the lower position" {
+  // The later metal is placed first, and the acids last.
+  delivery = [item("metal", 2), item("metal", 3), item("nitric", 1), item("nitric", 1)]
+  shared =
+    stockroom().place(delivery, [shelf(["food", "food", "metal"], 9)], no_new_groups, "caution")
+  expect shared.placements[2]
+    == :left_over([Obstacle { group: 0, member: :existing(2), verdict: caution(:first) }])
+
+  alone = stockroom().place(delivery, [shelf([], 9)], no_new_groups, "caution")
+  expect alone.placements[2]
+    == :left_over([Obstacle { group: 0, member: :delivered(0), verdict: caution(:first) }])
+}
+
+test "left-over items of one kind each list the groups that have room for their own size" {
+  delivery = [item("metal", 2), item("metal", 1), item("metal", 3)]
+  plan = stockroom()
+    .place(delivery, [shelf(["nitric"], 1), shelf(["nitric"], 2)], no_new_groups, "caution")
+  small = Obstacle { group: 0, member: :existing(0), verdict: caution(:second) }
+  large = Obstacle { ..small, group: 1 }
+  expect plan.placements == [:left_over([large]), :left_over([small, large]), :left_over([])]
 }

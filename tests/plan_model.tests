@@ -1,5 +1,7 @@
 // A slow, plain reading of how a delivery is placed. It calls none of the package's code.
-import interactions { Definition, DeliveredItem, Group, NewGroups, Placement, Plan, Verdict }
+import interactions {
+  Definition, DeliveredItem, Group, Member, NewGroups, Obstacle, Placement, Plan, Verdict,
+}
 import ./model
 
 pub fn place(
@@ -10,7 +12,7 @@ pub fn place(
   limit: Size,
 ) -> Plan {
   var groups = copy existing, opened = 0
-  var placements = List.filled(delivery.size, Placement.left_over)
+  var placements = List.filled(delivery.size, Placement.left_over([]))
   for at in placing_order(definition, delivery, limit) {
     DeliveredItem { tags, size } = delivery[at]
     found = groups.find_where(group => {
@@ -29,7 +31,54 @@ pub fn place(
     }
   }
 
+  for at, item in delivery {
+    if placements[at] is :in_group(_) { continue }
+    var obstacles = List<Obstacle>()
+    for group in 0..groups.size {
+      if groups[group].room < item.size { continue }
+      members = members_of(group, delivery, existing, placements)
+      obstacles.push(worst_among(definition, item.tags, group, members))
+    }
+
+    placements[at] = :left_over(obstacles)
+  }
+
   Plan { placements, rooms_left: groups.map(group => group.room) }
+}
+
+// Returns the group's existing members and then its delivered ones, each with its tags.
+fn members_of(
+  group: Size,
+  delivery: [DeliveredItem],
+  existing: [Group],
+  placements: [Placement],
+) -> List<(Member, List<Text>)> {
+  var members = List<(Member, List<Text>)>()
+  if group < existing.size {
+    for at, tags in existing[group].members { members.push((:existing(at), tags)) }
+  }
+
+  for at, item in delivery {
+    if placements[at] == :in_group(group) { members.push((:delivered(at), item.tags)) }
+  }
+
+  members
+}
+
+fn worst_among(
+  definition: Definition,
+  item: [Text],
+  group: Size,
+  members: [(Member, List<Text>)],
+) -> Obstacle {
+  for outcome in reverse definition.outcomes {
+    for (member, tags) in members {
+      verdict = model.resolve(definition, item, tags) else continue
+      if verdict.outcome == outcome { return Obstacle { group, member, verdict } }
+    }
+  }
+
+  panic("group {group} could have taken the item")
 }
 
 fn placing_order(definition: Definition, delivery: [DeliveredItem], limit: Size) -> List<Int> {
