@@ -3,15 +3,27 @@
 
 must only panic explicitly
 
-import interactions { Definition, Rule, RuleSet, Tag }
+import interactions { Amount, Definition, DeliveredItem, Group, NewGroups, Rule, RuleSet, Tag }
 
-pub fn make_every_call(definition: Definition, a: [Text], b: [Text], at_least: Str) {
+pub fn make_every_call(
+  definition: Definition,
+  a: [Text],
+  b: [Text],
+  at_least: Str,
+  amount: Amount,
+) {
   rules = RuleSet.new(definition)
   items: List<List<Text>> = [a, b]
   _ = rules.resolve(a, b).map(verdict => verdict.swapped())
   _ = rules.explain(a, b)
   _ = rules.clashes(items, at_least)
   _ = rules.joinable_groups(a, [items], at_least)
+  _ = rules.place(
+    [DeliveredItem { tags: a, size: amount }],
+    [Group { members: items, room: amount }],
+    NewGroups { at_most: amount, room: amount },
+    at_least,
+  )
 
   matrix = rules.matrix(items)
   _ = matrix.members()
@@ -26,5 +38,5 @@ fn main() {
     rules: [Rule { name: "fumes", first: "fuel", second: "fuel", outcome: "caution" }],
   }
 
-  make_every_call(definition, ["fuel"], ["fuel"], "caution")
+  make_every_call(definition, ["fuel"], ["fuel"], "caution", 1)
 }

@@ -1,0 +1,115 @@
+// Places 20,000 items of 500 kinds, under rules and among groups that each make a different part of
+// the work as large as it gets. It checks each plan, and prints its time.
+import interactions {
+  Amount, Definition, DeliveredItem, Group, NewGroups, Plan, Rule, RuleSet, Tag,
+}
+import random
+
+const item_count = 20_000
+const kind_count = 500
+const group_count = 1_000
+const group_size = 20
+
+// A plan should take a few seconds at most. This leaves room for a slow or busy machine.
+const time_limit = 20s
+
+// Each kind has a rule with one other, so that no two are alike to the rules.
+fn rules_with(extra: [Rule]) -> RuleSet {
+  count = group_count * group_size
+  tags = List.filled_by(count, i => Tag { name: "kind {i}", parents: ["goods"] })
+  rules = List.filled_by(count, i => apart("kind {i}", "kind {i ^ 1}"))
+  RuleSet.new(Definition {
+    outcomes: ["separate"],
+    tags: tags + [Tag { name: "goods" }, Tag { name: "hazard" }],
+    rules: rules + extra,
+  })
+}
+
+fn apart(first: Str, second: Str) -> Rule {
+  Rule { name: "{first} with {second}", first, second, outcome: "separate" }
+}
+
+fn groups_of(room: Amount, member: fn(Int) -> Text) -> List<Group> {
+  List.filled_by(group_count, group => Group {
+    members: List.filled_by(group_size, at => [member(group * group_size + at)]),
+    room,
+  })
+}
+
+fn check(holds: Bool, what: Str) {
+  if not holds { panic("wrong answer: {what}") }
+}
+
+fn checked_plan(
+  label: Str,
+  rules: RuleSet,
+  delivery: [DeliveredItem],
+  existing: [Group],
+  new_groups: NewGroups,
+) -> Plan {
+  start = Clock.monotonic()
+  plan = rules.place(delivery, existing, new_groups, "separate")
+  time = Clock.monotonic() - start
+  left_over = plan.placements.count(placement => placement is :left_over(_))
+  Console.print("{label}: {time}, {plan.rooms_left.size} groups, {left_over} left over")
+  if time > time_limit { panic("too slow") }
+
+  var groups = copy existing
+  groups.grow_to(plan.rooms_left.size, Group { members: [], room: new_groups.room })
+  for at, item in delivery {
+    :in_group(number) = plan.placements[at] else continue
+    groups[number].members.push(item.tags)
+    groups[number].room -= item.size
+  }
+
+  for number, group in groups {
+    before = rules.clashes(existing.get(number)?.members else [], "separate")
+    check(rules.clashes(group.members, "separate") == before, "a group's clashes")
+    check(group.room == plan.rooms_left[number], "a group's room")
+  }
+
+  plan
+}
+
+fn main() {
+  var rng = random.new(1)
+  delivery = List.filled_by(item_count, _ => DeliveredItem {
+    tags: ["kind {rng.below(kind_count)}"],
+    size: 1 + rng.below(9),
+  })
+
+  rules = rules_with([apart("hazard", "goods")])
+  no_more = NewGroups { at_most: 0, room: 0 }
+  plenty = NewGroups { at_most: Int.max_value(), room: Int.max_value() }
+
+  tight = groups_of(90, _ => "kind {rng.below(kind_count)}")
+  _ = checked_plan("groups that fill up", rules, delivery, tight, no_more)
+
+  varied = groups_of(90, at => "kind {at}")
+  _ = checked_plan("no two members alike", rules, delivery, varied, no_more)
+
+  guarded = groups_of(90, at => if at % group_size == group_size - 1 { "hazard" } else { "goods" })
+  for placement in checked_plan(
+    "every group in every item's way",
+    rules,
+    delivery,
+    guarded,
+    no_more,
+  ).placements {
+    :left_over(obstacles) = placement else panic("an item was placed beside a hazard")
+    check(obstacles.size == group_count, "the number of obstacles")
+    check(obstacles.all(obstacle => obstacle.member == :existing(group_size - 1)), "an obstacle")
+  }
+
+  few = checked_plan("a few large groups", rules, delivery, [], plenty)
+  check(few.rooms_left.size == 2, "the number of groups")
+
+  many = checked_plan(
+    "a group for each item",
+    rules_with([apart("goods", "goods")]),
+    delivery,
+    [],
+    plenty,
+  )
+  check(many.rooms_left.size == item_count, "the number of groups")
+}
