@@ -1,6 +1,6 @@
 # interactions
 
-A Stet package that decides what happens when two tagged things meet, and checks groups for pairs that must be kept apart. It suits stored goods, game objects and plugins. You give it a hierarchy of tags, outcomes ranked by severity, rules for pairs of tags, and exceptions.
+A Stet package that decides what happens when two tagged things meet, checks groups for pairs that must be kept apart, and places a delivery among them. It suits stored goods, game objects and plugins. You give it a hierarchy of tags, outcomes ranked by severity, rules for pairs of tags, and exceptions.
 
 Add it to a project with `stet add PATH_TO_THIS_FOLDER local/interactions`.
 
@@ -50,6 +50,7 @@ demo/main.stet is a longer example. Build it with `stet build demo/main.stet -o 
 | `rules.explain(a, b)` | Each rule that applies, most severe first, with the tag that each item stands for and any exceptions that lift it that way round. |
 | `rules.clashes(group, at_least)` | Each pair of positions whose outcome is `at_least` or worse, with its verdict, in order. |
 | `rules.joinable_groups(newcomer, groups, at_least)` | The positions of the groups where the newcomer would clash with nobody. It doesn't look for clashes that a group already has. |
+| `rules.place(delivery, groups, new_groups, at_least)` | A `Plan` for a whole delivery: each item's group or what's in its way, and the room left in each group. |
 | `rules.matrix(items)` | A `Matrix`, in which items that get the same verdict with every item in the list share a class. |
 | `matrix.between(i, j)`, `matrix.between_classes(c, d)` | A verdict, in constant time. A position that's out of range panics. |
 | `matrix.class_of(i)`, `members()`, `class_count()`, `item_count()` | Which items are in which class. |
@@ -78,10 +79,60 @@ A symmetric rule with the very same tag on both sides, such as plugin with plugi
 
 **An exception covers the whole item.** Tags can't tell whether [vinegar, nitric] is two substances or one that's described twice. So the exception for vinegar with base lets that item stand beside [base], and does the same for a tag that has both vinegar and nitric as parents. List a kit of several substances as several items.
 
+## Placing a delivery
+`joinable_groups` knows only one newcomer, so it would offer an acid and a base the same shelf. `place` plans them together. With no existing groups, it splits a stock from scratch. This example uses the rules above:
+
+```stet
+import local/interactions { DeliveredItem, Group, NewGroups, RuleSet }
+
+fn unload(rules: RuleSet) {
+  delivery = [
+    DeliveredItem { tags: ["acid"], size: 3 },
+    DeliveredItem { tags: ["base"], size: 2 },
+    DeliveredItem { tags: ["acid"], size: 4 },
+  ]
+  shelves = [Group { members: [["metal"]], room: 10 }]  // The room that it has left.
+  plan = rules.place(delivery, shelves, NewGroups { at_most: 1, room: 5 }, "caution")
+
+  for item, placement in plan.placements {
+    match placement {
+      :in_group(group) => Console.print("item {item} goes to group {group}")
+      :left_over(obstacles) => {
+        Console.print("item {item} is left over")
+        for obstacle in obstacles {
+          Console.print("  group {obstacle.group}: {obstacle.member}, {obstacle.verdict.outcome}")
+        }
+      }
+    }
+  }
+
+  Console.print("room left: {plan.rooms_left}")
+}
+```
+```text
+item 0 is left over
+  group 0: delivered(1), separate
+item 1 goes to group 0
+item 2 goes to group 1
+room left: [8, 1]
+```
+
+Sizes, rooms and `at_most` are of the type `Amount`, which is any Int from zero up.
+1. The items that clash with the most others in the delivery go first, then the larger, and then the earlier. Equal items count one by one.
+2. Each goes to the lowest-numbered group that has room for it and where it clashes with nobody, counting the items placed before it. An exact fit is allowed. An item of size zero needs no room, but still clashes.
+3. If there's no such group, it opens a new one, if one is still allowed and the item fits in it. New groups are numbered on from the existing ones.
+4. Otherwise it's left over, and the others are still placed.
+
+Existing members never move, and a clash that a group already has doesn't bar it. No choice is ever taken back, so **a cleverer plan may need fewer groups, or leave less over.**
+
+A left-over item has an `Obstacle` for each group of the finished plan that has room for it, in order, so an empty list means that none has. Each names the member with which the item clashes most severely, and their verdict, with the item as the first of the pair. The member is `:existing(position in its group)` or `:delivered(position in the delivery)`. In a tie, an existing member comes first, and then the lower position.
+
 ## Speed
 With 50,000 tags, 2,000 rules and 2,000 exceptions, `resolve` takes about 3 µs and a matrix lookup about 70 ns. A matrix of 100,000 items in 2,000 classes takes about a second to make, and keeps four bytes for each pair of classes. While it's being made, it needs about eight for each pair of a class and a different item. The time for `matrix` and `clashes` grows with the square of the number of different items, where only the tags that rules and exceptions mention count as a difference.
 
 The time for one pair grows with the two items' tags and ancestors, and with the rules that apply to them. Any number of other rules can share a broad tag with them, and a rule can have any number of exceptions. Only `explain` looks through them all.
+
+`place` takes about 40 ms for 20,000 items of 500 kinds among 1,000 groups of 20 members, or 0.6 s if no two members are alike. It asks the rules once for each pair of a delivered kind and any kind, and keeps the answers until it returns. Each item may then try every group. New groups cost nothing until they're opened. A plan keeps about 80 bytes for each obstacle, so if all of those items are left over with every group in their way, it takes 1.3 s and 1.6 GB.
 
 ## What's proved
 The proofs reach from the definition and the items as you wrote them, by name, to the answers. meaning.stet states what a definition means, and calls none of the package's code.

@@ -1,8 +1,12 @@
 // Checks the shelves of a small stockroom, and finds a place for a delivery. The rules are made up
 // for the demo, so don't store real chemicals by them.
-import interactions { Definition, Exception, Matrix, Rule, RuleSet, Tag, Verdict }
+import interactions {
+  Amount, Definition, DeliveredItem, Exception, Group, Matrix, NewGroups, Obstacle, Rule, RuleSet,
+  Tag, Verdict,
+}
 
 data Product { name: Text, tags: List<Text> }
+data Crate { product: Product, size: Amount }
 
 fn stockroom_rules() -> Definition {
   Definition {
@@ -76,6 +80,35 @@ fn print_row(label: Str, cells: [Text]) {
   Console.print(line.trim_end())
 }
 
+fn print_plan(rules: RuleSet, delivery: [Crate], shelves: [List<Product>], rooms: [Amount]) {
+  plan = rules.place(
+    delivery.map(crate => DeliveredItem { tags: crate.product.tags, size: crate.size }),
+    List.filled_by(shelves.size, at => Group { members: tags_of(shelves[at]), room: rooms[at] }),
+    NewGroups { at_most: 1, room: 6 },
+    "separate",
+  )
+
+  for at, crate in delivery {
+    name = crate.product.name
+    match plan.placements[at] {
+      :in_group(shelf) => Console.print("  {name} goes on shelf {shelf}")
+      :left_over(obstacles) => {
+        Console.print("  {name} is left over")
+        for Obstacle { group, member, verdict } in obstacles {
+          other = match member {
+            :existing(position) => shelves[group][position]
+            :delivered(position) => delivery[position].product
+          }
+
+          Console.print("    shelf {group}, {describe(name, other.name, verdict)}")
+        }
+      }
+    }
+  }
+
+  Console.print("  room left: {plan.rooms_left}")
+}
+
 fn main() {
   rules = RuleSet.new(stockroom_rules())
   shelves: List<List<Product>> = [
@@ -113,4 +146,13 @@ fn main() {
   Console.print("\nThe whole stock")
   stock = shelves.flat_map(shelf => shelf) + [vinegar]
   print_matrix(rules.matrix(tags_of(stock)), stock)
+
+  Console.print("\nA delivery, with one spare shelf")
+  delivery = [
+    Crate { product: vinegar, size: 2 },
+    Crate { product: product("peroxide", ["oxidizer"]), size: 4 },
+    Crate { product: product("thinner", ["flammable"]), size: 3 },
+    Crate { product: product("wire", ["metal"]), size: 1 },
+  ]
+  print_plan(rules, delivery, shelves, [4, 2, 1])
 }

@@ -31,5 +31,13 @@ test "the demo reports the stockroom" {
       4  -           -           -           -           -           -
       5  separate >  -           -           caution     -           -
 
+    A delivery, with one spare shelf
+      vinegar goes on shelf 1
+      peroxide goes on shelf 3
+      thinner is left over
+        shelf 0, isolate: thinner and nitric acid act on each other
+      wire goes on shelf 2
+      room left: [4, 0, 0, 2]
+
     """
 }
