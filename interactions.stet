@@ -19,7 +19,9 @@ import ./names { Names }
 import ./numbering
 import ./obstacles
 import ./placing
+import ./plan_meaning
 import ./plans
+import ./proofs/plans as plan_proofs
 import ./reasons
 import ./rulebook { Profile, Rulebook, is_right_ruling }
 import ./verdict { ruling_in }
@@ -320,15 +322,44 @@ pub fn RuleSet.place(
   new_groups: NewGroups,
   at_least: Str,
 ) -> Plan fails Problem {
+  spec asked = plan_meaning.Request {
+    given: @given,
+    delivery,
+    existing,
+    new_groups,
+    limit: meaning.severity_of(@given, at_least),
+  }
+
+  claim never panics
+  claim terminates
+  claim succeeds
+    == (@outcomes.all.has(at_least)
+      and delivery.all(item => @knows(item.tags))
+      and existing.all(group => group.members.all(item => @knows(item))))
+
+  claim if succeeds {
+    plan_meaning.adds_no_clash(asked, result) and plan_meaning.rooms_add_up(asked, result)
+  }
+
+  claim if succeeds {
+    plan_meaning.is_complete(asked, result) and plan_meaning.leaves_only_misfits(asked, result)
+  }
+
   limit = @outcomes.number(at_least)
   items = delivery.map(item => @tags_of(item.tags))
   members = existing.map(group => @tags_of_each(group.members))
   kinds = Kinds.new(@book, items, members, limit)
+  prove limit == asked.limit
+  proof plan_proofs.same_kinds(asked, @book.rules, items, members, kinds)
   layout = placing.lay_out(kinds, delivery, existing, new_groups)
-  Plan {
+  spec finished = layout
+  plan = Plan {
     placements: obstacles.placements(kinds, delivery, layout, @outcomes),
     rooms_left: layout.rooms,
   }
+
+  proof plan_proofs.same_layout(asked, kinds, finished, plan)
+  plan
 }
 
 fn RuleSet.profile_of(self, item: [Text]) -> Profile fails Problem { Profile.of(@tags_of(item)) }

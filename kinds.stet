@@ -1,10 +1,11 @@
 // Sorts a delivery and the existing groups' members into kinds, and works out which kinds clash.
 // Items are of one kind if they have the same tags, so the rules are asked once for each pair of
 // kinds, however many items there are.
-import ./groups { clash_between }
-import ./plans { Member }
-import ./roster { number_each }
-import ./rulebook { Profile, Rulebook, Ruling }
+import ./classes { are_below }
+import ./groups { clash_between, must_part }
+import ./plans { DeliveredItem, Group, Member }
+import ./roster { are_positions_in, number_each }
+import ./rulebook { Profile, Rule, Rulebook, Ruling, is_right_ruling }
 
 pub type Kinds {
   // The kind of each delivered item. These kinds have the lowest numbers.
@@ -14,6 +15,16 @@ pub type Kinds {
   // A row for each delivered kind, and a column for every kind.
   clashes: List<List<Ruling?>>,
 }
+  claim every kind in @delivered { kind < @clashes.size }
+  claim every row in @clashes { @clashes.size <= row.size }
+  claim every group in @existing {
+    every kind in group {
+      every row in @clashes { kind < row.size }
+    }
+  }
+  claim every a in 0..@clashes.size {
+    every b in 0..@clashes.size { (@clashes[a][b] is none) == (@clashes[b][a] is none) }
+  }
 
 // Each item is the list of its tags' numbers, and `limit` is the lowest severity that's a clash.
 pub fn Kinds.new(
@@ -22,15 +33,56 @@ pub fn Kinds.new(
   members: [List<List<Size>>],
   limit: Size,
 ) -> Kinds {
+  proved require every item in delivery { book.knows(item) }
+  proved require every group in members {
+    every item in group { book.knows(item) }
+  }
+
+  claim never panics
+  claim result.follow(book.rules, delivery, members, limit)
+  claim every count: Size {
+    if are_below(book.rules, count) { result.are_below(count) }
+  }
+
   var distinct = Set<List<Size>>(), existing = List<List<Size>>()
   delivered = number_each(edit distinct, delivery)
   delivered_count = distinct.size
-  for group in members { existing.push(number_each(edit distinct, group)) }
+  for at, group in members {
+    invariant existing.size == at and delivered_count <= distinct.size
+    invariant every tags in distinct.keys() { book.knows(tags) }
+    invariant are_positions_in(distinct.keys(), delivery, delivered)
+    invariant every done in 0..at {
+      are_positions_in(distinct.keys(), members[done], existing[done])
+    }
+
+    existing.push(number_each(edit distinct, group))
+  }
 
   profiles = distinct.keys().map(tags => Profile.of(tags))
   clashes = profiles[..delivered_count].map(
     profile => profiles.map(other => clash_between(book, profile, other, limit))
   )
+  prove every row in clashes { row.size == profiles.size }
+  prove every kind, row in clashes {
+    every other, clash in row {
+      (clash is not none) == must_part(book.rules, profiles[kind].tags, profiles[other].tags, limit)
+    }
+  }
+
+  prove every kind, row in clashes {
+    every other, clash in row {
+      is_right_clash(book.rules, distinct.keys()[kind], distinct.keys()[other], limit, clash)
+    }
+  }
+
+  prove every row in clashes {
+    every clash in row {
+      if clash is some(ruling) {
+        any rule in book.rules { rule.severity == ruling.severity }
+      }
+    }
+  }
+
   Kinds { delivered, existing, clashes }
 }
 
@@ -38,11 +90,101 @@ pub fn Kinds.new(
 pub fn Kinds.delivered_count(self) -> Size { @clashes.size }
 
 // Returns the ruling for a delivered kind with any other, if they clash.
-pub fn Kinds.clash(self, kind: Size, other: Size) -> Ruling? { @clashes[kind][other] }
+pub fn Kinds.clash(self, kind: Size, other: Size) -> Ruling? {
+  proved require kind < @delivered_count() and @has(other)
+  claim result == @ruling(kind, other)
+
+  @clashes[kind][other]
+}
 
 pub fn Kinds.of_member(self, group: Size, member: Member) -> Size {
+  proved require @has_member(group, member)
+
   match member {
     :existing(at) => @existing[group][at]
     :delivered(at) => @delivered[at]
   }
+}
+
+// The claims above are written in these terms, which are never compiled.
+
+pub spec fn Kinds.has(self, kind: Int) -> Bool {
+  every row in @clashes { kind < row.size }
+}
+
+pub spec fn Kinds.has_member(self, group: Int, member: Member) -> Bool {
+  match member {
+    :existing(at) => 0 <= group < @existing.size and at < @existing[group].size
+    :delivered(at) => at < @delivered.size
+  }
+}
+
+pub spec fn Kinds.ruling(self, kind: Int, other: Int) -> Ruling? {
+  if 0 <= kind < @clashes.size and 0 <= other < @clashes[kind].size {
+    @clashes[kind][other]
+  } else {
+    none
+  }
+}
+
+pub spec fn Kinds.part(self, kind: Int, other: Int) -> Bool { @ruling(kind, other) is not none }
+
+// Whether every severity in the table is below the count.
+pub spec fn Kinds.are_below(self, count: Int) -> Bool {
+  every row in @clashes {
+    every clash in row {
+      if clash is some(ruling) { ruling.severity < count }
+    }
+  }
+}
+
+// Whether there's a kind for each of these items and members.
+pub spec fn Kinds.are_for(self, delivery: [DeliveredItem], existing: [Group]) -> Bool {
+  @delivered.size == delivery.size
+    and @existing.size == existing.size
+    and every number, group in existing { @existing[number].size == group.members.size }
+}
+
+// Whether each delivered item's kind clashes with the others' just as the rules say of the items.
+pub spec fn Kinds.follow(
+  self,
+  rules: [Rule],
+  delivery: [List<Size>],
+  members: [List<List<Size>>],
+  limit: Int,
+) -> Bool {
+  @delivered.size == delivery.size
+    and @existing.size == members.size
+    and (every number, group in members { @existing[number].size == group.size })
+    and every at, item in delivery {
+      (every other_at, other in delivery {
+        is_right_clash(rules, item, other, limit, @ruling(@delivered[at], @delivered[other_at]))
+      })
+        and every number, group in members {
+          every position, member in group {
+            is_right_clash(
+              rules,
+              item,
+              member,
+              limit,
+              @ruling(@delivered[at], @existing[number][position]),
+            )
+          }
+        }
+    }
+}
+
+pub spec fn is_right_clash(
+  rules: [Rule],
+  a: [Size],
+  b: [Size],
+  limit: Int,
+  clash: Ruling?,
+) -> Bool {
+  opaque
+
+  (clash is not none) == must_part(rules, a, b, limit)
+    and if clash is some(ruling) {
+      ruling.severity >= limit and is_right_ruling(rules, a, b, ruling)
+    }
 }

@@ -1,6 +1,9 @@
 // Chooses a group for each item of a delivery.
+part proofs/placing
+
 import bitset { BitSet }
 import ./kinds { Kinds }
+import ./plan_meaning { size_of, starting_room }
 import ./plans { Amount, DeliveredItem, Group, NewGroups }
 
 // Each item's group, or none if it's left over, and the room that each group has left.
@@ -12,19 +15,55 @@ pub fn lay_out(
   existing: [Group],
   new_groups: NewGroups,
 ) -> Layout {
+  proved require kinds.are_for(delivery, existing)
+  claim never panics
+  claim result.is_sound(kinds, delivery, existing, new_groups)
+
   var group_of = List<Size?>.filled(delivery.size, none)
   var spaces =
     List.filled_by(existing.size, at => Space(kinds, kinds.existing[at], existing[at].room))
-  for item in awkward_first(kinds, delivery) {
+  order = awkward_first(kinds, delivery)
+  for turn, item in order {
+    invariant group_of.size == delivery.size
+    invariant every later in turn..order.size { group_of[order[later]] is none }
+    invariant uses_groups(group_of, existing.size, new_groups, spaces.size)
+    invariant adds_no_clash(kinds, group_of)
+    invariant every number, space in spaces {
+      load(delivery, group_of, number) + space.room == starting_room(existing, new_groups, number)
+    }
+
+    invariant every number, space in spaces {
+      every other in 0..kinds.delivered_count() {
+        space.barred.has(other) == is_barred(kinds, group_of, number, other)
+      }
+    }
+
+    invariant every done in order[..turn] {
+      if group_of[done] is none {
+        (spaces.size - existing.size == new_groups.at_most or delivery[done].size > new_groups.room)
+          and every space in spaces {
+            not space.can_take(kinds.delivered[done], delivery[done].size)
+          }
+      }
+    }
+
     (kind, size) = (kinds.delivered[item], delivery[item].size)
     group = spaces.find_where(space => space.can_take(kind, size)) else spaces.size
     if group == spaces.size {
       if spaces.size - existing.size >= new_groups.at_most or size > new_groups.room { continue }
+      prove load(delivery, group_of, group) == 0
       spaces.push(Space(kinds, [], new_groups.room))
     }
 
     spaces[group].add(kinds, kind, size)
+    spec earlier = group_of
     group_of[item] = group
+    prove every number in 0..spaces.size {
+      load(delivery, group_of, number)
+        == load(delivery, earlier, number) + if number == group { size } else { 0 }
+    } by {
+      load_grows(delivery, earlier, group_of, item, number)
+    }
   }
 
   Layout { group_of, rooms: spaces.map(space => space.room) }
@@ -34,6 +73,13 @@ pub fn lay_out(
 type Space { room: Amount, barred: BitSet }
 
 fn Space.new(kinds: Kinds, members: [Size], room: Amount) -> Space {
+  proved require every member in members { kinds.has(member) }
+  claim never panics
+  claim result.room == room
+  claim every kind in 0..kinds.delivered_count() {
+    result.barred.has(kind) == any member in members { kinds.part(kind, member) }
+  }
+
   var space = Space { room, barred: BitSet.new() }
   for member in members { space.add(kinds, member, 0) }
   space
@@ -44,6 +90,13 @@ fn Space.can_take(self, kind: Size, size: Amount) -> Bool {
 }
 
 fn Space.add(edit self, kinds: Kinds, member: Size, size: Amount) {
+  proved require kinds.has(member) and size <= @room
+  claim never panics
+  claim @room == old @room - size
+  claim every kind in 0..kinds.delivered_count() {
+    @barred.has(kind) == ((old @barred).has(kind) or kinds.part(kind, member))
+  }
+
   @room -= size
   for kind in 0..kinds.delivered_count() {
     if kinds.clash(kind, member) is not none { @barred.add(kind) }
@@ -52,6 +105,14 @@ fn Space.add(edit self, kinds: Kinds, member: Size, size: Amount) {
 
 // Returns the delivery's positions, in the order that they're placed in.
 fn awkward_first(kinds: Kinds, delivery: [DeliveredItem]) -> List<Int> {
+  proved require kinds.delivered.size == delivery.size
+  claim never panics
+  claim every item in result { 0 <= item < delivery.size }
+  claim every item in 0..delivery.size { result.has(item) }
+  claim every j in 0..result.size {
+    every i in 0..j { result[i] != result[j] }
+  }
+
   counts = List.filled_by(kinds.delivered_count(), kind => opponent_count(kinds, kind))
   var order = List.filled_by(delivery.size, item => item)
   order.sort_by(item => (-counts[kinds.delivered[item]], -delivery[item].size, item))
@@ -60,6 +121,80 @@ fn awkward_first(kinds: Kinds, delivery: [DeliveredItem]) -> List<Int> {
 
 // How many of the delivery's other items an item of this kind clashes with.
 fn opponent_count(kinds: Kinds, kind: Size) -> Int {
+  proved require kind < kinds.delivered_count()
+
   itself = Int(kinds.clash(kind, kind) is not none)
   kinds.delivered.count(other => kinds.clash(kind, other) is not none) - itself
+}
+
+// The claims above are written in these terms, which are never compiled. They say of kinds what
+// plan_meaning.stet says of names.
+
+pub spec fn Layout.is_sound(
+  self,
+  kinds: Kinds,
+  delivery: [DeliveredItem],
+  existing: [Group],
+  new_groups: NewGroups,
+) -> Bool {
+  @group_of.size == delivery.size
+    and kinds.delivered.size == delivery.size
+    and uses_groups(@group_of, existing.size, new_groups, @rooms.size)
+    and adds_no_clash(kinds, @group_of)
+    and (every group, room in @rooms {
+      load(delivery, @group_of, group) + room == starting_room(existing, new_groups, group)
+    })
+    and every at, item in delivery {
+      if @group_of[at] is none {
+        (@rooms.size - existing.size == new_groups.at_most or item.size > new_groups.room)
+          and every group, room in @rooms {
+            item.size > room or is_barred(kinds, @group_of, group, kinds.delivered[at])
+          }
+      }
+    }
+}
+
+// Whether there are `count` groups, of which the new ones are allowed and aren't empty.
+pub spec fn uses_groups(
+  group_of: [Size?],
+  existing_count: Int,
+  new_groups: NewGroups,
+  count: Int,
+) -> Bool {
+  0 <= count - existing_count <= new_groups.at_most
+    and (every placed in group_of {
+      if placed is some(group) { group < count }
+    })
+    and every group in existing_count..count {
+      any item in 0..group_of.size { is_in(group_of, item, group) }
+    }
+}
+
+pub spec fn adds_no_clash(kinds: Kinds, group_of: [Size?]) -> Bool {
+  every item, kind in kinds.delivered {
+    if item < group_of.size and group_of[item] is some(group) {
+      not has_existing_opponent(kinds, group, kind) and every at, other in kinds.delivered {
+        if at != item and is_in(group_of, at, group) { not kinds.part(kind, other) }
+      }
+    }
+  }
+}
+
+pub spec fn is_barred(kinds: Kinds, group_of: [Size?], group: Int, kind: Int) -> Bool {
+  has_existing_opponent(kinds, group, kind)
+    or any at, other in kinds.delivered { is_in(group_of, at, group) and kinds.part(kind, other) }
+}
+
+pub spec fn has_existing_opponent(kinds: Kinds, group: Int, kind: Int) -> Bool {
+  0 <= group < kinds.existing.size
+    and any member in kinds.existing[group] { kinds.part(kind, member) }
+}
+
+pub spec fn load(delivery: [DeliveredItem], group_of: [Size?], group: Int) -> Int {
+  range_list(0, delivery.size)
+    .sum(item => if is_in(group_of, item, group) { size_of(delivery, item) } else { 0 })
+}
+
+pub spec fn is_in(group_of: [Size?], item: Int, group: Int) -> Bool {
+  0 <= item < group_of.size and group_of[item] is some(found) and found == group
 }

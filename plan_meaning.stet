@@ -1,0 +1,91 @@
+// What a plan has to be, in the user's own names. The claims of `place` are written in these terms,
+// which are never compiled. Nothing here calls the code that it judges.
+import ./definition { Definition }
+import ./meaning
+import ./plans { DeliveredItem, Group, NewGroups, Plan }
+
+// What the user asked. `limit` is the lowest severity that counts as a clash.
+pub spec data Request {
+  given: Definition,
+  delivery: List<DeliveredItem>,
+  existing: List<Group>,
+  new_groups: NewGroups,
+  limit: Int,
+}
+
+// Each item is in one of the plan's groups or is left over. Those groups are the existing ones and
+// no more new ones than are allowed, and no new one is empty.
+pub spec fn is_complete(asked: Request, plan: Plan) -> Bool {
+  plan.placements.size == asked.delivery.size
+    and 0 <= plan.rooms_left.size - asked.existing.size <= asked.new_groups.at_most
+    and (every placement in plan.placements {
+      if placement is :in_group(group) { group < plan.rooms_left.size }
+    })
+    and every group in asked.existing.size..plan.rooms_left.size {
+      any item in 0..asked.delivery.size { is_in(plan, item, group) }
+    }
+}
+
+// No item that's placed clashes with anyone else in its group, old or new.
+pub spec fn adds_no_clash(asked: Request, plan: Plan) -> Bool {
+  every item in 0..asked.delivery.size {
+    every group in 0..plan.rooms_left.size {
+      if is_in(plan, item, group) { not clashes_in(asked, plan, item, group) }
+    }
+  }
+}
+
+// What's put in a group fits in the room that it had, and the rest of that room is left.
+pub spec fn rooms_add_up(asked: Request, plan: Plan) -> Bool {
+  every group, left in plan.rooms_left {
+    left >= 0
+      and load(asked, plan, group) + left == starting_room(asked.existing, asked.new_groups, group)
+  }
+}
+
+// No group of the finished plan could take an item that's left over, and nor could a new one.
+pub spec fn leaves_only_misfits(asked: Request, plan: Plan) -> Bool {
+  opened = plan.rooms_left.size - asked.existing.size
+  every at, item in asked.delivery {
+    if plan.placements.get(at) is some(:left_over(_)) {
+      (opened == asked.new_groups.at_most or item.size > asked.new_groups.room)
+        and every group, left in plan.rooms_left {
+          item.size > left or clashes_in(asked, plan, at, group)
+        }
+    }
+  }
+}
+
+pub spec fn is_in(plan: Plan, item: Int, group: Int) -> Bool {
+  0 <= item < plan.placements.size and plan.placements[item] is :in_group(found) and found == group
+}
+
+// Whether the item clashes with an existing member of the group, or another item that's put there.
+pub spec fn clashes_in(asked: Request, plan: Plan, item: Int, group: Int) -> Bool {
+  require 0 <= item < asked.delivery.size
+
+  tags = asked.delivery[item].tags
+  (0 <= group < asked.existing.size
+      and any member in asked.existing[group].members { asked.parts(tags, member) })
+    or any at, other in asked.delivery {
+      at != item and is_in(plan, at, group) and asked.parts(tags, other.tags)
+    }
+}
+
+pub spec fn Request.parts(self, a: [Text], b: [Text]) -> Bool {
+  meaning.must_part(@given, a, b, @limit)
+}
+
+// The total size of the items that are put in the group.
+pub spec fn load(asked: Request, plan: Plan, group: Int) -> Int {
+  range_list(0, asked.delivery.size)
+    .sum(item => if is_in(plan, item, group) { size_of(asked.delivery, item) } else { 0 })
+}
+
+pub spec fn size_of(delivery: [DeliveredItem], item: Int) -> Int {
+  if 0 <= item < delivery.size { delivery[item].size } else { 0 }
+}
+
+pub spec fn starting_room(existing: [Group], new_groups: NewGroups, group: Int) -> Int {
+  if 0 <= group < existing.size { existing[group].room } else { new_groups.room }
+}

@@ -1,0 +1,126 @@
+// The lemmas that turn what's proved of kinds and layouts into what's claimed of a plan.
+import ../kinds { Kinds }
+import ../meaning
+import ../numbering
+import ../placing { Layout }
+import ../plan_meaning { Request }
+import ../plans { Plan }
+import ../rulebook { Rule, Ruling }
+import ../obstacles
+
+// Whether a clash between two kinds, or the lack of one, is what the definition says of these
+// items.
+pub spec fn is_clash_of(asked: Request, a: [Text], b: [Text], clash: Ruling?) -> Bool {
+  (clash is not none) == asked.parts(a, b)
+}
+
+// Whether the kinds clash just as the request's items do.
+pub spec fn are_kinds_of(asked: Request, kinds: Kinds) -> Bool {
+  kinds.are_for(asked.delivery, asked.existing) and every at, item in asked.delivery {
+    (every other_at, other in asked.delivery {
+      is_clash_of(
+        asked,
+        item.tags,
+        other.tags,
+        kinds.ruling(kinds.delivered[at], kinds.delivered[other_at]),
+      )
+    })
+      and every number, group in asked.existing {
+        every position, member in group.members {
+          is_clash_of(
+            asked,
+            item.tags,
+            member,
+            kinds.ruling(kinds.delivered[at], kinds.existing[number][position]),
+          )
+        }
+      }
+  }
+}
+
+proof fn same_clash(
+  asked: Request,
+  rules: [Rule],
+  a: [Text],
+  x: [Size],
+  b: [Text],
+  y: [Size],
+  clash: Ruling?,
+) {
+  require numbering.stand_for(asked.given, rules, a, x, b, y)
+  require kinds.is_right_clash(rules, x, y, asked.limit, clash)
+  claim is_clash_of(asked, a, b, clash)
+
+  numbering.same_pairs_part(asked.given, rules, a, x, b, y, asked.limit)
+}
+
+pub proof fn same_kinds(
+  asked: Request,
+  rules: [Rule],
+  items: [List<Size>],
+  members: [List<List<Size>>],
+  kinds: Kinds,
+) {
+  spec given = asked.given
+
+  require meaning.are_distinct(given.outcomes)
+    and meaning.are_distinct(given.tags.map(tag => tag.name))
+  require numbering.are_rules_of(given, given.exceptions, rules)
+  require kinds.are_for(asked.delivery, asked.existing)
+    and kinds.follow(rules, items, members, asked.limit)
+  require every at, item in asked.delivery {
+    numbering.are_tags_of(given, rules, item.tags, items[at])
+  }
+
+  require every number, group in asked.existing {
+    every at, member in group.members {
+      numbering.are_tags_of(given, rules, member, members[number][at])
+    }
+  }
+
+  claim are_kinds_of(asked, kinds)
+
+  prove every at, item in asked.delivery {
+    every other_at, other in asked.delivery {
+      is_clash_of(
+        asked,
+        item.tags,
+        other.tags,
+        kinds.ruling(kinds.delivered[at], kinds.delivered[other_at]),
+      )
+    }
+  } by {
+    spec clash = kinds.ruling(kinds.delivered[at], kinds.delivered[other_at])
+    same_clash(asked, rules, item.tags, items[at], other.tags, items[other_at], clash)
+  }
+
+  prove every at, item in asked.delivery {
+    every number, group in asked.existing {
+      every position, member in group.members {
+        is_clash_of(
+          asked,
+          item.tags,
+          member,
+          kinds.ruling(kinds.delivered[at], kinds.existing[number][position]),
+        )
+      }
+    }
+  } by {
+    spec clash = kinds.ruling(kinds.delivered[at], kinds.existing[number][position])
+    same_clash(asked, rules, item.tags, items[at], member, members[number][position], clash)
+  }
+}
+
+pub proof fn same_layout(asked: Request, kinds: Kinds, layout: Layout, plan: Plan) {
+  require are_kinds_of(asked, kinds)
+    and layout.is_sound(kinds, asked.delivery, asked.existing, asked.new_groups)
+  require obstacles.are_placements_of(layout, plan.placements) and plan.rooms_left == layout.rooms
+  claim plan_meaning.is_complete(asked, plan)
+  claim plan_meaning.adds_no_clash(asked, plan)
+  claim plan_meaning.rooms_add_up(asked, plan)
+  claim plan_meaning.leaves_only_misfits(asked, plan)
+
+  prove every group in 0..layout.rooms.size {
+    plan_meaning.load(asked, plan, group) == placing.load(asked.delivery, layout.group_of, group)
+  }
+}
