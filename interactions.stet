@@ -345,6 +345,8 @@ pub fn RuleSet.place(
     plan_meaning.is_complete(asked, result) and plan_meaning.leaves_only_misfits(asked, result)
   }
 
+  claim if succeeds { plan_meaning.has_right_obstacles(asked, result) }
+
   limit = @outcomes.number(at_least)
   items = delivery.map(item => @tags_of(item.tags))
   members = existing.map(group => @tags_of_each(group.members))
@@ -359,6 +361,7 @@ pub fn RuleSet.place(
   }
 
   proof plan_proofs.same_layout(asked, kinds, finished, plan)
+  proof plan_proofs.same_obstacles(asked, kinds, finished, plan)
   plan
 }
 

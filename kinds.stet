@@ -99,6 +99,7 @@ pub fn Kinds.clash(self, kind: Size, other: Size) -> Ruling? {
 
 pub fn Kinds.of_member(self, group: Size, member: Member) -> Size {
   proved require @has_member(group, member)
+  claim @has(result)
 
   match member {
     :existing(at) => @existing[group][at]

@@ -1,10 +1,13 @@
 // Says what's in the way of each item that a finished layout leaves over.
+part proofs/obstacles
+
 import ./kinds { Kinds }
 import ./names { Names }
-import ./placing { Layout }
+import ./placing { Layout, fits_nowhere, is_in }
+import ./plan_meaning { are_for_groups_with_room, comes_before }
 import ./plans { Amount, DeliveredItem, Member, Obstacle, Placement }
 import ./rulebook { Ruling }
-import ./verdict
+import ./verdict { ruling_in }
 
 pub fn placements(
   kinds: Kinds,
@@ -14,42 +17,77 @@ pub fn placements(
 ) -> List<Placement> {
   proved require delivery.size == kinds.delivered.size and is_layout_of(kinds, layout)
   proved require kinds.are_below(outcomes.all.size)
+  proved require every at, item in delivery {
+    if layout.group_of[at] is none { fits_nowhere(kinds, layout, kinds.delivered[at], item.size) }
+  }
+
   claim never panics
   claim are_placements_of(layout, result)
+  claim have_right_obstacles(kinds, delivery, layout, outcomes.all.keys(), result)
 
   // Items of one kind meet the same obstacles, so they're found once, for the kind's smallest item.
   members = members_of_each(kinds, layout)
   smallest = smallest_left_over(kinds, delivery, layout)
   by_kind = List.filled_by(smallest.size, kind => {
     size = smallest[kind] else return List<Obstacle>()
-    obstacles_to(kinds, kind, size, members, layout.rooms, outcomes)
+    obstacles_to(kinds, kind, size, members, layout, outcomes)
   })
+
+  prove every kind, least in smallest {
+    if least is some(size) {
+      are_obstacles(kinds, layout, outcomes.all.keys(), kind, size, by_kind[kind])
+    }
+  }
 
   var found = List<Placement>()
   for at, item in delivery {
+    invariant found.size == at
+      and have_right_obstacles(kinds, delivery, layout, outcomes.all.keys(), found)
+
     found.push(match layout.group_of[at] {
       some(group) => :in_group(group)
-      none => :left_over(
-        by_kind[kinds.delivered[at]].filter(obstacle => layout.rooms[obstacle.group] >= item.size)
-      )
+      none => :left_over(with_room_for(item.size, by_kind[kinds.delivered[at]], layout.rooms))
     })
   }
 
   found
 }
 
+// Narrows the obstacles of a smaller item down to those of one with this size.
+fn with_room_for(size: Amount, obstacles: [Obstacle], rooms: [Amount]) -> List<Obstacle> {
+  proved require any smaller: Amount {
+    smaller <= size and are_for_groups_with_room(obstacles, rooms, smaller)
+  }
+
+  claim never panics
+  claim are_for_groups_with_room(result, rooms, size)
+  claim every obstacle in result { obstacles.has(obstacle) }
+
+  obstacles.filter(obstacle => rooms[obstacle.group] >= size)
+}
+
 // Returns each group's members, in the order that settles a tie.
 fn members_of_each(kinds: Kinds, layout: Layout) -> List<List<Member>> {
   proved require is_layout_of(kinds, layout)
   claim never panics
-  claim result.size == layout.rooms.size
-  claim every group, listed in result {
-    every member in listed { kinds.has_member(group, member) }
-  }
+  claim are_members(kinds, layout, result)
 
   var members = kinds.existing.map(group => List.filled_by(group.size, at => Member.existing(at)))
   members.grow_to(layout.rooms.size, [])
+  prove every number, listed in members {
+    every member: Member {
+      if has_member(kinds, layout.group_of[..0], number, member) { listed.has(member) }
+    }
+  } by {
+    if member is :existing(at) { prove listed[at] == member }
+  }
+
   for at, placed in layout.group_of {
+    invariant members.size == layout.rooms.size
+    invariant every number, listed in members {
+      lists_members(kinds, layout.group_of[..at], number, listed)
+    }
+
     if placed is some(group) { members[group].push(:delivered(at)) }
   }
 
@@ -61,6 +99,19 @@ fn smallest_left_over(kinds: Kinds, delivery: [DeliveredItem], layout: Layout) -
   proved require delivery.size == kinds.delivered.size and is_layout_of(kinds, layout)
   claim never panics
   claim result.size == kinds.delivered_count()
+  claim every at, item in delivery {
+    if layout.group_of[at] is none {
+      result[kinds.delivered[at]] is some(size) and size <= item.size
+    }
+  }
+
+  claim every kind, least in result {
+    if least is some(size) {
+      any at, item in delivery {
+        layout.group_of[at] is none and kinds.delivered[at] == kind and item.size == size
+      }
+    }
+  }
 
   var smallest = List<Amount?>.filled(kinds.delivered_count(), none)
   for at, item in delivery {
@@ -79,20 +130,22 @@ fn obstacles_to(
   kind: Size,
   size: Amount,
   members: [List<Member>],
-  rooms: [Amount],
+  layout: Layout,
   outcomes: Names,
 ) -> List<Obstacle> {
   proved require kind < kinds.delivered_count() and kinds.are_below(outcomes.all.size)
-  proved require members.size == rooms.size
-  proved require every group, listed in members {
-    every member in listed { kinds.has_member(group, member) }
-  }
-
+  proved require are_members(kinds, layout, members) and fits_nowhere(kinds, layout, kind, size)
   claim never panics
-  claim every obstacle in result { obstacle.group < rooms.size }
+  claim are_obstacles(kinds, layout, outcomes.all.keys(), kind, size, result)
 
   var found = List<Obstacle>()
-  for group, room in rooms {
+  for group, room in layout.rooms {
+    invariant are_for_groups_with_room(found, layout.rooms[..group], size)
+    invariant every obstacle in found {
+      is_obstacle(kinds, layout, outcomes.all.keys(), kind, obstacle)
+    }
+
+    proof barred_by_member(kinds, layout, kind, group, members[group])
     if room >= size and worst_among(kinds, kind, group, members[group]) is some(worst) {
       found.push(Obstacle {
         group,
@@ -111,13 +164,14 @@ data Opponent { member: Member, ruling: Ruling }
 fn worst_among(kinds: Kinds, kind: Size, group: Size, members: [Member]) -> Opponent? {
   proved require kind < kinds.delivered_count()
   proved require every member in members { kinds.has_member(group, member) }
+  proved require is_in_order(members)
   claim never panics
-  claim if result is some(found) {
-    any other: Size { kinds.ruling(kind, other) == found.ruling }
-  }
+  claim is_worst_among(kinds, kind, group, members, result)
 
   var worst: Opponent? = none
-  for member in members {
+  for at, member in members {
+    invariant is_worst_among(kinds, kind, group, members[..at], worst)
+
     ruling = kinds.clash(kind, kinds.of_member(group, member)) else continue
     if worst is some(found) and found.ruling.severity >= ruling.severity { continue }
     worst = Opponent { member, ruling }
@@ -144,5 +198,102 @@ pub spec fn are_placements_of(layout: Layout, found: [Placement]) -> Bool {
       :in_group(group) => layout.group_of[at] == group
       :left_over(_) => layout.group_of[at] is none
     }
+  }
+}
+
+pub spec fn have_right_obstacles(
+  kinds: Kinds,
+  delivery: [DeliveredItem],
+  layout: Layout,
+  outcomes: [Text],
+  found: [Placement],
+) -> Bool {
+  found.size <= delivery.size
+    and found.size <= kinds.delivered.size
+    and every at, placement in found {
+      if placement is :left_over(obstacles) {
+        are_obstacles(kinds, layout, outcomes, kinds.delivered[at], delivery[at].size, obstacles)
+      }
+    }
+}
+
+pub spec fn are_obstacles(
+  kinds: Kinds,
+  layout: Layout,
+  outcomes: [Text],
+  kind: Int,
+  size: Int,
+  found: [Obstacle],
+) -> Bool {
+  are_for_groups_with_room(found, layout.rooms, size)
+    and every obstacle in found { is_obstacle(kinds, layout, outcomes, kind, obstacle) }
+}
+
+pub spec fn is_obstacle(
+  kinds: Kinds,
+  layout: Layout,
+  outcomes: [Text],
+  kind: Int,
+  obstacle: Obstacle,
+) -> Bool {
+  opaque
+
+  Obstacle { group, member, verdict: found } = obstacle
+  has_member(kinds, layout.group_of, group, member)
+    and kinds.ruling(kind, kinds.of_member(group, member)) == ruling_in(found)
+    and outcomes.get(found.severity) == found.outcome
+    and every other: Member {
+      if has_member(kinds, layout.group_of, group, other) {
+        not beats(other, kinds.ruling(kind, kinds.of_member(group, other)), member, found.severity)
+      }
+    }
+}
+
+// Whether a member with this clash should be named ahead of a rival with this severity.
+pub spec fn beats(member: Member, clash: Ruling?, rival: Member, severity: Int) -> Bool {
+  clash is some(ruling)
+    and (ruling.severity > severity
+      or (ruling.severity == severity and comes_before(member, rival)))
+}
+
+spec fn is_worst_among(
+  kinds: Kinds,
+  kind: Int,
+  group: Size,
+  members: [Member],
+  worst: Opponent?,
+) -> Bool {
+  require every member in members { kinds.has_member(group, member) }
+
+  match worst {
+    none => every other in members { not kinds.part(kind, kinds.of_member(group, other)) }
+    some(Opponent { member, ruling }) => members.has(member)
+      and kinds.ruling(kind, kinds.of_member(group, member)) == ruling
+      and every other in members {
+        not beats(other, kinds.ruling(kind, kinds.of_member(group, other)), member, ruling.severity)
+      }
+  }
+}
+
+spec fn are_members(kinds: Kinds, layout: Layout, members: [List<Member>]) -> Bool {
+  members.size == layout.rooms.size
+    and every group, listed in members { lists_members(kinds, layout.group_of, group, listed) }
+}
+
+spec fn lists_members(kinds: Kinds, group_of: [Size?], group: Int, listed: [Member]) -> Bool {
+  is_in_order(listed)
+    and (every member in listed { has_member(kinds, group_of, group, member) })
+    and every member: Member {
+      if has_member(kinds, group_of, group, member) { listed.has(member) }
+    }
+}
+
+pub spec fn has_member(kinds: Kinds, group_of: [Size?], group: Int, member: Member) -> Bool {
+  kinds.has_member(group, member) and if member is :delivered(at) { is_in(group_of, at, group) }
+}
+
+spec fn is_in_order(members: [Member]) -> Bool {
+  every j in 0..members.size {
+    every i in 0..j { comes_before(members[i], members[j]) }
   }
 }

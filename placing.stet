@@ -147,9 +147,7 @@ pub spec fn Layout.is_sound(
     and every at, item in delivery {
       if @group_of[at] is none {
         (@rooms.size - existing.size == new_groups.at_most or item.size > new_groups.room)
-          and every group, room in @rooms {
-            item.size > room or is_barred(kinds, @group_of, group, kinds.delivered[at])
-          }
+          and fits_nowhere(kinds, self, kinds.delivered[at], item.size)
       }
     }
 }
@@ -177,6 +175,12 @@ pub spec fn adds_no_clash(kinds: Kinds, group_of: [Size?]) -> Bool {
         if at != item and is_in(group_of, at, group) { not kinds.part(kind, other) }
       }
     }
+  }
+}
+
+pub spec fn fits_nowhere(kinds: Kinds, layout: Layout, kind: Int, size: Int) -> Bool {
+  every group, room in layout.rooms {
+    size > room or is_barred(kinds, layout.group_of, group, kind)
   }
 }
 

@@ -2,7 +2,7 @@
 // which are never compiled. Nothing here calls the code that it judges.
 import ./definition { Definition }
 import ./meaning
-import ./plans { DeliveredItem, Group, NewGroups, Plan }
+import ./plans { Amount, DeliveredItem, Group, Member, NewGroups, Obstacle, Plan }
 
 // What the user asked. `limit` is the lowest severity that counts as a clash.
 pub spec data Request {
@@ -53,6 +53,78 @@ pub spec fn leaves_only_misfits(asked: Request, plan: Plan) -> Bool {
           item.size > left or clashes_in(asked, plan, at, group)
         }
     }
+  }
+}
+
+// An item that's left over has a true obstacle for just the groups that have room for it, in order.
+pub spec fn has_right_obstacles(asked: Request, plan: Plan) -> Bool {
+  every at, item in asked.delivery {
+    if plan.placements.get(at) is some(:left_over(obstacles)) {
+      are_for_groups_with_room(obstacles, plan.rooms_left, item.size)
+        and every obstacle in obstacles { is_right_obstacle(asked, plan, item.tags, obstacle) }
+    }
+  }
+}
+
+pub spec fn are_for_groups_with_room(obstacles: [Obstacle], rooms: [Amount], size: Int) -> Bool {
+  (every obstacle in obstacles {
+    obstacle.group < rooms.size and rooms[obstacle.group] >= size
+  })
+    and (every group, room in rooms {
+      if room >= size {
+        any obstacle in obstacles { obstacle.group == group }
+      }
+    })
+    and every j in 0..obstacles.size {
+      every i in 0..j { obstacles[i].group < obstacles[j].group }
+    }
+}
+
+// The member is in the group and clashes with the item, with that verdict. Nobody there clashes
+// with it more severely, or as severely and comes first.
+pub spec fn is_right_obstacle(
+  asked: Request,
+  plan: Plan,
+  item: [Text],
+  obstacle: Obstacle,
+) -> Bool {
+  opaque
+
+  Obstacle { group, member, verdict } = obstacle
+  has_member(asked, plan, group, member)
+    and meaning.is_right_verdict(asked.given, item, asked.tags_of(group, member), verdict)
+    and verdict.severity >= asked.limit
+    and every other: Member {
+      if has_member(asked, plan, group, other) {
+        too_severe = verdict.severity + if comes_before(other, member) { 0 } else { 1 }
+        not meaning.must_part(asked.given, item, asked.tags_of(group, other), too_severe)
+      }
+    }
+}
+
+pub spec fn comes_before(one: Member, other: Member) -> Bool {
+  match (one, other) {
+    (:existing(a), :existing(b)) => a < b
+    (:existing(_), :delivered(_)) => true
+    (:delivered(_), :existing(_)) => false
+    (:delivered(a), :delivered(b)) => a < b
+  }
+}
+
+pub spec fn has_member(asked: Request, plan: Plan, group: Int, member: Member) -> Bool {
+  match member {
+    :existing(at) => 0 <= group < asked.existing.size and at < asked.existing[group].members.size
+    :delivered(at) => at < asked.delivery.size and is_in(plan, at, group)
+  }
+}
+
+// Returns no tags if there's no such member.
+pub spec fn Request.tags_of(self, group: Int, member: Member) -> [Text] {
+  match member {
+    :existing(at) if 0 <= group < @existing.size and at < @existing[group].members.size =>
+      @existing[group].members[at]
+    :delivered(at) if at < @delivery.size => @delivery[at].tags
+    else => []
   }
 }
 

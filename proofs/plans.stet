@@ -2,16 +2,33 @@
 import ../kinds { Kinds }
 import ../meaning
 import ../numbering
+import ../obstacles
 import ../placing { Layout }
 import ../plan_meaning { Request }
-import ../plans { Plan }
+import ../plans { Member, Obstacle, Plan }
 import ../rulebook { Rule, Ruling }
-import ../obstacles
+import ../verdict { Verdict, ruling_in }
 
 // Whether a clash between two kinds, or the lack of one, is what the definition says of these
 // items.
 pub spec fn is_clash_of(asked: Request, a: [Text], b: [Text], clash: Ruling?) -> Bool {
-  (clash is not none) == asked.parts(a, b)
+  (clash is not none) == asked.parts(a, b) and is_as_severe(asked, a, b, clash)
+}
+
+// Whether the clash has the items' own severity and actors.
+pub spec fn is_as_severe(asked: Request, a: [Text], b: [Text], clash: Ruling?) -> Bool {
+  opaque
+
+  (every verdict: Verdict {
+    if clash == ruling_in(verdict)
+        and asked.given.outcomes.get(verdict.severity) == verdict.outcome {
+      meaning.is_right_verdict(asked.given, a, b, verdict)
+    }
+  })
+    and if clash is some(ruling) {
+      ruling.severity >= asked.limit
+        and not meaning.must_part(asked.given, a, b, ruling.severity + 1)
+    }
 }
 
 // Whether the kinds clash just as the request's items do.
@@ -52,6 +69,18 @@ proof fn same_clash(
   claim is_clash_of(asked, a, b, clash)
 
   numbering.same_pairs_part(asked.given, rules, a, x, b, y, asked.limit)
+  if clash is some(ruling) {
+    numbering.same_pairs_part(asked.given, rules, a, x, b, y, ruling.severity + 1)
+  }
+
+  prove every verdict: Verdict {
+    if clash == ruling_in(verdict)
+        and asked.given.outcomes.get(verdict.severity) == verdict.outcome {
+      meaning.is_right_verdict(asked.given, a, b, verdict)
+    }
+  } by {
+    numbering.same_verdict(asked.given, rules, a, x, b, y, verdict)
+  }
 }
 
 pub proof fn same_kinds(
@@ -122,5 +151,61 @@ pub proof fn same_layout(asked: Request, kinds: Kinds, layout: Layout, plan: Pla
 
   prove every group in 0..layout.rooms.size {
     plan_meaning.load(asked, plan, group) == placing.load(asked.delivery, layout.group_of, group)
+  }
+}
+
+pub proof fn same_obstacles(asked: Request, kinds: Kinds, layout: Layout, plan: Plan) {
+  require are_kinds_of(asked, kinds)
+  require obstacles.are_placements_of(layout, plan.placements) and plan.rooms_left == layout.rooms
+  require obstacles.have_right_obstacles(
+    kinds, asked.delivery, layout, asked.given.outcomes, plan.placements,
+  )
+  claim plan_meaning.has_right_obstacles(asked, plan)
+
+  prove every at, placement in plan.placements {
+    if placement is :left_over(listed) {
+      every obstacle in listed {
+        plan_meaning.is_right_obstacle(asked, plan, asked.delivery[at].tags, obstacle)
+      }
+    }
+  } by {
+    if placement is :left_over(listed) {
+      prove every obstacle in listed {
+        plan_meaning.is_right_obstacle(asked, plan, asked.delivery[at].tags, obstacle)
+      } by {
+        same_obstacle(asked, kinds, layout, plan, at, obstacle)
+      }
+    }
+  }
+}
+
+proof fn same_obstacle(
+  asked: Request,
+  kinds: Kinds,
+  layout: Layout,
+  plan: Plan,
+  at: Int,
+  obstacle: Obstacle,
+) {
+  require are_kinds_of(asked, kinds) and 0 <= at < asked.delivery.size
+  require obstacles.are_placements_of(layout, plan.placements)
+  require obstacles.is_obstacle(kinds, layout, asked.given.outcomes, kinds.delivered[at], obstacle)
+  claim plan_meaning.is_right_obstacle(asked, plan, asked.delivery[at].tags, obstacle)
+
+  group = obstacle.group
+  prove every member: Member {
+    plan_meaning.has_member(asked, plan, group, member)
+      == obstacles.has_member(kinds, layout.group_of, group, member)
+  }
+
+  prove every member: Member {
+    if kinds.has_member(group, member) {
+      is_clash_of(
+        asked,
+        asked.delivery[at].tags,
+        asked.tags_of(group, member),
+        kinds.ruling(kinds.delivered[at], kinds.of_member(group, member)),
+      )
+    }
   }
 }
