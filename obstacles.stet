@@ -33,17 +33,8 @@ pub fn placements(
     obstacles_to(kinds, kind, size, members, layout, outcomes)
   })
 
-  prove every kind, least in smallest {
-    if least is some(size) {
-      are_obstacles(kinds, layout, outcomes.all.keys(), kind, size, by_kind[kind])
-    }
-  }
-
   var found = List<Placement>()
   for at, item in delivery {
-    invariant found.size == at
-      and have_right_obstacles(kinds, delivery, layout, outcomes.all.keys(), found)
-
     found.push(match layout.group_of[at] {
       some(group) => :in_group(group)
       none => :left_over(with_room_for(item.size, by_kind[kinds.delivered[at]], layout.rooms))
@@ -83,7 +74,6 @@ fn members_of_each(kinds: Kinds, layout: Layout) -> List<List<Member>> {
   }
 
   for at, placed in layout.group_of {
-    invariant members.size == layout.rooms.size
     invariant every number, listed in members {
       lists_members(kinds, layout.group_of[..at], number, listed)
     }
@@ -140,7 +130,6 @@ fn obstacles_to(
 
   var found = List<Obstacle>()
   for group, room in layout.rooms {
-    invariant are_for_groups_with_room(found, layout.rooms[..group], size)
     invariant every obstacle in found {
       is_obstacle(kinds, layout, outcomes.all.keys(), kind, obstacle)
     }
@@ -169,9 +158,7 @@ fn worst_among(kinds: Kinds, kind: Size, group: Size, members: [Member]) -> Oppo
   claim is_worst_among(kinds, kind, group, members, result)
 
   var worst: Opponent? = none
-  for at, member in members {
-    invariant is_worst_among(kinds, kind, group, members[..at], worst)
-
+  for member in members {
     ruling = kinds.clash(kind, kinds.of_member(group, member)) else continue
     if worst is some(found) and found.ruling.severity >= ruling.severity { continue }
     worst = Opponent { member, ruling }

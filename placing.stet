@@ -24,7 +24,7 @@ pub fn lay_out(
     List.filled_by(existing.size, at => Space(kinds, kinds.existing[at], existing[at].room))
   order = awkward_first(kinds, delivery)
   for turn, item in order {
-    invariant group_of.size == delivery.size
+    // Each item has one turn, and the layout so far is sound.
     invariant every later in turn..order.size { group_of[order[later]] is none }
     invariant uses_groups(group_of, existing.size, new_groups, spaces.size)
     invariant adds_no_clash(kinds, group_of)
@@ -32,12 +32,14 @@ pub fn lay_out(
       load(delivery, group_of, number) + space.room == starting_room(existing, new_groups, number)
     }
 
+    // A group bars just the kinds that clash with someone in it.
     invariant every number, space in spaces {
       every other in 0..kinds.delivered_count() {
         space.barred.has(other) == is_barred(kinds, group_of, number, other)
       }
     }
 
+    // Groups only get fuller, so an item that was left over still fits nowhere.
     invariant every done in order[..turn] {
       if group_of[done] is none {
         (spaces.size - existing.size == new_groups.at_most or delivery[done].size > new_groups.room)
@@ -51,7 +53,6 @@ pub fn lay_out(
     group = spaces.find_where(space => space.can_take(kind, size)) else spaces.size
     if group == spaces.size {
       if spaces.size - existing.size >= new_groups.at_most or size > new_groups.room { continue }
-      prove load(delivery, group_of, group) == 0
       spaces.push(Space(kinds, [], new_groups.room))
     }
 

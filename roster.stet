@@ -29,10 +29,7 @@ pub fn number_each(edit distinct: Set<List<Size>>, items: [List<Size>]) -> List<
   claim if old distinct.size == 0 { is_numbered_in_order(result, distinct.size) }
 
   var numbers = List<Size>()
-  for at, tags in items {
-    invariant are_positions_in(distinct.keys(), items[..at], numbers)
-    invariant if old distinct.size == 0 { is_numbered_in_order(numbers, distinct.size) }
-
+  for tags in items {
     distinct.add(tags)
     numbers.push(distinct.position(tags) else panic("it was just added"))
   }

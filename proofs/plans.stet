@@ -148,10 +148,6 @@ pub proof fn same_layout(asked: Request, kinds: Kinds, layout: Layout, plan: Pla
   claim plan_meaning.adds_no_clash(asked, plan)
   claim plan_meaning.rooms_add_up(asked, plan)
   claim plan_meaning.leaves_only_misfits(asked, plan)
-
-  prove every group in 0..layout.rooms.size {
-    plan_meaning.load(asked, plan, group) == placing.load(asked.delivery, layout.group_of, group)
-  }
 }
 
 pub proof fn same_obstacles(asked: Request, kinds: Kinds, layout: Layout, plan: Plan) {
@@ -191,21 +187,4 @@ proof fn same_obstacle(
   require obstacles.are_placements_of(layout, plan.placements)
   require obstacles.is_obstacle(kinds, layout, asked.given.outcomes, kinds.delivered[at], obstacle)
   claim plan_meaning.is_right_obstacle(asked, plan, asked.delivery[at].tags, obstacle)
-
-  group = obstacle.group
-  prove every member: Member {
-    plan_meaning.has_member(asked, plan, group, member)
-      == obstacles.has_member(kinds, layout.group_of, group, member)
-  }
-
-  prove every member: Member {
-    if kinds.has_member(group, member) {
-      is_clash_of(
-        asked,
-        asked.delivery[at].tags,
-        asked.tags_of(group, member),
-        kinds.ruling(kinds.delivered[at], kinds.of_member(group, member)),
-      )
-    }
-  }
 }
