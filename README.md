@@ -132,10 +132,10 @@ With 50,000 tags, 2,000 rules and 2,000 exceptions, `resolve` takes about 3 µs 
 
 The time for one pair grows with the two items' tags and ancestors, and with the rules that apply to them. Any number of other rules can share a broad tag with them, and a rule can have any number of exceptions. Only `explain` looks through them all.
 
-`place` takes about 40 ms for 20,000 items of 500 kinds among 1,000 groups of 20 members, or 0.6 s if no two members are alike. It asks the rules once for each pair of a delivered kind and any kind, and keeps the answers until it returns. Each item may then try every group. New groups cost nothing until they're opened. A plan keeps about 80 bytes for each obstacle, so if all of those items are left over with every group in their way, it takes 1.3 s and 1.6 GB.
+With about one rule for each kind, `place` takes about 40 ms for 20,000 items of 500 kinds among 1,000 groups of 20 members, or 0.6 s if no two members are alike. It asks the rules once for each pair of a delivered kind and any kind, and keeps the answers until it returns. Each item may then try every group. New groups cost nothing until they're opened. A plan keeps about 80 bytes for each obstacle, so if all of those items are left over with every group in their way, it takes 1.3 s and 1.6 GB.
 
 ## What's proved
-The proofs reach from the definition and the items as you wrote them, by name, to the answers. meaning.stet states what a definition means, and calls none of the package's code.
+The proofs reach from the definition and the items as you wrote them, by name, to the answers. meaning.stet states what a definition means, and plan_meaning.stet what a plan has to be. They call none of the package's code.
 - `RuleSet.new` accepts a definition just when no name is declared twice or used without being declared, and no tag is its own ancestor. The other calls that take names fail just when one is unknown.
 - An item counts as having its own tags and all their ancestors, and no others.
 - `resolve` gives the outcome of the most severe rule that applies and isn't lifted, or none if there's no such rule. Its actors are just the items that act at that severity.
@@ -146,13 +146,17 @@ The proofs reach from the definition and the items as you wrote them, by name, t
 - Two items share a class just when they get the same verdict with every item in the list. Classes are numbered in the order of their first items, and `members` lists just each class's items, in order.
 - `clashes` lists every pair at or above the limit, once and in order, with the verdict that `resolve` gives, and no other pair.
 - `joinable_groups` offers a group just when no rule at or above the limit stands between the newcomer and any member, in either direction. It lists each once, in order.
+- `place` puts no item with an existing member or another item that it clashes with. What it puts in a group fits in the room that the group had, and the room left is just the difference.
+- Each delivered item is in one of the plan's groups, or is left over. It's left over only if no group of the finished plan could take it, and nor could a new one that's still allowed. No more groups are opened than are allowed, and none of them is empty.
+- A left-over item has an obstacle for just the groups that have room for it, in order. The member that's named is in that group, clashes with the item, and has that verdict with it. Nobody there clashes with it more severely, and a tie is settled as described above.
 - Each of these calls ends without a panic, provided that it passes the checks below. The proofs don't cover running out of memory, or how long a call takes.
 
 **Checked at run time,** with a panic: a position or a class that's given to a matrix has to be in range, and `rules.matrix` takes at most 1,431,655,765 outcomes, which is what fits in its four bytes for a pair. A program that says `must only panic explicitly` can make every call. One that says `must not panic` is refused, since stet doesn't apply this package's claims there.
 
 **Only tested:**
+- Which of the sound plans `place` chooses: that the awkward items go first, that each takes the lowest-numbered group that it can, and that a group is opened only when no other will do.
 - What a `Problem` says: which name or cycle it blames, and its text.
 - The order of `explain`'s reasons where they're equally severe, and that `lifted_by` keeps the definition's order and its repeats.
-- The demo, that a large catalog works (test/large.stet), and that rules and exceptions don't slow the pairs that they don't fit (test/broad_tags.stet).
+- The demo, that a large catalog works (test/large.stet), that a large delivery is quick (test/large_delivery.stet), and that rules and exceptions don't slow the pairs that they don't fit (test/broad_tags.stet).
 
-The tests also compare the answers with a separate, plain model of the spec, on random definitions that are valid and on damaged ones. That's the check that meaning.stet says what was meant.
+The tests also compare the answers with a separate, plain model of the spec, on random definitions that are valid and on damaged ones, and on random deliveries. That's the check that meaning.stet and plan_meaning.stet say what was meant.

@@ -1,5 +1,5 @@
-// Decides what happens when two tagged things meet, and checks groups for pairs that must be kept
-// apart.
+// Decides what happens when two tagged things meet, checks groups for pairs that must be kept
+// apart, and places a delivery among them.
 //
 // An item is the list of its tags' names. Each call fails with a Problem if it's given a name that
 // the definition doesn't have, since ignoring a misspelled tag would make its item look harmless.
