@@ -43,6 +43,9 @@ pub fn clashes(book: Rulebook, items: [List<Size>], limit: Size) -> List<Clash> 
         if opponent.at > first { lists(found, first, opponent.at) }
       }
 
+      // The prover finds this by itself here, but not in a project that has added the package.
+      invariant is_in_order(found)
+
       if second > first { found.push(Clash { first, second, ruling }) }
     }
   }

@@ -59,9 +59,7 @@ pub fn Kinds.new(
   }
 
   profiles = distinct.keys().map(tags => Profile.of(tags))
-  clashes = profiles[..delivered_count].map(
-    profile => profiles.map(other => clash_between(book, profile, other, limit))
-  )
+  clashes = profiles[..delivered_count].map(profile => row_of(book, profile, profiles, limit))
   prove every row in clashes { row.size == profiles.size }
   prove every kind, row in clashes {
     every other, clash in row {
@@ -84,6 +82,17 @@ pub fn Kinds.new(
   }
 
   Kinds { delivered, existing, clashes }
+}
+
+fn row_of(book: Rulebook, profile: Profile, others: [Profile], limit: Size) -> List<Ruling?> {
+  proved require book.knows(profile.tags) and every other in others { book.knows(other.tags) }
+  claim never panics
+  claim result.size == others.size
+  claim every at, other in others {
+    is_right_clash(book.rules, profile.tags, other.tags, limit, result[at])
+  }
+
+  others.map(other => clash_between(book, profile, other, limit))
 }
 
 // How many different kinds the delivery has.
