@@ -17,6 +17,8 @@ None.
 11. A plan adds no clash to any group, and puts no more in a group than it has room for.
 12. Each delivered item is placed once or left over, and is left over only if no group of the finished plan, and no new one that's still allowed, could take it.
 13. Each member that's named as in the way is in that group, and has that verdict with the item.
+14. A lot ends up whole in one group if, at its first turn, some group or an allowed new one could take all of it.
+15. A delivery with no labels gets just the plan that placing its items one by one gives.
 
 ## Other rules
 - A tag may be declared before or after its parents, and repeating one on an item changes nothing.
@@ -27,3 +29,4 @@ None.
 - `explain` lists a rule once for each way round that its tags fit, except that a symmetric rule with one tag on both sides is listed once.
 - Equally severe reasons are in the rules' order. If a rule fits both ways, the way in which the first item has its first tag comes first, so swapping the items also swaps those two reasons.
 - If `place` is given several unknown names, it blames the outcome first, then the delivery's, and then the existing groups'.
+- No group can take a lot in which two items clash with each other (rule 11), so it isn't kept together.
