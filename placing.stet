@@ -19,55 +19,58 @@ pub fn lay_out(
   claim never panics
   claim result.is_sound(kinds, delivery, existing, new_groups)
 
-  var group_of = List<Size?>.filled(delivery.size, none)
-  var spaces =
-    List.filled_by(existing.size, at => Space(kinds, kinds.existing[at], existing[at].room))
-  order = awkward_first(kinds, delivery)
-  for turn, item in order {
-    // Each item has one turn, and the layout so far is sound.
-    invariant every later in turn..order.size { group_of[order[later]] is none }
-    invariant uses_groups(group_of, existing.size, new_groups, spaces.size)
-    invariant adds_no_clash(kinds, group_of)
-    invariant every number, space in spaces {
-      load(delivery, group_of, number) + space.room == starting_room(existing, new_groups, number)
-    }
-
-    // A group bars just the kinds that clash with someone in it.
-    invariant every number, space in spaces {
-      every other in 0..kinds.delivered_count() {
-        space.barred.has(other) == is_barred(kinds, group_of, number, other)
-      }
-    }
-
-    // Groups only get fuller, so an item that was left over still fits nowhere.
-    invariant every done in order[..turn] {
-      if group_of[done] is none {
-        (spaces.size - existing.size == new_groups.at_most or delivery[done].size > new_groups.room)
-          and every space in spaces {
-            not space.can_take(kinds.delivered[done], delivery[done].size)
-          }
-      }
-    }
-
-    (kind, size) = (kinds.delivered[item], delivery[item].size)
-    group = spaces.find_where(space => space.can_take(kind, size)) else spaces.size
-    if group == spaces.size {
-      if spaces.size - existing.size >= new_groups.at_most or size > new_groups.room { continue }
-      spaces.push(Space(kinds, [], new_groups.room))
-    }
-
-    spaces[group].add(kinds, kind, size)
-    spec earlier = group_of
-    group_of[item] = group
-    prove every number in 0..spaces.size {
-      load(delivery, group_of, number)
-        == load(delivery, earlier, number) + if number == group { size } else { 0 }
-    } by {
-      load_grows(delivery, earlier, group_of, item, number)
-    }
+  var draft = Draft {
+    group_of: List<Size?>.filled(delivery.size, none),
+    spaces: List.filled_by(
+      existing.size,
+      at => Space(kinds, kinds.existing[at], existing[at].room),
+    ),
+    unopened: new_groups,
   }
 
-  Layout { group_of, rooms: spaces.map(space => space.room) }
+  for item in awkward_first(kinds, delivery) { draft.place_together(kinds, delivery, [item]) }
+
+  Layout { group_of: draft.group_of, rooms: draft.spaces.map(space => space.room) }
+}
+
+// A layout that's being made. `unopened` is the new groups that it may still open.
+type Draft { group_of: List<Size?>, spaces: List<Space>, unopened: NewGroups }
+
+// Puts the items in the first group that can take them all, or else in a new one. If neither can be
+// done, it places none of them.
+fn Draft.place_together(edit self, kinds: Kinds, delivery: [DeliveredItem], items: [Int]) {
+  size = total_size(delivery, items) else return
+  item_kinds = compatible_kinds(kinds, items) else return
+  group = @spaces.find_where(space => space.can_take(item_kinds, size)) else @spaces.size
+  if group == @spaces.size {
+    if @unopened.at_most == 0 or size > @unopened.room { return }
+    @unopened.at_most -= 1
+    @spaces.push(Space(kinds, [], @unopened.room))
+  }
+
+  for item in items {
+    @spaces[group].add(kinds, kinds.delivered[item], delivery[item].size)
+    @group_of[item] = group
+  }
+}
+
+// Returns none if the total is too large for an Int, and so for any group.
+fn total_size(delivery: [DeliveredItem], items: [Int]) -> Amount? {
+  var total = 0
+  for item in items { total = try total.checked_add(delivery[item].size) }
+  total
+}
+
+// Returns the items' kinds, each once, or none if two of the items clash.
+fn compatible_kinds(kinds: Kinds, items: [Int]) -> List<Size>? {
+  var found = List<Size>()
+  for item in items {
+    kind = kinds.delivered[item]
+    if found.any(other => kinds.clash(kind, other) is not none) { return none }
+    found.push_unique(kind)
+  }
+
+  found
 }
 
 // What a group can still take. `barred` has the delivered kinds that clash with anyone in it.
@@ -86,8 +89,8 @@ fn Space.new(kinds: Kinds, members: [Size], room: Amount) -> Space {
   space
 }
 
-fn Space.can_take(self, kind: Size, size: Amount) -> Bool {
-  size <= @room and not @barred.has(kind)
+fn Space.can_take(self, item_kinds: [Size], size: Amount) -> Bool {
+  size <= @room and not item_kinds.any(kind => @barred.has(kind))
 }
 
 fn Space.add(edit self, kinds: Kinds, member: Size, size: Amount) {
