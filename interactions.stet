@@ -315,12 +315,17 @@ pub fn RuleSet.joinable_groups(
 // Plans a whole delivery. The items that clash with the most others go first, and each takes the
 // first group where it has room and clashes with nobody, or else opens a new one, or else is left
 // over. A cleverer plan may need fewer groups, or leave less over.
+//
+// `lots` has a label for each delivered item, or "" for one that's in no lot. At the first of its
+// items' turns, a lot is placed whole if it can be, and otherwise its labels are ignored. They
+// aren't a field of DeliveredItem, since a new field would break callers' patterns for that record.
 pub fn RuleSet.place(
   self,
   delivery: [DeliveredItem],
   existing: [Group],
   new_groups: NewGroups,
   at_least: Str,
+  lots: [Text] = [],
 ) -> Plan fails Problem {
   spec asked = plan_meaning.Request {
     given: @given,
@@ -330,6 +335,7 @@ pub fn RuleSet.place(
     limit: meaning.severity_of(@given, at_least),
   }
 
+  require lots.is_empty() or lots.size == delivery.size
   claim never panics
   claim terminates
   claim succeeds
@@ -353,7 +359,7 @@ pub fn RuleSet.place(
   kinds = Kinds.new(@book, items, members, limit)
   prove limit == asked.limit
   proof plan_proofs.same_kinds(asked, @book.rules, items, members, kinds)
-  layout = placing.lay_out(kinds, delivery, existing, new_groups)
+  layout = placing.lay_out(kinds, delivery, existing, new_groups, lots)
   spec finished = layout
   plan = Plan {
     placements: obstacles.placements(kinds, delivery, layout, @outcomes),

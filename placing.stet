@@ -14,8 +14,9 @@ pub fn lay_out(
   delivery: [DeliveredItem],
   existing: [Group],
   new_groups: NewGroups,
+  labels: [Text],
 ) -> Layout {
-  proved require kinds.are_for(delivery, existing)
+  proved require kinds.are_for(delivery, existing) and labels.size <= delivery.size
   claim never panics
   claim result.is_sound(kinds, delivery, existing, new_groups)
 
@@ -28,9 +29,26 @@ pub fn lay_out(
     unopened: new_groups,
   }
 
-  for item in awkward_first(kinds, delivery) { draft.place_together(kinds, delivery, [item]) }
+  var untried = lots_of(labels)
+  for item in awkward_first(kinds, delivery) {
+    if labels.get(item) is some(label) and untried.swap_remove(label) is some(lot) {
+      draft.place_together(kinds, delivery, lot)
+    }
+
+    if draft.group_of[item] is none { draft.place_together(kinds, delivery, [item]) }
+  }
 
   Layout { group_of: draft.group_of, rooms: draft.spaces.map(space => space.room) }
+}
+
+// Returns the positions of each lot's items.
+fn lots_of(labels: [Text]) -> Map<Text, List<Int>> {
+  var lots = Map<Text, List<Int>>()
+  for item, label in labels {
+    if label != "" { lots.get_or_insert(label, []).push(item) }
+  }
+
+  lots
 }
 
 // A layout that's being made. `unopened` is the new groups that it may still open.

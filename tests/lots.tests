@@ -1,0 +1,118 @@
+import interactions {
+  Amount, Definition, DeliveredItem, Group, NewGroups, Obstacle, Plan, RuleSet, Tag, Verdict,
+}
+import sim
+import tasks
+import ./samples { symmetric }
+
+fn place(
+  delivery: [DeliveredItem],
+  lots: [Text],
+  groups: [Group],
+  new_groups: NewGroups = NewGroups { at_most: 0, room: 100 },
+) -> Plan {
+  rules = RuleSet.new(Definition {
+    outcomes: ["separate"],
+    tags: [
+      Tag { name: "acid" },
+      Tag { name: "nitric", parents: ["acid"] },
+      Tag { name: "base" },
+      Tag { name: "metal" },
+      Tag { name: "food" },
+    ],
+    rules: [symmetric("acid", "base", "separate")],
+  })
+
+  rules.place(delivery, groups, new_groups, "separate", lots)
+}
+
+fn item(tag: Str, size: Amount) -> DeliveredItem { DeliveredItem { tags: [tag], size } }
+
+fn food(sizes: [Amount]) -> List<DeliveredItem> { sizes.map(size => item("food", size)) }
+
+fn empty_groups(rooms: [Amount]) -> List<Group> { rooms.map(room => Group { members: [], room }) }
+
+fn all_placed(groups: [Size], rooms_left: [Amount]) -> Plan {
+  Plan { placements: groups.map(group => :in_group(group)), rooms_left }
+}
+
+test "a lot goes to the first group that has room for all of it" {
+  expect place(food([3, 3]), ["A", "A"], empty_groups([5, 8])) == all_placed([1, 1], [5, 2])
+}
+
+test "only the very same label makes a lot, and an empty one doesn't" {
+  unrelated: List<List<Text>> = [["A", "a"], ["A", "A "], ["A", ""], ["", ""], []]
+  for lots in unrelated {
+    expect place(food([3, 3]), lots, empty_groups([5, 8])) == all_placed([0, 1], [2, 5])
+  }
+
+  expect place(food([3, 3]), [" ", " "], empty_groups([5, 8])) == all_placed([1, 1], [5, 2])
+}
+
+test "a lot passes a group where any of its items would clash" {
+  delivery = [item("food", 2), item("food", 1), item("nitric", 1)]
+  groups = [Group { members: [["base"]], room: 10 }, Group { members: [], room: 10 }]
+  expect place(delivery, ["A", "", "A"], groups) == all_placed([1, 0, 1], [9, 7])
+}
+
+test "a lot opens a group that can take it, even if its items would have fitted separately" {
+  expect place(food([3, 3]), ["A", "A"], empty_groups([3, 3]), NewGroups { at_most: 1, room: 6 })
+    == all_placed([2, 2], [3, 3, 0])
+  expect place(food([3, 3]), ["A", "A"], empty_groups([3, 3]), NewGroups { at_most: 1, room: 5 })
+    == all_placed([0, 1], [0, 0])
+}
+
+test "the whole lot is placed at the first of its items' turns" {
+  expect place(food([1, 2, 4]), ["A", "", "A"], empty_groups([6, 6]))
+    == all_placed([0, 1, 0], [1, 4])
+}
+
+test "the items of a lot that fits nowhere wait for their own turns" {
+  plan = place(food([4, 2, 2, 3]), ["A", "A", "A", ""], empty_groups([7]))
+  expect plan.placements == [:in_group(0), :left_over([]), :left_over([]), :in_group(0)]
+  expect plan.rooms_left == [0]
+}
+
+test "lots take their turns by their most awkward items, and can share a group" {
+  delivery = [
+    item("food", 5),
+    item("nitric", 1),
+    item("base", 2),
+    item("metal", 1),
+    item("food", 2),
+    item("food", 2),
+  ]
+  expect place(delivery, ["A", "A", "B", "B", "C", "C"], [], NewGroups { at_most: 5, room: 10 })
+    == all_placed([1, 1, 0, 0, 0, 0], [3, 4])
+}
+
+test "a lot whose own items clash isn't kept together" {
+  delivery = [item("nitric", 1), item("food", 1), item("base", 1)]
+  expect place(delivery, ["A", "A", "A"], empty_groups([9]), NewGroups { at_most: 5, room: 9 })
+    == all_placed([0, 0, 1], [7, 8])
+
+  verdict = Verdict { outcome: "separate", severity: 0, actor: :both }
+  acid = Obstacle { group: 0, member: :delivered(0), verdict }
+  expect place(delivery, ["A", "A", "A"], empty_groups([9])).placements
+    == [:in_group(0), :in_group(0), :left_over([acid])]
+}
+
+test "an item of a lot can clash with an equal one, but not with itself" {
+  kit = DeliveredItem { tags: ["acid", "base"], size: 1 }
+  groups = empty_groups([1, 5])
+  expect place([kit, kit], ["A", "A"], groups) == all_placed([0, 1], [0, 4])
+  expect place([kit, item("food", 1)], ["A", "A"], groups) == all_placed([1, 1], [1, 3])
+}
+
+test "a lot's sizes can add up to the largest Int, or to more" {
+  most = Int.max_value()
+  groups = empty_groups([1, most])
+  expect place(food([most - 1, 1]), ["A", "A"], groups) == all_placed([1, 1], [1, 0])
+  expect place(food([most, 1]), ["A", "A"], groups) == all_placed([1, 0], [0, 0])
+}
+
+test "too few labels or too many are the caller's mistake" {
+  sim.allow_panics(1)
+  lots = List<Text>.filled(each(1, 3), "A")
+  expect tasks.isolated(() => place(food([1, 1]), lots, [])) fails tasks.StopReport { .. }
+}
