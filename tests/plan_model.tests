@@ -10,10 +10,33 @@ pub fn place(
   existing: [Group],
   new_groups: NewGroups,
   limit: Size,
+  lots: [Text] = [],
 ) -> Plan {
   var groups = copy existing, opened = 0
   var placements = List.filled(delivery.size, Placement.left_over([]))
-  for at in placing_order(definition, delivery, limit) {
+  order = placing_order(definition, delivery, limit)
+  for at in order {
+    lot = order.filter(other => not lots.is_empty() and lots[at] != "" and lots[other] == lots[at])
+    if lot.first() == at {
+      items = lot.map(other => delivery[other])
+      fresh = Group { members: [], room: new_groups.room }
+      if not groups.any(group => can_take_all(definition, group, items, limit))
+          and opened < new_groups.at_most
+          and can_take_all(definition, fresh, items, limit) {
+        groups.push(fresh)
+        opened += 1
+      }
+
+      if groups.find_where(group => can_take_all(definition, group, items, limit)) is some(number) {
+        for other in lot {
+          placements[other] = :in_group(number)
+          groups[number].members.push(delivery[other].tags)
+          groups[number].room -= delivery[other].size
+        }
+      }
+    }
+
+    if placements[at] is :in_group(_) { continue }
     DeliveredItem { tags, size } = delivery[at]
     found = groups.find_where(group => {
       group.room >= size
@@ -44,6 +67,21 @@ pub fn place(
   }
 
   Plan { placements, rooms_left: groups.map(group => group.room) }
+}
+
+// Whether the items could be added to the group one after another.
+fn can_take_all(definition: Definition, group: Group, items: [DeliveredItem], limit: Size) -> Bool {
+  var members = copy group.members, room = group.room
+  for DeliveredItem { tags, size } in items {
+    if size > room or members.any(member => clash(definition, tags, member, limit) is not none) {
+      return false
+    }
+
+    members.push(tags)
+    room -= size
+  }
+
+  true
 }
 
 // Returns the group's existing members and then its delivered ones, each with its tags.

@@ -18,10 +18,21 @@ test "a random delivery gets the model's plan" (seed: u64) {
   })
 
   new_groups = NewGroups { at_most: rng.below(4), room: rng.below(8) }
+  labels: List<Text> = ["A", "", "a", "B", "C", "D", "E"]
+  label_count = 1 + rng.below(labels.size)
+  lots = delivery.map(_ => labels[rng.below(label_count)])
   rules = RuleSet.new(definition)
   for limit, outcome in definition.outcomes {
-    expect rules.place(delivery, existing, new_groups, outcome)
-      == plan_model.place(definition, delivery, existing, new_groups, limit)
+    unlabeled = plan_model.place(definition, delivery, existing, new_groups, limit)
+    expect rules.place(delivery, existing, new_groups, outcome) == unlabeled
+    expect rules.place(delivery, existing, new_groups, outcome, lots)
+      == plan_model.place(definition, delivery, existing, new_groups, limit, lots)
+
+    // Empty labels change nothing, and nor do lots of one item.
+    empty = List<Text>.filled(delivery.size, "")
+    expect rules.place(delivery, existing, new_groups, outcome, empty) == unlabeled
+    all_different = List.filled_by(delivery.size, at => "lot {at}")
+    expect rules.place(delivery, existing, new_groups, outcome, all_different) == unlabeled
   }
 }
 
