@@ -46,9 +46,10 @@ fn checked_plan(
   delivery: [DeliveredItem],
   existing: [Group],
   new_groups: NewGroups,
+  lots: [Text] = [],
 ) -> Plan {
   start = Clock.monotonic()
-  plan = rules.place(delivery, existing, new_groups, "separate")
+  plan = rules.place(delivery, existing, new_groups, "separate", lots)
   time = Clock.monotonic() - start
   left_over = plan.placements.count(placement => placement is :left_over(_))
   Console.print("{label}: {time}, {plan.rooms_left.size} groups, {left_over} left over")
@@ -71,6 +72,37 @@ fn checked_plan(
   plan
 }
 
+// Each lot is spread over the whole delivery.
+fn labels_of(lot_count: Size) -> List<Text> {
+  List.filled_by(item_count, at => "lot {at % lot_count}")
+}
+
+fn check_lots(rules: RuleSet) {
+  // The even kinds don't clash with each other, and each group but the last bars one of them.
+  delivery = List.filled_by(item_count, at => DeliveredItem {
+    tags: ["kind {at * kind_count / item_count * 2}"],
+    size: 1,
+  })
+
+  var groups = groups_of(item_count, _ => "kind {2 * kind_count - 1}")
+  groups[group_count - 1].members.clear()
+  no_more = NewGroups { at_most: 0, room: 0 }
+  whole = checked_plan("one lot", rules, delivery, groups, no_more, labels_of(1))
+  check(whole.placements.all(placement => placement == :in_group(group_count - 1)), "a whole lot")
+
+  groups[group_count - 1].room -= 1
+  split = checked_plan("one lot that fits nowhere", rules, delivery, groups, no_more, labels_of(1))
+  check(split == rules.place(delivery, groups, no_more, "separate"), "a lot that's split")
+
+  lot_count = 5_000
+  small = groups_of(7, _ => "goods")
+  more = NewGroups { at_most: lot_count, room: 7 }
+  many = checked_plan("a group for each lot", rules, delivery, small, more, labels_of(lot_count))
+  for at, placement in many.placements {
+    check(placement == :in_group(at % lot_count), "a lot's group")
+  }
+}
+
 fn main() {
   var rng = random.new(1)
   delivery = List.filled_by(item_count, _ => DeliveredItem {
@@ -84,6 +116,9 @@ fn main() {
 
   tight = groups_of(90, _ => "kind {rng.below(kind_count)}")
   _ = checked_plan("groups that fill up", rules, delivery, tight, no_more)
+
+  _ = checked_plan("lots that fill them up", rules, delivery, tight, no_more, labels_of(5_000))
+  _ = checked_plan("one lot whose items clash", rules, delivery, tight, no_more, labels_of(1))
 
   varied = groups_of(90, at => "kind {at}")
   _ = checked_plan("no two members alike", rules, delivery, varied, no_more)
@@ -112,4 +147,6 @@ fn main() {
     plenty,
   )
   check(many.rooms_left.size == item_count, "the number of groups")
+
+  check_lots(rules)
 }

@@ -25,6 +25,9 @@ pub fn make_every_call(
     at_least,
   )
 
+  delivery = items.map(tags => DeliveredItem { tags, size: amount })
+  _ = rules.place(delivery, [], NewGroups { at_most: 1, room: amount }, at_least, lots: ["A", "A"])
+
   matrix = rules.matrix(items)
   _ = matrix.members()
   for item in 0..matrix.item_count() { _ = (matrix.class_of(item), matrix.between(0, item)) }
