@@ -359,7 +359,8 @@ pub fn RuleSet.place(
   kinds = Kinds.new(@book, items, members, limit)
   prove limit == asked.limit
   proof plan_proofs.same_kinds(asked, @book.rules, items, members, kinds)
-  layout = placing.lay_out(kinds, delivery, existing, new_groups, lots)
+  job = placing.Job { kinds, delivery, existing, new_groups, labels: lots }
+  layout = placing.lay_out(job)
   spec finished = layout
   plan = Plan {
     placements: obstacles.placements(kinds, delivery, layout, @outcomes),

@@ -3,23 +3,28 @@ part proofs/placing
 
 import bitset { BitSet }
 import ./kinds { Kinds }
-import ./plan_meaning { size_of, starting_room }
+import ./plan_meaning { labeled, size_of, starting_room, total }
 import ./plans { Amount, DeliveredItem, Group, NewGroups }
 
 // Each item's group, or none if it's left over, and the room that each group has left.
 pub data Layout { group_of: List<Size?>, rooms: List<Amount> }
 
-pub fn lay_out(
-  kinds: Kinds,
+// What's to be laid out. An item that's past the end of `labels` has none.
+pub data Job {
+  kinds: read Kinds,
   delivery: [DeliveredItem],
   existing: [Group],
   new_groups: NewGroups,
   labels: [Text],
-) -> Layout {
-  proved require kinds.are_for(delivery, existing) and labels.size <= delivery.size
-  claim never panics
-  claim result.is_sound(kinds, delivery, existing, new_groups)
+}
 
+pub fn lay_out(job: Job) -> Layout {
+  proved require job.kinds.are_for(job.delivery, job.existing)
+  proved require job.labels.size <= job.delivery.size
+  claim never panics
+  claim result.is_sound(job.kinds, job.delivery, job.existing, job.new_groups)
+
+  Job { kinds, delivery, existing, new_groups, labels } = job
   var draft = Draft {
     group_of: List<Size?>.filled(delivery.size, none),
     spaces: List.filled_by(
@@ -30,12 +35,25 @@ pub fn lay_out(
   }
 
   var untried = lots_of(labels)
-  for item in awkward_first(kinds, delivery) {
-    if labels.get(item) is some(label) and untried.swap_remove(label) is some(lot) {
-      draft.place_together(kinds, delivery, lot)
+  order = awkward_first(kinds, delivery)
+  for turn, item in order {
+    // The layout so far is sound, and has no item of a lot that's still to be tried.
+    invariant draft.is_sound(job)
+    invariant every label, lot in untried {
+      lot == labeled(labels, label) and every other in lot { draft.group_of[other] is none }
     }
 
-    if draft.group_of[item] is none { draft.place_together(kinds, delivery, [item]) }
+    // Groups only get fuller, so an item that was left over still fits nowhere.
+    invariant every done in order[..turn] {
+      if draft.group_of[done] is none { draft.is_misfit(job, done) }
+    }
+
+    if labels.get(item) is some(label) and untried.swap_remove(label) is some(lot) {
+      prove lot.has(item)
+      draft.place_together(job, lot)
+    }
+
+    if draft.group_of[item] is none { draft.place_together(job, [item]) }
   }
 
   Layout { group_of: draft.group_of, rooms: draft.spaces.map(space => space.room) }
@@ -43,8 +61,20 @@ pub fn lay_out(
 
 // Returns the positions of each lot's items.
 fn lots_of(labels: [Text]) -> Map<Text, List<Int>> {
+  claim never panics
+  claim every label, lot in result { label != "" and lot == labeled(labels, label) }
+  claim every label in labels { label == "" or result.has(label) }
+
   var lots = Map<Text, List<Int>>()
   for item, label in labels {
+    invariant every name, lot in lots { name != "" and lot == labeled(labels[..item], name) }
+    invariant every name in labels[..item] { name == "" or lots.has(name) }
+
+    prove every name: Text {
+      labeled(labels[..item + 1], name)
+        == labeled(labels[..item], name) + if name == label { [item] } else { [] }
+    }
+
     if label != "" { lots.get_or_insert(label, []).push(item) }
   }
 
@@ -56,7 +86,21 @@ type Draft { group_of: List<Size?>, spaces: List<Space>, unopened: NewGroups }
 
 // Puts the items in the first group that can take them all, or else in a new one. If neither can be
 // done, it places none of them.
-fn Draft.place_together(edit self, kinds: Kinds, delivery: [DeliveredItem], items: [Int]) {
+fn Draft.place_together(edit self, job: Job, items: [Int]) {
+  proved require @is_sound(job) and items.size > 0 and are_positions(items, job.delivery.size)
+  proved require every item in items { @group_of[item] is none }
+  claim never panics
+  claim @is_sound(job)
+  claim every at, placed in @group_of {
+    placed == if items.has(at) { @group_of[items[0]] } else { (old @group_of)[at] }
+  }
+
+  claim if items.size == 1 and @group_of[items[0]] is none { @is_misfit(job, items[0]) }
+  claim every at in 0..job.delivery.size {
+    if (old self).is_misfit(job, at) { @is_misfit(job, at) }
+  }
+
+  Job { kinds, delivery, .. } = job
   size = total_size(delivery, items) else return
   item_kinds = compatible_kinds(kinds, items) else return
   group = @spaces.find_where(space => space.can_take(item_kinds, size)) else @spaces.size
@@ -66,21 +110,58 @@ fn Draft.place_together(edit self, kinds: Kinds, delivery: [DeliveredItem], item
     @spaces.push(Space(kinds, [], @unopened.room))
   }
 
-  for item in items {
+  spec opened = self
+  prove every item in items {
+    not is_barred(kinds, @group_of, group, kinds.delivered[item])
+  }
+
+  for done, item in items {
+    invariant @group_of.size == delivery.size and @spaces.size == opened.spaces.size
+    invariant every at, placed in @group_of {
+      if items[..done].has(at) { placed == group } else { placed == opened.group_of[at] }
+    }
+
+    invariant @spaces[group].room >= total(delivery, items[done..])
+    invariant @has_right_spaces(job)
+    invariant every number, space in @spaces { space.room <= opened.spaces[number].room }
+
     @spaces[group].add(kinds, kinds.delivered[item], delivery[item].size)
+    spec earlier = @group_of
     @group_of[item] = group
+    prove every number in 0..@spaces.size {
+      load(delivery, @group_of, number)
+        == load(delivery, earlier, number) + if number == group { delivery[item].size } else { 0 }
+    } by {
+      load_grows(delivery, earlier, @group_of, item, number)
+    }
   }
 }
 
 // Returns none if the total is too large for an Int, and so for any group.
 fn total_size(delivery: [DeliveredItem], items: [Int]) -> Amount? {
-  var total = 0
-  for item in items { total = try total.checked_add(delivery[item].size) }
-  total
+  proved require are_positions(items, delivery.size)
+  claim never panics
+  claim match result {
+    some(size) => size == total(delivery, items)
+    none => total(delivery, items) > Int.max_value()
+  }
+
+  var size = 0
+  for item in items { size = try size.checked_add(delivery[item].size) }
+  size
 }
 
 // Returns the items' kinds, each once, or none if two of the items clash.
 fn compatible_kinds(kinds: Kinds, items: [Int]) -> List<Size>? {
+  proved require are_positions(items, kinds.delivered.size)
+  claim never panics
+  claim (result is not none) == get_along(kinds, items)
+  claim if result is some(listed) {
+    (every item in items { listed.has(kinds.delivered[item]) }) and every kind in listed {
+      any item in items { kinds.delivered[item] == kind }
+    }
+  }
+
   var found = List<Size>()
   for item in items {
     kind = kinds.delivered[item]
@@ -172,6 +253,53 @@ pub spec fn Layout.is_sound(
           and fits_nowhere(kinds, self, kinds.delivered[at], item.size)
       }
     }
+}
+
+spec fn Draft.is_sound(self, job: Job) -> Bool {
+  job.kinds.are_for(job.delivery, job.existing)
+    and @group_of.size == job.delivery.size
+    and @unopened.room == job.new_groups.room
+    and @spaces.size + @unopened.at_most == job.existing.size + job.new_groups.at_most
+    and uses_groups(@group_of, job.existing.size, job.new_groups, @spaces.size)
+    and adds_no_clash(job.kinds, @group_of)
+    and @has_right_spaces(job)
+}
+
+// Each group has the room that's left, and bars just the kinds that clash with someone in it.
+spec fn Draft.has_right_spaces(self, job: Job) -> Bool {
+  every number, space in @spaces {
+    load(job.delivery, @group_of, number) + space.room
+        == starting_room(job.existing, job.new_groups, number)
+      and every kind in 0..job.kinds.delivered_count() {
+        space.barred.has(kind) == is_barred(job.kinds, @group_of, number, kind)
+      }
+  }
+}
+
+spec fn Draft.is_misfit(self, job: Job, item: Int) -> Bool {
+  require 0 <= item < job.kinds.delivered.size
+
+  size = size_of(job.delivery, item)
+  (@unopened.at_most == 0 or size > @unopened.room) and every space in @spaces {
+    size > space.room or space.barred.has(job.kinds.delivered[item])
+  }
+}
+
+// Whether these are positions in a list of that size, and none is repeated.
+spec fn are_positions(items: [Int], size: Int) -> Bool {
+  every j, item in items {
+    0 <= item < size and every i in 0..j { items[i] != item }
+  }
+}
+
+pub spec fn get_along(kinds: Kinds, items: [Int]) -> Bool {
+  require every item in items { 0 <= item < kinds.delivered.size }
+
+  every a in items {
+    every b in items {
+      a == b or not kinds.part(kinds.delivered[a], kinds.delivered[b])
+    }
+  }
 }
 
 // Whether there are `count` groups, of which the new ones are allowed and aren't empty.

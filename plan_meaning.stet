@@ -154,6 +154,25 @@ pub spec fn load(asked: Request, plan: Plan, group: Int) -> Int {
     .sum(item => if is_in(plan, item, group) { size_of(asked.delivery, item) } else { 0 })
 }
 
+// The positions of the items that have this label.
+pub spec fn labeled(labels: [Text], label: Text) -> [Int] {
+  claim every item in result { 0 <= item < labels.size and labels[item] == label }
+  claim every item in 0..labels.size {
+    if labels[item] == label { result.has(item) }
+  }
+
+  claim every j in 0..result.size {
+    every i in 0..j { result[i] < result[j] }
+  }
+
+  last = labels.last() else return []
+  labeled(labels[..labels.size - 1], label) + if last == label { [labels.size - 1] } else { [] }
+}
+
+pub spec fn total(delivery: [DeliveredItem], items: [Int]) -> Int {
+  items.sum(item => size_of(delivery, item))
+}
+
 pub spec fn size_of(delivery: [DeliveredItem], item: Int) -> Int {
   if 0 <= item < delivery.size { delivery[item].size } else { 0 }
 }
