@@ -333,6 +333,7 @@ pub fn RuleSet.place(
     existing,
     new_groups,
     limit: meaning.severity_of(@given, at_least),
+    labels: lots,
   }
 
   require lots.is_empty() or lots.size == delivery.size
@@ -352,6 +353,7 @@ pub fn RuleSet.place(
   }
 
   claim if succeeds { plan_meaning.has_right_obstacles(asked, result) }
+  claim if succeeds { plan_meaning.keeps_lots_together(asked, result) }
 
   limit = @outcomes.number(at_least)
   items = delivery.map(item => @tags_of(item.tags))
@@ -369,6 +371,7 @@ pub fn RuleSet.place(
 
   proof plan_proofs.same_layout(asked, kinds, finished, plan)
   proof plan_proofs.same_obstacles(asked, kinds, finished, plan)
+  proof plan_proofs.same_lots(asked, job, finished, plan)
   plan
 }
 

@@ -3,7 +3,7 @@ part proofs/placing
 
 import bitset { BitSet }
 import ./kinds { Kinds }
-import ./plan_meaning { labeled, size_of, starting_room, total }
+import ./plan_meaning { labeled, lot_of, size_of, starting_room, total }
 import ./plans { Amount, DeliveredItem, Group, NewGroups }
 
 // Each item's group, or none if it's left over, and the room that each group has left.
@@ -23,6 +23,7 @@ pub fn lay_out(job: Job) -> Layout {
   proved require job.labels.size <= job.delivery.size
   claim never panics
   claim result.is_sound(job.kinds, job.delivery, job.existing, job.new_groups)
+  claim every item in 0..job.delivery.size { keeps_lot(job, result.group_of, item) }
 
   Job { kinds, delivery, existing, new_groups, labels } = job
   var draft = Draft {
@@ -35,12 +36,14 @@ pub fn lay_out(job: Job) -> Layout {
   }
 
   var untried = lots_of(labels)
-  order = awkward_first(kinds, delivery)
+  order = awkward_first(job)
   for turn, item in order {
     // The layout so far is sound, and has no item of a lot that's still to be tried.
     invariant draft.is_sound(job)
     invariant every label, lot in untried {
-      lot == labeled(labels, label) and every other in lot { draft.group_of[other] is none }
+      label != ""
+        and lot == labeled(labels, label)
+        and every other in lot { draft.group_of[other] is none }
     }
 
     // Groups only get fuller, so an item that was left over still fits nowhere.
@@ -48,12 +51,41 @@ pub fn lay_out(job: Job) -> Layout {
       if draft.group_of[done] is none { draft.is_misfit(job, done) }
     }
 
+    // A lot is tried at its first turn, and an item is only placed early with all of its lot.
+    invariant every label in labels {
+      label == ""
+        or untried.has(label)
+        or any done in order[..turn] { labeled(labels, label).has(done) }
+    }
+
+    invariant every other, placed in draft.group_of {
+      if placed is some(group) and not order[..turn].has(other) {
+        mates = lot_of(labels, other)
+        mates.size > 0 and are_all_in(draft.group_of, mates, group)
+      }
+    }
+
+    invariant every done in order[..turn] { keeps_lot(job, draft.group_of, done) }
+
+    spec earlier = draft.group_of
+    prove every done in order[..turn] { goes_before(job, done, item) }
+    prove every other, placed in earlier {
+      if placed is some(group) { is_placed_before(job, earlier, other, item, group) }
+    }
+
+    prove if is_first_of_lot(job, item) { untried.has(labels[item]) }
     if labels.get(item) is some(label) and untried.swap_remove(label) is some(lot) {
       prove lot.has(item)
+      prove every other in lot { lot_of(labels, other) == lot }
       draft.place_together(job, lot)
     }
 
     if draft.group_of[item] is none { draft.place_together(job, [item]) }
+    prove is_part_of(earlier, draft.group_of)
+    proof lot_is_kept(job, earlier, draft.group_of, item)
+    prove every done in order[..turn] { keeps_lot(job, draft.group_of, done) } by {
+      lot_stays_kept(job, earlier, draft.group_of, done)
+    }
   }
 
   Layout { group_of: draft.group_of, rooms: draft.spaces.map(space => space.room) }
@@ -95,12 +127,14 @@ fn Draft.place_together(edit self, job: Job, items: [Int]) {
     placed == if items.has(at) { @group_of[items[0]] } else { (old @group_of)[at] }
   }
 
+  claim takes_first_group(job, old @group_of, @group_of, items)
   claim if items.size == 1 and @group_of[items[0]] is none { @is_misfit(job, items[0]) }
   claim every at in 0..job.delivery.size {
     if (old self).is_misfit(job, at) { @is_misfit(job, at) }
   }
 
   Job { kinds, delivery, .. } = job
+  prove every number in @spaces.size..job.group_limit() { load(delivery, @group_of, number) == 0 }
   size = total_size(delivery, items) else return
   item_kinds = compatible_kinds(kinds, items) else return
   group = @spaces.find_where(space => space.can_take(item_kinds, size)) else @spaces.size
@@ -207,16 +241,23 @@ fn Space.add(edit self, kinds: Kinds, member: Size, size: Amount) {
 }
 
 // Returns the delivery's positions, in the order that they're placed in.
-fn awkward_first(kinds: Kinds, delivery: [DeliveredItem]) -> List<Int> {
-  proved require kinds.delivered.size == delivery.size
+fn awkward_first(job: Job) -> List<Int> {
+  proved require job.kinds.delivered.size == job.delivery.size
   claim never panics
-  claim every item in result { 0 <= item < delivery.size }
-  claim every item in 0..delivery.size { result.has(item) }
+  claim every item in result { 0 <= item < job.delivery.size }
+  claim every item in 0..job.delivery.size { result.has(item) }
   claim every j in 0..result.size {
-    every i in 0..j { result[i] != result[j] }
+    every i in 0..j {
+      result[i] != result[j] and goes_before(job, result[i], result[j])
+    }
   }
 
+  Job { kinds, delivery, .. } = job
   counts = List.filled_by(kinds.delivered_count(), kind => opponent_count(kinds, kind))
+  prove every item, kind in kinds.delivered { counts[kind] == awkwardness(kinds, item) } by {
+    count_by_kind(kinds, item)
+  }
+
   var order = List.filled_by(delivery.size, item => item)
   order.sort_by(item => (-counts[kinds.delivered[item]], -delivery[item].size, item))
   order
@@ -225,6 +266,8 @@ fn awkward_first(kinds: Kinds, delivery: [DeliveredItem]) -> List<Int> {
 // How many of the delivery's other items an item of this kind clashes with.
 fn opponent_count(kinds: Kinds, kind: Size) -> Int {
   proved require kind < kinds.delivered_count()
+  claim result
+    == kinds.delivered.count(other => kinds.part(kind, other)) - Int(kinds.part(kind, kind))
 
   itself = Int(kinds.clash(kind, kind) is not none)
   kinds.delivered.count(other => kinds.clash(kind, other) is not none) - itself
@@ -253,6 +296,103 @@ pub spec fn Layout.is_sound(
           and fits_nowhere(kinds, self, kinds.delivered[at], item.size)
       }
     }
+}
+
+// If the item is the first of a lot, the lot is whole in the first group that could take it then.
+pub spec fn keeps_lot(job: Job, group_of: [Size?], item: Int) -> Bool {
+  opaque
+
+  lot = lot_of(job.labels, item)
+  if is_first_of_lot(job, item) {
+    every group in 0..job.group_limit() {
+      if could_take(job, group, placed_before(job, group_of, item, group), lot) {
+        any chosen in 0..=group { are_all_in(group_of, lot, chosen) }
+      }
+    }
+  }
+}
+
+pub spec fn Job.group_limit(self) -> Int { @existing.size + @new_groups.at_most }
+
+pub spec fn is_first_of_lot(job: Job, item: Int) -> Bool {
+  0 <= item < job.labels.size
+    and job.labels[item] != ""
+    and every other in lot_of(job.labels, item) { not goes_before(job, other, item) }
+}
+
+pub spec fn placed_before(job: Job, group_of: [Size?], item: Int, group: Int) -> [Int] {
+  range_list(0, job.delivery.size)
+    .filter(other => is_placed_before(job, group_of, other, item, group))
+}
+
+pub spec fn is_placed_before(
+  job: Job,
+  group_of: [Size?],
+  other: Int,
+  item: Int,
+  group: Int,
+) -> Bool {
+  lot = lot_of(job.labels, other)
+  is_in(group_of, other, group)
+    and (goes_before(job, other, item)
+      or (are_all_in(group_of, lot, group) and any mate in lot { goes_before(job, mate, item) }))
+}
+
+pub spec fn could_take(job: Job, group: Int, present: [Int], lot: [Int]) -> Bool {
+  total(job.delivery, present) + total(job.delivery, lot)
+      <= starting_room(job.existing, job.new_groups, group)
+    and every item, kind in job.kinds.delivered {
+      if lot.has(item) {
+        not has_existing_opponent(job.kinds, group, kind) and every other in 0..job.delivery.size {
+          if present.has(other) or lot.has(other) { not are_opponents(job.kinds, item, other) }
+        }
+      }
+    }
+}
+
+// If any group of the earlier layout could take the items, they're now in it or in a lower one.
+spec fn takes_first_group(job: Job, earlier: [Size?], later: [Size?], items: [Int]) -> Bool {
+  every group in 0..job.group_limit() {
+    if fit_in(job, earlier, items, group) {
+      any chosen in 0..=group { are_all_in(later, items, chosen) }
+    }
+  }
+}
+
+spec fn fit_in(job: Job, group_of: [Size?], items: [Int], group: Int) -> Bool {
+  opaque
+
+  load(job.delivery, group_of, group) + total(job.delivery, items)
+      <= starting_room(job.existing, job.new_groups, group)
+    and (every item in items {
+      0 <= item < job.kinds.delivered.size
+        and not is_barred(job.kinds, group_of, group, job.kinds.delivered[item])
+    })
+    and get_along(job.kinds, items)
+}
+
+pub spec fn are_all_in(group_of: [Size?], items: [Int], group: Int) -> Bool {
+  every item in items { is_in(group_of, item, group) }
+}
+
+pub spec fn goes_before(job: Job, a: Int, b: Int) -> Bool {
+  opaque
+
+  (-awkwardness(job.kinds, a), -size_of(job.delivery, a), a)
+    < (-awkwardness(job.kinds, b), -size_of(job.delivery, b), b)
+}
+
+pub spec fn awkwardness(kinds: Kinds, item: Int) -> Int {
+  opaque
+
+  range_list(0, kinds.delivered.size).count(other => are_opponents(kinds, item, other))
+}
+
+pub spec fn are_opponents(kinds: Kinds, a: Int, b: Int) -> Bool {
+  a != b
+    and 0 <= a < kinds.delivered.size
+    and 0 <= b < kinds.delivered.size
+    and kinds.part(kinds.delivered[a], kinds.delivered[b])
 }
 
 spec fn Draft.is_sound(self, job: Job) -> Bool {

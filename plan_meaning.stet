@@ -11,6 +11,7 @@ pub spec data Request {
   existing: List<Group>,
   new_groups: NewGroups,
   limit: Int,
+  labels: List<Text>,
 }
 
 // Each item is in one of the plan's groups or is left over. Those groups are the existing ones and
@@ -54,6 +55,80 @@ pub spec fn leaves_only_misfits(asked: Request, plan: Plan) -> Bool {
         }
     }
   }
+}
+
+pub spec fn keeps_lots_together(asked: Request, plan: Plan) -> Bool {
+  every item in 0..asked.delivery.size { keeps_lot(asked, plan, item) }
+}
+
+// If this item's turn is its lot's first, and a group could then take all of the lot, it ends up
+// whole in that group or a lower one. A new group that's allowed counts as empty until it's opened.
+pub spec fn keeps_lot(asked: Request, plan: Plan, item: Int) -> Bool {
+  lot = lot_of(asked.labels, item)
+  if lot.size > 0 and every other in lot { not asked.goes_before(other, item) } {
+    every group in 0..asked.existing.size + asked.new_groups.at_most {
+      if could_take(asked, group, placed_before(asked, plan, item, group), lot) {
+        any chosen in 0..=group { are_all_in(plan, lot, chosen) }
+      }
+    }
+  }
+}
+
+// The items that are in the group when `item` has its turn: those whose own turns came earlier, and
+// those that came with their whole lot.
+pub spec fn placed_before(asked: Request, plan: Plan, item: Int, group: Int) -> [Int] {
+  range_list(0, asked.delivery.size)
+    .filter(other => is_placed_before(asked, plan, other, item, group))
+}
+
+pub spec fn is_placed_before(
+  asked: Request,
+  plan: Plan,
+  other: Int,
+  item: Int,
+  group: Int,
+) -> Bool {
+  lot = lot_of(asked.labels, other)
+  is_in(plan, other, group)
+    and (asked.goes_before(other, item)
+      or (are_all_in(plan, lot, group) and any mate in lot { asked.goes_before(mate, item) }))
+}
+
+// Whether the group has room for the lot beside the items that are present, and no clash is added.
+pub spec fn could_take(asked: Request, group: Int, present: [Int], lot: [Int]) -> Bool {
+  total(asked.delivery, present) + total(asked.delivery, lot)
+      <= starting_room(asked.existing, asked.new_groups, group)
+    and every at, item in asked.delivery {
+      if lot.has(at) {
+        (if 0 <= group < asked.existing.size {
+          every member in asked.existing[group].members { not asked.parts(item.tags, member) }
+        })
+          and every other_at, other in asked.delivery {
+            if other_at != at and (present.has(other_at) or lot.has(other_at)) {
+              not asked.parts(item.tags, other.tags)
+            }
+          }
+      }
+    }
+}
+
+// The item that clashes with more of the others goes first, then the larger, and then the earlier.
+pub spec fn Request.goes_before(self, a: Int, b: Int) -> Bool {
+  (-@opponent_count(a), -size_of(@delivery, a), a)
+    < (-@opponent_count(b), -size_of(@delivery, b), b)
+}
+
+pub spec fn Request.opponent_count(self, item: Int) -> Int {
+  opaque
+
+  range_list(0, @delivery.size).count(other => @are_opponents(item, other))
+}
+
+pub spec fn Request.are_opponents(self, a: Int, b: Int) -> Bool {
+  a != b
+    and 0 <= a < @delivery.size
+    and 0 <= b < @delivery.size
+    and @parts(@delivery[a].tags, @delivery[b].tags)
 }
 
 // An item that's left over has a true obstacle for just the groups that have room for it, in order.
@@ -132,6 +207,10 @@ pub spec fn is_in(plan: Plan, item: Int, group: Int) -> Bool {
   0 <= item < plan.placements.size and plan.placements[item] is :in_group(found) and found == group
 }
 
+pub spec fn are_all_in(plan: Plan, items: [Int], group: Int) -> Bool {
+  every item in items { is_in(plan, item, group) }
+}
+
 // Whether the item clashes with an existing member of the group, or another item that's put there.
 pub spec fn clashes_in(asked: Request, plan: Plan, item: Int, group: Int) -> Bool {
   require 0 <= item < asked.delivery.size
@@ -152,6 +231,11 @@ pub spec fn Request.parts(self, a: [Text], b: [Text]) -> Bool {
 pub spec fn load(asked: Request, plan: Plan, group: Int) -> Int {
   range_list(0, asked.delivery.size)
     .sum(item => if is_in(plan, item, group) { size_of(asked.delivery, item) } else { 0 })
+}
+
+// Returns no items if this one has no label.
+pub spec fn lot_of(labels: [Text], item: Int) -> [Int] {
+  if 0 <= item < labels.size and labels[item] != "" { labeled(labels, labels[item]) } else { [] }
 }
 
 // The positions of the items that have this label.

@@ -3,7 +3,7 @@ import ../kinds { Kinds }
 import ../meaning
 import ../numbering
 import ../obstacles
-import ../placing { Layout }
+import ../placing { Job, Layout }
 import ../plan_meaning { Request }
 import ../plans { Member, Obstacle, Plan }
 import ../rulebook { Rule, Ruling }
@@ -187,4 +187,87 @@ proof fn same_obstacle(
   require obstacles.are_placements_of(layout, plan.placements)
   require obstacles.is_obstacle(kinds, layout, asked.given.outcomes, kinds.delivered[at], obstacle)
   claim plan_meaning.is_right_obstacle(asked, plan, asked.delivery[at].tags, obstacle)
+}
+
+pub spec fn is_job_of(asked: Request, job: Job) -> Bool {
+  are_kinds_of(asked, job.kinds)
+    and job.delivery == asked.delivery
+    and job.existing == asked.existing
+    and job.new_groups == asked.new_groups
+    and job.labels == asked.labels
+}
+
+pub proof fn same_lots(asked: Request, job: Job, layout: Layout, plan: Plan) {
+  require is_job_of(asked, job) and obstacles.are_placements_of(layout, plan.placements)
+  require every item in 0..job.delivery.size { placing.keeps_lot(job, layout.group_of, item) }
+  claim plan_meaning.keeps_lots_together(asked, plan)
+
+  prove every first in 0..asked.delivery.size { plan_meaning.keeps_lot(asked, plan, first) } by {
+    same_lot(asked, job, layout, plan, first)
+  }
+}
+
+proof fn same_lot(asked: Request, job: Job, layout: Layout, plan: Plan, item: Int) {
+  require is_job_of(asked, job) and obstacles.are_placements_of(layout, plan.placements)
+  require placing.keeps_lot(job, layout.group_of, item)
+  claim plan_meaning.keeps_lot(asked, plan, item)
+
+  spec lot = plan_meaning.lot_of(asked.labels, item)
+  same_order(asked, job)
+  prove every group: Int {
+    plan_meaning.are_all_in(plan, lot, group) == placing.are_all_in(layout.group_of, lot, group)
+  }
+
+  prove every group in 0..job.group_limit() {
+    present = plan_meaning.placed_before(asked, plan, item, group)
+    if plan_meaning.could_take(asked, group, present, lot) {
+      placing.could_take(job, group, placing.placed_before(job, layout.group_of, item, group), lot)
+    }
+  } by {
+    same_placed_before(asked, job, layout, plan, item, group)
+    same_takers(asked, job, group, plan_meaning.placed_before(asked, plan, item, group), lot)
+  }
+}
+
+proof fn same_takers(asked: Request, job: Job, group: Int, present: [Int], lot: [Int]) {
+  require is_job_of(asked, job)
+  claim if plan_meaning.could_take(asked, group, present, lot) {
+    placing.could_take(job, group, present, lot)
+  }
+}
+
+proof fn same_placed_before(
+  asked: Request,
+  job: Job,
+  layout: Layout,
+  plan: Plan,
+  item: Int,
+  group: Int,
+) {
+  require is_job_of(asked, job) and obstacles.are_placements_of(layout, plan.placements)
+  claim plan_meaning.placed_before(asked, plan, item, group)
+    == placing.placed_before(job, layout.group_of, item, group)
+
+  same_order(asked, job)
+  prove every other in 0..asked.delivery.size {
+    plan_meaning.is_placed_before(asked, plan, other, item, group)
+      == placing.is_placed_before(job, layout.group_of, other, item, group)
+  }
+}
+
+proof fn same_order(asked: Request, job: Job) {
+  require is_job_of(asked, job)
+  claim every a: Int {
+    every b: Int { asked.goes_before(a, b) == placing.goes_before(job, a, b) }
+  }
+
+  prove every item: Int {
+    asked.opponent_count(item) == placing.awkwardness(job.kinds, item)
+  } by {
+    count_same(
+      range_list(0, asked.delivery.size),
+      other => asked.are_opponents(item, other),
+      other => placing.are_opponents(job.kinds, item, other),
+    )
+  }
 }
