@@ -74,6 +74,8 @@ pub fn lay_out(job: Job) -> Layout {
     }
 
     prove if is_first_of_lot(job, item) { untried.has(labels[item]) }
+
+    // A lot gets one try. If that fails, each of its items goes alone at its own turn.
     if labels.get(item) is some(label) and untried.swap_remove(label) is some(lot) {
       prove lot.has(item)
       prove every other in lot { lot_of(labels, other) == lot }
@@ -81,6 +83,7 @@ pub fn lay_out(job: Job) -> Layout {
     }
 
     if draft.group_of[item] is none { draft.place_together(job, [item]) }
+
     prove is_part_of(earlier, draft.group_of)
     proof lot_is_kept(job, earlier, draft.group_of, item)
     prove every done in order[..turn] { keeps_lot(job, draft.group_of, done) } by {
@@ -150,6 +153,7 @@ fn Draft.place_together(edit self, job: Job, items: [Int]) {
   }
 
   for done, item in items {
+    // The items so far are in the group, and it still has room for the rest.
     invariant @group_of.size == delivery.size and @spaces.size == opened.spaces.size
     invariant every at, placed in @group_of {
       if items[..done].has(at) { placed == group } else { placed == opened.group_of[at] }

@@ -32,13 +32,6 @@ proof fn count_by_kind(kinds: Kinds, item: Int) {
   claim awkwardness(kinds, item)
     == kinds.delivered.count(other => kinds.part(kinds.delivered[item], other))
       - Int(kinds.part(kinds.delivered[item], kinds.delivered[item]))
-
-  spec kind = kinds.delivered[item]
-  prove every end in 0..=kinds.delivered.size {
-    range_list(0, end).count(other => are_opponents(kinds, item, other))
-      == kinds.delivered[..end].count(other => kinds.part(kind, other))
-        - Int(item < end and kinds.part(kind, kind))
-  }
 }
 
 // Whether each item that was placed is still in the same group.
@@ -83,6 +76,7 @@ proof fn lot_is_kept(job: Job, earlier: [Size?], later: [Size?], item: Int) {
   }
 }
 
+// A lot that fits beside those items also fits in a group that has only some of them.
 proof fn fits_beside_fewer(job: Job, group_of: [Size?], group: Int, present: [Int], lot: [Int]) {
   require job.kinds.delivered.size == job.delivery.size
   require every item in lot { 0 <= item < job.delivery.size }

@@ -263,11 +263,5 @@ proof fn same_order(asked: Request, job: Job) {
 
   prove every item: Int {
     asked.opponent_count(item) == placing.awkwardness(job.kinds, item)
-  } by {
-    count_same(
-      range_list(0, asked.delivery.size),
-      other => asked.are_opponents(item, other),
-      other => placing.are_opponents(job.kinds, item, other),
-    )
   }
 }
