@@ -50,7 +50,7 @@ demo/main.stet is a longer example. Build it with `stet build demo/main.stet -o 
 | `rules.explain(a, b)` | Each rule that applies, most severe first, with the tag that each item stands for and any exceptions that lift it that way round. |
 | `rules.clashes(group, at_least)` | Each pair of positions whose outcome is `at_least` or worse, with its verdict, in order. |
 | `rules.joinable_groups(newcomer, groups, at_least)` | The positions of the groups where the newcomer would clash with nobody. It doesn't look for clashes that a group already has. |
-| `rules.place(delivery, groups, new_groups, at_least)` | A `Plan` for a whole delivery: each item's group or what's in its way, and the room left in each group. |
+| `rules.place(delivery, groups, new_groups, at_least, lots)` | A `Plan` for a whole delivery: each item's group or what's in its way, and the room left in each group. `lots` labels the items to keep together, and can be left out. |
 | `rules.matrix(items)` | A `Matrix`, in which items that get the same verdict with every item in the list share a class. |
 | `matrix.between(i, j)`, `matrix.between_classes(c, d)` | A verdict, in constant time. A position that's out of range panics. |
 | `matrix.class_of(i)`, `members()`, `class_count()`, `item_count()` | Which items are in which class. |
@@ -127,12 +127,40 @@ Existing members never move, and a clash that a group already has doesn't bar it
 
 A left-over item has an `Obstacle` for each group of the finished plan that has room for it, in order, so an empty list means that none has. Each names the member with which the item clashes most severely, and their verdict, with the item as the first of the pair. The member is `:existing(position in its group)` or `:delivered(position in the delivery)`. In a tie, an existing member comes first, and then the lower position.
 
+## Keeping a lot together
+To keep the cartons of one batch or the goods of one order in one group, give `place` a label for each item, in the delivery's order. Items with the very same label are one lot, wherever they stand. A label is any text, and isn't declared anywhere. Give `""` for an item that's in no lot.
+
+```stet
+import local/interactions { DeliveredItem, Group, NewGroups, RuleSet }
+
+fn unload_order(rules: RuleSet) {
+  delivery = [
+    DeliveredItem { tags: ["metal"], size: 3 },
+    DeliveredItem { tags: ["metal"], size: 1 },
+    DeliveredItem { tags: ["base"], size: 3 },
+  ]
+  shelves = [Group { members: [], room: 4 }, Group { members: [], room: 4 }]
+  spare = NewGroups { at_most: 1, room: 6 }
+
+  apart = rules.place(delivery, shelves, spare, "caution")
+  Console.print("{apart.placements}")  // [in_group(0), in_group(0), in_group(1)]
+
+  together = rules.place(delivery, shelves, spare, "caution", lots: ["order 7", "", "order 7"])
+  Console.print("{together.placements}")  // [in_group(2), in_group(0), in_group(2)]
+}
+```
+
+Labels don't change the order of the items' turns.
+1. When the first of a lot's items has its turn, the whole lot goes to the lowest-numbered group that has room for the sum of its sizes, and where none of it clashes with anyone. An exact fit is allowed.
+2. If there's no such group, the lot opens a new one, if one is still allowed and can take it. It does so even if its items would have fitted separately, so **keeping lots together may open more groups.**
+3. Otherwise the lot isn't kept together, which isn't a failure. Each of its items is placed or left over at its own turn, as if it had no label. That's always so for a lot in which two items clash with each other.
+
 ## Speed
 With 50,000 tags, 2,000 rules and 2,000 exceptions, `resolve` takes about 3 µs and a matrix lookup about 70 ns. A matrix of 100,000 items in 2,000 classes takes about a second to make, and keeps four bytes for each pair of classes. While it's being made, it needs about eight for each pair of a class and a different item. The time for `matrix` and `clashes` grows with the square of the number of different items, where only the tags that rules and exceptions mention count as a difference.
 
 The time for one pair grows with the two items' tags and ancestors, and with the rules that apply to them. Any number of other rules can share a broad tag with them, and a rule can have any number of exceptions. Only `explain` looks through them all.
 
-With about one rule for each kind, `place` takes about 40 ms for 20,000 items of 500 kinds among 1,000 groups of 20 members, or 0.6 s if no two members are alike. It asks the rules once for each pair of a delivered kind and any kind, and keeps the answers until it returns. Each item may then try every group. New groups cost nothing until they're opened. A plan keeps about 80 bytes for each obstacle, so if all of those items are left over with every group in their way, it takes 1.3 s and 1.6 GB.
+With about one rule for each kind, `place` takes about 40 ms for 20,000 items of 500 kinds among 1,000 groups of 20 members, or 0.6 s if no two members are alike. It asks the rules once for each pair of a delivered kind and any kind, and keeps the answers until it returns. Each item may then try every group. New groups cost nothing until they're opened. A plan keeps about 80 bytes for each obstacle, so if all of those items are left over with every group in their way, it takes 1.3 s and 1.6 GB. The same items take about as long in lots, whether they're one lot or 5,000.
 
 ## What's proved
 The proofs reach from the definition and the items as you wrote them, by name, to the answers. meaning.stet states what a definition means, and plan_meaning.stet what a plan has to be. They call none of the package's code.
@@ -148,15 +176,16 @@ The proofs reach from the definition and the items as you wrote them, by name, t
 - `joinable_groups` offers a group just when no rule at or above the limit stands between the newcomer and any member, in either direction. It lists each once, in order.
 - `place` puts no item with an existing member or another item that it clashes with. What it puts in a group fits in the room that the group had, and the room left is just the difference.
 - Each delivered item is in one of the plan's groups, or is left over. It's left over only if no group of the finished plan could take it, and nor could a new one that's still allowed. No more groups are opened than are allowed, and none of them is empty.
+- If, at a lot's first turn, some group or an allowed new one could take all of it, the lot ends up whole in that group or a lower-numbered one.
 - A left-over item has an obstacle for just the groups that have room for it, in order. The member that's named is in that group, clashes with the item, and has that verdict with it. Nobody there clashes with it more severely, and a tie is settled as described above.
 - Each of these calls ends without a panic, provided that it passes the checks below. The proofs don't cover running out of memory, or how long a call takes.
 
-**Checked at run time,** with a panic: a position or a class that's given to a matrix has to be in range, and `rules.matrix` takes at most 1,431,655,765 outcomes, which is what fits in its four bytes for a pair. A program that says `must only panic explicitly` can make every call. One that says `must not panic` is refused, since stet doesn't apply this package's claims there.
+**Checked at run time,** with a panic: a position or a class that's given to a matrix has to be in range, `lots` has to be empty or have one label for each delivered item, and `rules.matrix` takes at most 1,431,655,765 outcomes, which is what fits in its four bytes for a pair. A program that says `must only panic explicitly` can make every call. One that says `must not panic` is refused, since stet doesn't apply this package's claims there.
 
 **Only tested:**
-- Which of the sound plans `place` chooses: that the awkward items go first, that each takes the lowest-numbered group that it can, and that a group is opened only when no other will do.
+- Where `place` puts an item that has no label, or whose lot isn't kept together: that it waits for its turn, with the awkward items first, that it takes the lowest-numbered group that it can, and that it opens a group only when no other will do. So it's also only tested that a delivery with no labels gets just the plan that "Placing a delivery" describes.
 - What a `Problem` says: which name or cycle it blames, and its text.
 - The order of `explain`'s reasons where they're equally severe, and that `lifted_by` keeps the definition's order and its repeats.
 - The demo, that a large catalog works (test/large.stet), that a large delivery is quick (test/large_delivery.stet), and that rules and exceptions don't slow the pairs that they don't fit (test/broad_tags.stet).
 
-The tests also compare the answers with a separate, plain model of the spec, on random definitions that are valid and on damaged ones, and on random deliveries. That's the check that meaning.stet and plan_meaning.stet say what was meant.
+The tests also compare the answers with a separate, plain model of the spec, on random definitions that are valid and on damaged ones, and on random deliveries with and without lots. That's the check that meaning.stet and plan_meaning.stet say what was meant.
