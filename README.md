@@ -143,10 +143,10 @@ fn unload_order(rules: RuleSet) {
   spare = NewGroups { at_most: 1, room: 6 }
 
   apart = rules.place(delivery, shelves, spare, "caution")
-  Console.print("{apart.placements}")  // [in_group(0), in_group(0), in_group(1)]
+  Console.print("{apart.rooms_left}")  // [0, 1], since the items go to groups 0, 0 and 1
 
   together = rules.place(delivery, shelves, spare, "caution", lots: ["order 7", "", "order 7"])
-  Console.print("{together.placements}")  // [in_group(2), in_group(0), in_group(2)]
+  Console.print("{together.rooms_left}")  // [3, 4, 0], since they go to groups 2, 0 and 2
 }
 ```
 
