@@ -30,6 +30,21 @@ pub fn clashes(book: Rulebook, items: [List<Size>], limit: Size) -> List<Clash> 
     invariant has_all_before(book.rules, items, limit, found, first)
     invariant is_in_order(found)
 
+    // The item's opponents are in order. A project that has added the package needs this step.
+    prove every i in 1..opponents[profile].size {
+      opponents[profile][i - 1].at < opponents[profile][i].at
+    }
+
+    // None of them is missing. Such a project needs this one too.
+    prove every second, other in items {
+      if must_part(book.rules, items[first], other, limit) {
+        any opponent in opponents[profile] { opponent.at == second }
+      }
+    } by {
+      // The roster has the items' own tags.
+      prove roster.tags(first) == items[first] and roster.tags(second) == other
+    }
+
     for done, Opponent { at: second, ruling } in opponents[profile] {
       // The clashes so far are real, and come before any with this opponent or a later one.
       invariant every clash in found { is_real(book.rules, items, limit, clash) }
