@@ -163,11 +163,11 @@ The time for one pair grows with the two items' tags and ancestors, and with the
 With about one rule for each kind, `place` takes about 40 ms for 20,000 items of 500 kinds among 1,000 groups of 20 members, or 0.6 s if no two members are alike. It asks the rules once for each pair of a delivered kind and any kind, and keeps the answers until it returns. Each item may then try every group. New groups cost nothing until they're opened. A plan keeps about 80 bytes for each obstacle, so if all of those items are left over with every group in their way, it takes 1.3 s and 1.6 GB. The same items take about as long in lots, whether they're one lot or 5,000.
 
 ## What's proved
-The proofs reach from the definition and the items as you wrote them, by name, to the answers. meaning.stet states what a definition means, and plan_meaning.stet what a plan has to be. They call none of the package's code.
+The proofs cover each step from the definition and items that you give to the answers that you get. meaning.stet states what a definition means, and plan_meaning.stet what a plan has to be. They call none of the package's code.
 - `RuleSet.new` accepts a definition just when no name is declared twice or used without being declared, and no tag is its own ancestor. The other calls that take names fail just when one is unknown.
 - An item counts as having its own tags and all their ancestors, and no others.
 - `resolve` gives the outcome of the most severe rule that applies and isn't lifted, or none if there's no such rule. Its actors are just the items that act at that severity.
-- An exception never hides a way round that it doesn't fit: the pair still gets that rule's outcome, or a worse one.
+- If a rule fits a pair one way round, and none of its exceptions fits that way, the pair gets that rule's outcome or a worse one.
 - Swapping the two items swaps their roles in the verdict and changes nothing else in it.
 - `explain` lists each way round that a rule fits, once and most severe first, with just the exceptions that lift that way. It lists nothing else.
 - `matrix.between` gives the same verdict as `resolve` for every pair, and `between_classes` agrees with it.
@@ -176,16 +176,23 @@ The proofs reach from the definition and the items as you wrote them, by name, t
 - `joinable_groups` offers a group just when no rule at or above the limit stands between the newcomer and any member, in either direction. It lists each once, in order.
 - `place` puts no item with an existing member or another item that it clashes with. What it puts in a group fits in the room that the group had, and the room left is just the difference.
 - Each delivered item is in one of the plan's groups, or is left over. It's left over only if no group of the finished plan could take it, and nor could a new one that's still allowed. No more groups are opened than are allowed, and none of them is empty.
-- If, at a lot's first turn, some group or an allowed new one could take all of it, the lot ends up whole in that group or a lower-numbered one.
+- If any group can take all of a lot when the first of its items has its turn, the lot ends up whole in the lowest-numbered such group. A new group counts, if one is still allowed.
 - A left-over item has an obstacle for just the groups that have room for it, in order. The member that's named is in that group, clashes with the item, and has that verdict with it. Nobody there clashes with it more severely, and a tie is settled as described above.
 - Each of these calls ends without a panic, provided that it passes the checks below. The proofs don't cover running out of memory, or how long a call takes.
 
-**Checked at run time,** with a panic: a position or a class that's given to a matrix has to be in range, `lots` has to be empty or have one label for each delivered item, and `rules.matrix` takes at most 1,431,655,765 outcomes, which is what fits in its four bytes for a pair. A program that says `must only panic explicitly` can make every call. One that says `must not panic` is refused, since stet doesn't apply this package's claims there.
+**Checked at run time,** with a panic:
+- A position or a class that's given to a matrix has to be in range.
+- A size, a room or `at_most` can't be negative, so give an overfull group a room of 0.
+- `lots` has to be empty, or have one label for each delivered item.
+- `rules.matrix` takes at most 1,431,655,765 outcomes, which is what fits in its four bytes for a pair.
+
+A program that says `must only panic explicitly` can make every call. One that says `must not panic` is refused, since stet doesn't apply this package's claims there.
 
 **Only tested:**
 - Where `place` puts an item that has no label, or whose lot isn't kept together: that it waits for its turn, with the awkward items first, that it takes the lowest-numbered group that it can, and that it opens a group only when no other will do. So it's also only tested that a delivery with no labels gets just the plan that "Placing a delivery" describes.
 - What a `Problem` says: which name or cycle it blames, and its text.
 - The order of `explain`'s reasons where they're equally severe, and that `lifted_by` keeps the definition's order and its repeats.
-- The demo, that a large catalog works (test/large.stet), that a large delivery is quick (test/large_delivery.stet), and that rules and exceptions don't slow the pairs that they don't fit (test/broad_tags.stet).
+- The demo, that a large catalog works (test/large.stet), and that rules and exceptions don't slow the pairs that they don't fit (test/broad_tags.stet).
+- That 20,000 items of 500 kinds are placed quickly (test/large_delivery.stet). If nearly all of them have different sets of tags, it can take over a minute and several gigabytes, as REVIEWS.md shows.
 
 The tests also compare the answers with a separate, plain model of the spec, on random definitions that are valid and on damaged ones, and on random deliveries with and without lots. That's the check that meaning.stet and plan_meaning.stet say what was meant.
