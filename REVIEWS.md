@@ -33,3 +33,49 @@ I called the package from a separate project that had added it with `stet add`.
 - Unknown names, repeated names and cycles each gave the right `Problem`.
 - A chain of 200,000 tags, a cycle as long, 2,000 stacked diamonds, and a million equal items in one lot each took under a second. Items that each need a new group took 0.3 s for 20,000, and 32 s for 200,000.
 - README.md's three examples print what it says, and are proved under `must only panic explicitly`.
+
+## 2027-01-07, a second look, at 1941158
+I found three bugs, all of speed or memory, and no wrong answer. The bug above is still open.
+
+### Bug: `matrix` and `clashes` take over four minutes when 50,000 products each have an exception
+**Input.** The tags are acid, base and metal, and p0 to p49999 under acid. The only rule is heat (acid, base, separate, symmetric), and it's excepted for each product with base, as a list of approved products would be. The items are [p0] to [p49999], then [base] and [acid]. Ask for their `matrix`, or their `clashes` at "separate".
+
+**Right answer.** Three classes, and one clash, within seconds. Merging items that behave alike is the spec's own job, and the ticket about vinegar says that "a rule with many exceptions stays quick". If the products share an "approved" tag with one exception, the verdicts are the same, and each call takes 10 ms.
+
+**What it did.** It gave those answers, but `matrix` took 337 s and `clashes` 254 s, run side by side. Run alone, I stopped them at 200 s and 280 s. With 20,000 products each takes 21 s, and with 10,000, 4 to 5 s.
+
+README.md does say that the time grows with the square of the number of different items. I count it as a bug because it also offers "any number of exceptions", and its only figure for a matrix is a second for 100,000 items.
+
+### Bug: placing one item beside a large stock takes gigabytes
+**Input.** Use that definition, with 200,000 products. Each is an existing member, in groups of 20 with room 5. Place a single [base] of size 1 at "separate", with no new groups.
+
+**Right answer.** It goes to group 0, in memory that's in proportion to the stock. `joinable_groups` checks the same item against all of those groups in 0.1 s and 90 MB.
+
+**What it did.** It placed the item, but twice the stock takes four times the memory, and README.md gives no warning of that:
+
+| Products | 50,000 | 100,000 | 200,000 | 400,000 |
+|-|-|-|-|-|
+| Peak memory | 0.18 GB | 0.66 GB | 2.5 GB | 9.8 GB |
+
+With the "approved" tag, 400,000 take 0.13 GB. Two other inputs use far more memory than they should:
+- The matrix in the first bug had reached 177 MB when I stopped it. README.md's eight bytes for each pair of a class and a different item come to 1.2 MB.
+- The order in which tags are declared matters, with no exceptions at all. Take a million products, each under three of 60 hazard tags, and 30 rules that pair the hazards off, one of them separate. Place 20,000 items of 500 products among 1,000 groups of 20 different ones. The program peaks at 0.3 GB if the hazards are declared before the products, and at 2.0 GB if they're declared after.
+
+### Bug: `place` takes 10 to 20 s at the ticket's own size, with 500 kinds
+**Input.** There are 500 tags in a tree, where the parent of t(i) is t((i - 1) / 4). There are 2,038 symmetric rules on random pairs of tags, of which 44 are separate and the rest caution. The delivery is 20,000 items of size 1, of 500 kinds that each have three random tags. There are 1,000 groups with room 100 and 20 members, and each member has three random tags of its own. Place it at "separate", with 100,000 new groups of room 100 allowed.
+
+**Right answer.** A plan in "a few seconds at most", which the ticket "Place a whole delivery" asks for "20,000 items of 500 kinds among 1,000 groups of 20 members". With just the 44 severe rules, `place` returns the very same plan in 61 ms.
+
+**What it did.** It took 11 s, or 15 s in lots of four, or 17 to 21 s with five tags to an item. A flat chart of 68 tags and 1,136 rules, with five tags to an item, took 10 to 12 s. If the members too are of the delivery's 500 kinds, it takes about half a second. So keeping a delivery to 500 kinds isn't enough to avoid the slowness that the first review found.
+
+### For the owner to decide
+- **An importer can't print or save an answer whole.** `"{verdict}"` doesn't compile in a project that has added the package, and nor does a `Reason`, `Clash`, `Placement`, `Plan` or `Definition`. A `Definition`, `Verdict` or `Plan` can't be written as JSON, nor a `Definition` read from it. A program that keeps its rules in a file has to copy them through types of its own. Should the package offer these?
+- **A negative room ends the program,** as README.md says, with only "The value doesn't meet its type's `where` clause". One overfull shelf is enough, if its room is worked out as capacity less contents.
+
+### What I tried
+I called the package from a separate project that had added it with `stet add`.
+- On 2,000 random definitions of 60 to 200 tags, with up to 300 rules and 900 exceptions crowded on a few tags and rules, I changed one thing and compared the answers. Shuffling the tags, rules and exceptions, repeating an item's tags, renaming lots and scaling every amount changed no verdict, class or placement. Lots of one and empty labels gave the plan for no labels, and `explain` agreed with `resolve`.
+- For each of those, I placed three deliveries in a row, each onto the shelves that the last one left. No clash was added, and neither `joinable_groups` nor a second `place` found a home for any of 420,000 left-over items.
+- 64 tasks that shared one rule set got the same plans as calls made in turn.
+- These each took about two seconds or less: 500,000 rules with as many exceptions, a tag with 100,000 parents, a million items of 2,000 kinds, and `joinable_groups` over 400,000 members.
+- The demo's output is right. README.md's times for the test catalogs are within a factor of two of mine. A `Problem` whose name has a newline or a control code is escaped in the log.
