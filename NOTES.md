@@ -1,7 +1,7 @@
 # Notes
 
 ## Open questions about the spec
-- Would you rather have a lot's label as a field of `DeliveredItem`? It's in a separate `lots` argument of `place`, because today's programs have to work as they're written. A new field, even with a default, would stop one that has the pattern `DeliveredItem { tags, size }` from compiling.
+None.
 
 ## Rules that must always hold
 1. Swapping the two items swaps their roles and changes nothing else.
