@@ -1,0 +1,10 @@
+#!/bin/sh
+# Checks the time and memory that large stocks take. Each check runs in a process of its own.
+set -e
+folder=$(mktemp -d)
+trap 'rm -rf "$folder"' EXIT
+
+stet build test/costs/cases.stet -o "$folder/cases"
+for name in approved_members hazards_first hazards_last; do
+  "$folder/cases" $name
+done
