@@ -8,3 +8,11 @@ stet build test/costs/cases.stet -o "$folder/cases"
 for name in approved_members hazards_first hazards_last; do
   "$folder/cases" $name
 done
+
+stet build test/costs/comparisons.stet -o "$folder/comparisons"
+for name in tag_order stock_size; do
+  for seed in 1 2; do
+    echo "$name, seed $seed"
+    "$folder/comparisons" $name $seed
+  done
+done

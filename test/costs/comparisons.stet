@@ -1,0 +1,82 @@
+// Checks what a cost may depend on. This draws a store from a seed, and compares two costs as the
+// named check says, so the machine's speed doesn't matter.
+import interactions { Definition, DeliveredItem, Group, NewGroups, RuleSet, Tag }
+import ./measure { check, peak_megabytes, timed }
+import ./stores { Store, place_half }
+
+type Comparison = tag_order | stock_size
+
+// The memory is the process's peak so far.
+data Cost { time: Duration, megabytes: Int }
+
+// Takes the best of three times, which leaves out what else the machine was doing.
+fn cost_of<E>(work: fn() fails E) -> Cost fails E {
+  var best = 1h
+  for _ in 0..3 {
+    start = Clock.monotonic()
+    work()
+    best = min(best, Clock.monotonic() - start)
+  }
+
+  Cost { time: best, megabytes: peak_megabytes() }
+}
+
+// The call should cost about as much under the other rules as under the usual ones.
+fn check_alike<E>(call: Str, usual: RuleSet, other: RuleSet, work: fn(RuleSet) fails E) {
+  before = cost_of(() => work(usual))
+  after = cost_of(() => work(other))
+  Console.print(
+    "{call}: {after.time} and {after.megabytes} MB, against {before.time} and {before.megabytes} MB"
+  )
+
+  check(after.time <= before.time * 4, :too_slow)
+  check(after.megabytes <= before.megabytes * 5 / 4, :too_much_memory)
+}
+
+// No call costs more when the tags that it uses are declared last.
+fn check_tag_order(seed: u64) {
+  Store { definition, items } = Store(seed, 2_000)
+  tags = definition.tags + List.filled_by(1_000_000, i => Tag { name: "unused {i}" })
+  early = RuleSet.new(Definition { ..definition, tags })
+  late = RuleSet.new(Definition { ..definition, tags: tags.reversed() })
+  (few, shelves) = (items[..5], items.chunks(2).map(chunk => copy chunk))
+  check_alike("resolve", early, late, rules => {
+    _ = few.map(a => items.map(b => rules.resolve(a, b)))
+  })
+
+  check_alike("explain", early, late, rules => {
+    _ = few.map(a => items.map(b => rules.explain(a, b)))
+  })
+
+  check_alike("joinable_groups", early, late, rules => {
+    _ = few.map(item => rules.joinable_groups(item, shelves, "separate"))
+  })
+
+  check_alike("clashes", early, late, rules => { _ = rules.clashes(items[..1_000], "separate") })
+  check_alike("matrix", early, late, rules => { _ = rules.matrix(items[..1_000]) })
+  check_alike("place", early, late, rules => place_half(rules, items))
+}
+
+// Placing a few items takes memory in proportion to the stock that's there.
+fn check_stock_size(seed: u64) {
+  peaks = [50_000, 200_000].map(size => {
+    Store { definition, items } = Store(seed, size)
+    delivery = items[..20].map(tags => DeliveredItem { tags, size: 1 })
+    existing = items.chunks(20).map(members => Group { members, room: 5 })
+    _ = RuleSet.new(definition)
+      .place(delivery, existing, NewGroups { at_most: 0, room: 0 }, "separate")
+    peak_megabytes()
+  })
+
+  Console.print("{peaks[1]} MB, against {peaks[0]} MB for a quarter of the stock")
+  check(peaks[1] <= 5 * peaks[0], :too_much_memory)
+}
+
+fn main() {
+  [name, number] = Env.args() else panic("give a check's name and a seed")
+  seed = number.to_u64() else panic("the seed isn't a number")
+  match Comparison.from_name(name.utf8_lossy()) else panic("there's no such check") {
+    :tag_order => check_tag_order(seed)
+    :stock_size => check_stock_size(seed)
+  }
+}

@@ -1,0 +1,59 @@
+// Large random stores, and the calls that can be made on one.
+import interactions { Definition, DeliveredItem, Exception, Group, NewGroups, Rule, RuleSet, Tag }
+import random
+
+pub data Store { definition: Definition, items: List<List<Text>> }
+
+const hazard_count = 60
+
+// Each item is a different product, under a few hazards. The rules all count as clashes. Most are
+// between hazards, and many products have an exception to one, or a rule of their own. A seed gives
+// the same rules between hazards at every size.
+pub fn Store.new(seed: u64, size: Size) -> Store {
+  var rng = random.new(seed)
+  var definition = Definition {
+    outcomes: ["caution", "separate", "isolate"],
+    tags: List.filled_by(hazard_count, i => Tag { name: "hazard {i}" }),
+    rules: List.filled_by(10 + rng.below(30), i => {
+      (first, second) = (a_hazard(edit rng), a_hazard(edit rng))
+      a_rule(edit rng, "rule {i}", first, second)
+    }),
+  }
+
+  (common, parent_count) = (copy definition.rules, 2 + rng.below(4))
+  for i in 0..size {
+    name = "product {i}"
+    parents = List.filled_by(parent_count, _ => a_hazard(edit rng))
+    definition.tags.push(Tag { name, parents })
+    Rule { name: rule, first, second, .. } = common[rng.below(common.size)]
+    other = "product {rng.below(size)}"
+    match rng.below(8) {
+      0 => definition.exceptions.push(Exception { rule, first: name, second })
+      1 => definition.exceptions.push(Exception { rule, first, second: name })
+      2 => definition.exceptions.push(Exception { rule, first: name, second: other })
+      3 => definition.rules.push(a_rule(edit rng, name, name, other))
+      else => {}
+    }
+  }
+
+  Store { definition, items: List.filled_by(size, i => ["product {i}"]) }
+}
+
+pub fn a_hazard(edit rng: random.Rng) -> Text { "hazard {rng.below(hazard_count)}" }
+
+fn a_rule(edit rng: random.Rng, name: Str, first: Str, second: Str) -> Rule {
+  Rule {
+    name,
+    first,
+    second,
+    outcome: if rng.below(2) == 0 { "separate" } else { "isolate" },
+    direction: if rng.below(2) == 0 { :symmetric } else { :one_way },
+  }
+}
+
+// Places half of the items among groups of the other half, with as many new groups as it takes.
+pub fn place_half(rules: RuleSet, items: [List<Text>]) {
+  delivery = items[..items.size / 2].map(tags => DeliveredItem { tags, size: 1 })
+  existing = items[items.size / 2..].chunks(20).map(members => Group { members, room: 100 })
+  _ = rules.place(delivery, existing, NewGroups { at_most: items.size, room: 100 }, "separate")
+}
