@@ -2,17 +2,31 @@
 import bitset { BitSet }
 import ./definition { Direction }
 
-// The tags that an item has or inherits, in a form that's quick both to list and to test.
-pub type Profile { pub readonly tags: List<Size>, members: BitSet }
-  claim every tag: Size { @members.has(tag) == @tags.has(tag) }
+// The tags that an item has or inherits, in a form that's quick both to list and to test. The sieve
+// has a bit for each tag, which many others share, and rules most of the rest out without a search.
+// A bit of its own for each would make an item cost more the later its tags were declared.
+pub type Profile { pub readonly tags: List<Size>, sieve: BitSet }
+  claim is_ascending(@tags)
+  claim every tag in @tags { @sieve.has(tag % sieve_size) }
+
+const sieve_size = 1024
 
 pub fn Profile.of(tags: [Size]) -> Profile {
+  proved require is_ascending(tags)
   claim result.tags == tags
 
-  Profile { tags, members: BitSet.of(tags) }
+  var sieve = BitSet.of_words(List.filled(sieve_size / 64, u64(0)))
+  for tag in tags { sieve.add(tag % sieve_size) }
+  Profile { tags, sieve }
 }
 
-pub fn Profile.has(self, tag: Size) -> Bool { @members.has(tag) }
+pub inline fn Profile.has(self, tag: Size) -> Bool {
+  claim result == @tags.has(tag)
+
+  @may_have(tag) and @tags.get(@tags.partition_point(each => each < tag)) == tag
+}
+
+fn Profile.may_have(self, tag: Size) -> Bool { @sieve.has(tag % sieve_size) }
 
 pub data TagPair { first: Size, second: Size }
 
@@ -112,7 +126,7 @@ fn Rule.add_tags_to(self, edit tags: BitSet) {
 // Returns those of an item's tags that a rule or an exception mentions. They're sorted, so that
 // items that only differ in ways that no rule sees get equal lists.
 pub fn Rulebook.relevant(self, tags: Set<Size>) -> List<Size> {
-  claim every tag in result { tags.has(tag) }
+  claim is_ascending(result) and every tag in result { tags.has(tag) }
   claim every tag in tags {
     if is_mentioned(@rules, tag) { result.has(tag) }
   }
@@ -249,7 +263,7 @@ fn Rule.fits(self, actor: Profile, target: Profile) -> Bool {
 fn TagPair.fits(self, a: Profile, b: Profile) -> Bool {
   claim result == have_tags(self, a.tags, b.tags)
 
-  a.has(@first) and b.has(@second)
+  a.may_have(@first) and b.has(@second) and a.has(@first)  // This usually needs no search.
 }
 
 // The claims above are written in these terms, which are never compiled. They take each item as the
@@ -258,7 +272,15 @@ fn TagPair.fits(self, a: Profile, b: Profile) -> Bool {
 pub spec fn Rulebook.tag_count(self) -> Int { @rules_by_tag.size }
 
 pub spec fn Rulebook.knows(self, tags: [Size]) -> Bool {
-  every tag in tags { tag < @tag_count() }
+  is_ascending(tags) and every tag in tags { tag < @tag_count() }
+}
+
+pub spec fn is_ascending(tags: [Size]) -> Bool {
+  opaque
+
+  every j in 0..tags.size {
+    every i in 0..j { tags[i] <= tags[j] }
+  }
 }
 
 // The ruling has the severity of the worst rule that stands, either way round, and its actors are

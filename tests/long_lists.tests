@@ -50,3 +50,16 @@ test "every one of a rule's exceptions counts" {
     expect rules.resolve(["hazard 0", tag], ["hazard 1"]) is none
   }
 }
+
+test "a tag is never taken for another, however far apart they're declared" {
+  tags = List.filled_by(5_000, i => Tag { name: "{i}" })
+  rules = RuleSet.new(Definition {
+    outcomes: ["harm"],
+    tags: tags + [Tag { name: "absent" }],
+    rules: [one_way("0", "2500", "harm")] + tags.map(tag => one_way("absent", tag.name, "harm")),
+  })
+
+  for Tag { name, .. } in tags {
+    expect (rules.resolve(["0"], [name]) is not none) == (name == "2500")
+  }
+}
