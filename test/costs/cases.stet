@@ -8,9 +8,12 @@ import ./measure { Fault, check, peak_megabytes, timed }
 // The times are for the call alone, and leave room for a slow or busy machine. The memory is the
 // whole program's.
 table Case         | time: Duration | megabytes: Int {
+  varied_plan      | 3s             | 500
+  varied_clashes   | 10s            | 600
   approved_members | 3s             | 500
   hazards_first    | 3s             | 500
   hazards_last     | 3s             | 500
+  many_mild_rules  | 2s             | 500
 }
 
 const outcomes: List<Text> = ["caution", "separate"]
@@ -27,6 +30,25 @@ fn paired_off(prefix: Str, count: Size) -> Definition {
       outcome: if i == 0 { "separate" } else { "caution" },
     }),
   }
+}
+
+// Every sixteenth set of five of 40 tags, in dictionary order.
+fn sets_of_five() -> List<List<Text>> {
+  var sets = List<List<Text>>(), seen = 0
+  for a in 0..40 {
+    for b in a + 1..40 {
+      for c in b + 1..40 {
+        for d in c + 1..40 {
+          for e in d + 1..40 {
+            if seen % 16 == 0 { sets.push([a, b, c, d, e].map(tag => "t{tag}")) }
+            seen += 1
+          }
+        }
+      }
+    }
+  }
+
+  sets
 }
 
 // Each product is an acid, with an exception of its own.
@@ -87,6 +109,13 @@ fn groups_of_twenty(count: Size, room: Size, member: fn(Int) -> List<Text>) -> L
   })
 }
 
+fn Case.place_varied(self, at_least: Str) -> Summary {
+  sets = sets_of_five()
+  lots = List.filled_by(20_000, n => "lot {n / 4}")
+  rules = RuleSet.new(paired_off("t", 40))
+  @fill_store(rules, n => sets[2 * n], m => sets[2 * m + 1], at_least, lots)
+}
+
 fn Case.place_from_catalog(self) -> Summary {
   var definition = paired_off("h", 60)
   definition.tags.append(List.filled_by(1_000_000, n => Tag {
@@ -98,8 +127,43 @@ fn Case.place_from_catalog(self) -> Summary {
   @fill_store(RuleSet.new(definition), n => ["p{n % 500}"], m => ["p{49 * m}"])
 }
 
+fn Case.place_under_tree(self) -> Summary {
+  tags = List.filled_by(500, i => Tag {
+    name: "t{i}",
+    parents: if i == 0 { [] } else { ["t{(i - 1) / 4}"] },
+  })
+
+  var rules = List<Rule>()
+  for i in 0..500 {
+    for k in 1..=4 {
+      rules.push(Rule {
+        name: "rule {i}.{k}",
+        first: "t{i}",
+        second: "t{(7 * i + 101 * k) % 500}",
+        outcome: if k == 1 and i % 12 == 11 { "separate" } else { "caution" },
+      })
+    }
+  }
+
+  @fill_store(
+    RuleSet.new(Definition { outcomes, tags, rules }),
+    n => ["t{n % 500}", "t{(3 * n + 1) % 500}", "t{(7 * n + 2) % 500}"],
+    m => ["t{m % 500}", "t{m % 499}", "t{m % 497}"],
+  )
+}
+
 fn Case.has_right_answer(self) -> Bool {
   match self {
+    :varied_plan => @place_varied("separate")
+      == Summary { groups: [244, 74, 197], opened: 0, sum: 2_037_188 }
+    :varied_clashes => {
+      (rules, sets) = (RuleSet.new(paired_off("t", 40)), sets_of_five())
+      items = List.filled_by(20_000, n => sets[2 * n])
+      clashes = @within_time(() => rules.clashes(items, "separate"))
+      clashes.size == 6_575_061
+        and clashes.first().map(clash => (clash.first, clash.second)) == (0, 1)
+        and clashes.last().map(clash => (clash.first, clash.second)) == (2_570, 4_877)
+    }
     :approved_members => {
       (rules, existing) = (approved(200_000), groups_of_twenty(10_000, 5, m => ["p{m}"]))
       base = DeliveredItem { tags: ["base"], size: 1 }
@@ -111,6 +175,8 @@ fn Case.has_right_answer(self) -> Bool {
     }
     :hazards_first | :hazards_last => @place_from_catalog()
       == Summary { groups: [6, 15, 199], opened: 0, sum: 1_995_469 }
+    :many_mild_rules => @place_under_tree()
+      == Summary { groups: [167, 181, 168], opened: 3, sum: 2_161_155 }
   }
 }
 
