@@ -11,7 +11,7 @@ for name in varied_plan varied_clashes approved_members hazards_first hazards_la
 done
 
 stet build test/costs/comparisons.stet -o "$folder/comparisons"
-for name in tag_order stock_size; do
+for name in tag_order stock_size mild_rules; do
   for seed in 1 2; do
     echo "$name, seed $seed"
     "$folder/comparisons" $name $seed

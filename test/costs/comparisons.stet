@@ -2,9 +2,9 @@
 // named check says, so the machine's speed doesn't matter.
 import interactions { Definition, DeliveredItem, Group, NewGroups, RuleSet, Tag }
 import ./measure { check, peak_megabytes, timed }
-import ./stores { Store, place_half }
+import ./stores { Store, place_half, with_mild_rules }
 
-type Comparison = tag_order | stock_size
+type Comparison = tag_order | stock_size | mild_rules
 
 // The memory is the process's peak so far.
 data Cost { time: Duration, megabytes: Int }
@@ -72,11 +72,27 @@ fn check_stock_size(seed: u64) {
   check(peaks[1] <= 5 * peaks[0], :too_much_memory)
 }
 
+// Rules that are too mild to count add little to a plan or a list of clashes.
+fn check_mild_rules(seed: u64) {
+  Store { definition, items } = Store(seed, 4_000)
+  (plain, padded) = (RuleSet.new(definition), RuleSet.new(with_mild_rules(definition, seed)))
+  check_alike("small calls", plain, padded, rules => {
+    for few in items.chunks(10) {
+      _ = rules.clashes(few, "separate")
+      place_half(rules, few)
+    }
+  })
+
+  check_alike("place", plain, padded, rules => place_half(rules, items))
+  check_alike("clashes", plain, padded, rules => { _ = rules.clashes(items[..1_000], "separate") })
+}
+
 fn main() {
   [name, number] = Env.args() else panic("give a check's name and a seed")
   seed = number.to_u64() else panic("the seed isn't a number")
   match Comparison.from_name(name.utf8_lossy()) else panic("there's no such check") {
     :tag_order => check_tag_order(seed)
     :stock_size => check_stock_size(seed)
+    :mild_rules => check_mild_rules(seed)
   }
 }

@@ -57,3 +57,21 @@ pub fn place_half(rules: RuleSet, items: [List<Text>]) {
   existing = items[items.size / 2..].chunks(20).map(members => Group { members, room: 100 })
   _ = rules.place(delivery, existing, NewGroups { at_most: items.size, room: 100 }, "separate")
 }
+
+// Adds thousands of mild rules between hazards, and one for each tag. Each has an exception.
+pub fn with_mild_rules(take definition: Definition, seed: u64) -> Definition {
+  var rng = random.new(~seed)
+  names = definition.tags.map(tag => tag.name)
+  for i, first in List.filled_by(5_000, _ => a_hazard(edit rng)) + names {
+    (name, second) = ("mild {i}", a_hazard(edit rng))
+    definition.rules.push(Rule { ..a_rule(edit rng, name, first, second), outcome: "caution" })
+    definition.exceptions.push(Exception {
+      rule: name,
+      first: names[rng.below(names.size)],
+      second,
+    })
+  }
+
+  rng.shuffle(edit definition.rules)
+  definition
+}
