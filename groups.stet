@@ -1,7 +1,7 @@
 // Finds the pairs that have to be kept apart. Each item is the list of its tags' numbers, and
 // `limit` is the lowest severity that counts as a clash.
 import ./roster { Roster }
-import ./rulebook { Profile, Rule, Rulebook, Ruling, is_right_ruling, stands }
+import ./rulebook { Profile, Rule, Rulebook, Ruling, is_right_ruling, must_part }
 
 pub data Clash { first: Size, second: Size, ruling: Ruling }
 
@@ -87,7 +87,7 @@ fn opponents_of(book: Rulebook, profile: Profile, roster: Roster, limit: Size) -
 
   claim every i in 1..result.size { result[i - 1].at < result[i].at }
 
-  rulings = roster.profiles.map(other => clash_between(book, profile, other, limit))
+  rulings = roster.profiles.map(other => book.clash(profile, other, limit))
   var found = List<Opponent>()
   for at, other in roster.profile_of {
     invariant every opponent in found {
@@ -106,31 +106,10 @@ pub fn can_join(book: Rulebook, newcomer: Profile, members: [List<Size>], limit:
   claim never panics
   claim result == is_safe(book.rules, newcomer.tags, members, limit)
 
-  members.all(member => clash_between(book, newcomer, Profile.of(member), limit) is none)
-}
-
-// Returns the pair's ruling, if it's severe enough to keep them apart.
-pub fn clash_between(book: Rulebook, a: Profile, b: Profile, limit: Size) -> Ruling? {
-  proved require book.knows(a.tags) and book.knows(b.tags)
-  claim never panics
-  claim (result is not none) == must_part(book.rules, a.tags, b.tags, limit)
-  claim if result is some(ruling) {
-    ruling.severity >= limit and is_right_ruling(book.rules, a.tags, b.tags, ruling)
-  }
-
-  ruling = try book.decide(a, b)
-  if ruling.severity >= limit { ruling } else { none }
+  members.all(member => book.clash(newcomer, Profile.of(member), limit) is none)
 }
 
 // The claims above are written in these terms, which are never compiled.
-
-// Whether either item harms the other by any rule that's severe enough. This doesn't ask which
-// wins.
-pub spec fn must_part(rules: [Rule], a: [Size], b: [Size], limit: Int) -> Bool {
-  any rule in rules {
-    rule.severity >= limit and (stands(rule, a, b) or stands(rule, b, a))
-  }
-}
 
 pub spec fn is_safe(rules: [Rule], newcomer: [Size], members: [List<Size>], limit: Int) -> Bool {
   every member in members { not must_part(rules, newcomer, member, limit) }

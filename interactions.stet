@@ -93,17 +93,18 @@ pub fn RuleSet.resolve(self, first: [Text], second: [Text]) -> Verdict? fails Pr
       @given,
       @book.rules,
       first,
-      @tags_of(first),
+      @tags_of(first, 0),
       second,
-      @tags_of(second),
+      @tags_of(second, 0),
       result,
+      0,
     )
   }
 
   // The same by number, which is how the other calls' proofs compare their answers with this one.
   claim if succeeds {
-    @tags_of(first) returns a
-      and @tags_of(second) returns b
+    @tags_of(first, 0) returns a
+      and @tags_of(second, 0) returns b
       and is_right_ruling(@book.rules, a, b, ruling_in(result))
   }
 
@@ -163,15 +164,16 @@ pub fn RuleSet.matrix(self, items: [List<Text>]) -> Matrix fails Problem {
       @given,
       @book.rules,
       items[i],
-      @tags_of(items[i]),
+      @tags_of(items[i], 0),
       items[j],
-      @tags_of(items[j]),
+      @tags_of(items[j], 0),
       result.between(i, j),
+      0,
     )
   }
 
   if @outcomes.all.size > classes.max_outcomes { too_many_outcomes(self) }
-  matrix.of(Classes.new(@book, @tags_of_each(items)), @outcomes)
+  matrix.of(Classes.new(@book, @tags_of_each(items, 0)), @outcomes)
 }
 
 // As a `require`, this limit would be for each importer to prove.
@@ -225,8 +227,8 @@ pub fn RuleSet.clashes(self, group: [List<Text>], at_least: Str) -> List<Clash> 
       }
     }
   } by {
-    spec x = @tags_of(group[i])
-    spec y = @tags_of(group[j])
+    spec x = @tags_of(group[i], @outcomes.number(at_least))
+    spec y = @tags_of(group[j], @outcomes.number(at_least))
     prove @outcomes.number(at_least) == meaning.severity_of(@given, at_least)
     numbering.same_pairs_part(
       @given,
@@ -240,7 +242,7 @@ pub fn RuleSet.clashes(self, group: [List<Text>], at_least: Str) -> List<Clash> 
   }
 
   limit = @outcomes.number(at_least)
-  groups.clashes(@book, @tags_of_each(group), limit).map(clash => Clash {
+  groups.clashes(@book, @tags_of_each(group, limit), limit).map(clash => Clash {
     first: clash.first,
     second: clash.second,
     verdict: verdict.of(clash.ruling, @outcomes),
@@ -280,7 +282,7 @@ pub fn RuleSet.joinable_groups(
   }
 
   limit = @outcomes.number(at_least)
-  profile = @profile_of(newcomer)
+  profile = Profile.of(@tags_of(newcomer, limit))
   var found = List<Size>()
   for at, group in existing {
     invariant every offered in found { offered < at }
@@ -288,9 +290,9 @@ pub fn RuleSet.joinable_groups(
       found.has(done) == meaning.can_join(@given, newcomer, existing[done], limit)
     }
 
-    members = @tags_of_each(group)
+    members = @tags_of_each(group, limit)
     prove every i in 0..group.size {
-      groups.must_part(@book.rules, profile.tags, members[i], limit)
+      rulebook.must_part(@book.rules, profile.tags, members[i], limit)
         == meaning.must_part(@given, newcomer, group[i], limit)
     } by {
       numbering.same_pairs_part(
@@ -356,8 +358,8 @@ pub fn RuleSet.place(
   claim if succeeds { plan_meaning.keeps_lots_together(asked, result) }
 
   limit = @outcomes.number(at_least)
-  items = delivery.map(item => @tags_of(item.tags))
-  members = existing.map(group => @tags_of_each(group.members))
+  items = delivery.map(item => @tags_of(item.tags, limit))
+  members = existing.map(group => @tags_of_each(group.members, limit))
   kinds = Kinds.new(@book, items, members, limit)
   prove limit == asked.limit
   proof plan_proofs.same_kinds(asked, @book.rules, items, members, kinds)
@@ -375,32 +377,32 @@ pub fn RuleSet.place(
   plan
 }
 
-fn RuleSet.profile_of(self, item: [Text]) -> Profile fails Problem { Profile.of(@tags_of(item)) }
+fn RuleSet.profile_of(self, item: [Text]) -> Profile fails Problem { Profile.of(@tags_of(item, 0)) }
 
-fn RuleSet.tags_of_each(self, items: [List<Text>]) -> List<List<Size>> fails Problem {
+fn RuleSet.tags_of_each(self, items: [List<Text>], limit: Size) -> List<List<Size>> fails Problem {
   claim succeeds == items.all(item => @knows(item))
   claim if succeeds {
     result.size == items.size and every i, item in items {
-      numbering.are_tags_of(@given, @book.rules, item, result[i]) and @book.knows(result[i])
+      numbering.are_tags_of(@given, @book.rules, item, result[i], limit) and @book.knows(result[i])
     }
   }
 
   claim if succeeds {
     result.size == items.size
-      and every i in 0..items.size { @tags_of(items[i]) returns tags and result[i] == tags }
+      and every i in 0..items.size { @tags_of(items[i], limit) returns tags and result[i] == tags }
   }
 
-  items.map(item => @tags_of(item))
+  items.map(item => @tags_of(item, limit))
 }
 
-// Returns the tags that the item has or inherits, as far as the rules care.
-fn RuleSet.tags_of(self, item: [Text]) -> List<Size> fails Problem {
+// Returns the tags that the item has or inherits, as far as rules of at least this severity care.
+fn RuleSet.tags_of(self, item: [Text], limit: Size) -> List<Size> fails Problem {
   claim succeeds == @knows(item)
   claim if succeeds {
-    numbering.are_tags_of(@given, @book.rules, item, result) and @book.knows(result)
+    numbering.are_tags_of(@given, @book.rules, item, result, limit) and @book.knows(result)
   }
 
-  @book.relevant(@hierarchy.with_ancestors(item))
+  @book.relevant(@hierarchy.with_ancestors(item), limit)
 }
 
 // Whether all of the item's tags are in the definition.

@@ -2,10 +2,9 @@
 // Items are of one kind if they have the same tags, so the rules are asked once for each pair of
 // kinds, however many items there are.
 import ./classes { are_below }
-import ./groups { clash_between, must_part }
 import ./plans { DeliveredItem, Group, Member }
 import ./roster { are_positions_in, number_each }
-import ./rulebook { Profile, Rule, Rulebook, Ruling, is_right_ruling }
+import ./rulebook { Profile, Rule, Rulebook, Ruling, is_right_clash, must_part }
 
 pub type Kinds {
   // The kind of each delivered item. These kinds have the lowest numbers.
@@ -92,7 +91,7 @@ fn row_of(book: Rulebook, profile: Profile, others: [Profile], limit: Size) -> L
     is_right_clash(book.rules, profile.tags, other.tags, limit, result[at])
   }
 
-  others.map(other => clash_between(book, profile, other, limit))
+  others.map(other => book.clash(profile, other, limit))
 }
 
 // How many different kinds the delivery has.
@@ -181,20 +180,5 @@ pub spec fn Kinds.follow(
             )
           }
         }
-    }
-}
-
-pub spec fn is_right_clash(
-  rules: [Rule],
-  a: [Size],
-  b: [Size],
-  limit: Int,
-  clash: Ruling?,
-) -> Bool {
-  opaque
-
-  (clash is not none) == must_part(rules, a, b, limit)
-    and if clash is some(ruling) {
-      ruling.severity >= limit and is_right_ruling(rules, a, b, ruling)
     }
 }

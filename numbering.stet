@@ -2,7 +2,6 @@
 part proofs/numbering
 
 import ./definition { Definition, Exception, Problem }
-import ./groups
 import ./meaning { has_tag, uses_declared_names }
 import ./names { Names }
 import ./rulebook { Rule, TagPair, is_mentioned }
@@ -74,15 +73,22 @@ pub spec fn is_pair_of(given: Definition, pair: TagPair, first: Text, second: Te
     and given.tags[pair.second].name == second
 }
 
-// Whether the numbers are of tags that the item has, and include each one that a rule mentions.
-pub spec fn are_tags_of(given: Definition, rules: [Rule], item: [Text], numbers: [Size]) -> Bool {
+// Whether the numbers are of tags that the item has, and include each one that's mentioned by a
+// rule of at least this severity.
+pub spec fn are_tags_of(
+  given: Definition,
+  rules: [Rule],
+  item: [Text],
+  numbers: [Size],
+  limit: Int,
+) -> Bool {
   opaque
 
   (every number in numbers {
     number < given.tags.size and has_tag(given.tags, item, given.tags[number].name)
   })
     and every number, tag in given.tags {
-      if is_mentioned(rules, number) and has_tag(given.tags, item, tag.name) {
+      if is_mentioned(rules, number, limit) and has_tag(given.tags, item, tag.name) {
         any each in numbers { each == number }
       }
     }

@@ -156,5 +156,5 @@ pub spec fn Question.is_numbered_as(
   b: Profile,
 ) -> Bool {
   numbering.are_names_of(@given, words.tags, words.outcomes, words.rules)
-    and numbering.stand_for(@given, rules, @a, a.tags, @b, b.tags)
+    and numbering.stand_for(@given, rules, @a, a.tags, @b, b.tags, 0)
 }

@@ -55,53 +55,68 @@ const lookup_cost = 4
 
 pub type Rulebook {
   pub readonly rules: List<Rule>,
-  // For each tag, the rules under which an item with that tag may be the actor.
+  // For each tag, the rules under which an item with that tag may be the actor. The worst are
+  // first, so that those that are too mild for a question needn't be looked at.
   rules_by_tag: List<List<Size>>,
   // The same for each pair of an actor's tag and a target's.
   rules_by_pair: Map<TagPair, List<Size>>,
   // Each rule's exceptions, in a form that's quick to test.
   exception_sets: List<Set<TagPair>>,
-  mentioned: BitSet,
+  // For each tag, the severity of the worst rule that mentions it, itself or in an exception,
+  // or -1.
+  worst_mentions: List<Int>,
 }
-  claim every number, rule in @rules { is_indexed(@rules_by_tag, number, rule) }
-  claim every numbers in @rules_by_tag {
-    every number in numbers { number < @rules.size }
-  }
-  claim is_pair_index(@rules_by_pair, @rules)
+  claim is_tag_index(@rules_by_tag, @rules) and is_pair_index(@rules_by_pair, @rules)
   claim @exception_sets.size == @rules.size and every number, rule in @rules {
     every pair: TagPair {
       @exception_sets[number].has(pair) == rule.exceptions.has(pair)
     }
   }
-  claim every rule in @rules { has_tags_of(@mentioned, rule) }
+  claim @worst_mentions.size == @rules_by_tag.size and are_mentions_of(@worst_mentions, @rules)
 
 pub fn Rulebook.new(take rules: List<Rule>, tag_count: Size) -> Rulebook {
-  proved require every rule in rules {
-    rule.tags.first < tag_count and rule.tags.second < tag_count
-  }
-
+  proved require are_within(rules, tag_count)
   claim result.rules == old rules and result.tag_count() == tag_count
   claim never panics
 
-  var rules_by_tag = List.filled(tag_count, List<Size>()), mentioned = BitSet.new()
-  for number, rule in rules {
-    rules_by_tag[rule.tags.first].push(number)
-    if rule.direction == :symmetric { rules_by_tag[rule.tags.second].push(number) }
-    rule.add_tags_to(edit mentioned)
-  }
-
+  rules_by_tag = index_by_tag(rules, tag_count)
   rules_by_pair = index_by_pair(rules)
   exception_sets = rules.map(rule => Set.of(rule.exceptions))
-  Rulebook { rules, rules_by_tag, rules_by_pair, exception_sets, mentioned }
+  worst_mentions = worst_mentions_of(rules, tag_count)
+  Rulebook { rules, rules_by_tag, rules_by_pair, exception_sets, worst_mentions }
+}
+
+fn index_by_tag(rules: [Rule], tag_count: Size) -> List<List<Size>> {
+  proved require are_within(rules, tag_count)
+  claim never panics
+  claim result.size == tag_count and is_tag_index(result, rules)
+
+  var index = List.filled(tag_count, List<Size>())
+  order = worst_first(rules)
+  for at, number in order {
+    invariant index.size == tag_count
+    invariant every numbers in index { is_drawn_from(rules, numbers, order, at) }
+    invariant every done in order[..at] { is_indexed(index, done, rules[done]) }
+
+    rule = rules[number]
+    index[rule.tags.first].push(number)
+    if rule.direction == :symmetric { index[rule.tags.second].push(number) }
+  }
+
+  index
 }
 
 fn index_by_pair(rules: [Rule]) -> Map<TagPair, List<Size>> {
+  claim never panics
   claim is_pair_index(result, rules)
 
   var index = Map<TagPair, List<Size>>()
-  for number, rule in rules {
-    invariant is_pair_index(index, rules[..number])
+  order = worst_first(rules)
+  for at, number in order {
+    invariant every _, numbers in index { is_drawn_from(rules, numbers, order, at) }
+    invariant every done in order[..at] { is_paired(index, done, rules[done]) }
 
+    rule = rules[number]
     index.get_or_insert(rule.tags, []).push(number)
     if rule.direction == :symmetric { index.get_or_insert(rule.tags.swapped(), []).push(number) }
   }
@@ -109,29 +124,47 @@ fn index_by_pair(rules: [Rule]) -> Map<TagPair, List<Size>> {
   index
 }
 
-fn Rule.add_tags_to(self, edit tags: BitSet) {
-  claim has_tags_of(tags, self)
-  claim every tag: Size {
-    if (old tags).has(tag) { tags.has(tag) }
-  }
+fn worst_first(rules: [Rule]) -> List<Size> {
+  claim never panics
+  claim are_worst_first(rules, result) and every number in 0..rules.size { result.has(number) }
 
-  tags.add(@tags.first)
-  tags.add(@tags.second)
-  for pair in @exceptions {
-    tags.add(pair.first)
-    tags.add(pair.second)
-  }
+  var order = List.filled_by(rules.size, number => Size(number))
+  order.sort_by(number => -rules[number].severity)
+  order
 }
 
-// Returns those of an item's tags that a rule or an exception mentions. They're sorted, so that
-// items that only differ in ways that no rule sees get equal lists.
-pub fn Rulebook.relevant(self, tags: Set<Size>) -> List<Size> {
-  claim is_ascending(result) and every tag in result { tags.has(tag) }
-  claim every tag in tags {
-    if is_mentioned(@rules, tag) { result.has(tag) }
+fn worst_mentions_of(rules: [Rule], tag_count: Size) -> List<Int> {
+  proved require are_within(rules, tag_count)
+  claim never panics
+  claim result.size == tag_count and are_mentions_of(result, rules)
+
+  var worst = List.filled(tag_count, -1)
+  for rule in rules {
+    rule.tags.mention(edit worst, rule.severity)
+    for pair in rule.exceptions { pair.mention(edit worst, rule.severity) }
   }
 
-  tags.keys().filter(tag => @mentioned.has(tag)).sorted()
+  worst
+}
+
+fn TagPair.mention(self, edit worst: [Int], severity: Size) {
+  proved require @first < worst.size and @second < worst.size
+
+  worst[@first] = max(worst[@first], severity)
+  worst[@second] = max(worst[@second], severity)
+}
+
+// Returns those of an item's tags that are mentioned by a rule of at least this severity, or by one
+// of its exceptions. They're sorted, so that items that only differ in ways that no such rule sees
+// get equal lists.
+pub fn Rulebook.relevant(self, tags: Set<Size>, limit: Size) -> List<Size> {
+  proved require every tag in tags { tag < @tag_count() }
+  claim is_ascending(result) and every tag in result { tags.has(tag) }
+  claim every tag in tags {
+    if is_mentioned(@rules, tag, limit) { result.has(tag) }
+  }
+
+  tags.keys().filter(tag => @worst_mentions[tag] >= limit).sorted()
 }
 
 // Returns none if no rule stands between the two.
@@ -140,7 +173,16 @@ pub fn Rulebook.decide(self, first: Profile, second: Profile) -> Ruling? {
   claim is_right_ruling(@rules, first.tags, second.tags, result)
   claim never panics
 
-  match (@worst_from(first, second), @worst_from(second, first)) {
+  @clash(first, second, 0)
+}
+
+// Returns the pair's ruling, if it's at least this severe.
+pub fn Rulebook.clash(self, first: Profile, second: Profile, limit: Size) -> Ruling? {
+  proved require @knows(first.tags) and @knows(second.tags)
+  claim is_right_clash(@rules, first.tags, second.tags, limit, result)
+  claim never panics
+
+  match (@worst_from(first, second, limit), @worst_from(second, first, limit)) {
     (none, none) => none
     (some(forward), none) => Ruling { severity: forward, actor: :first }
     (none, some(backward)) => Ruling { severity: backward, actor: :second }
@@ -151,39 +193,44 @@ pub fn Rulebook.decide(self, first: Profile, second: Profile) -> Ruling? {
   }
 }
 
-// Returns the severity of the worst that the actor does to the target.
-fn Rulebook.worst_from(self, actor: Profile, target: Profile) -> Size? {
+// Returns the severity of the worst that the actor does to the target, if it's at least the limit.
+fn Rulebook.worst_from(self, actor: Profile, target: Profile, limit: Size) -> Size? {
   proved require @knows(actor.tags)
   claim never panics
   claim every rule in @rules {
-    if stands(rule, actor.tags, target.tags) { covers(result, rule) }
+    if stands(rule, actor.tags, target.tags) { covers(result, limit, rule) }
   }
 
-  claim if result is some(severity) { acts_at(@rules, actor.tags, target.tags, severity) }
+  claim if result is some(severity) {
+    severity >= limit and acts_at(@rules, actor.tags, target.tags, severity)
+  }
 
   var worst: Size? = none
   for tags_done, tag in actor.tags {
     // `worst` is from a rule that stands, and no worse one stands on a tag that's done.
-    invariant if worst is some(severity) { acts_at(@rules, actor.tags, target.tags, severity) }
+    invariant if worst is some(severity) {
+      severity >= limit and acts_at(@rules, actor.tags, target.tags, severity)
+    }
+
     invariant every done in actor.tags[..tags_done] {
       every other in target.tags {
-        covers_pair(worst, @rules, done, other, actor.tags, target.tags)
+        covers_pair(worst, limit, @rules, done, other, actor.tags, target.tags)
       }
     }
 
     // A broad tag can have far more rules than the target has tags, and then they're looked up.
     if @rules_by_tag[tag].size <= lookup_cost * target.tags.size {
-      @raise(edit worst, @rules_by_tag[tag], actor, target)
+      @raise(edit worst, limit, @rules_by_tag[tag], actor, target)
       continue
     }
 
     for others_done, other in target.tags {
       invariant every done in target.tags[..others_done] {
-        covers_pair(worst, @rules, tag, done, actor.tags, target.tags)
+        covers_pair(worst, limit, @rules, tag, done, actor.tags, target.tags)
       }
 
       numbers = @rules_by_pair.get(TagPair { first: tag, second: other }) else continue
-      @raise(edit worst, numbers, actor, target)
+      @raise(edit worst, limit, numbers, actor, target)
     }
   }
 
@@ -191,19 +238,27 @@ fn Rulebook.worst_from(self, actor: Profile, target: Profile) -> Size? {
 }
 
 // Raises `worst` to the severity of each of these rules under which the actor acts on the target.
-fn Rulebook.raise(self, edit worst: Size?, numbers: [Size], actor: Profile, target: Profile) {
-  proved require every number in numbers { number < @rules.size }
+fn Rulebook.raise(
+  self,
+  edit worst: Size?,
+  limit: Size,
+  numbers: [Size],
+  actor: Profile,
+  target: Profile,
+) {
+  proved require are_worst_first(@rules, numbers)
   claim never panics
-  claim covers_all(worst, @rules, numbers, actor.tags, target.tags)
+  claim covers_all(worst, limit, @rules, numbers, actor.tags, target.tags)
   claim (worst else -1) >= (old worst else -1)
   claim worst == old worst
-    or (worst is some(severity) and acts_at(@rules, actor.tags, target.tags, severity))
+    or (worst is some(severity)
+      and severity >= limit
+      and acts_at(@rules, actor.tags, target.tags, severity))
 
   for number in numbers {
     rule = @rules[number]
-    if not rule.fits(actor, target) { continue }
-    if worst is some(severity) and severity >= rule.severity { continue }
-    if @acts(number, actor, target) { worst = rule.severity }
+    if rule.severity < limit or (worst is some(severity) and severity >= rule.severity) { return }
+    if rule.fits(actor, target) and @acts(number, actor, target) { worst = rule.severity }
   }
 }
 
@@ -298,6 +353,30 @@ pub spec fn is_right_ruling(rules: [Rule], a: [Size], b: [Size], ruling: Ruling?
   }
 }
 
+// There's a ruling just if the pair must part, and then it's the right one.
+pub spec fn is_right_clash(
+  rules: [Rule],
+  a: [Size],
+  b: [Size],
+  limit: Int,
+  clash: Ruling?,
+) -> Bool {
+  opaque
+
+  (clash is not none) == must_part(rules, a, b, limit)
+    and if clash is some(ruling) {
+      ruling.severity >= limit and is_right_ruling(rules, a, b, ruling)
+    }
+}
+
+// Whether either item harms the other by any rule that's severe enough. This doesn't ask which
+// wins.
+pub spec fn must_part(rules: [Rule], a: [Size], b: [Size], limit: Int) -> Bool {
+  any rule in rules {
+    rule.severity >= limit and (stands(rule, a, b) or stands(rule, b, a))
+  }
+}
+
 // Whether the actor acts on the target under this rule. For a symmetric one, either way round will
 // do.
 pub spec fn stands(rule: Rule, actor: [Size], target: [Size]) -> Bool {
@@ -322,33 +401,59 @@ pub spec fn acts_at(rules: [Rule], actor: [Size], target: [Size], severity: Int)
   any rule in rules { rule.severity == severity and stands(rule, actor, target) }
 }
 
-pub spec fn is_mentioned(rules: [Rule], tag: Int) -> Bool {
+pub spec fn is_mentioned(rules: [Rule], tag: Int, limit: Int) -> Bool {
   any rule in rules {
-    is_in(rule.tags, tag) or any pair in rule.exceptions { is_in(pair, tag) }
+    rule.severity >= limit
+      and (is_in(rule.tags, tag) or any pair in rule.exceptions { is_in(pair, tag) })
   }
 }
 
 spec fn is_in(pair: TagPair, tag: Int) -> Bool { tag == pair.first or tag == pair.second }
 
-spec fn has_tags_of(tags: BitSet, rule: Rule) -> Bool {
-  tags.has(rule.tags.first)
-    and tags.has(rule.tags.second)
-    and every pair in rule.exceptions { tags.has(pair.first) and tags.has(pair.second) }
+// Whether the rules and their exceptions only have tags below the count.
+pub spec fn are_within(rules: [Rule], count: Int) -> Bool {
+  every rule in rules {
+    rule.tags.first < count
+      and rule.tags.second < count
+      and every pair in rule.exceptions { pair.first < count and pair.second < count }
+  }
 }
 
-spec fn covers(worst: Size?, rule: Rule) -> Bool {
-  worst is some(severity) and severity >= rule.severity
+spec fn are_mentions_of(worst: [Int], rules: [Rule]) -> Bool {
+  every rule in rules {
+    is_noted(worst, rule.tags, rule.severity)
+      and every pair in rule.exceptions { is_noted(worst, pair, rule.severity) }
+  }
 }
 
-spec fn covers_all(worst: Size?, rules: [Rule], numbers: [Size], a: [Size], b: [Size]) -> Bool {
+spec fn is_noted(worst: [Int], pair: TagPair, severity: Int) -> Bool {
+  pair.first < worst.size
+    and pair.second < worst.size
+    and worst[pair.first] >= severity
+    and worst[pair.second] >= severity
+}
+
+spec fn covers(worst: Size?, limit: Int, rule: Rule) -> Bool {
+  rule.severity < limit or (worst is some(severity) and severity >= rule.severity)
+}
+
+spec fn covers_all(
+  worst: Size?,
+  limit: Int,
+  rules: [Rule],
+  numbers: [Size],
+  a: [Size],
+  b: [Size],
+) -> Bool {
   every number in numbers {
-    if number < rules.size and stands(rules[number], a, b) { covers(worst, rules[number]) }
+    if number < rules.size and stands(rules[number], a, b) { covers(worst, limit, rules[number]) }
   }
 }
 
 // Whether `worst` covers each rule that stands and is between these two tags.
 spec fn covers_pair(
   worst: Size?,
+  limit: Int,
   rules: [Rule],
   first: Size,
   second: Size,
@@ -359,19 +464,38 @@ spec fn covers_pair(
   every rule in rules {
     if (rule.tags == pair or (rule.direction == :symmetric and rule.tags.swapped() == pair))
         and stands(rule, a, b) {
-      covers(worst, rule)
+      covers(worst, limit, rule)
     }
   }
 }
 
-spec fn is_pair_index(index: Map<TagPair, List<Size>>, rules: [Rule]) -> Bool {
-  (every _, numbers in index {
-    every number in numbers { number < rules.size }
-  })
-    and every number, rule in rules {
-      is_filed(index, rule.tags, number)
-        and (rule.direction == :one_way or is_filed(index, rule.tags.swapped(), number))
+spec fn are_worst_first(rules: [Rule], numbers: [Size]) -> Bool {
+  (every number in numbers { number < rules.size }) and every j in 0..numbers.size {
+    every i in 0..j { rules[numbers[i]].severity >= rules[numbers[j]].severity }
+  }
+}
+
+// Whether the worst of these rules are first, and none is milder than the next one in the order.
+spec fn is_drawn_from(rules: [Rule], numbers: [Size], order: [Size], next: Int) -> Bool {
+  are_worst_first(rules, numbers)
+    and if 0 <= next < order.size and order[next] < rules.size {
+      every number in numbers { rules[number].severity >= rules[order[next]].severity }
     }
+}
+
+spec fn is_tag_index(index: [List<Size>], rules: [Rule]) -> Bool {
+  (every numbers in index { are_worst_first(rules, numbers) })
+    and every number, rule in rules { is_indexed(index, number, rule) }
+}
+
+spec fn is_pair_index(index: Map<TagPair, List<Size>>, rules: [Rule]) -> Bool {
+  (every _, numbers in index { are_worst_first(rules, numbers) })
+    and every number, rule in rules { is_paired(index, number, rule) }
+}
+
+spec fn is_paired(index: Map<TagPair, List<Size>>, number: Int, rule: Rule) -> Bool {
+  is_filed(index, rule.tags, number)
+    and (rule.direction == :one_way or is_filed(index, rule.tags.swapped(), number))
 }
 
 spec fn is_filed(index: Map<TagPair, List<Size>>, pair: TagPair, number: Int) -> Bool {

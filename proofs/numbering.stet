@@ -1,7 +1,8 @@
 // The lemmas that turn what's proved of numbers into what's claimed of names.
 part of numbering
 
-// Whether `rules` stands for the definition, and x and y stand for the items a and b.
+// Whether `rules` stands for the definition, and x and y stand for the items a and b as far as
+// rules of at least this severity can tell.
 pub spec fn stand_for(
   given: Definition,
   rules: [Rule],
@@ -9,12 +10,13 @@ pub spec fn stand_for(
   x: [Size],
   b: [Text],
   y: [Size],
+  limit: Int,
 ) -> Bool {
   meaning.are_distinct(given.outcomes)
     and meaning.are_distinct(given.tags.map(tag => tag.name))
     and are_rules_of(given, given.exceptions, rules)
-    and are_tags_of(given, rules, a, x)
-    and are_tags_of(given, rules, b, y)
+    and are_tags_of(given, rules, a, x, limit)
+    and are_tags_of(given, rules, b, y, limit)
 }
 
 pub proof fn same_tags_fit(
@@ -24,7 +26,8 @@ pub proof fn same_tags_fit(
   numbers: [Size],
   number: Int,
 ) {
-  require are_rules_of(given, given.exceptions, rules) and are_tags_of(given, rules, item, numbers)
+  require are_rules_of(given, given.exceptions, rules)
+    and are_tags_of(given, rules, item, numbers, 0)
   require 0 <= number < rules.size
   claim numbers.has(rules[number].tags.first)
     == has_tag(given.tags, item, given.rules[number].first)
@@ -41,7 +44,7 @@ pub proof fn same_exceptions_lift(
   y: [Size],
   number: Int,
 ) {
-  require stand_for(given, rules, a, x, b, y) and 0 <= number < rules.size
+  require 0 <= number < rules.size and stand_for(given, rules, a, x, b, y, rules[number].severity)
 
   spec named = given.rules[number]
   spec own = given.exceptions.filter(exception => exception.rule == named.name)
@@ -61,7 +64,7 @@ proof fn same_rule_stands(
   y: [Size],
   number: Int,
 ) {
-  require stand_for(given, rules, a, x, b, y) and 0 <= number < rules.size
+  require 0 <= number < rules.size and stand_for(given, rules, a, x, b, y, rules[number].severity)
   claim rulebook.stands(rules[number], x, y) == meaning.acts(given, given.rules[number], a, b)
 
   same_exceptions_lift(given, rules, a, x, b, y, number)
@@ -76,13 +79,14 @@ pub proof fn same_verdict(
   b: [Text],
   y: [Size],
   verdict: Verdict?,
+  limit: Int,
 ) {
-  require stand_for(given, rules, a, x, b, y)
+  require stand_for(given, rules, a, x, b, y, limit) and limit <= (verdict?.severity else 0)
   require rulebook.is_right_ruling(rules, x, y, ruling_in(verdict))
   require if verdict is some(found) { given.outcomes.get(found.severity) == found.outcome }
   claim meaning.is_right_verdict(given, a, b, verdict)
 
-  same_rules_stand(given, rules, a, x, b, y)
+  same_rules_stand(given, rules, a, x, b, y, limit)
 }
 
 pub proof fn same_rules_stand(
@@ -92,12 +96,15 @@ pub proof fn same_rules_stand(
   x: [Size],
   b: [Text],
   y: [Size],
+  limit: Int,
 ) {
-  require stand_for(given, rules, a, x, b, y)
+  require stand_for(given, rules, a, x, b, y, limit)
   claim rules.size == given.rules.size
   claim every number, rule in rules {
-    rulebook.stands(rule, x, y) == meaning.acts(given, given.rules[number], a, b)
-      and rulebook.stands(rule, y, x) == meaning.acts(given, given.rules[number], b, a)
+    if rule.severity >= limit {
+      rulebook.stands(rule, x, y) == meaning.acts(given, given.rules[number], a, b)
+        and rulebook.stands(rule, y, x) == meaning.acts(given, given.rules[number], b, a)
+    }
   } by {
     same_rule_stands(given, rules, a, x, b, y, number)
     same_rule_stands(given, rules, b, y, a, x, number)
@@ -118,8 +125,8 @@ pub proof fn same_pairs_part(
   y: [Size],
   limit: Int,
 ) {
-  require stand_for(given, rules, a, x, b, y)
-  claim groups.must_part(rules, x, y, limit) == meaning.must_part(given, a, b, limit)
+  require stand_for(given, rules, a, x, b, y, limit)
+  claim rulebook.must_part(rules, x, y, limit) == meaning.must_part(given, a, b, limit)
 
-  same_rules_stand(given, rules, a, x, b, y)
+  same_rules_stand(given, rules, a, x, b, y, limit)
 }

@@ -64,8 +64,8 @@ proof fn same_clash(
   y: [Size],
   clash: Ruling?,
 ) {
-  require numbering.stand_for(asked.given, rules, a, x, b, y)
-  require kinds.is_right_clash(rules, x, y, asked.limit, clash)
+  require numbering.stand_for(asked.given, rules, a, x, b, y, asked.limit)
+  require rulebook.is_right_clash(rules, x, y, asked.limit, clash)
   claim is_clash_of(asked, a, b, clash)
 
   numbering.same_pairs_part(asked.given, rules, a, x, b, y, asked.limit)
@@ -79,7 +79,7 @@ proof fn same_clash(
       meaning.is_right_verdict(asked.given, a, b, verdict)
     }
   } by {
-    numbering.same_verdict(asked.given, rules, a, x, b, y, verdict)
+    numbering.same_verdict(asked.given, rules, a, x, b, y, verdict, asked.limit)
   }
 }
 
@@ -98,12 +98,12 @@ pub proof fn same_kinds(
   require kinds.are_for(asked.delivery, asked.existing)
     and kinds.follow(rules, items, members, asked.limit)
   require every at, item in asked.delivery {
-    numbering.are_tags_of(given, rules, item.tags, items[at])
+    numbering.are_tags_of(given, rules, item.tags, items[at], asked.limit)
   }
 
   require every number, group in asked.existing {
     every at, member in group.members {
-      numbering.are_tags_of(given, rules, member, members[number][at])
+      numbering.are_tags_of(given, rules, member, members[number][at], asked.limit)
     }
   }
 
