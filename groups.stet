@@ -1,19 +1,24 @@
 // Finds the pairs that have to be kept apart. Each item is the list of its tags' numbers, and
 // `limit` is the lowest severity that counts as a clash.
+import ./classes { are_below }
+import ./names { Names }
 import ./roster { Roster }
 import ./rulebook { Profile, Rule, Rulebook, Ruling, is_right_ruling, must_part }
+import ./verdict { Verdict, ruling_in }
 
-pub data Clash { first: Size, second: Size, ruling: Ruling }
+// Two items that have to be kept apart, by their positions in the group. `first` is the lower.
+pub data Clash { first: Size, second: Size, verdict: Verdict }
 
 // An item that something clashes with, by its position.
 data Opponent { at: Size, ruling: Ruling }
 
-pub fn clashes(book: Rulebook, items: [List<Size>], limit: Size) -> List<Clash> {
+pub fn clashes(book: Rulebook, items: [List<Size>], limit: Size, outcomes: Names) -> List<Clash> {
+  proved require are_below(book.rules, outcomes.all.size)
   proved require every item in items { book.knows(item) }
   claim never panics
 
   // Each clash is real, none is missed, and none is repeated.
-  claim every clash in result { is_real(book.rules, items, limit, clash) }
+  claim every clash in result { is_real(book.rules, items, limit, outcomes, clash) }
   claim has_all_before(book.rules, items, limit, result, items.size)
   claim is_in_order(result)
 
@@ -23,7 +28,7 @@ pub fn clashes(book: Rulebook, items: [List<Size>], limit: Size) -> List<Clash> 
   for first, profile in roster.profile_of {
     // The clashes so far are real, and come before any that this pass adds.
     invariant every clash in found {
-      is_real(book.rules, items, limit, clash) and clash.first < first
+      is_real(book.rules, items, limit, outcomes, clash) and clash.first < first
     }
 
     // Each pass adds all the clashes whose first item is this one.
@@ -47,7 +52,7 @@ pub fn clashes(book: Rulebook, items: [List<Size>], limit: Size) -> List<Clash> 
 
     for done, Opponent { at: second, ruling } in opponents[profile] {
       // The clashes so far are real, and come before any with this opponent or a later one.
-      invariant every clash in found { is_real(book.rules, items, limit, clash) }
+      invariant every clash in found { is_real(book.rules, items, limit, outcomes, clash) }
       invariant every clash in found {
         clash.first < first
           or (clash.first == first and done > 0 and clash.second <= opponents[profile][done - 1].at)
@@ -61,7 +66,9 @@ pub fn clashes(book: Rulebook, items: [List<Size>], limit: Size) -> List<Clash> 
       // The prover finds this by itself here, but not in a project that has added the package.
       invariant is_in_order(found)
 
-      if second > first { found.push(Clash { first, second, ruling }) }
+      if second > first {
+        found.push(Clash { first, second, verdict: verdict.of(ruling, outcomes) })
+      }
     }
   }
 
@@ -115,10 +122,17 @@ pub spec fn is_safe(rules: [Rule], newcomer: [Size], members: [List<Size>], limi
   every member in members { not must_part(rules, newcomer, member, limit) }
 }
 
-spec fn is_real(rules: [Rule], items: [List<Size>], limit: Int, clash: Clash) -> Bool {
+spec fn is_real(
+  rules: [Rule],
+  items: [List<Size>],
+  limit: Int,
+  outcomes: Names,
+  clash: Clash,
+) -> Bool {
   clash.first < clash.second < items.size
-    and clash.ruling.severity >= limit
-    and is_right_ruling(rules, items[clash.first], items[clash.second], clash.ruling)
+    and clash.verdict.severity >= limit
+    and outcomes.all.keys().get(clash.verdict.severity) == clash.verdict.outcome
+    and is_right_ruling(rules, items[clash.first], items[clash.second], ruling_in(clash.verdict))
 }
 
 // Every pair that must part is listed, if its first item is before `end`.

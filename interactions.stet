@@ -37,6 +37,7 @@ pub type Verdict = verdict.Verdict
 pub type Actor = rulebook.Actor
 pub type Reason = reasons.Reason
 pub type Matrix = matrix.Matrix
+pub type Clash = groups.Clash
 pub type Amount = plans.Amount
 pub type DeliveredItem = plans.DeliveredItem
 pub type Group = plans.Group
@@ -45,9 +46,6 @@ pub type Plan = plans.Plan
 pub type Placement = plans.Placement
 pub type Obstacle = plans.Obstacle
 pub type Member = plans.Member
-
-// Two items that have to be kept apart, by their positions in the group. `first` is the lower.
-pub data Clash { first: Size, second: Size, verdict: Verdict }
 
 // A definition that has been checked and indexed. It never changes.
 pub type RuleSet {
@@ -242,11 +240,7 @@ pub fn RuleSet.clashes(self, group: [List<Text>], at_least: Str) -> List<Clash> 
   }
 
   limit = @outcomes.number(at_least)
-  groups.clashes(@book, @tags_of_each(group, limit), limit).map(clash => Clash {
-    first: clash.first,
-    second: clash.second,
-    verdict: verdict.of(clash.ruling, @outcomes),
-  })
+  groups.clashes(@book, @tags_of_each(group, limit), limit, @outcomes)
 }
 
 // Returns the positions of the groups in which the newcomer would clash with nobody, in order. It
