@@ -5,8 +5,8 @@ folder=$(mktemp -d)
 trap 'rm -rf "$folder"' EXIT
 
 stet build test/costs/cases.stet -o "$folder/cases"
-for name in varied_plan varied_clashes approved_members hazards_first hazards_last \
-    many_mild_rules; do
+for name in varied_plan strict_varied_plan varied_clashes approved_matrix approved_clashes \
+    approved_members hazards_first hazards_last many_mild_rules; do
   "$folder/cases" $name
 done
 

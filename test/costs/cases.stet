@@ -7,13 +7,16 @@ import ./measure { Fault, check, peak_megabytes, timed }
 
 // The times are for the call alone, and leave room for a slow or busy machine. The memory is the
 // whole program's.
-table Case         | time: Duration | megabytes: Int {
-  varied_plan      | 3s             | 500
-  varied_clashes   | 10s            | 600
-  approved_members | 3s             | 500
-  hazards_first    | 3s             | 500
-  hazards_last     | 3s             | 500
-  many_mild_rules  | 2s             | 500
+table Case           | time: Duration | megabytes: Int {
+  varied_plan        | 3s             | 80
+  strict_varied_plan | 10s            | 500
+  varied_clashes     | 10s            | 600
+  approved_matrix    | 3s             | 500
+  approved_clashes   | 3s             | 500
+  approved_members   | 3s             | 500
+  hazards_first      | 3s             | 500
+  hazards_last       | 3s             | 500
+  many_mild_rules    | 2s             | 500
 }
 
 const outcomes: List<Text> = ["caution", "separate"]
@@ -64,6 +67,12 @@ fn approved(count: Size) -> RuleSet {
       second: "base",
     }),
   })
+}
+
+fn approved_items() -> List<List<Text>> {
+  var items: List<List<Text>> = List.filled_by(50_000, n => ["p{n}"])
+  items.append([["base"], ["acid"]])
+  items
 }
 
 fn Case.within_time<T: Owned, E>(self, work: fn() -> T fails E) -> T fails E | Fault {
@@ -156,6 +165,8 @@ fn Case.has_right_answer(self) -> Bool {
   match self {
     :varied_plan => @place_varied("separate")
       == Summary { groups: [244, 74, 197], opened: 0, sum: 2_037_188 }
+    :strict_varied_plan => @place_varied("caution")
+      == Summary { groups: [449, 1_092, 1_140], opened: 846, sum: 20_693_038 }
     :varied_clashes => {
       (rules, sets) = (RuleSet.new(paired_off("t", 40)), sets_of_five())
       items = List.filled_by(20_000, n => sets[2 * n])
@@ -163,6 +174,16 @@ fn Case.has_right_answer(self) -> Bool {
       clashes.size == 6_575_061
         and clashes.first().map(clash => (clash.first, clash.second)) == (0, 1)
         and clashes.last().map(clash => (clash.first, clash.second)) == (2_570, 4_877)
+    }
+    :approved_matrix => {
+      (rules, items) = (approved(50_000), approved_items())
+      @within_time(() => rules.matrix(items)).members()
+        == [List.filled_by(50_000, n => Size(n)), [50_000], [50_001]]
+    }
+    :approved_clashes => {
+      (rules, items) = (approved(50_000), approved_items())
+      clashes = @within_time(() => rules.clashes(items, "separate"))
+      clashes.map(clash => (clash.first, clash.second)) == [(50_000, 50_001)]
     }
     :approved_members => {
       (rules, existing) = (approved(200_000), groups_of_twenty(10_000, 5, m => ["p{m}"]))
