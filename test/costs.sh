@@ -11,7 +11,7 @@ for name in varied_plan strict_varied_plan varied_clashes approved_matrix approv
 done
 
 stet build test/costs/comparisons.stet -o "$folder/comparisons"
-for name in tag_order stock_size mild_rules; do
+for name in tag_order stock_size mild_rules variety; do
   for seed in 1 2; do
     echo "$name, seed $seed"
     "$folder/comparisons" $name $seed

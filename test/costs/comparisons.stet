@@ -1,10 +1,10 @@
 // Checks what a cost may depend on. This draws a store from a seed, and compares two costs as the
 // named check says, so the machine's speed doesn't matter.
-import interactions { Definition, DeliveredItem, Group, NewGroups, RuleSet, Tag }
+import interactions { Definition, DeliveredItem, Group, NewGroups, Rule, RuleSet, Tag }
 import ./measure { check, peak_megabytes, timed }
-import ./stores { Store, place_half, with_mild_rules }
+import ./stores { Store, place_half, with_all_approved, with_mild_rules }
 
-type Comparison = tag_order | stock_size | mild_rules
+type Comparison = tag_order | stock_size | mild_rules | variety
 
 // The memory is the process's peak so far.
 data Cost { time: Duration, megabytes: Int }
@@ -87,6 +87,33 @@ fn check_mild_rules(seed: u64) {
   check_alike("clashes", plain, padded, rules => { _ = rules.clashes(items[..1_000], "separate") })
 }
 
+// A small answer about varied items costs far less than a verdict for each pair of them would.
+fn check_variety(seed: u64) {
+  Store { definition, items } = Store(seed, 20_000)
+  var approved = with_all_approved(definition, seed)
+  approved.rules.push(Rule {
+    name: "mild",
+    first: "hazard 0",
+    second: "hazard 1",
+    outcome: "caution",
+  })
+
+  (strict, lenient) = (RuleSet.new(definition), RuleSet.new(approved))
+
+  one_item = cost_of(() => { _ = items.map(other => strict.resolve(items[0], other)) })
+  limit = one_item.time * items.size / 200
+  for (call, Cost { time, megabytes }) in [
+    ("place", cost_of(() => place_half(strict, items))),
+    ("place, all approved", cost_of(() => place_half(lenient, items))),
+    ("clashes", cost_of(() => check(lenient.clashes(items, "separate").is_empty(), :wrong_answer))),
+    ("matrix", cost_of(() => check(lenient.matrix(items).class_count() == 4, :wrong_answer))),
+  ] {
+    Console.print("{call}: {time} and {megabytes} MB, where {limit} is allowed")
+    check(time <= limit, :too_slow)
+    check(megabytes <= 200, :too_much_memory)  // This is a byte for each pair.
+  }
+}
+
 fn main() {
   [name, number] = Env.args() else panic("give a check's name and a seed")
   seed = number.to_u64() else panic("the seed isn't a number")
@@ -94,5 +121,6 @@ fn main() {
     :tag_order => check_tag_order(seed)
     :stock_size => check_stock_size(seed)
     :mild_rules => check_mild_rules(seed)
+    :variety => check_variety(seed)
   }
 }

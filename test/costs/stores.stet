@@ -75,3 +75,26 @@ pub fn with_mild_rules(take definition: Definition, seed: u64) -> Definition {
   rng.shuffle(edit definition.rules)
   definition
 }
+
+// Gives each product an exception to each rule that it's on one chosen side of, so nothing clashes.
+pub fn with_all_approved(take definition: Definition, seed: u64) -> Definition {
+  var rng = random.new(~seed), products = Map<Text, List<Text>>()
+  for tag in definition.tags[hazard_count..] {
+    for name in tag.parents + [tag.name] { products.get_or_insert(name, []).push(tag.name) }
+  }
+
+  for Rule { name: rule, first, second, .. } in definition.rules {
+    is_first = rng.below(2) == 0
+    for product in products[if is_first { first } else { second }] {
+      definition.exceptions.push(
+        if is_first {
+          Exception { rule, first: product, second }
+        } else {
+          Exception { rule, first, second: product }
+        }
+      )
+    }
+  }
+
+  definition
+}
