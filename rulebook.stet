@@ -30,7 +30,7 @@ fn Profile.may_have(self, tag: Size) -> Bool { @sieve.has(tag % sieve_size) }
 
 pub data TagPair { first: Size, second: Size }
 
-fn TagPair.swapped(self) -> TagPair { TagPair { first: @second, second: @first } }
+pub fn TagPair.swapped(self) -> TagPair { TagPair { first: @second, second: @first } }
 
 pub data Rule { tags: TagPair, direction: Direction, severity: Size, exceptions: List<TagPair> }
 
@@ -55,10 +55,10 @@ const lookup_cost = 4
 
 pub type Rulebook {
   pub readonly rules: List<Rule>,
-  // For each tag, the rules under which an item with that tag may be the actor. The worst are
-  // first, so that those that are too mild for a question needn't be looked at.
+  // For each tag, the rules that have it on either side. The worst are first, so that those that
+  // are too mild for a question needn't be looked at.
   rules_by_tag: List<List<Size>>,
-  // The same for each pair of an actor's tag and a target's.
+  // The same for each pair of tags, in either order.
   rules_by_pair: Map<TagPair, List<Size>>,
   // Each rule's exceptions, in a form that's quick to test.
   exception_sets: List<Set<TagPair>>,
@@ -100,7 +100,7 @@ fn index_by_tag(rules: [Rule], tag_count: Size) -> List<List<Size>> {
 
     rule = rules[number]
     index[rule.tags.first].push(number)
-    if rule.direction == :symmetric { index[rule.tags.second].push(number) }
+    if rule.tags.first != rule.tags.second { index[rule.tags.second].push(number) }
   }
 
   index
@@ -118,7 +118,9 @@ fn index_by_pair(rules: [Rule]) -> Map<TagPair, List<Size>> {
 
     rule = rules[number]
     index.get_or_insert(rule.tags, []).push(number)
-    if rule.direction == :symmetric { index.get_or_insert(rule.tags.swapped(), []).push(number) }
+    if rule.tags.first != rule.tags.second {
+      index.get_or_insert(rule.tags.swapped(), []).push(number)
+    }
   }
 
   index
@@ -165,6 +167,43 @@ pub fn Rulebook.relevant(self, tags: Set<Size>, limit: Size) -> List<Size> {
   }
 
   tags.keys().filter(tag => @worst_mentions[tag] >= limit).sorted()
+}
+
+// Returns the rules of at least this severity that have the tag on either side.
+pub fn Rulebook.rules_on(self, tag: Size, limit: Size) -> [Size] {
+  proved require tag < @tag_count()
+  claim never panics
+  claim every number in result { number < @rules.size and @rules[number].severity >= limit }
+  claim every number, rule in @rules {
+    if rule.severity >= limit and is_in(rule.tags, tag) { result.has(number) }
+  }
+
+  at_least(@rules, @rules_by_tag[tag], limit)
+}
+
+// Returns the rules of at least this severity that have these two tags, in either order.
+pub fn Rulebook.rules_between(self, tags: TagPair, limit: Size) -> [Size] {
+  claim never panics
+  claim every number in result { number < @rules.size and @rules[number].severity >= limit }
+  claim every number, rule in @rules {
+    if rule.severity >= limit and (rule.tags == tags or rule.tags.swapped() == tags) {
+      result.has(number)
+    }
+  }
+
+  numbers = @rules_by_pair.get(tags) else return []
+  at_least(@rules, numbers, limit)
+}
+
+fn at_least(rules: [Rule], numbers: [Size], limit: Size) -> [Size] {
+  proved require are_worst_first(rules, numbers)
+  claim never panics
+  claim every number in result { numbers.has(number) and rules[number].severity >= limit }
+  claim every number in numbers {
+    if rules[number].severity >= limit { result.has(number) }
+  }
+
+  numbers[..numbers.partition_point(number => rules[number].severity >= limit)]
 }
 
 // Returns none if no rule stands between the two.
@@ -408,7 +447,7 @@ pub spec fn is_mentioned(rules: [Rule], tag: Int, limit: Int) -> Bool {
   }
 }
 
-spec fn is_in(pair: TagPair, tag: Int) -> Bool { tag == pair.first or tag == pair.second }
+pub spec fn is_in(pair: TagPair, tag: Int) -> Bool { tag == pair.first or tag == pair.second }
 
 // Whether the rules and their exceptions only have tags below the count.
 pub spec fn are_within(rules: [Rule], count: Int) -> Bool {
@@ -494,8 +533,7 @@ spec fn is_pair_index(index: Map<TagPair, List<Size>>, rules: [Rule]) -> Bool {
 }
 
 spec fn is_paired(index: Map<TagPair, List<Size>>, number: Int, rule: Rule) -> Bool {
-  is_filed(index, rule.tags, number)
-    and (rule.direction == :one_way or is_filed(index, rule.tags.swapped(), number))
+  is_filed(index, rule.tags, number) and is_filed(index, rule.tags.swapped(), number)
 }
 
 spec fn is_filed(index: Map<TagPair, List<Size>>, pair: TagPair, number: Int) -> Bool {
@@ -504,7 +542,7 @@ spec fn is_filed(index: Map<TagPair, List<Size>>, pair: TagPair, number: Int) ->
 
 spec fn is_indexed(rules_by_tag: [List<Size>], number: Int, rule: Rule) -> Bool {
   is_listed(rules_by_tag, rule.tags.first, number)
-    and (rule.direction == :one_way or is_listed(rules_by_tag, rule.tags.second, number))
+    and is_listed(rules_by_tag, rule.tags.second, number)
 }
 
 spec fn is_listed(rules_by_tag: [List<Size>], tag: Size, number: Int) -> Bool {

@@ -1,0 +1,173 @@
+// The ways round that rules fit an item, and the others with which each of those stands.
+import bitset { BitSet }
+import ./holders { Holders }
+import ./rulebook { Rule, Rulebook, TagPair, stands_this_way }
+import ./subsets { is_dense }
+
+// A rule, and whether it's the rule's first tag that the item has, or its second.
+pub data Way { rule: Size, is_first: Bool }
+
+// Turns a rule's or an exception's tags so that the item's own is first.
+pub fn Way.turned(self, pair: TagPair) -> TagPair {
+  if @is_first { pair } else { pair.swapped() }
+}
+
+// Returns the ways that rules of at least this severity fit between these tags and the others'.
+pub fn ways_between(book: Rulebook, tags: [Size], others: Holders, limit: Size) -> List<Way> {
+  proved require every tag in tags { tag < book.tag_count() }
+  claim never panics
+  claim every way: Way {
+    result.has(way) == any tag in tags { way.starts_at(book.rules, tag, others, limit) }
+  }
+
+  var found = List<Way>()
+  for tag in tags { add_ways_from(edit found, book, tag, others, limit) }
+  found
+}
+
+fn add_ways_from(edit found: List<Way>, book: Rulebook, tag: Size, others: Holders, limit: Size) {
+  proved require tag < book.tag_count()
+  claim never panics
+  claim every way: Way {
+    found.has(way) == ((old found).has(way) or way.starts_at(book.rules, tag, others, limit))
+  }
+
+  // A broad tag can have far more rules than the others have tags, and then they're looked up.
+  numbers = book.rules_on(tag, limit)
+  if numbers.size <= others.by_tag.size {
+    add_ways_of(edit found, book.rules, numbers, tag, others)
+    return
+  }
+
+  for other, _ in others.by_tag {
+    between = book.rules_between(TagPair { first: tag, second: other }, limit)
+    add_ways_of(edit found, book.rules, between, tag, others)
+  }
+}
+
+fn add_ways_of(edit found: List<Way>, rules: [Rule], numbers: [Size], tag: Size, others: Holders) {
+  proved require every number in numbers { number < rules.size }
+  claim never panics
+  claim every way: Way {
+    found.has(way)
+      == ((old found).has(way) or (numbers.has(way.rule) and way.starts_at(rules, tag, others, 0)))
+  }
+
+  for rule in numbers {
+    TagPair { first, second } = rules[rule].tags
+    if first == tag and others.by_tag.has(second) { found.push(Way { rule, is_first: true }) }
+    if second == tag and others.by_tag.has(first) { found.push(Way { rule, is_first: false }) }
+  }
+}
+
+// A rule's exceptions, for one way round. For each tag that an item may have, it has the others
+// with which an exception for that tag lifts this way.
+pub type Exemptions { by_tag: Map<Size, Exempt> }
+
+// A long list of tags is looked up once, and not for each item.
+type Exempt = holders_of(List<Size>) | positions(BitSet)
+
+pub fn Exemptions.new(rule: Rule, way: Way, others: Holders, other_count: Size) -> Exemptions {
+  claim never panics
+  claim result.are_of(rule, way, others)
+
+  var by_tag = Map<Size, Exempt>()
+  for tag, partners in partners_by_tag(rule, way) {
+    if is_dense(partners.size, other_count) {
+      var found = BitSet.new()
+      others.add_to(edit found, partners)
+      by_tag[tag] = :positions(found)
+    } else {
+      by_tag[tag] = :holders_of(partners)
+    }
+  }
+
+  Exemptions { by_tag }
+}
+
+// Returns the other side's tags that the exceptions pair with each tag on this side.
+fn partners_by_tag(rule: Rule, way: Way) -> Map<Size, List<Size>> {
+  claim never panics
+  claim every tag: Size {
+    every other: Size {
+      (result.get(tag) is some(listed) and listed.has(other))
+        == any pair in rule.exceptions { way.pairs(rule, pair, tag, other) }
+    }
+  }
+
+  var partners = Map<Size, List<Size>>()
+  for exception in rule.exceptions {
+    TagPair { first, second } = way.turned(exception)
+    partners.get_or_insert(first, []).push(second)
+    if rule.is_unordered() { partners.get_or_insert(second, []).push(first) }
+  }
+
+  partners
+}
+
+// Returns the others with which this way is lifted, for an item that has these tags.
+pub fn Exemptions.of_item(self, tags: [Size], others: Holders) -> BitSet {
+  claim never panics
+  claim every at: Size {
+    result.has(at) == any tag in tags { @cover(others, tag, at) }
+  }
+
+  var found = BitSet.new()
+  for tag in tags {
+    match @by_tag.get(tag) {
+      some(:holders_of(partners)) => others.add_to(edit found, partners)
+      some(:positions(exempt)) => found.add_all(exempt)
+      none => {}
+    }
+  }
+
+  found
+}
+
+// The claims above are written in these terms, which are never compiled.
+
+// Whether this way's rule is severe enough, and is between the tag and one that the others have.
+pub spec fn Way.starts_at(self, rules: [Rule], tag: Size, others: Holders, limit: Int) -> Bool {
+  @rule < rules.size
+    and rules[@rule].severity >= limit
+    and @turned(rules[@rule].tags).first == tag
+    and others.by_tag.has(@turned(rules[@rule].tags).second)
+}
+
+pub spec fn Way.stands(self, rules: [Rule], own: [Size], other: [Size]) -> Bool {
+  @rule < rules.size
+    and if @is_first {
+      stands_this_way(rules[@rule], own, other)
+    } else {
+      stands_this_way(rules[@rule], other, own)
+    }
+}
+
+// Whether the exception lifts this way between an item with the tag and one with the other.
+pub spec fn Way.pairs(self, rule: Rule, exception: TagPair, tag: Size, other: Size) -> Bool {
+  TagPair { first, second } = @turned(exception)
+  (first == tag and second == other) or (rule.is_unordered() and second == tag and first == other)
+}
+
+pub spec fn Exemptions.cover(self, others: Holders, tag: Size, at: Size) -> Bool {
+  @by_tag.get(tag) is some(exempt) and exempt.has(others, at)
+}
+
+spec fn Exempt.has(self, others: Holders, at: Size) -> Bool {
+  match self {
+    :holders_of(partners) => any other in partners { others.have(other, at) }
+    :positions(exempt) => exempt.has(at)
+  }
+}
+
+pub spec fn Exemptions.are_of(self, rule: Rule, way: Way, others: Holders) -> Bool {
+  opaque
+
+  every tag: Size {
+    every at: Size {
+      @cover(others, tag, at) == any other: Size {
+        others.have(other, at) and any pair in rule.exceptions { way.pairs(rule, pair, tag, other) }
+      }
+    }
+  }
+}
