@@ -1,8 +1,11 @@
 // Finds the pairs that have to be kept apart. Each item is the list of its tags' numbers, and
 // `limit` is the lowest severity that counts as a clash.
+import bitset { BitSet }
 import ./classes { are_below }
+import ./crowd { Crowd }
 import ./names { Names }
 import ./roster { Roster }
+import ./rows { Row }
 import ./rulebook { Profile, Rule, Rulebook, Ruling, is_right_ruling, must_part }
 import ./verdict { Verdict, ruling_in }
 
@@ -23,7 +26,7 @@ pub fn clashes(book: Rulebook, items: [List<Size>], limit: Size, outcomes: Names
   claim is_in_order(result)
 
   roster = Roster.of(items)
-  opponents = roster.profiles.map(profile => opponents_of(book, profile, roster, limit))
+  opponents = opponents_of_each(book, roster, limit)
   var found = List<Clash>()
   for first, profile in roster.profile_of {
     // The clashes so far are real, and come before any that this pass adds.
@@ -42,7 +45,7 @@ pub fn clashes(book: Rulebook, items: [List<Size>], limit: Size, outcomes: Names
 
     // None of them is missing. Such a project needs this one too.
     prove every second, other in items {
-      if must_part(book.rules, items[first], other, limit) {
+      if second > first and must_part(book.rules, items[first], other, limit) {
         any opponent in opponents[profile] { opponent.at == second }
       }
     } by {
@@ -75,33 +78,33 @@ pub fn clashes(book: Rulebook, items: [List<Size>], limit: Size, outcomes: Names
   found
 }
 
-// Returns the items that this profile clashes with, in order.
-fn opponents_of(book: Rulebook, profile: Profile, roster: Roster, limit: Size) -> List<Opponent> {
-  proved require book.knows(profile.tags)
-    and every other in roster.profiles { book.knows(other.tags) }
+// Returns the items that each profile clashes with, in order, from its own first item on.
+fn opponents_of_each(book: Rulebook, roster: Roster, limit: Size) -> List<List<Opponent>> {
+  proved require every profile in roster.profiles { book.knows(profile.tags) }
   claim never panics
-  claim every opponent in result {
-    opponent.at < roster.profile_of.size
-      and opponent.ruling.severity >= limit
-      and is_right_ruling(book.rules, profile.tags, roster.tags(opponent.at), opponent.ruling)
+
+  crowd = Crowd.new(book, roster.profiles, limit, askers: roster.profiles)
+  items_of = roster.items_of_each()
+  var found = List<List<Opponent>>()
+  for number, profile in roster.profiles {
+    found.push(opponents_in(crowd.row(profile), roster, items_of, items_of[number].min() else 0))
   }
 
-  claim every at in 0..roster.profile_of.size {
-    if must_part(book.rules, profile.tags, roster.tags(at), limit) {
-      any opponent in result { opponent.at == at }
+  found
+}
+
+// Returns the items that the row has a ruling for, in order, from `start` on.
+fn opponents_in(row: Row, roster: Roster, items_of: [List<Size>], start: Size) -> List<Opponent> {
+  var positions = BitSet.new()
+  for other in row.opponents.list() {
+    for at in items_of[other] {
+      if at >= start { positions.add(at) }
     }
   }
 
-  claim every i in 1..result.size { result[i - 1].at < result[i].at }
-
-  rulings = roster.profiles.map(other => book.clash(profile, other, limit))
   var found = List<Opponent>()
-  for at, other in roster.profile_of {
-    invariant every opponent in found {
-      opponent.at < at and rulings[roster.profile_of[opponent.at]] == opponent.ruling
-    }
-
-    if rulings[other] is some(ruling) { found.push(Opponent { at, ruling }) }
+  for at in positions.list() {
+    if row.get(roster.profile_of[at]) is some(ruling) { found.push(Opponent { at, ruling }) }
   }
 
   found

@@ -18,6 +18,16 @@ pub fn Roster.of(items: [List<Size>]) -> Roster {
   Roster { profiles: distinct.keys().map(tags => Profile.of(tags)), profile_of }
 }
 
+// Returns the positions of each profile's items.
+pub fn Roster.items_of_each(self) -> List<List<Size>> {
+  claim never panics
+  claim @has_items(result)
+
+  var items = List.filled(@profiles.size, List<Size>())
+  for at, profile in @profile_of { items[profile].push(at) }
+  items
+}
+
 // Returns each item's position in `distinct`, and adds those that it doesn't have yet.
 pub fn number_each(edit distinct: Set<List<Size>>, items: [List<Size>]) -> List<Size> {
   claim never panics
@@ -41,6 +51,14 @@ pub fn number_each(edit distinct: Set<List<Size>>, items: [List<Size>]) -> List<
 pub spec fn are_positions_in(distinct: [List<Size>], items: [List<Size>], numbers: [Size]) -> Bool {
   numbers.size == items.size
     and every i, number in numbers { number < distinct.size and distinct[number] == items[i] }
+}
+
+pub spec fn Roster.has_items(self, items: [List<Size>]) -> Bool {
+  items.size == @profiles.size
+    and (every at, profile in @profile_of { items[profile].has(at) })
+    and every profile, listed in items {
+      every at in listed { at < @profile_of.size and @profile_of[at] == profile }
+    }
 }
 
 pub spec fn Roster.tags(self, item: Int) -> [Size] {

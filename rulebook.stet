@@ -315,7 +315,7 @@ fn Rulebook.acts(self, number: Size, actor: Profile, target: Profile) -> Bool {
 
 // Whether an exception lifts the way round in which a has this rule's first tag. A few are tried in
 // turn, and many are looked up.
-fn Rulebook.is_lifted(self, number: Size, a: Profile, b: Profile) -> Bool {
+pub fn Rulebook.is_lifted(self, number: Size, a: Profile, b: Profile) -> Bool {
   proved require number < @rules.size
   claim never panics
   claim result

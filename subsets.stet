@@ -6,7 +6,7 @@ pub type Subset = sparse(List<Size>) | dense(BitSet)
 const bits_in_word = 64
 
 // A list this short is as quick as any bits.
-const few = 8
+pub const few = 8
 
 pub fn Subset.of(bits: BitSet) -> Subset {
   claim never panics

@@ -49,6 +49,38 @@ pub fn World.new(seed: u64) -> World {
   World { definition: Definition { outcomes, tags, rules, exceptions }, items }
 }
 
+// Returns a world with a hundred more items. They're products, and a rule has anything from no
+// exceptions for them to hundreds.
+pub fn World.populous(seed: u64) -> World {
+  var world = World(seed), rng = random.new(~seed)
+  products = List.filled_by(80, i => "product {i}")
+  tag_count = world.definition.tags.size
+  for name in products {
+    world.definition.tags.push(Tag { name, parents: some_tags(edit rng, tag_count, 4) })
+  }
+
+  for rule in world.definition.rules {
+    for _ in 0..[0, 10, 100, 300][rng.below(4)] {
+      var exception = Exception {
+        rule: rule.name,
+        first: products[rng.below(products.size)],
+        second: products[rng.below(products.size)],
+      }
+
+      match rng.below(4) {
+        0 => exception.first = rule.first
+        1 => exception.second = rule.second
+        else => {}
+      }
+
+      world.definition.exceptions.push(exception)
+    }
+  }
+
+  world.items.append(List.filled_by(100, _ => [products[rng.below(products.size)]]))
+  world
+}
+
 fn a_tag(edit rng: random.Rng, tag_count: Size) -> Text { "tag {rng.below(tag_count)}" }
 
 fn some_tags(edit rng: random.Rng, tag_count: Size, at_most: Size) -> List<Text> {

@@ -1,0 +1,20 @@
+// With this many items, rules are applied to sets of bits, and long lists of exceptions are
+// indexed. The answers are compared with `resolve`, which takes one pair at a time.
+import interactions { Clash, RuleSet }
+import ./worlds { World }
+
+test "a large random group has the clashes that its pairs have" {
+  World { definition, items } = World.populous(u64(each(0..12)))
+  rules = RuleSet.new(definition)
+  var pairs = List<Clash>()
+  for first in 0..items.size {
+    for second in first + 1..items.size {
+      verdict = rules.resolve(items[first], items[second]) else continue
+      pairs.push(Clash { first, second, verdict })
+    }
+  }
+
+  for limit, outcome in definition.outcomes {
+    expect rules.clashes(items, outcome) == pairs.filter(pair => pair.verdict.severity >= limit)
+  }
+}
