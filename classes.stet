@@ -2,7 +2,9 @@
 // item is the list of its tags' numbers.
 part proofs/classes
 
+import ./crowd { Crowd, is_row_of }
 import ./roster { Roster, is_numbered_in_order }
+import ./rows { Row }
 import ./rulebook { Actor, Profile, Rule, Rulebook, Ruling, is_right_ruling }
 
 // A `Ruling?` packed into four bytes, since there's one for every pair.
@@ -85,6 +87,8 @@ fn merge(book: Rulebook, profiles: [Profile]) -> Classes {
     }
   }
 
+  crowd = Crowd.new(book, profiles, 0, askers: profiles)
+  var seen = Map<u64, Size>()
   var rows = Set<List<Cell>>(), class_of = List<Size>(), examples = List<Size>()
   for number in 0..profiles.size {
     invariant class_of.size == number and examples.size == rows.size
@@ -94,8 +98,17 @@ fn merge(book: Rulebook, profiles: [Profile]) -> Classes {
     }
 
     invariant every c in 0..examples.size { examples[c] < number and class_of[examples[c]] == c }
+    invariant every _, earlier in seen { earlier < number }
 
-    row = row_of(book, profiles, number)
+    // Writing a row out takes a step for every profile, so it's skipped for one that has been seen.
+    rulings = crowd.row(profiles[number])
+    twin = copy seen.get_or_insert(rulings.fingerprint(), number)
+    if twin < number and rulings.matches(crowd.row(profiles[twin])) {
+      class_of.push(class_of[twin])
+      continue
+    }
+
+    row = cells_of(rulings, profiles.size)
     if rows.add(row) { examples.push(number) }
     class_of.push(rows.position(row) else panic("it was just added"))
   }
@@ -160,13 +173,20 @@ fn merge(book: Rulebook, profiles: [Profile]) -> Classes {
   Classes { class_of, cells }
 }
 
-fn row_of(book: Rulebook, profiles: [Profile], number: Size) -> List<Cell> {
-  proved require number < profiles.size and are_below(book.rules, max_outcomes)
-  proved require every profile in profiles { book.knows(profile.tags) }
-  claim never panics
-  claim is_right_row(book.rules, profiles, number, result)
+fn cells_of(row: Row, count: Size) -> List<Cell> {
+  proved require every at: Size {
+    if row.ruling(at) is some(ruling) { at < count and ruling.severity < max_outcomes }
+  }
 
-  profiles.map(other => pack(book.decide(profiles[number], other)))
+  claim never panics
+  claim result.size == count and every at, cell in result { unpack(cell) == row.ruling(at) }
+
+  var cells = List.filled(count, pack(none))
+  for part in row.parts {
+    for at in part.others.list() { cells[at] = pack(part.ruling) }
+  }
+
+  cells
 }
 
 pub fn Classes.count(self) -> Size { @cells.size }

@@ -47,6 +47,36 @@ pub fn Row.get(self, at: Size) -> Ruling? {
   @parts.first_where(part => part.others.has(at))?.ruling
 }
 
+// Whether the two have the same parts, in the same order.
+pub fn Row.matches(self, other: Row) -> Bool {
+  claim never panics
+  claim if result {
+    every at: Size { @ruling(at) == other.ruling(at) }
+  }
+
+  @parts.size == other.parts.size and every i, part in @parts {
+    part.ruling == other.parts[i].ruling
+      and part.others.has_all(other.parts[i].others)
+      and other.parts[i].others.has_all(part.others)
+  }
+}
+
+// Rows that match have the same fingerprint, and others seldom do.
+pub fn Row.fingerprint(self) -> u64 {
+  var hash: u64 = 0
+  for Part { ruling, others } in @parts {
+    hash = mixed(mixed(hash, u64(ruling.severity)), u64(Int(ruling.actor)))
+    for word in others.key() { hash = mixed(hash, word) }
+  }
+
+  hash
+}
+
+fn mixed(hash: u64, word: u64) -> u64 {
+  product = (hash ^ word) *% 0x9e37_79b9_7f4a_7c15 +% 1
+  product ^ (product >> 29)
+}
+
 // The claims above are written in these terms, which are never compiled.
 
 pub spec fn Row.ruling(self, at: Int) -> Ruling? { ruling_among(@parts, at) }

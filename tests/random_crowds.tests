@@ -18,3 +18,16 @@ test "a large random group has the clashes that its pairs have" {
     expect rules.clashes(items, outcome) == pairs.filter(pair => pair.verdict.severity >= limit)
   }
 }
+
+test "a large random matrix has its pairs' verdicts, in as few classes as can be" {
+  World { definition, items } = World.populous(u64(each(0..12)))
+  rules = RuleSet.new(definition)
+  matrix = rules.matrix(items)
+  expected = items.map(a => items.map(b => rules.resolve(a, b)))
+  for i in 0..items.size {
+    for j in 0..items.size {
+      expect matrix.between(i, j) == expected[i][j]
+      expect (matrix.class_of(i) == matrix.class_of(j)) == (expected[i] == expected[j])
+    }
+  }
+}
