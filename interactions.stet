@@ -361,7 +361,7 @@ pub fn RuleSet.place(
   layout = placing.lay_out(job)
   spec finished = layout
   plan = Plan {
-    placements: obstacles.placements(kinds, delivery, layout, @outcomes),
+    placements: obstacles.placements(@book, kinds, delivery, layout, @outcomes),
     rooms_left: layout.rooms,
   }
 

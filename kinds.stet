@@ -1,25 +1,35 @@
 // Sorts a delivery and the existing groups' members into kinds, and works out which kinds clash.
-// Items are of one kind if they have the same tags, so the rules are asked once for each pair of
-// kinds, however many items there are.
+// Items are of one kind if they have the same tags, so the rules are asked once for each kind,
+// however many items there are.
 import ./classes { are_below }
+import ./crowd { Crowd }
 import ./plans { DeliveredItem, Group, Member }
 import ./roster { are_positions_in, number_each }
 import ./rulebook { Profile, Rule, Rulebook, Ruling, is_right_clash, must_part }
+import ./subsets { Subset }
 
 pub type Kinds {
   // The kind of each delivered item. These kinds have the lowest numbers.
   pub readonly delivered: List<Size>,
   // The kind of each member of each existing group.
   pub readonly existing: List<List<Size>>,
-  // A row for each delivered kind, and a column for every kind.
-  clashes: List<List<Ruling?>>,
+  // Each kind's tags.
+  pub readonly profiles: List<Profile>,
+  // How many different kinds the delivery has.
+  pub readonly delivered_count: Size,
+  // The lowest severity that's a clash.
+  pub readonly limit: Size,
+  // For each kind, the delivered kinds that it clashes with.
+  opponents: List<Subset>,
+  // A row for each delivered kind, and a column for every kind. It would be far too large to keep.
+  clashes: ProofOnly<List<List<Ruling?>>>,
 }
+  claim @delivered_count == @clashes.size and @delivered_count <= @profiles.size
+  claim @opponents.size == @profiles.size and are_opponents_in(@clashes, @opponents)
   claim every kind in @delivered { kind < @clashes.size }
-  claim every row in @clashes { @clashes.size <= row.size }
+  claim every row in @clashes { row.size == @profiles.size }
   claim every group in @existing {
-    every kind in group {
-      every row in @clashes { kind < row.size }
-    }
+    every kind in group { kind < @profiles.size }
   }
   claim every a in 0..@clashes.size {
     every b in 0..@clashes.size { (@clashes[a][b] is none) == (@clashes[b][a] is none) }
@@ -58,7 +68,9 @@ pub fn Kinds.new(
   }
 
   profiles = distinct.keys().map(tags => Profile.of(tags))
-  clashes = profiles[..delivered_count].map(profile => row_of(book, profile, profiles, limit))
+  crowd = Crowd.new(book, profiles[..delivered_count], limit, askers: profiles)
+  opponents = profiles.map(profile => Subset.of(crowd.row(profile).opponents))
+  spec clashes = profiles[..delivered_count].map(profile => row_of(book, profile, profiles, limit))
   prove every row in clashes { row.size == profiles.size }
   prove every kind, row in clashes {
     every other, clash in row {
@@ -80,7 +92,15 @@ pub fn Kinds.new(
     }
   }
 
-  Kinds { delivered, existing, clashes }
+  Kinds {
+    delivered,
+    existing,
+    profiles,
+    delivered_count,
+    limit,
+    opponents,
+    clashes: proof_only(clashes),
+  }
 }
 
 fn row_of(book: Rulebook, profile: Profile, others: [Profile], limit: Size) -> List<Ruling?> {
@@ -94,15 +114,12 @@ fn row_of(book: Rulebook, profile: Profile, others: [Profile], limit: Size) -> L
   others.map(other => book.clash(profile, other, limit))
 }
 
-// How many different kinds the delivery has.
-pub fn Kinds.delivered_count(self) -> Size { @clashes.size }
+// Returns the delivered kinds that this kind clashes with.
+pub fn Kinds.opponents_of(self, other: Size) -> read Subset {
+  proved require @has(other)
+  claim every kind: Size { result.has(kind) == @part(kind, other) }
 
-// Returns the ruling for a delivered kind with any other, if they clash.
-pub fn Kinds.clash(self, kind: Size, other: Size) -> Ruling? {
-  proved require kind < @delivered_count() and @has(other)
-  claim result == @ruling(kind, other)
-
-  @clashes[kind][other]
+  @opponents[other]
 }
 
 pub fn Kinds.of_member(self, group: Size, member: Member) -> Size {
@@ -117,8 +134,28 @@ pub fn Kinds.of_member(self, group: Size, member: Member) -> Size {
 
 // The claims above are written in these terms, which are never compiled.
 
-pub spec fn Kinds.has(self, kind: Int) -> Bool {
-  every row in @clashes { kind < row.size }
+pub spec fn Kinds.has(self, kind: Int) -> Bool { kind < @profiles.size }
+
+spec fn are_opponents_in(clashes: [List<Ruling?>], opponents: [Subset]) -> Bool {
+  opaque
+
+  every other, found in opponents {
+    every kind: Size {
+      found.has(kind)
+        == (kind < clashes.size and other < clashes[kind].size and clashes[kind][other] is not none)
+    }
+  }
+}
+
+// Whether the kinds clash just as the rules say of their profiles.
+pub spec fn Kinds.are_under(self, book: Rulebook) -> Bool {
+  opaque
+
+  (every profile in @profiles { book.knows(profile.tags) }) and every kind in 0..@delivered_count {
+    every other, profile in @profiles {
+      is_right_clash(book.rules, @profiles[kind].tags, profile.tags, @limit, @ruling(kind, other))
+    }
+  }
 }
 
 pub spec fn Kinds.has_member(self, group: Int, member: Member) -> Bool {

@@ -1,22 +1,25 @@
 // Says what's in the way of each item that a finished layout leaves over.
 part proofs/obstacles
 
+import ./crowd { Crowd }
 import ./kinds { Kinds }
 import ./names { Names }
 import ./placing { Layout, fits_nowhere, is_in }
 import ./plan_meaning { are_for_groups_with_room, comes_before }
 import ./plans { Amount, DeliveredItem, Member, Obstacle, Placement }
-import ./rulebook { Ruling }
+import ./rows { Row }
+import ./rulebook { Rulebook, Ruling }
 import ./verdict { ruling_in }
 
 pub fn placements(
+  book: Rulebook,
   kinds: Kinds,
   delivery: [DeliveredItem],
   layout: Layout,
   outcomes: Names,
 ) -> List<Placement> {
   proved require delivery.size == kinds.delivered.size and is_layout_of(kinds, layout)
-  proved require kinds.are_below(outcomes.all.size)
+  proved require kinds.are_under(book) and kinds.are_below(outcomes.all.size)
   proved require every at, item in delivery {
     if layout.group_of[at] is none { fits_nowhere(kinds, layout, kinds.delivered[at], item.size) }
   }
@@ -28,9 +31,11 @@ pub fn placements(
   // Items of one kind meet the same obstacles, so they're found once, for the kind's smallest item.
   members = members_of_each(kinds, layout)
   smallest = smallest_left_over(kinds, delivery, layout)
+  crowd =
+    Crowd.new(book, kinds.profiles, kinds.limit, askers: kinds.profiles[..kinds.delivered_count])
   by_kind = List.filled_by(smallest.size, kind => {
     size = smallest[kind] else return List<Obstacle>()
-    obstacles_to(kinds, kind, size, members, layout, outcomes)
+    obstacles_to(kinds, kind, crowd.row(kinds.profiles[kind]), size, members, layout, outcomes)
   })
 
   var found = List<Placement>()
@@ -88,7 +93,7 @@ fn members_of_each(kinds: Kinds, layout: Layout) -> List<List<Member>> {
 fn smallest_left_over(kinds: Kinds, delivery: [DeliveredItem], layout: Layout) -> List<Amount?> {
   proved require delivery.size == kinds.delivered.size and is_layout_of(kinds, layout)
   claim never panics
-  claim result.size == kinds.delivered_count()
+  claim result.size == kinds.delivered_count
   claim every at, item in delivery {
     if layout.group_of[at] is none {
       result[kinds.delivered[at]] is some(size) and size <= item.size
@@ -103,7 +108,7 @@ fn smallest_left_over(kinds: Kinds, delivery: [DeliveredItem], layout: Layout) -
     }
   }
 
-  var smallest = List<Amount?>.filled(kinds.delivered_count(), none)
+  var smallest = List<Amount?>.filled(kinds.delivered_count, none)
   for at, item in delivery {
     kind = kinds.delivered[at]
     if layout.group_of[at] is none {
@@ -118,12 +123,15 @@ fn smallest_left_over(kinds: Kinds, delivery: [DeliveredItem], layout: Layout) -
 fn obstacles_to(
   kinds: Kinds,
   kind: Size,
+  row: Row,
   size: Amount,
   members: [List<Member>],
   layout: Layout,
   outcomes: Names,
 ) -> List<Obstacle> {
-  proved require kind < kinds.delivered_count() and kinds.are_below(outcomes.all.size)
+  proved require kind < kinds.delivered_count
+    and is_row_for(kinds, kind, row)
+    and kinds.are_below(outcomes.all.size)
   proved require are_members(kinds, layout, members) and fits_nowhere(kinds, layout, kind, size)
   claim never panics
   claim are_obstacles(kinds, layout, outcomes.all.keys(), kind, size, result)
@@ -135,7 +143,7 @@ fn obstacles_to(
     }
 
     proof barred_by_member(kinds, layout, kind, group, members[group])
-    if room >= size and worst_among(kinds, kind, group, members[group]) is some(worst) {
+    if room >= size and worst_among(kinds, kind, row, group, members[group]) is some(worst) {
       found.push(Obstacle {
         group,
         member: worst.member,
@@ -150,8 +158,8 @@ fn obstacles_to(
 data Opponent { member: Member, ruling: Ruling }
 
 // Returns the first of the group's members with which this kind clashes most severely.
-fn worst_among(kinds: Kinds, kind: Size, group: Size, members: [Member]) -> Opponent? {
-  proved require kind < kinds.delivered_count()
+fn worst_among(kinds: Kinds, kind: Size, row: Row, group: Size, members: [Member]) -> Opponent? {
+  proved require kind < kinds.delivered_count and is_row_for(kinds, kind, row)
   proved require every member in members { kinds.has_member(group, member) }
   proved require is_in_order(members)
   claim never panics
@@ -159,7 +167,7 @@ fn worst_among(kinds: Kinds, kind: Size, group: Size, members: [Member]) -> Oppo
 
   var worst: Opponent? = none
   for member in members {
-    ruling = kinds.clash(kind, kinds.of_member(group, member)) else continue
+    ruling = row.get(kinds.of_member(group, member)) else continue
     if worst is some(found) and found.ruling.severity >= ruling.severity { continue }
     worst = Opponent { member, ruling }
   }
@@ -168,6 +176,10 @@ fn worst_among(kinds: Kinds, kind: Size, group: Size, members: [Member]) -> Oppo
 }
 
 // The claims above are written in these terms, which are never compiled.
+
+spec fn is_row_for(kinds: Kinds, kind: Int, row: Row) -> Bool {
+  every other in 0..kinds.profiles.size { row.ruling(other) == kinds.ruling(kind, other) }
+}
 
 // Whether the layout has all the items and the existing groups, and each item's group.
 pub spec fn is_layout_of(kinds: Kinds, layout: Layout) -> Bool {

@@ -200,14 +200,14 @@ fn compatible_kinds(kinds: Kinds, items: [Int]) -> List<Size>? {
     }
   }
 
-  var found = List<Size>()
+  var found = Set<Size>(), barred = BitSet.new()
   for item in items {
     kind = kinds.delivered[item]
-    if found.any(other => kinds.clash(kind, other) is not none) { return none }
-    found.push_unique(kind)
+    if barred.has(kind) { return none }
+    if found.add(kind) { kinds.opponents_of(kind).add_to(edit barred) }
   }
 
-  found
+  found.keys()
 }
 
 // What a group can still take. `barred` has the delivered kinds that clash with anyone in it.
@@ -217,7 +217,7 @@ fn Space.new(kinds: Kinds, members: [Size], room: Amount) -> Space {
   proved require every member in members { kinds.has(member) }
   claim never panics
   claim result.room == room
-  claim every kind in 0..kinds.delivered_count() {
+  claim every kind in 0..kinds.delivered_count {
     result.barred.has(kind) == any member in members { kinds.part(kind, member) }
   }
 
@@ -234,14 +234,12 @@ fn Space.add(edit self, kinds: Kinds, member: Size, size: Amount) {
   proved require kinds.has(member) and size <= @room
   claim never panics
   claim @room == old @room - size
-  claim every kind in 0..kinds.delivered_count() {
+  claim every kind in 0..kinds.delivered_count {
     @barred.has(kind) == ((old @barred).has(kind) or kinds.part(kind, member))
   }
 
   @room -= size
-  for kind in 0..kinds.delivered_count() {
-    if kinds.clash(kind, member) is not none { @barred.add(kind) }
-  }
+  kinds.opponents_of(member).add_to(edit @barred)
 }
 
 // Returns the delivery's positions, in the order that they're placed in.
@@ -257,7 +255,8 @@ fn awkward_first(job: Job) -> List<Int> {
   }
 
   Job { kinds, delivery, .. } = job
-  counts = List.filled_by(kinds.delivered_count(), kind => opponent_count(kinds, kind))
+  per_kind = items_per_kind(kinds)
+  counts = List.filled_by(kinds.delivered_count, kind => opponent_count(kinds, kind, per_kind))
   prove every item, kind in kinds.delivered { counts[kind] == awkwardness(kinds, item) } by {
     count_by_kind(kinds, item)
   }
@@ -267,14 +266,25 @@ fn awkward_first(job: Job) -> List<Int> {
   order
 }
 
+fn items_per_kind(kinds: Kinds) -> List<Int> {
+  claim never panics
+  claim are_counts_of(result, kinds.delivered) and result.size == kinds.delivered_count
+
+  var counts = List.filled(kinds.delivered_count, 0)
+  for kind in kinds.delivered { counts[kind] += 1 }
+  counts
+}
+
 // How many of the delivery's other items an item of this kind clashes with.
-fn opponent_count(kinds: Kinds, kind: Size) -> Int {
-  proved require kind < kinds.delivered_count()
+fn opponent_count(kinds: Kinds, kind: Size, per_kind: [Int]) -> Int {
+  proved require kind < kinds.delivered_count
+  proved require are_counts_of(per_kind, kinds.delivered) and per_kind.size == kinds.delivered_count
+  claim never panics
   claim result
     == kinds.delivered.count(other => kinds.part(kind, other)) - Int(kinds.part(kind, kind))
 
-  itself = Int(kinds.clash(kind, kind) is not none)
-  kinds.delivered.count(other => kinds.clash(kind, other) is not none) - itself
+  opponents = kinds.opponents_of(kind)
+  opponents.list().sum(other => per_kind[other]) - Int(opponents.has(kind))
 }
 
 // The claims above are written in these terms, which are never compiled. They say of kinds what
@@ -414,7 +424,7 @@ spec fn Draft.has_right_spaces(self, job: Job) -> Bool {
   every number, space in @spaces {
     load(job.delivery, @group_of, number) + space.room
         == starting_room(job.existing, job.new_groups, number)
-      and every kind in 0..job.kinds.delivered_count() {
+      and every kind in 0..job.kinds.delivered_count {
         space.barred.has(kind) == is_barred(job.kinds, @group_of, number, kind)
       }
   }
@@ -427,6 +437,10 @@ spec fn Draft.is_misfit(self, job: Job, item: Int) -> Bool {
   (@unopened.at_most == 0 or size > @unopened.room) and every space in @spaces {
     size > space.room or space.barred.has(job.kinds.delivered[item])
   }
+}
+
+spec fn are_counts_of(counts: [Int], kinds: [Size]) -> Bool {
+  every kind, count in counts { count == kinds.count(other => other == kind) }
 }
 
 // Whether these are positions in a list of that size, and none is repeated.

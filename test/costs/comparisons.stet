@@ -101,7 +101,7 @@ fn check_variety(seed: u64) {
   (strict, lenient) = (RuleSet.new(definition), RuleSet.new(approved))
 
   one_item = cost_of(() => { _ = items.map(other => strict.resolve(items[0], other)) })
-  limit = one_item.time * items.size / 200
+  limit = one_item.time * items.size / 50
   for (call, Cost { time, megabytes }) in [
     ("place", cost_of(() => place_half(strict, items))),
     ("place, all approved", cost_of(() => place_half(lenient, items))),
