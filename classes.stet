@@ -174,19 +174,14 @@ fn merge(book: Rulebook, profiles: [Profile]) -> Classes {
 }
 
 fn cells_of(row: Row, count: Size) -> List<Cell> {
-  proved require every at: Size {
-    if row.ruling(at) is some(ruling) { at < count and ruling.severity < max_outcomes }
+  proved require every at in 0..count {
+    if row.ruling(at) is some(ruling) { ruling.severity < max_outcomes }
   }
 
   claim never panics
   claim result.size == count and every at, cell in result { unpack(cell) == row.ruling(at) }
 
-  var cells = List.filled(count, pack(none))
-  for part in row.parts {
-    for at in part.others.list() { cells[at] = pack(part.ruling) }
-  }
-
-  cells
+  List.filled_by(count, at => pack(row.get(at)))
 }
 
 pub fn Classes.count(self) -> Size { @cells.size }

@@ -64,7 +64,7 @@ fn exemptions_for(
 }
 
 // Returns the item's rulings with all the others. Items that get the same rulings have the same
-// parts in their rows, in the same order.
+// layers in their rows, in the same order.
 pub fn Crowd.row(self, item: Profile) -> Row {
   proved require @book.knows(item.tags)
   claim never panics

@@ -2,23 +2,20 @@
 import bitset { BitSet }
 import ./rulebook { Ruling }
 
-pub data Part { ruling: Ruling, others: BitSet }
+// The others that have this ruling or an earlier layer's. So a ruling is found by binary search.
+data Layer { ruling: Ruling, others: BitSet }
 
-// `opponents` has each position that's in a part. No position is in two.
-pub type Row { pub readonly parts: List<Part>, pub readonly opponents: BitSet }
+// `opponents` has the others that have any ruling.
+pub type Row { layers: List<Layer>, pub readonly opponents: BitSet }
   claim every at: Size {
-    @opponents.has(at) == any part in @parts { part.others.has(at) }
+    @opponents.has(at) == (ruling_among(@layers, at) is not none)
   }
-  claim every at: Size {
-    every part in @parts {
-      if part.others.has(at) { ruling_among(@parts, at) == part.ruling }
-    }
-  }
+  claim are_nested(@layers)
 
 pub fn Row.new() -> Row {
   claim every at: Size { result.ruling(at) is none }
 
-  Row { parts: [], opponents: BitSet.new() }
+  Row { layers: [], opponents: BitSet.new() }
 }
 
 // Gives the ruling to those of the others that have none yet.
@@ -33,10 +30,10 @@ pub fn Row.add(edit self, ruling: Ruling, take others: BitSet) {
       }
   }
 
-  others.remove_all(@opponents)
-  if others.is_empty() { return }
+  if @opponents.has_all(others) { return }
+  others.add_all(@opponents)
   @opponents.add_all(others)
-  @parts.push(Part { ruling, others })
+  @layers.push(Layer { ruling, others })
 }
 
 pub fn Row.get(self, at: Size) -> Ruling? {
@@ -44,27 +41,27 @@ pub fn Row.get(self, at: Size) -> Ruling? {
   claim result == @ruling(at)
 
   if not @opponents.has(at) { return none }
-  @parts.first_where(part => part.others.has(at))?.ruling
+  @layers[@layers.partition_point(layer => not layer.others.has(at))].ruling
 }
 
-// Whether the two have the same parts, in the same order.
+// Whether the two have the same layers, in the same order.
 pub fn Row.matches(self, other: Row) -> Bool {
   claim never panics
   claim if result {
     every at: Size { @ruling(at) == other.ruling(at) }
   }
 
-  @parts.size == other.parts.size and every i, part in @parts {
-    part.ruling == other.parts[i].ruling
-      and part.others.has_all(other.parts[i].others)
-      and other.parts[i].others.has_all(part.others)
+  @layers.size == other.layers.size and every i, layer in @layers {
+    layer.ruling == other.layers[i].ruling
+      and layer.others.has_all(other.layers[i].others)
+      and other.layers[i].others.has_all(layer.others)
   }
 }
 
 // Rows that match have the same fingerprint, and others seldom do.
 pub fn Row.fingerprint(self) -> u64 {
   var hash: u64 = 0
-  for Part { ruling, others } in @parts {
+  for Layer { ruling, others } in @layers {
     hash = mixed(mixed(hash, u64(ruling.severity)), u64(Int(ruling.actor)))
     for word in others.key() { hash = mixed(hash, word) }
   }
@@ -79,15 +76,22 @@ fn mixed(hash: u64, word: u64) -> u64 {
 
 // The claims above are written in these terms, which are never compiled.
 
-pub spec fn Row.ruling(self, at: Int) -> Ruling? { ruling_among(@parts, at) }
+pub spec fn Row.ruling(self, at: Int) -> Ruling? { ruling_among(@layers, at) }
 
-spec fn ruling_among(parts: [Part], at: Int) -> Ruling? {
-  claim match result {
-    some(ruling) => any part in parts { part.others.has(at) and part.ruling == ruling }
-    none => every part in parts { not part.others.has(at) }
+spec fn ruling_among(layers: [Layer], at: Int) -> Ruling? {
+  opaque
+
+  layers[try layers.find_where(layer => layer.others.has(at))].ruling
+}
+
+spec fn are_nested(layers: [Layer]) -> Bool {
+  opaque
+
+  every at: Size {
+    every j in 0..layers.size {
+      every i in 0..j {
+        if layers[i].others.has(at) { layers[j].others.has(at) }
+      }
+    }
   }
-
-  last = parts.last() else return none
-  earlier = ruling_among(parts[..parts.size - 1], at)
-  if earlier is none and last.others.has(at) { last.ruling } else { earlier }
 }
