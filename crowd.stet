@@ -12,26 +12,28 @@ pub type Crowd {
   pub readonly book: read Rulebook,
   pub readonly others: [Profile],
   pub readonly limit: Size,
+  // A few others aren't indexed, since it's quicker to decide each pair.
   holders: Holders,
   // A way that isn't here has its exceptions tried for one pair at a time.
   exemptions: Map<Way, Exemptions>,
 }
-  claim @holders.are_of(@others)
+  claim every other in @others { @book.knows(other.tags) }
+  claim @others.size <= few or @holders.are_of(@others)
   claim are_exemptions_of(@book.rules, @holders, @exemptions)
 
 // `askers` are the profiles whose rows will be asked for. They only affect the speed.
 pub fn Crowd.new(book: Rulebook, others: [Profile], limit: Size, askers: [Profile]) -> Crowd {
+  proved require every other in others { book.knows(other.tags) }
   proved require every asker in askers { book.knows(asker.tags) }
   claim never panics
   claim identical(result.book, book) and identical(result.others, others) and result.limit == limit
 
-  holders = Holders.of(others)
-  exemptions = if others.size > few {
-    exemptions_for(book, askers, holders, others.size, limit)
-  } else {
-    Map<Way, Exemptions>()
+  if others.size <= few {
+    return Crowd { book, others, limit, holders: Holders.of([]), exemptions: Map() }
   }
 
+  holders = Holders.of(others)
+  exemptions = exemptions_for(book, askers, holders, others.size, limit)
   Crowd { book, others, limit, holders, exemptions }
 }
 
@@ -63,10 +65,24 @@ fn exemptions_for(
   found
 }
 
-// Returns the item's rulings with all the others. Items that get the same rulings have the same
-// layers in their rows, in the same order.
+// Returns the item's rulings with all the others.
 pub fn Crowd.row(self, item: Profile) -> Row {
   proved require @book.knows(item.tags)
+  claim never panics
+  claim is_row_of(@book.rules, item.tags, @others, @limit, result)
+
+  if @others.size > few { return @row_by_rule(item) }
+  var row = Row.new()
+  for at, other in @others {
+    if @book.clash(item, other, @limit) is some(ruling) { row.add(ruling, BitSet.of([at])) }
+  }
+
+  row
+}
+
+// Items that get the same rulings get rows that match.
+fn Crowd.row_by_rule(self, item: Profile) -> Row {
+  proved require @book.knows(item.tags) and @holders.are_of(@others)
   claim never panics
   claim is_row_of(@book.rules, item.tags, @others, @limit, result)
 
