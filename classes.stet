@@ -87,32 +87,7 @@ fn merge(book: Rulebook, profiles: [Profile]) -> Classes {
     }
   }
 
-  crowd = Crowd.new(book, profiles, 0, askers: profiles)
-  var seen = Map<u64, Size>()
-  var rows = Set<List<Cell>>(), class_of = List<Size>(), examples = List<Size>()
-  for number in 0..profiles.size {
-    invariant class_of.size == number and examples.size == rows.size
-    invariant is_numbered_in_order(class_of, rows.size)
-    invariant every p in 0..number {
-      class_of[p] < rows.size and is_right_row(book.rules, profiles, p, rows.keys()[class_of[p]])
-    }
-
-    invariant every c in 0..examples.size { examples[c] < number and class_of[examples[c]] == c }
-    invariant every _, earlier in seen { earlier < number }
-
-    // Writing a row out takes a step for every profile, so it's skipped for one that has been seen.
-    rulings = crowd.row(profiles[number])
-    twin = copy seen.get_or_insert(rulings.fingerprint(), number)
-    if twin < number and rulings.matches(crowd.row(profiles[twin])) {
-      class_of.push(class_of[twin])
-      continue
-    }
-
-    row = cells_of(rulings, profiles.size)
-    if rows.add(row) { examples.push(number) }
-    class_of.push(rows.position(row) else panic("it was just added"))
-  }
-
+  (rows, class_of, examples) = distinct_rows(book, profiles)
   prove every p in 0..profiles.size {
     every q in 0..profiles.size {
       is_right_cell(book.rules, profiles, p, q, rows.keys()[class_of[p]][examples[class_of[q]]])
@@ -157,6 +132,7 @@ fn merge(book: Rulebook, profiles: [Profile]) -> Classes {
     )
   }
 
+  prove every example in examples { example < profiles.size }
   cells = rows.keys().map(row => examples.map(example => row[example]))
   prove every c in 0..rows.size {
     every q in 0..profiles.size { cells[c][class_of[q]] == rows.keys()[c][q] }
@@ -171,6 +147,55 @@ fn merge(book: Rulebook, profiles: [Profile]) -> Classes {
   }
 
   Classes { class_of, cells }
+}
+
+// Returns the different rows, which of them each profile has, and the first profile to have each.
+fn distinct_rows(book: Rulebook, profiles: [Profile]) -> (Set<List<Cell>>, List<Size>, List<Size>) {
+  proved require are_below(book.rules, max_outcomes)
+    and every profile in profiles { book.knows(profile.tags) }
+  claim never panics
+  claim result.1.size == profiles.size and is_numbered_in_order(result.1, result.0.size)
+  claim are_rows_of(book.rules, profiles, result.0.keys(), result.1)
+  claim result.2.size == result.0.size and are_examples_of(result.1, result.2)
+
+  crowd = Crowd.new(book, profiles, 0, askers: profiles)
+  var seen = Map<u64, Size>()
+  var rows = Set<List<Cell>>(), class_of = List<Size>(), examples = List<Size>()
+  for number in 0..profiles.size {
+    invariant class_of.size == number and examples.size == rows.size
+    invariant is_numbered_in_order(class_of, rows.size)
+    invariant are_rows_of(book.rules, profiles, rows.keys(), class_of)
+    invariant are_examples_of(class_of, examples)
+    invariant every _, earlier in seen { earlier < number }
+
+    // Writing a row out takes a step for every profile, so it's skipped for one that has been seen.
+    rulings = crowd.row(profiles[number])
+    twin = copy seen.get_or_insert(rulings.fingerprint(), number)
+    if twin < number and rulings.matches(crowd.row(profiles[twin])) {
+      prove is_right_row(book.rules, profiles, number, rows.keys()[class_of[twin]]) by {
+        twins_share_cells(
+          book.rules,
+          profiles,
+          number,
+          rulings,
+          twin,
+          crowd.row(profiles[twin]),
+          rows.keys()[class_of[twin]],
+        )
+      }
+
+      class_of.push(class_of[twin])
+      continue
+    }
+
+    proof row_is_right(book.rules, profiles, number, rulings)
+    row = cells_of(rulings, profiles.size)
+    prove is_right_row(book.rules, profiles, number, row)
+    if rows.add(row) { examples.push(number) }
+    class_of.push(rows.position(row) else panic("it was just added"))
+  }
+
+  (rows, class_of, examples)
 }
 
 fn cells_of(row: Row, count: Size) -> List<Cell> {
@@ -226,4 +251,19 @@ spec fn is_right_cell(rules: [Rule], profiles: [Profile], p: Int, q: Int, cell: 
 spec fn is_right_row(rules: [Rule], profiles: [Profile], p: Int, row: [Cell]) -> Bool {
   row.size == profiles.size
     and every q in 0..row.size { is_right_cell(rules, profiles, p, q, row[q]) }
+}
+
+spec fn are_rows_of(
+  rules: [Rule],
+  profiles: [Profile],
+  rows: [List<Cell>],
+  class_of: [Size],
+) -> Bool {
+  every p, class in class_of {
+    class < rows.size and is_right_row(rules, profiles, p, rows[class])
+  }
+}
+
+spec fn are_examples_of(class_of: [Size], examples: [Size]) -> Bool {
+  every class, example in examples { example < class_of.size and class_of[example] == class }
 }

@@ -1,11 +1,15 @@
 // Decides what happens between one item and each of many others. A rule is applied to all the
 // others that have its tag at once, as a set of bits, which costs far less than deciding each pair.
+part proofs/crowd
+
 import bitset { BitSet }
 import ./holders { Holders }
 import ./rows { Row }
-import ./rulebook { Profile, Rule, Rulebook, Ruling, TagPair, acts_at, is_right_clash }
+import ./rulebook {
+  Profile, Rule, Rulebook, Ruling, TagPair, acts_at, is_ascending, is_right_clash, stands,
+}
 import ./subsets { Subset, few }
-import ./ways { Exemptions, Way, ways_between }
+import ./ways { Exemptions, Way, exemptions_lift, ways_between }
 
 // `limit` is the lowest severity that gets a ruling.
 pub type Crowd {
@@ -86,23 +90,89 @@ fn Crowd.row_by_rule(self, item: Profile) -> Row {
   claim never panics
   claim is_row_of(@book.rules, item.tags, @others, @limit, result)
 
-  by_severity =
-    ways_between(@book, item.tags, @holders, @limit).group_by(way => @book.rules[way.rule].severity)
+  by_severity = @ways_by_severity(item)
+  severities = by_severity.keys().sorted()
+  prove every severity in severities { by_severity.has(severity) and severity >= @limit }
+  prove every severity, _ in by_severity { severities.has(severity) }
   var row = Row.new()
-  for severity in reverse by_severity.keys().sorted() {
+  for level, severity in reverse severities {
+    // Each pair has its ruling, unless that's of a severity that's still to come.
+    invariant every at, other in @others {
+      is_settled(@book.rules, item.tags, other.tags, @limit, severities, level, row.ruling(at))
+    }
+
+    invariant every at: Size { at < @others.size or row.ruling(at) is none }
+
     (targets, actors) = @roles(item, by_severity[severity])
-    var both = copy targets
-    both.retain_all(actors)
-    row.add(Ruling { severity, actor: :both }, both)
-    row.add(Ruling { severity, actor: :first }, targets)
-    row.add(Ruling { severity, actor: :second }, actors)
+    prove every at, other in @others {
+      targets.has(at) == acts_at(@book.rules, item.tags, other.tags, severity)
+        and actors.has(at) == acts_at(@book.rules, other.tags, item.tags, severity)
+    } by {
+      ways_give_roles(self, item, by_severity[severity], severity, at)
+    }
+
+    spec earlier = row
+    row.add_level(severity, targets, actors)
+    prove every at, other in @others {
+      is_settled(@book.rules, item.tags, other.tags, @limit, severities, level, row.ruling(at))
+    } by {
+      level_settles(
+        @book.rules,
+        item.tags,
+        other.tags,
+        @limit,
+        severities,
+        level,
+        earlier.ruling(at),
+        row.ruling(at),
+      )
+    }
   }
 
   row
 }
 
+fn Crowd.ways_by_severity(self, item: Profile) -> Map<Size, List<Way>> {
+  proved require @book.knows(item.tags) and @holders.are_of(@others)
+  claim never panics
+  claim every severity, ways in result { severity >= @limit and @has_ways(item, ways, severity) }
+  claim every other in @others {
+    every rule in @book.rules {
+      if rule.severity >= @limit
+          and (stands(rule, item.tags, other.tags) or stands(rule, other.tags, item.tags)) {
+        result.has(rule.severity)
+      }
+    }
+  }
+
+  ways = ways_between(@book, item.tags, @holders, @limit)
+  prove every way: Way { ways.has(way) == @fits(item, way) }
+  prove every at, other in @others {
+    every number, rule in @book.rules {
+      if rule.severity >= @limit
+          and (stands(rule, item.tags, other.tags) or stands(rule, other.tags, item.tags)) {
+        any way in ways { way.rule == number }
+      }
+    }
+  } by {
+    rule_has_ways(self, item, number, at)
+  }
+
+  ways.group_by(way => @book.rules[way.rule].severity)
+}
+
 // Returns the others that the item acts on in any of these ways, and those that act on it.
 fn Crowd.roles(self, item: Profile, ways: [Way]) -> (BitSet, BitSet) {
+  proved require @holders.are_of(@others) and every way in ways { @fits(item, way) }
+  claim never panics
+  claim every at: Size {
+    result.0.has(at) == any way in ways { way.acts(@book.rules) and @stands(item, way, at) }
+  }
+
+  claim every at: Size {
+    result.1.has(at) == any way in ways { way.is_acted_on(@book.rules) and @stands(item, way, at) }
+  }
+
   var targets = BitSet.new(), actors = BitSet.new()
   for way in ways {
     is_symmetric = @book.rules[way.rule].direction == :symmetric
@@ -116,22 +186,57 @@ fn Crowd.roles(self, item: Profile, ways: [Way]) -> (BitSet, BitSet) {
 
 // Returns the others that have the way's other tag, and for which no exception lifts it.
 fn Crowd.standing(self, item: Profile, way: Way) -> Subset {
+  proved require @holders.are_of(@others) and @fits(item, way)
+  claim never panics
+  claim every at: Size { result.has(at) == @stands(item, way, at) }
+
   rule = @book.rules[way.rule]
   fitting = @holders.by_tag[way.turned(rule.tags).second]
+  prove every at: Size {
+    fitting.has(at) == (at < @others.size and @others[at].tags.has(way.turned(rule.tags).second))
+  } by {
+    prove fitting.has(at) == @holders.have(way.turned(rule.tags).second, at)
+  }
+
+  prove every at: Size {
+    @stands(item, way, at)
+      == (fitting.has(at) and not way.is_lifted(rule, item.tags, @others[at].tags))
+  }
+
   if rule.exceptions.is_empty() { return fitting }
   if @exemptions.get(way) is some(exemptions) {
     var left = BitSet.new()
     fitting.add_to(edit left)
-    left.remove_all(exemptions.of_item(item.tags, @holders))
+    exempt = exemptions.of_item(item.tags, @holders)
+    prove every at, other in @others {
+      exempt.has(at) == way.is_lifted(rule, item.tags, other.tags)
+    } by {
+      exemptions_lift(exemptions, rule, way, @holders, @others, item.tags, at)
+    }
+
+    left.remove_all(exempt)
     return :dense(left)
   }
 
-  var left = fitting.list()
-  left.retain(at => not @is_lifted(item, way, @others[at]))
+  listed = fitting.list()
+  var left = List<Size>()
+  for done, other in listed {
+    invariant every at: Size {
+      left.has(at) == (listed[..done].has(at) and @stands(item, way, at))
+    }
+
+    prove fitting.has(other)
+    if not @is_lifted(item, way, @others[other]) { left.push(other) }
+  }
+
   :sparse(left)
 }
 
 fn Crowd.is_lifted(self, item: Profile, way: Way, other: Profile) -> Bool {
+  proved require way.rule < @book.rules.size
+  claim never panics
+  claim result == way.is_lifted(@book.rules[way.rule], item.tags, other.tags)
+
   if way.is_first {
     @book.is_lifted(way.rule, item, other)
   } else {
@@ -155,6 +260,14 @@ pub spec fn is_row_of(
     and every at: Size {
       if row.opponents.has(at) { at < others.size }
     }
+}
+
+spec fn Crowd.fits(self, item: Profile, way: Way) -> Bool {
+  any tag in item.tags { way.starts_at(@book.rules, tag, @holders, @limit) }
+}
+
+spec fn Crowd.stands(self, item: Profile, way: Way, at: Size) -> Bool {
+  at < @others.size and way.stands(@book.rules, item.tags, @others[at].tags)
 }
 
 spec fn are_exemptions_of(rules: [Rule], others: Holders, by_way: Map<Way, Exemptions>) -> Bool {

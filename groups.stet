@@ -1,6 +1,5 @@
 // Finds the pairs that have to be kept apart. Each item is the list of its tags' numbers, and
 // `limit` is the lowest severity that counts as a clash.
-import bitset { BitSet }
 import ./classes { are_below }
 import ./crowd { Crowd }
 import ./names { Names }
@@ -82,12 +81,26 @@ pub fn clashes(book: Rulebook, items: [List<Size>], limit: Size, outcomes: Names
 fn opponents_of_each(book: Rulebook, roster: Roster, limit: Size) -> List<List<Opponent>> {
   proved require every profile in roster.profiles { book.knows(profile.tags) }
   claim never panics
+  claim result.size == roster.profiles.size
+  claim every first, profile in roster.profile_of {
+    are_opponents(book.rules, roster, limit, first, result[profile])
+  }
 
   crowd = Crowd.new(book, roster.profiles, limit, askers: roster.profiles)
   items_of = roster.items_of_each()
   var found = List<List<Opponent>>()
   for number, profile in roster.profiles {
-    found.push(opponents_in(crowd.row(profile), roster, items_of, items_of[number].min() else 0))
+    invariant found.size == number
+    invariant every first, done in roster.profile_of {
+      if done < number { are_opponents(book.rules, roster, limit, first, found[done]) }
+    }
+
+    opponents = opponents_in(crowd.row(profile), roster, items_of, items_of[number].min() else 0)
+    prove every first, own in roster.profile_of {
+      if own == number { are_opponents(book.rules, roster, limit, first, opponents) }
+    }
+
+    found.push(opponents)
   }
 
   found
@@ -95,16 +108,40 @@ fn opponents_of_each(book: Rulebook, roster: Roster, limit: Size) -> List<List<O
 
 // Returns the items that the row has a ruling for, in order, from `start` on.
 fn opponents_in(row: Row, roster: Roster, items_of: [List<Size>], start: Size) -> List<Opponent> {
-  var positions = BitSet.new()
-  for other in row.opponents.list() {
-    for at in items_of[other] {
-      if at >= start { positions.add(at) }
+  proved require roster.has_items(items_of)
+  proved require every other: Size {
+    if row.opponents.has(other) { other < items_of.size }
+  }
+
+  claim never panics
+  claim every opponent in result {
+    opponent.at < roster.profile_of.size
+      and row.ruling(roster.profile_of[opponent.at]) == opponent.ruling
+  }
+
+  claim every at, other in roster.profile_of {
+    if at >= start and row.ruling(other) is not none {
+      any opponent in result { opponent.at == at }
     }
   }
 
+  claim every i in 1..result.size { result[i - 1].at < result[i].at }
+
+  positions = roster.items_of_any(items_of, row.opponents.list(), start)
+  prove every at, other in roster.profile_of {
+    if at >= start and row.ruling(other) is not none { positions.has(at) }
+  } by {
+    prove row.opponents.list().has(other)
+  }
+
   var found = List<Opponent>()
-  for at in positions.list() {
-    if row.get(roster.profile_of[at]) is some(ruling) { found.push(Opponent { at, ruling }) }
+  for done, at in positions {
+    invariant found.size == done and every i, opponent in found {
+      opponent.at == positions[i] and row.ruling(roster.profile_of[positions[i]]) == opponent.ruling
+    }
+
+    ruling = row.get(roster.profile_of[at]) else panic("an opponent has a ruling")
+    found.push(Opponent { at, ruling })
   }
 
   found
@@ -123,6 +160,31 @@ pub fn can_join(book: Rulebook, newcomer: Profile, members: [List<Size>], limit:
 
 pub spec fn is_safe(rules: [Rule], newcomer: [Size], members: [List<Size>], limit: Int) -> Bool {
   every member in members { not must_part(rules, newcomer, member, limit) }
+}
+
+// Whether these are items that the first one clashes with, in order, and include all those after
+// it.
+spec fn are_opponents(
+  rules: [Rule],
+  roster: Roster,
+  limit: Int,
+  first: Int,
+  found: [Opponent],
+) -> Bool {
+  opaque
+
+  0 <= first < roster.profile_of.size
+    and (every opponent in found {
+      opponent.at < roster.profile_of.size
+        and opponent.ruling.severity >= limit
+        and is_right_ruling(rules, roster.tags(first), roster.tags(opponent.at), opponent.ruling)
+    })
+    and (every at in first + 1..roster.profile_of.size {
+      if must_part(rules, roster.tags(first), roster.tags(at), limit) {
+        any opponent in found { opponent.at == at }
+      }
+    })
+    and every i in 1..found.size { found[i - 1].at < found[i].at }
 }
 
 spec fn is_real(

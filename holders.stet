@@ -9,10 +9,27 @@ pub type Holders { pub readonly by_tag: Map<Size, Subset> }
 pub fn Holders.of(profiles: [Profile]) -> Holders {
   claim never panics
   claim result.are_of(profiles)
+  claim every tag, _ in result.by_tag {
+    any profile in profiles { profile.tags.has(tag) }
+  }
 
   var by_tag = Map<Size, Subset>()
   for at, profile in profiles {
-    for tag in profile.tags {
+    invariant every tag: Size {
+      every other: Size {
+        is_filed(by_tag, tag, other) == (other < at and profiles[other].tags.has(tag))
+      }
+    }
+
+    spec before = by_tag
+    for done, tag in profile.tags {
+      invariant every each: Size {
+        every other: Size {
+          is_filed(by_tag, each, other)
+            == (is_filed(before, each, other) or (other == at and profile.tags[..done].has(each)))
+        }
+      }
+
       by_tag.get_or_insert(tag, :sparse([])).add(at, profiles.size)
     }
   }

@@ -197,6 +197,14 @@ pub fn RuleSet.clashes(self, group: [List<Text>], at_least: Str) -> List<Clash> 
           found == clash.verdict
         }
     }
+  } by {
+    prove clash.first < clash.second < group.size
+    resolve_gives_the_clash(
+      self,
+      group[clash.first],
+      group[clash.second],
+      @outcomes.number(at_least),
+    )
   }
 
   claim if succeeds {
@@ -208,6 +216,8 @@ pub fn RuleSet.clashes(self, group: [List<Text>], at_least: Str) -> List<Clash> 
         }
       }
     }
+  } by {
+    resolve_gives_the_clash(self, group[i], group[j], @outcomes.number(at_least))
   }
 
   claim if succeeds {
@@ -401,6 +411,31 @@ fn RuleSet.tags_of(self, item: [Text], limit: Size) -> List<Size> fails Problem 
 
 // Whether all of the item's tags are in the definition.
 pub spec fn RuleSet.knows(self, item: [Text]) -> Bool { meaning.are_declared(@given.tags, item) }
+
+// `resolve` sees all of a pair's tags, and agrees with a call that leaves out the mild rules'.
+proof fn resolve_gives_the_clash(rules: RuleSet, a: [Text], b: [Text], limit: Size) {
+  require rules.knows(a) and rules.knows(b)
+  claim if rules.resolve(a, b) returns answer
+      and rules.tags_of(a, limit) returns x
+      and rules.tags_of(b, limit) returns y {
+    is_clash = answer is some(found) and found.severity >= limit
+    rulebook.must_part(rules.book.rules, x, y, limit) == is_clash
+      and if is_clash { is_right_ruling(rules.book.rules, x, y, ruling_in(answer)) }
+  } by {
+    numbering.mild_tags_change_no_clash(
+      rules.given,
+      rules.book.rules,
+      a,
+      rules.tags_of(a, limit),
+      rules.tags_of(a, 0),
+      b,
+      rules.tags_of(b, limit),
+      rules.tags_of(b, 0),
+      limit,
+      ruling_in(rules.resolve(a, b)),
+    )
+  }
+}
 
 // Swapping the two items swaps their roles and changes nothing else.
 pub proof fn swapping_only_swaps_roles(rules: RuleSet, a: [Text], b: [Text]) {

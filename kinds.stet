@@ -48,6 +48,7 @@ pub fn Kinds.new(
   }
 
   claim never panics
+  claim result.are_under(book)
   claim result.follow(book.rules, delivery, members, limit)
   claim every count: Size {
     if are_below(book.rules, count) { result.are_below(count) }
@@ -68,8 +69,7 @@ pub fn Kinds.new(
   }
 
   profiles = distinct.keys().map(tags => Profile.of(tags))
-  crowd = Crowd.new(book, profiles[..delivered_count], limit, askers: profiles)
-  opponents = profiles.map(profile => Subset.of(crowd.row(profile).opponents))
+  opponents = opponents_of_each(book, profiles, delivered_count, limit)
   spec clashes = profiles[..delivered_count].map(profile => row_of(book, profile, profiles, limit))
   prove every row in clashes { row.size == profiles.size }
   prove every kind, row in clashes {
@@ -103,6 +103,43 @@ pub fn Kinds.new(
   }
 }
 
+// Returns the delivered kinds that each kind clashes with.
+fn opponents_of_each(
+  book: Rulebook,
+  profiles: [Profile],
+  delivered_count: Size,
+  limit: Size,
+) -> List<Subset> {
+  proved require delivered_count <= profiles.size
+    and every profile in profiles { book.knows(profile.tags) }
+  claim never panics
+  claim result.size == profiles.size
+  claim every other, found in result {
+    are_opponents(book.rules, profiles[other], profiles[..delivered_count], limit, found)
+  }
+
+  crowd = Crowd.new(book, profiles[..delivered_count], limit, askers: profiles)
+  var opponents = List<Subset>()
+  for done, profile in profiles {
+    invariant opponents.size == done
+    invariant every other, found in opponents {
+      are_opponents(book.rules, profiles[other], profiles[..delivered_count], limit, found)
+    }
+
+    row = crowd.row(profile)
+    prove every kind in 0..delivered_count {
+      row.opponents.has(kind) == must_part(book.rules, profiles[kind].tags, profile.tags, limit)
+    } by {
+      prove is_right_clash(book.rules, profile.tags, profiles[kind].tags, limit, row.ruling(kind))
+    }
+
+    opponents.push(Subset.of(row.opponents))
+  }
+
+  opponents
+}
+
+// Only proofs call this.
 fn row_of(book: Rulebook, profile: Profile, others: [Profile], limit: Size) -> List<Ruling?> {
   proved require book.knows(profile.tags) and every other in others { book.knows(other.tags) }
   claim never panics
@@ -118,6 +155,7 @@ fn row_of(book: Rulebook, profile: Profile, others: [Profile], limit: Size) -> L
 pub fn Kinds.opponents_of(self, other: Size) -> read Subset {
   proved require @has(other)
   claim every kind: Size { result.has(kind) == @part(kind, other) }
+  claim result.is_in_order()
 
   @opponents[other]
 }
@@ -136,11 +174,26 @@ pub fn Kinds.of_member(self, group: Size, member: Member) -> Size {
 
 pub spec fn Kinds.has(self, kind: Int) -> Bool { kind < @profiles.size }
 
+spec fn are_opponents(
+  rules: [Rule],
+  profile: Profile,
+  delivered: [Profile],
+  limit: Int,
+  found: Subset,
+) -> Bool {
+  opaque
+
+  found.is_in_order() and every kind: Size {
+    found.has(kind)
+      == (kind < delivered.size and must_part(rules, delivered[kind].tags, profile.tags, limit))
+  }
+}
+
 spec fn are_opponents_in(clashes: [List<Ruling?>], opponents: [Subset]) -> Bool {
   opaque
 
   every other, found in opponents {
-    every kind: Size {
+    found.is_in_order() and every kind: Size {
       found.has(kind)
         == (kind < clashes.size and other < clashes[kind].size and clashes[kind][other] is not none)
     }

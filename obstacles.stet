@@ -1,7 +1,7 @@
 // Says what's in the way of each item that a finished layout leaves over.
 part proofs/obstacles
 
-import ./crowd { Crowd }
+import ./crowd { Crowd, is_row_of }
 import ./kinds { Kinds }
 import ./names { Names }
 import ./placing { Layout, fits_nowhere, is_in }
@@ -29,21 +29,57 @@ pub fn placements(
   claim have_right_obstacles(kinds, delivery, layout, outcomes.all.keys(), result)
 
   // Items of one kind meet the same obstacles, so they're found once, for the kind's smallest item.
-  members = members_of_each(kinds, layout)
   smallest = smallest_left_over(kinds, delivery, layout)
-  crowd =
-    Crowd.new(book, kinds.profiles, kinds.limit, askers: kinds.profiles[..kinds.delivered_count])
-  by_kind = List.filled_by(smallest.size, kind => {
-    size = smallest[kind] else return List<Obstacle>()
-    obstacles_to(kinds, kind, crowd.row(kinds.profiles[kind]), size, members, layout, outcomes)
-  })
-
+  by_kind = obstacles_by_kind(book, kinds, smallest, layout, outcomes)
   var found = List<Placement>()
   for at, item in delivery {
     found.push(match layout.group_of[at] {
       some(group) => :in_group(group)
       none => :left_over(with_room_for(item.size, by_kind[kinds.delivered[at]], layout.rooms))
     })
+  }
+
+  found
+}
+
+// Returns what's in the way of an item of each kind, with that kind's size if it has one.
+fn obstacles_by_kind(
+  book: Rulebook,
+  kinds: Kinds,
+  sizes: [Amount?],
+  layout: Layout,
+  outcomes: Names,
+) -> List<List<Obstacle>> {
+  proved require sizes.size == kinds.delivered_count and is_layout_of(kinds, layout)
+  proved require kinds.are_under(book) and kinds.are_below(outcomes.all.size)
+  proved require every kind, wanted in sizes {
+    if wanted is some(size) { fits_nowhere(kinds, layout, kind, size) }
+  }
+
+  claim never panics
+  claim result.size == sizes.size
+  claim every kind, wanted in sizes {
+    if wanted is some(size) {
+      are_obstacles(kinds, layout, outcomes.all.keys(), kind, size, result[kind])
+    }
+  }
+
+  var found = List.filled(sizes.size, List<Obstacle>())
+  if sizes.all(size => size is none) { return found }
+  members = members_of_each(kinds, layout)
+  crowd = Crowd.new(book, kinds.profiles, kinds.limit, askers: kinds.profiles[..sizes.size])
+  for kind, wanted in sizes {
+    invariant found.size == sizes.size
+    invariant every done in 0..kind {
+      if sizes[done] is some(size) {
+        are_obstacles(kinds, layout, outcomes.all.keys(), done, size, found[done])
+      }
+    }
+
+    size = wanted else continue
+    row = crowd.row(kinds.profiles[kind])
+    proof row_is_for_kind(book, kinds, kind, row)
+    found[kind] = obstacles_to(kinds, kind, row, size, members, layout, outcomes)
   }
 
   found

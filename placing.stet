@@ -5,6 +5,7 @@ import bitset { BitSet }
 import ./kinds { Kinds }
 import ./plan_meaning { labeled, lot_of, size_of, starting_room, total }
 import ./plans { Amount, DeliveredItem, Group, NewGroups }
+import ./subsets { is_rising }
 
 // Each item's group, or none if it's left over, and the room that each group has left.
 pub data Layout { group_of: List<Size?>, rooms: List<Amount> }
@@ -201,7 +202,17 @@ fn compatible_kinds(kinds: Kinds, items: [Int]) -> List<Size>? {
   }
 
   var found = Set<Size>(), barred = BitSet.new()
-  for item in items {
+  for done, item in items {
+    invariant get_along(kinds, items[..done])
+    invariant every earlier in items[..done] { found.has(kinds.delivered[earlier]) }
+    invariant every kind in found {
+      any earlier in items[..done] { kinds.delivered[earlier] == kind }
+    }
+
+    invariant every kind: Size {
+      barred.has(kind) == any other in found { kinds.part(kind, other) }
+    }
+
     kind = kinds.delivered[item]
     if barred.has(kind) { return none }
     if found.add(kind) { kinds.opponents_of(kind).add_to(edit barred) }
@@ -284,7 +295,10 @@ fn opponent_count(kinds: Kinds, kind: Size, per_kind: [Int]) -> Int {
     == kinds.delivered.count(other => kinds.part(kind, other)) - Int(kinds.part(kind, kind))
 
   opponents = kinds.opponents_of(kind)
-  opponents.list().sum(other => per_kind[other]) - Int(opponents.has(kind))
+  listed = opponents.list()
+  proof counts_add_up(per_kind, kinds.delivered, listed)
+  proof count_same(kinds.delivered, other => listed.has(other), other => kinds.part(kind, other))
+  listed.sum(other => per_kind[other]) - Int(opponents.has(kind))
 }
 
 // The claims above are written in these terms, which are never compiled. They say of kinds what

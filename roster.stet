@@ -1,5 +1,6 @@
 // A list of items, with those that have the same tags folded into one profile. A large stock has
 // far fewer profiles than items, so work that's done for each pair of profiles stays small.
+import bitset { BitSet }
 import ./rulebook { Profile, is_ascending }
 
 pub type Roster { pub readonly profiles: List<Profile>, pub readonly profile_of: List<Size> }
@@ -26,6 +27,41 @@ pub fn Roster.items_of_each(self) -> List<List<Size>> {
   var items = List.filled(@profiles.size, List<Size>())
   for at, profile in @profile_of { items[profile].push(at) }
   items
+}
+
+// Returns the positions of these profiles' items, in order, from `start` on.
+pub fn Roster.items_of_any(
+  self,
+  items_of: [List<Size>],
+  profiles: [Size],
+  start: Size,
+) -> List<Size> {
+  proved require @has_items(items_of) and every profile in profiles { profile < items_of.size }
+  claim never panics
+  claim every at in result { at < @profile_of.size and profiles.has(@profile_of[at]) }
+  claim every at, profile in @profile_of {
+    if at >= start and profiles.has(profile) { result.has(at) }
+  }
+
+  claim every i in 1..result.size { result[i - 1] < result[i] }
+
+  var found = BitSet.new()
+  for done, profile in profiles {
+    invariant every at: Size {
+      found.has(at) == (start <= at < @profile_of.size and profiles[..done].has(@profile_of[at]))
+    }
+
+    spec before = found
+    for count, item in items_of[profile] {
+      invariant every at: Size {
+        found.has(at) == (before.has(at) or (at >= start and items_of[profile][..count].has(at)))
+      }
+
+      if item >= start { found.add(item) }
+    }
+  }
+
+  found.list()
 }
 
 // Returns each item's position in `distinct`, and adds those that it doesn't have yet.

@@ -36,6 +36,23 @@ pub fn Row.add(edit self, ruling: Ruling, take others: BitSet) {
   @layers.push(Layer { ruling, others })
 }
 
+// Gives a ruling of this severity to the others that the item acts on, and those that act on it,
+// unless they have one already.
+pub fn Row.add_level(edit self, severity: Size, take targets: BitSet, take actors: BitSet) {
+  claim never panics
+  claim every at: Size {
+    @ruling(at)
+      == ((old self).ruling(at)
+        else ruling_of(severity, (old targets).has(at), (old actors).has(at)))
+  }
+
+  var both = copy targets
+  both.retain_all(actors)
+  @add(Ruling { severity, actor: :both }, both)
+  @add(Ruling { severity, actor: :first }, targets)
+  @add(Ruling { severity, actor: :second }, actors)
+}
+
 pub fn Row.get(self, at: Size) -> Ruling? {
   claim never panics
   claim result == @ruling(at)
@@ -76,9 +93,18 @@ fn mixed(hash: u64, word: u64) -> u64 {
 
 // The claims above are written in these terms, which are never compiled.
 
-pub spec fn Row.ruling(self, at: Int) -> Ruling? { ruling_among(@layers, at) }
+pub spec fn Row.ruling(self, at: Size) -> Ruling? { ruling_among(@layers, at) }
 
-spec fn ruling_among(layers: [Layer], at: Int) -> Ruling? {
+pub spec fn ruling_of(severity: Size, acts: Bool, is_acted_on: Bool) -> Ruling? {
+  match (acts, is_acted_on) {
+    (true, true) => Ruling { severity, actor: :both }
+    (true, false) => Ruling { severity, actor: :first }
+    (false, true) => Ruling { severity, actor: :second }
+    (false, false) => none
+  }
+}
+
+spec fn ruling_among(layers: [Layer], at: Size) -> Ruling? {
   opaque
 
   layers[try layers.find_where(layer => layer.others.has(at))].ruling

@@ -141,9 +141,17 @@ fn worst_mentions_of(rules: [Rule], tag_count: Size) -> List<Int> {
   claim result.size == tag_count and are_mentions_of(result, rules)
 
   var worst = List.filled(tag_count, -1)
-  for rule in rules {
+  for number, rule in rules {
+    invariant worst.size == tag_count and are_mentions_of(worst, rules[..number])
+
     rule.tags.mention(edit worst, rule.severity)
-    for pair in rule.exceptions { pair.mention(edit worst, rule.severity) }
+    for at, pair in rule.exceptions {
+      invariant worst.size == tag_count and are_mentions_of(worst, rules[..number])
+      invariant is_noted(worst, rule.tags, rule.severity)
+      invariant every done in rule.exceptions[..at] { is_noted(worst, done, rule.severity) }
+
+      pair.mention(edit worst, rule.severity)
+    }
   }
 
   worst
@@ -151,6 +159,7 @@ fn worst_mentions_of(rules: [Rule], tag_count: Size) -> List<Int> {
 
 fn TagPair.mention(self, edit worst: [Int], severity: Size) {
   proved require @first < worst.size and @second < worst.size
+  claim is_noted(worst, self, severity) and every tag, before in old worst { worst[tag] >= before }
 
   worst[@first] = max(worst[@first], severity)
   worst[@second] = max(worst[@second], severity)

@@ -11,6 +11,7 @@ pub const few = 8
 pub fn Subset.of(bits: BitSet) -> Subset {
   claim never panics
   claim every at: Size { result.has(at) == bits.has(at) }
+  claim result.is_in_order()
 
   if is_dense(bits.count(), bits.last() else 0) { :dense(bits) } else { :sparse(bits.list()) }
 }
@@ -44,6 +45,7 @@ pub fn Subset.count(self) -> Size {
 pub fn Subset.list(self) -> List<Size> {
   claim never panics
   claim every at: Size { result.has(at) == @has(at) }
+  claim if @is_in_order() { is_rising(result) }
 
   match self {
     :sparse(positions) => positions
@@ -68,5 +70,17 @@ pub fn Subset.has(self, at: Size) -> Bool {
   match self {
     :sparse(positions) => positions.has(at)
     :dense(bits) => bits.has(at)
+  }
+}
+
+// The claims above are written in these terms, which are never compiled.
+
+pub spec fn Subset.is_in_order(self) -> Bool {
+  if self is :sparse(positions) { is_rising(positions) }
+}
+
+pub spec fn is_rising(positions: [Size]) -> Bool {
+  every j in 0..positions.size {
+    every i in 0..j { positions[i] < positions[j] }
   }
 }

@@ -1,7 +1,7 @@
 // The ways round that rules fit an item, and the others with which each of those stands.
 import bitset { BitSet }
 import ./holders { Holders }
-import ./rulebook { Rule, Rulebook, TagPair, stands_this_way }
+import ./rulebook { Profile, Rule, Rulebook, TagPair, lifts, stands_this_way }
 import ./subsets { is_dense }
 
 // A rule, and whether it's the rule's first tag that the item has, or its second.
@@ -40,6 +40,20 @@ fn add_ways_from(edit found: List<Way>, book: Rulebook, tag: Size, others: Holde
   }
 
   for other, _ in others.by_tag {
+    invariant every way: Way {
+      if found.has(way) {
+        (old found).has(way) or way.starts_at(book.rules, tag, others, limit)
+      }
+    }
+
+    invariant every way: Way {
+      if (old found).has(way)
+          or (way.starts_at(book.rules, tag, others, limit)
+            and not _rest.has(way.turned(book.rules[way.rule].tags).second)) {
+        found.has(way)
+      }
+    }
+
     between = book.rules_between(TagPair { first: tag, second: other }, limit)
     add_ways_of(edit found, book.rules, between, tag, others)
   }
@@ -71,18 +85,35 @@ pub fn Exemptions.new(rule: Rule, way: Way, others: Holders, other_count: Size) 
   claim never panics
   claim result.are_of(rule, way, others)
 
+  partners = partners_by_tag(rule, way)
   var by_tag = Map<Size, Exempt>()
-  for tag, partners in partners_by_tag(rule, way) {
-    if is_dense(partners.size, other_count) {
-      var found = BitSet.new()
-      others.add_to(edit found, partners)
-      by_tag[tag] = :positions(found)
-    } else {
-      by_tag[tag] = :holders_of(partners)
+  for tag, listed in partners {
+    invariant every done, _ in partners { _rest.has(done) or by_tag.has(done) }
+    invariant every done, exempt in by_tag {
+      partners.get(done) is some(tags) and exempt.is_for(tags, others)
+    }
+
+    by_tag[tag] = Exempt.new(listed, others, other_count)
+  }
+
+  prove every tag: Size {
+    every at: Size {
+      Exemptions { by_tag }.cover(others, tag, at)
+        == (partners.get(tag) is some(listed) and any other in listed { others.have(other, at) })
     }
   }
 
   Exemptions { by_tag }
+}
+
+fn Exempt.new(partners: [Size], others: Holders, other_count: Size) -> Exempt {
+  claim never panics
+  claim result.is_for(partners, others)
+
+  if not is_dense(partners.size, other_count) { return :holders_of(partners) }
+  var found = BitSet.new()
+  others.add_to(edit found, partners)
+  :positions(found)
 }
 
 // Returns the other side's tags that the exceptions pair with each tag on this side.
@@ -143,6 +174,22 @@ pub spec fn Way.stands(self, rules: [Rule], own: [Size], other: [Size]) -> Bool 
     }
 }
 
+pub spec fn Way.is_lifted(self, rule: Rule, own: [Size], other: [Size]) -> Bool {
+  if @is_first {
+    any pair in rule.exceptions { lifts(pair, rule, own, other) }
+  } else {
+    any pair in rule.exceptions { lifts(pair, rule, other, own) }
+  }
+}
+
+pub spec fn Way.acts(self, rules: [Rule]) -> Bool {
+  @rule < rules.size and (@is_first or rules[@rule].direction == :symmetric)
+}
+
+pub spec fn Way.is_acted_on(self, rules: [Rule]) -> Bool {
+  @rule < rules.size and (not @is_first or rules[@rule].direction == :symmetric)
+}
+
 // Whether the exception lifts this way between an item with the tag and one with the other.
 pub spec fn Way.pairs(self, rule: Rule, exception: TagPair, tag: Size, other: Size) -> Bool {
   TagPair { first, second } = @turned(exception)
@@ -151,6 +198,14 @@ pub spec fn Way.pairs(self, rule: Rule, exception: TagPair, tag: Size, other: Si
 
 pub spec fn Exemptions.cover(self, others: Holders, tag: Size, at: Size) -> Bool {
   @by_tag.get(tag) is some(exempt) and exempt.has(others, at)
+}
+
+spec fn Exempt.is_for(self, partners: [Size], others: Holders) -> Bool {
+  opaque
+
+  every at: Size {
+    @has(others, at) == any other in partners { others.have(other, at) }
+  }
 }
 
 spec fn Exempt.has(self, others: Holders, at: Size) -> Bool {
@@ -168,6 +223,28 @@ pub spec fn Exemptions.are_of(self, rule: Rule, way: Way, others: Holders) -> Bo
       @cover(others, tag, at) == any other: Size {
         others.have(other, at) and any pair in rule.exceptions { way.pairs(rule, pair, tag, other) }
       }
+    }
+  }
+}
+
+// An item's exemptions cover just the others with which an exception lifts the way.
+pub proof fn exemptions_lift(
+  exemptions: Exemptions,
+  rule: Rule,
+  way: Way,
+  holders: Holders,
+  others: [Profile],
+  tags: [Size],
+  at: Size,
+) {
+  require exemptions.are_of(rule, way, holders) and holders.are_of(others) and at < others.size
+  claim way.is_lifted(rule, tags, others[at].tags)
+    == any tag in tags { exemptions.cover(holders, tag, at) }
+
+  prove every other: Size { holders.have(other, at) == others[at].tags.has(other) }
+  prove every tag in tags {
+    exemptions.cover(holders, tag, at) == any other in others[at].tags {
+      any pair in rule.exceptions { way.pairs(rule, pair, tag, other) }
     }
   }
 }

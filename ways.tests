@@ -1,5 +1,3 @@
-import ./rulebook { Profile }
-
 fn one_way(first: Size, second: Size, severity: Size = 1) -> Rule {
   Rule { tags: TagPair { first, second }, direction: :one_way, severity, exceptions: [] }
 }

@@ -18,6 +18,42 @@ proof fn columns_agree(
   claim is_right_cell(rules, profiles, p, q, row[example])
 }
 
+// If every severity counts, a row has each pair's own ruling.
+proof fn row_is_right(rules: [Rule], profiles: [Profile], p: Size, row: Row) {
+  require p < profiles.size <= Size.max_items()
+    and is_row_of(rules, profiles[p].tags, profiles, 0, row)
+  claim every q, other in profiles {
+    is_right_ruling(rules, profiles[p].tags, other.tags, row.ruling(q))
+  }
+
+  claim every q in 0..profiles.size {
+    if row.ruling(q) is some(ruling) {
+      any rule in rules { rule.severity == ruling.severity }
+    }
+  }
+}
+
+// If two profiles have the same rulings, the cells for one are right for the other.
+proof fn twins_share_cells(
+  rules: [Rule],
+  profiles: [Profile],
+  p: Size,
+  rulings: Row,
+  twin: Size,
+  same: Row,
+  cells: [Cell],
+) {
+  require p < profiles.size <= Size.max_items()
+    and is_row_of(rules, profiles[p].tags, profiles, 0, rulings)
+  require twin < profiles.size and is_row_of(rules, profiles[twin].tags, profiles, 0, same)
+  require is_right_row(rules, profiles, twin, cells)
+    and every at: Size { rulings.ruling(at) == same.ruling(at) }
+  claim is_right_row(rules, profiles, p, cells)
+
+  row_is_right(rules, profiles, p, rulings)
+  row_is_right(rules, profiles, twin, same)
+}
+
 // No pair has two right cells.
 proof fn cell_is_unique(
   rules: [Rule],

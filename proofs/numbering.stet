@@ -130,3 +130,36 @@ pub proof fn same_pairs_part(
 
   same_rules_stand(given, rules, a, x, b, y, limit)
 }
+
+// Leaving out the tags that only milder rules mention changes no clash.
+pub proof fn mild_tags_change_no_clash(
+  given: Definition,
+  rules: [Rule],
+  a: [Text],
+  x: [Size],
+  all_x: [Size],
+  b: [Text],
+  y: [Size],
+  all_y: [Size],
+  limit: Size,
+  ruling: rulebook.Ruling?,
+) {
+  require stand_for(given, rules, a, x, b, y, limit)
+    and stand_for(given, rules, a, all_x, b, all_y, 0)
+  require rulebook.is_right_ruling(rules, all_x, all_y, ruling)
+  claim rulebook.must_part(rules, x, y, limit)
+    == (ruling is some(found) and found.severity >= limit)
+  claim if ruling is some(found) and found.severity >= limit {
+    rulebook.is_right_ruling(rules, x, y, ruling)
+  }
+
+  prove every rule in rules {
+    if rule.severity >= limit {
+      rulebook.stands(rule, x, y) == rulebook.stands(rule, all_x, all_y)
+        and rulebook.stands(rule, y, x) == rulebook.stands(rule, all_y, all_x)
+    }
+  } by {
+    same_rules_stand(given, rules, a, x, b, y, limit)
+    same_rules_stand(given, rules, a, all_x, b, all_y, 0)
+  }
+}

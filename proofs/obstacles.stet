@@ -18,3 +18,10 @@ proof fn barred_by_member(kinds: Kinds, layout: Layout, kind: Size, group: Size,
     }
   }
 }
+
+// A row that's worked out for a kind has the rulings that the kind was placed by.
+proof fn row_is_for_kind(book: Rulebook, kinds: Kinds, kind: Size, row: Row) {
+  require kinds.are_under(book) and kind < kinds.delivered_count
+  require is_row_of(book.rules, kinds.profiles[kind].tags, kinds.profiles, kinds.limit, row)
+  claim is_row_for(kinds, kind, row)
+}

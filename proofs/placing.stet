@@ -26,6 +26,23 @@ proof fn load_grows(
   )
 }
 
+// Different kinds' counts add up to the number of items that are of any of them.
+proof fn counts_add_up(counts: [Int], kinds: [Size], listed: [Size]) {
+  require are_counts_of(counts, kinds)
+    and is_rising(listed)
+    and every kind in listed { kind < counts.size }
+  claim listed.sum(kind => counts[kind]) == kinds.count(kind => listed.has(kind))
+
+  if listed.last() is some(last) {
+    rest = listed[..listed.size - 1]
+    counts_add_up(counts, kinds, rest)
+    prove every kind: Size { listed.has(kind) == (rest.has(kind) or kind == last) }
+    prove not rest.has(last)
+    prove kinds.count(kind => listed.has(kind))
+      == kinds.count(kind => rest.has(kind)) + kinds.count(kind => kind == last)
+  }
+}
+
 // An item's opponents are the items of the kinds that clash with its own, apart from itself.
 proof fn count_by_kind(kinds: Kinds, item: Int) {
   require 0 <= item < kinds.delivered.size
