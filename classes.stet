@@ -5,7 +5,7 @@ part proofs/classes
 import ./crowd { Crowd, is_row_of }
 import ./roster { Roster, is_numbered_in_order }
 import ./rows { Row }
-import ./rulebook { Actor, Profile, Rule, Rulebook, Ruling, is_right_ruling }
+import ./rulebook { Actor, Profile, Rule, Rulebook, Ruling, is_ascending, is_right_ruling }
 
 // A `Ruling?` packed into four bytes, since there's one for every pair.
 type Cell = u32
@@ -38,7 +38,7 @@ pub type Classes { pub readonly class_of: List<Size>, cells: List<List<Cell>> }
   }
 
 pub fn Classes.new(book: Rulebook, items: [List<Size>]) -> Classes {
-  proved require are_below(book.rules, max_outcomes) and every item in items { book.knows(item) }
+  proved require are_below(book.rules, max_outcomes) and every item in items { is_ascending(item) }
   claim never panics
   claim every limit: Size {
     if are_below(book.rules, limit) { result.is_below(limit) }
@@ -68,7 +68,6 @@ pub fn Classes.new(book: Rulebook, items: [List<Size>]) -> Classes {
 // make one class. Only rows need comparing, since each column is a row with its roles swapped.
 fn merge(book: Rulebook, profiles: [Profile]) -> Classes {
   proved require are_below(book.rules, max_outcomes)
-    and every profile in profiles { book.knows(profile.tags) }
   claim never panics
   claim every limit: Size {
     if are_below(book.rules, limit) { result.is_below(limit) }
@@ -152,7 +151,6 @@ fn merge(book: Rulebook, profiles: [Profile]) -> Classes {
 // Returns the different rows, which of them each profile has, and the first profile to have each.
 fn distinct_rows(book: Rulebook, profiles: [Profile]) -> (Set<List<Cell>>, List<Size>, List<Size>) {
   proved require are_below(book.rules, max_outcomes)
-    and every profile in profiles { book.knows(profile.tags) }
   claim never panics
   claim result.1.size == profiles.size and is_numbered_in_order(result.1, result.0.size)
   claim are_rows_of(book.rules, profiles, result.0.keys(), result.1)

@@ -21,14 +21,11 @@ pub type Crowd {
   // A way that isn't here has its exceptions tried for one pair at a time.
   exemptions: Map<Way, Exemptions>,
 }
-  claim every other in @others { @book.knows(other.tags) }
   claim @others.size <= few or @holders.are_of(@others)
   claim are_exemptions_of(@book.rules, @holders, @exemptions)
 
 // `askers` are the profiles whose rows will be asked for. They only affect the speed.
 pub fn Crowd.new(book: Rulebook, others: [Profile], limit: Size, askers: [Profile]) -> Crowd {
-  proved require every other in others { book.knows(other.tags) }
-  proved require every asker in askers { book.knows(asker.tags) }
   claim never panics
   claim identical(result.book, book) and identical(result.others, others) and result.limit == limit
 
@@ -50,7 +47,6 @@ fn exemptions_for(
   other_count: Size,
   limit: Size,
 ) -> Map<Way, Exemptions> {
-  proved require every asker in askers { book.knows(asker.tags) }
   claim never panics
   claim are_exemptions_of(book.rules, others, result)
 
@@ -71,7 +67,6 @@ fn exemptions_for(
 
 // Returns the item's rulings with all the others.
 pub fn Crowd.row(self, item: Profile) -> Row {
-  proved require @book.knows(item.tags)
   claim never panics
   claim is_row_of(@book.rules, item.tags, @others, @limit, result)
 
@@ -86,7 +81,7 @@ pub fn Crowd.row(self, item: Profile) -> Row {
 
 // Items that get the same rulings get rows that match.
 fn Crowd.row_by_rule(self, item: Profile) -> Row {
-  proved require @book.knows(item.tags) and @holders.are_of(@others)
+  proved require @holders.are_of(@others)
   claim never panics
   claim is_row_of(@book.rules, item.tags, @others, @limit, result)
 
@@ -133,7 +128,7 @@ fn Crowd.row_by_rule(self, item: Profile) -> Row {
 }
 
 fn Crowd.ways_by_severity(self, item: Profile) -> Map<Size, List<Way>> {
-  proved require @book.knows(item.tags) and @holders.are_of(@others)
+  proved require @holders.are_of(@others)
   claim never panics
   claim every severity, ways in result { severity >= @limit and @has_ways(item, ways, severity) }
   claim every other in @others {

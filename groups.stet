@@ -5,7 +5,7 @@ import ./crowd { Crowd }
 import ./names { Names }
 import ./roster { Roster }
 import ./rows { Row }
-import ./rulebook { Profile, Rule, Rulebook, Ruling, is_right_ruling, must_part }
+import ./rulebook { Profile, Rule, Rulebook, Ruling, is_ascending, is_right_ruling, must_part }
 import ./verdict { Verdict, ruling_in }
 
 // Two items that have to be kept apart, by their positions in the group. `first` is the lower.
@@ -16,7 +16,7 @@ data Opponent { at: Size, ruling: Ruling }
 
 pub fn clashes(book: Rulebook, items: [List<Size>], limit: Size, outcomes: Names) -> List<Clash> {
   proved require are_below(book.rules, outcomes.all.size)
-  proved require every item in items { book.knows(item) }
+  proved require every item in items { is_ascending(item) }
   claim never panics
 
   // Each clash is real, none is missed, and none is repeated.
@@ -79,7 +79,6 @@ pub fn clashes(book: Rulebook, items: [List<Size>], limit: Size, outcomes: Names
 
 // Returns the items that each profile clashes with, in order, from its own first item on.
 fn opponents_of_each(book: Rulebook, roster: Roster, limit: Size) -> List<List<Opponent>> {
-  proved require every profile in roster.profiles { book.knows(profile.tags) }
   claim never panics
   claim result.size == roster.profiles.size
   claim every first, profile in roster.profile_of {
@@ -149,7 +148,7 @@ fn opponents_in(row: Row, roster: Roster, items_of: [List<Size>], start: Size) -
 
 // Whether the newcomer clashes with none of the members.
 pub fn can_join(book: Rulebook, newcomer: Profile, members: [List<Size>], limit: Size) -> Bool {
-  proved require book.knows(newcomer.tags) and every member in members { book.knows(member) }
+  proved require every member in members { is_ascending(member) }
   claim never panics
   claim result == is_safe(book.rules, newcomer.tags, members, limit)
 

@@ -9,9 +9,6 @@ pub type Holders { pub readonly by_tag: Map<Size, Subset> }
 pub fn Holders.of(profiles: [Profile]) -> Holders {
   claim never panics
   claim result.are_of(profiles)
-  claim every tag, _ in result.by_tag {
-    any profile in profiles { profile.tags.has(tag) }
-  }
 
   var by_tag = Map<Size, Subset>()
   for at, profile in profiles {

@@ -23,7 +23,7 @@ import ./plan_meaning
 import ./plans
 import ./proofs/plans as plan_proofs
 import ./reasons
-import ./rulebook { Profile, Rulebook, is_right_ruling }
+import ./rulebook { Profile, Rulebook, is_ascending, is_right_ruling }
 import ./verdict { ruling_in }
 
 pub type Definition = definition.Definition
@@ -387,7 +387,7 @@ fn RuleSet.tags_of_each(self, items: [List<Text>], limit: Size) -> List<List<Siz
   claim succeeds == items.all(item => @knows(item))
   claim if succeeds {
     result.size == items.size and every i, item in items {
-      numbering.are_tags_of(@given, @book.rules, item, result[i], limit) and @book.knows(result[i])
+      numbering.are_tags_of(@given, @book.rules, item, result[i], limit) and is_ascending(result[i])
     }
   }
 
@@ -403,7 +403,7 @@ fn RuleSet.tags_of_each(self, items: [List<Text>], limit: Size) -> List<List<Siz
 fn RuleSet.tags_of(self, item: [Text], limit: Size) -> List<Size> fails Problem {
   claim succeeds == @knows(item)
   claim if succeeds {
-    numbering.are_tags_of(@given, @book.rules, item, result, limit) and @book.knows(result)
+    numbering.are_tags_of(@given, @book.rules, item, result, limit) and is_ascending(result)
   }
 
   @book.relevant(@hierarchy.with_ancestors(item), limit)

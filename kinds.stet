@@ -5,7 +5,7 @@ import ./classes { are_below }
 import ./crowd { Crowd }
 import ./plans { DeliveredItem, Group, Member }
 import ./roster { are_positions_in, number_each }
-import ./rulebook { Profile, Rule, Rulebook, Ruling, is_right_clash, must_part }
+import ./rulebook { Profile, Rule, Rulebook, Ruling, is_ascending, is_right_clash, must_part }
 import ./subsets { Subset }
 
 pub type Kinds {
@@ -42,9 +42,9 @@ pub fn Kinds.new(
   members: [List<List<Size>>],
   limit: Size,
 ) -> Kinds {
-  proved require every item in delivery { book.knows(item) }
+  proved require every item in delivery { is_ascending(item) }
   proved require every group in members {
-    every item in group { book.knows(item) }
+    every item in group { is_ascending(item) }
   }
 
   claim never panics
@@ -59,7 +59,7 @@ pub fn Kinds.new(
   delivered_count = distinct.size
   for at, group in members {
     invariant existing.size == at and delivered_count <= distinct.size
-    invariant every tags in distinct.keys() { book.knows(tags) }
+    invariant every tags in distinct.keys() { is_ascending(tags) }
     invariant are_positions_in(distinct.keys(), delivery, delivered)
     invariant every done in 0..at {
       are_positions_in(distinct.keys(), members[done], existing[done])
@@ -111,7 +111,6 @@ fn opponents_of_each(
   limit: Size,
 ) -> List<Subset> {
   proved require delivered_count <= profiles.size
-    and every profile in profiles { book.knows(profile.tags) }
   claim never panics
   claim result.size == profiles.size
   claim every other, found in result {
@@ -141,7 +140,6 @@ fn opponents_of_each(
 
 // Only proofs call this.
 fn row_of(book: Rulebook, profile: Profile, others: [Profile], limit: Size) -> List<Ruling?> {
-  proved require book.knows(profile.tags) and every other in others { book.knows(other.tags) }
   claim never panics
   claim result.size == others.size
   claim every at, other in others {
@@ -204,7 +202,7 @@ spec fn are_opponents_in(clashes: [List<Ruling?>], opponents: [Subset]) -> Bool 
 pub spec fn Kinds.are_under(self, book: Rulebook) -> Bool {
   opaque
 
-  (every profile in @profiles { book.knows(profile.tags) }) and every kind in 0..@delivered_count {
+  every kind in 0..@delivered_count {
     every other, profile in @profiles {
       is_right_clash(book.rules, @profiles[kind].tags, profile.tags, @limit, @ruling(kind, other))
     }

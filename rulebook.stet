@@ -180,14 +180,14 @@ pub fn Rulebook.relevant(self, tags: Set<Size>, limit: Size) -> List<Size> {
 
 // Returns the rules of at least this severity that have the tag on either side.
 pub fn Rulebook.rules_on(self, tag: Size, limit: Size) -> [Size] {
-  proved require tag < @tag_count()
   claim never panics
   claim every number in result { number < @rules.size and @rules[number].severity >= limit }
   claim every number, rule in @rules {
     if rule.severity >= limit and is_in(rule.tags, tag) { result.has(number) }
   }
 
-  at_least(@rules, @rules_by_tag[tag], limit)
+  numbers = @rules_by_tag.get(tag) else return []
+  at_least(@rules, numbers, limit)
 }
 
 // Returns the rules of at least this severity that have these two tags, in either order.
@@ -217,7 +217,6 @@ fn at_least(rules: [Rule], numbers: [Size], limit: Size) -> [Size] {
 
 // Returns none if no rule stands between the two.
 pub fn Rulebook.decide(self, first: Profile, second: Profile) -> Ruling? {
-  proved require @knows(first.tags) and @knows(second.tags)
   claim is_right_ruling(@rules, first.tags, second.tags, result)
   claim never panics
 
@@ -226,7 +225,6 @@ pub fn Rulebook.decide(self, first: Profile, second: Profile) -> Ruling? {
 
 // Returns the pair's ruling, if it's at least this severe.
 pub fn Rulebook.clash(self, first: Profile, second: Profile, limit: Size) -> Ruling? {
-  proved require @knows(first.tags) and @knows(second.tags)
   claim is_right_clash(@rules, first.tags, second.tags, limit, result)
   claim never panics
 
@@ -243,7 +241,6 @@ pub fn Rulebook.clash(self, first: Profile, second: Profile, limit: Size) -> Rul
 
 // Returns the severity of the worst that the actor does to the target, if it's at least the limit.
 fn Rulebook.worst_from(self, actor: Profile, target: Profile, limit: Size) -> Size? {
-  proved require @knows(actor.tags)
   claim never panics
   claim every rule in @rules {
     if stands(rule, actor.tags, target.tags) { covers(result, limit, rule) }
@@ -266,23 +263,44 @@ fn Rulebook.worst_from(self, actor: Profile, target: Profile, limit: Size) -> Si
       }
     }
 
-    // A broad tag can have far more rules than the target has tags, and then they're looked up.
-    if @rules_by_tag[tag].size <= lookup_cost * target.tags.size {
-      @raise(edit worst, limit, @rules_by_tag[tag], actor, target)
-      continue
-    }
-
-    for others_done, other in target.tags {
-      invariant every done in target.tags[..others_done] {
-        covers_pair(worst, limit, @rules, tag, done, actor.tags, target.tags)
-      }
-
-      numbers = @rules_by_pair.get(TagPair { first: tag, second: other }) else continue
-      @raise(edit worst, limit, numbers, actor, target)
-    }
+    @raise_on_tag(edit worst, limit, tag, actor, target)
   }
 
   worst
+}
+
+// Raises `worst` by the rules between one of the actor's tags and any of the target's.
+fn Rulebook.raise_on_tag(
+  self,
+  edit worst: Size?,
+  limit: Size,
+  tag: Size,
+  actor: Profile,
+  target: Profile,
+) {
+  claim never panics
+  claim every other in target.tags {
+    covers_pair(worst, limit, @rules, tag, other, actor.tags, target.tags)
+  }
+
+  claim is_raised(old worst, worst, limit, @rules, actor.tags, target.tags)
+
+  // A broad tag can have far more rules than the target has tags, and then they're looked up.
+  on_tag = @rules_by_tag.get(tag) else return
+  if on_tag.size <= lookup_cost * target.tags.size {
+    @raise(edit worst, limit, on_tag, actor, target)
+    return
+  }
+
+  for others_done, other in target.tags {
+    invariant is_raised(old worst, worst, limit, @rules, actor.tags, target.tags)
+    invariant every done in target.tags[..others_done] {
+      covers_pair(worst, limit, @rules, tag, done, actor.tags, target.tags)
+    }
+
+    numbers = @rules_by_pair.get(TagPair { first: tag, second: other }) else continue
+    @raise(edit worst, limit, numbers, actor, target)
+  }
 }
 
 // Raises `worst` to the severity of each of these rules under which the actor acts on the target.
@@ -297,11 +315,7 @@ fn Rulebook.raise(
   proved require are_worst_first(@rules, numbers)
   claim never panics
   claim covers_all(worst, limit, @rules, numbers, actor.tags, target.tags)
-  claim (worst else -1) >= (old worst else -1)
-  claim worst == old worst
-    or (worst is some(severity)
-      and severity >= limit
-      and acts_at(@rules, actor.tags, target.tags, severity))
+  claim is_raised(old worst, worst, limit, @rules, actor.tags, target.tags)
 
   for number in numbers {
     rule = @rules[number]
@@ -373,10 +387,6 @@ fn TagPair.fits(self, a: Profile, b: Profile) -> Bool {
 // list of its tags.
 
 pub spec fn Rulebook.tag_count(self) -> Int { @rules_by_tag.size }
-
-pub spec fn Rulebook.knows(self, tags: [Size]) -> Bool {
-  is_ascending(tags) and every tag in tags { tag < @tag_count() }
-}
 
 pub spec fn is_ascending(tags: [Size]) -> Bool {
   opaque
@@ -481,8 +491,23 @@ spec fn is_noted(worst: [Int], pair: TagPair, severity: Int) -> Bool {
     and worst[pair.second] >= severity
 }
 
+// Whether `later` is the same as `earlier`, or else is from a worse rule that stands.
+spec fn is_raised(
+  earlier: Size?,
+  later: Size?,
+  limit: Int,
+  rules: [Rule],
+  a: [Size],
+  b: [Size],
+) -> Bool {
+  later == earlier
+    or (later is some(severity)
+      and severity >= max(limit, earlier else 0)
+      and acts_at(rules, a, b, severity))
+}
+
 spec fn covers(worst: Size?, limit: Int, rule: Rule) -> Bool {
-  rule.severity < limit or (worst is some(severity) and severity >= rule.severity)
+  rule.severity < limit or rule.severity <= (worst else -1)
 }
 
 spec fn covers_all(

@@ -14,7 +14,6 @@ pub fn Way.turned(self, pair: TagPair) -> TagPair {
 
 // Returns the ways that rules of at least this severity fit between these tags and the others'.
 pub fn ways_between(book: Rulebook, tags: [Size], others: Holders, limit: Size) -> List<Way> {
-  proved require every tag in tags { tag < book.tag_count() }
   claim never panics
   claim every way: Way {
     result.has(way) == any tag in tags { way.starts_at(book.rules, tag, others, limit) }
@@ -26,7 +25,6 @@ pub fn ways_between(book: Rulebook, tags: [Size], others: Holders, limit: Size) 
 }
 
 fn add_ways_from(edit found: List<Way>, book: Rulebook, tag: Size, others: Holders, limit: Size) {
-  proved require tag < book.tag_count()
   claim never panics
   claim every way: Way {
     found.has(way) == ((old found).has(way) or way.starts_at(book.rules, tag, others, limit))

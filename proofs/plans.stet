@@ -209,7 +209,7 @@ pub proof fn same_lots(asked: Request, job: Job, layout: Layout, plan: Plan) {
 
 proof fn same_lot(asked: Request, job: Job, layout: Layout, plan: Plan, item: Int) {
   require is_job_of(asked, job) and obstacles.are_placements_of(layout, plan.placements)
-  require placing.keeps_lot(job, layout.group_of, item)
+  require 0 <= item < job.delivery.size and placing.keeps_lot(job, layout.group_of, item)
   claim plan_meaning.keeps_lot(asked, plan, item)
 
   spec lot = plan_meaning.lot_of(asked.labels, item)
@@ -245,6 +245,7 @@ proof fn same_placed_before(
   group: Int,
 ) {
   require is_job_of(asked, job) and obstacles.are_placements_of(layout, plan.placements)
+  require 0 <= item < job.delivery.size
   claim plan_meaning.placed_before(asked, plan, item, group)
     == placing.placed_before(job, layout.group_of, item, group)
 
@@ -252,6 +253,17 @@ proof fn same_placed_before(
   prove every other in 0..asked.delivery.size {
     plan_meaning.is_placed_before(asked, plan, other, item, group)
       == placing.is_placed_before(job, layout.group_of, other, item, group)
+  } by {
+    // The two agree part by part. A project that has added the package needs these steps.
+    spec lot = plan_meaning.lot_of(asked.labels, other)
+    prove lot == plan_meaning.lot_of(job.labels, other)
+    prove plan_meaning.is_in(plan, other, group) == placing.is_in(layout.group_of, other, group)
+    prove plan_meaning.are_all_in(plan, lot, group)
+      == placing.are_all_in(layout.group_of, lot, group)
+    prove asked.goes_before(other, item) == placing.goes_before(job, other, item)
+    prove every mate in lot {
+      asked.goes_before(mate, item) == placing.goes_before(job, mate, item)
+    }
   }
 }
 
