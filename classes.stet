@@ -188,7 +188,6 @@ fn distinct_rows(book: Rulebook, profiles: [Profile]) -> (Set<List<Cell>>, List<
 
     proof row_is_right(book.rules, profiles, number, rulings)
     row = cells_of(rulings, profiles.size)
-    prove is_right_row(book.rules, profiles, number, row)
     if rows.add(row) { examples.push(number) }
     class_of.push(rows.position(row) else panic("it was just added"))
   }

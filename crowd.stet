@@ -96,8 +96,6 @@ fn Crowd.row_by_rule(self, item: Profile) -> Row {
       is_settled(@book.rules, item.tags, other.tags, @limit, severities, level, row.ruling(at))
     }
 
-    invariant every at: Size { at < @others.size or row.ruling(at) is none }
-
     (targets, actors) = @roles(item, by_severity[severity])
     prove every at, other in @others {
       targets.has(at) == acts_at(@book.rules, item.tags, other.tags, severity)
@@ -189,8 +187,6 @@ fn Crowd.standing(self, item: Profile, way: Way) -> Subset {
   fitting = @holders.by_tag[way.turned(rule.tags).second]
   prove every at: Size {
     fitting.has(at) == (at < @others.size and @others[at].tags.has(way.turned(rule.tags).second))
-  } by {
-    prove fitting.has(at) == @holders.have(way.turned(rule.tags).second, at)
   }
 
   prove every at: Size {
@@ -220,7 +216,6 @@ fn Crowd.standing(self, item: Profile, way: Way) -> Subset {
       left.has(at) == (listed[..done].has(at) and @stands(item, way, at))
     }
 
-    prove fitting.has(other)
     if not @is_lifted(item, way, @others[other]) { left.push(other) }
   }
 

@@ -35,6 +35,8 @@ pub fn clashes(book: Rulebook, items: [List<Size>], limit: Size, outcomes: Names
 
     // Each pass adds all the clashes whose first item is this one.
     invariant has_all_before(book.rules, items, limit, found, first)
+
+    // They stay in order.
     invariant is_in_order(found)
 
     // The item's opponents are in order. A project that has added the package needs this step.
@@ -60,6 +62,7 @@ pub fn clashes(book: Rulebook, items: [List<Size>], limit: Size, outcomes: Names
           or (clash.first == first and done > 0 and clash.second <= opponents[profile][done - 1].at)
       }
 
+      // The earlier items' clashes are all still listed, and so are this one's so far.
       invariant has_all_before(book.rules, items, limit, found, first)
       invariant every opponent in opponents[profile][..done] {
         if opponent.at > first { lists(found, first, opponent.at) }
@@ -127,11 +130,6 @@ fn opponents_in(row: Row, roster: Roster, items_of: [List<Size>], start: Size) -
   claim every i in 1..result.size { result[i - 1].at < result[i].at }
 
   positions = roster.items_of_any(items_of, row.opponents.list(), start)
-  prove every at, other in roster.profile_of {
-    if at >= start and row.ruling(other) is not none { positions.has(at) }
-  } by {
-    prove row.opponents.list().has(other)
-  }
 
   var found = List<Opponent>()
   for done, at in positions {

@@ -121,15 +121,10 @@ fn opponents_of_each(
   var opponents = List<Subset>()
   for done, profile in profiles {
     invariant opponents.size == done
-    invariant every other, found in opponents {
-      are_opponents(book.rules, profiles[other], profiles[..delivered_count], limit, found)
-    }
 
     row = crowd.row(profile)
     prove every kind in 0..delivered_count {
       row.opponents.has(kind) == must_part(book.rules, profiles[kind].tags, profile.tags, limit)
-    } by {
-      prove is_right_clash(book.rules, profile.tags, profiles[kind].tags, limit, row.ruling(kind))
     }
 
     opponents.push(Subset.of(row.opponents))

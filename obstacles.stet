@@ -69,13 +69,6 @@ fn obstacles_by_kind(
   members = members_of_each(kinds, layout)
   crowd = Crowd.new(book, kinds.profiles, kinds.limit, askers: kinds.profiles[..sizes.size])
   for kind, wanted in sizes {
-    invariant found.size == sizes.size
-    invariant every done in 0..kind {
-      if sizes[done] is some(size) {
-        are_obstacles(kinds, layout, outcomes.all.keys(), done, size, found[done])
-      }
-    }
-
     size = wanted else continue
     row = crowd.row(kinds.profiles[kind])
     proof row_is_for_kind(book, kinds, kind, row)

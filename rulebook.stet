@@ -94,7 +94,6 @@ fn index_by_tag(rules: [Rule], tag_count: Size) -> List<List<Size>> {
   var index = List.filled(tag_count, List<Size>())
   order = worst_first(rules)
   for at, number in order {
-    invariant index.size == tag_count
     invariant every numbers in index { is_drawn_from(rules, numbers, order, at) }
     invariant every done in order[..at] { is_indexed(index, done, rules[done]) }
 
@@ -142,13 +141,13 @@ fn worst_mentions_of(rules: [Rule], tag_count: Size) -> List<Int> {
 
   var worst = List.filled(tag_count, -1)
   for number, rule in rules {
+    // The rules so far are noted, with all their exceptions.
     invariant worst.size == tag_count and are_mentions_of(worst, rules[..number])
 
     rule.tags.mention(edit worst, rule.severity)
-    for at, pair in rule.exceptions {
+    for pair in rule.exceptions {
       invariant worst.size == tag_count and are_mentions_of(worst, rules[..number])
       invariant is_noted(worst, rule.tags, rule.severity)
-      invariant every done in rule.exceptions[..at] { is_noted(worst, done, rule.severity) }
 
       pair.mention(edit worst, rule.severity)
     }
@@ -293,7 +292,6 @@ fn Rulebook.raise_on_tag(
   }
 
   for others_done, other in target.tags {
-    invariant is_raised(old worst, worst, limit, @rules, actor.tags, target.tags)
     invariant every done in target.tags[..others_done] {
       covers_pair(worst, limit, @rules, tag, done, actor.tags, target.tags)
     }

@@ -240,9 +240,4 @@ pub proof fn exemptions_lift(
     == any tag in tags { exemptions.cover(holders, tag, at) }
 
   prove every other: Size { holders.have(other, at) == others[at].tags.has(other) }
-  prove every tag in tags {
-    exemptions.cover(holders, tag, at) == any other in others[at].tags {
-      any pair in rule.exceptions { way.pairs(rule, pair, tag, other) }
-    }
-  }
 }

@@ -50,7 +50,6 @@ proof fn twins_share_cells(
     and every at: Size { rulings.ruling(at) == same.ruling(at) }
   claim is_right_row(rules, profiles, p, cells)
 
-  row_is_right(rules, profiles, p, rulings)
   row_is_right(rules, profiles, twin, same)
 }
 

@@ -19,15 +19,11 @@ proof fn rule_has_ways(crowd: Crowd, item: Profile, number: Size, at: Size) {
   claim if rules[number].severity >= crowd.limit
       and rulebook.stands_this_way(rules[number], item.tags, crowd.others[at].tags) {
     crowd.stands(item, forward, at) and crowd.fits(item, forward)
-  } by {
-    prove crowd.holders.have(rules[number].tags.second, at)
   }
 
   claim if rules[number].severity >= crowd.limit
       and rulebook.stands_this_way(rules[number], crowd.others[at].tags, item.tags) {
     crowd.stands(item, backward, at) and crowd.fits(item, backward)
-  } by {
-    prove crowd.holders.have(rules[number].tags.first, at)
   }
 }
 
@@ -53,6 +49,7 @@ proof fn ways_give_roles(crowd: Crowd, item: Profile, ways: [Way], severity: Siz
         }
     }
   } by {
+    // A way that stands with one of the others fits, so it's listed.
     rule_has_ways(crowd, item, number, at)
   }
 }

@@ -36,10 +36,6 @@ proof fn counts_add_up(counts: [Int], kinds: [Size], listed: [Size]) {
   if listed.last() is some(last) {
     rest = listed[..listed.size - 1]
     counts_add_up(counts, kinds, rest)
-    prove every kind: Size { listed.has(kind) == (rest.has(kind) or kind == last) }
-    prove not rest.has(last)
-    prove kinds.count(kind => listed.has(kind))
-      == kinds.count(kind => rest.has(kind)) + kinds.count(kind => kind == last)
   }
 }
 

@@ -250,11 +250,12 @@ proof fn same_placed_before(
     == placing.placed_before(job, layout.group_of, item, group)
 
   same_order(asked, job)
+
+  // The two agree part by part. Without these steps, the search comes close to its limit.
   prove every other in 0..asked.delivery.size {
     plan_meaning.is_placed_before(asked, plan, other, item, group)
       == placing.is_placed_before(job, layout.group_of, other, item, group)
   } by {
-    // The two agree part by part. A project that has added the package needs these steps.
     spec lot = plan_meaning.lot_of(asked.labels, other)
     prove lot == plan_meaning.lot_of(job.labels, other)
     prove plan_meaning.is_in(plan, other, group) == placing.is_in(layout.group_of, other, group)
