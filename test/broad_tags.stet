@@ -106,14 +106,17 @@ fn padded(padding: Padding, side: BroadSide, kind: Kind, count: Size) -> RuleSet
 // Times the call on every pair of the installed plugins.
 fn call_time(rules: RuleSet, call: Call) -> Duration {
   items = one_of_each(installed_count)
-  groups = [items]
+  groups: List<List<List<Text>>> = items.map(item => [item])
+  limits = ["warn", "refuse"]  // At the second, all the rules are too mild to be looked at.
   time_of(() => {
     match call {
       :resolve => { _ = items.map(a => items.map(b => rules.resolve(a, b))) }
       :matrix => { _ = rules.matrix(items) }
-      :clashes => { _ = rules.clashes(items, "refuse") }
+      :clashes => { _ = limits.map(limit => rules.clashes(items, limit)) }
       :joinable_groups => {
-        _ = items.map(item => rules.joinable_groups(item, groups, "refuse"))
+        for limit in limits {
+          _ = items.map(item => rules.joinable_groups(item, groups, limit))
+        }
       }
     }
   })
