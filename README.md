@@ -155,6 +155,8 @@ Labels don't change the order of the items' turns.
 2. If there's no such group, the lot opens a new one, if one is still allowed and can take it. It does so even if its items would have fitted separately, so **keeping lots together may open more groups.**
 3. Otherwise the lot isn't kept together, which isn't a failure. Each of its items is placed or left over at its own turn, as if it had no label. That's always so for a lot in which two items clash with each other.
 
+**Lots may also leave more over,** even items that are in no lot. Say that two groups have rooms 9 and 1, and no new one is allowed. Items of sizes 3, 1, 3 and 3 are all placed. But if the first two are a lot, both go to the larger group, and the last item is left over.
+
 ## Speed
 With 50,000 tags, 2,000 rules and 2,000 exceptions, `resolve` takes about 3 µs and a matrix lookup about 70 ns. A matrix of 100,000 items in 2,000 classes takes about a second to make, and keeps four bytes for each pair of classes. While it's being made, it needs about eight for each pair of a class and a different item. The time for `matrix` and `clashes` grows with the square of the number of different items, where only the tags that rules and exceptions mention count as a difference.
 

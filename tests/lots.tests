@@ -116,3 +116,12 @@ test "too few labels or too many are the caller's mistake" {
   lots = List<Text>.filled(each(1, 3), "A")
   expect tasks.isolated(() => place(food([1, 1]), lots, [])) fails tasks.StopReport { .. }
 }
+
+test "a lot can cost another item its place" {
+  (delivery, groups) = (food([3, 1, 3, 3]), empty_groups([9, 1]))
+  expect place(delivery, [], groups) == all_placed([0, 1, 0, 0], [0, 0])
+  expect place(delivery, ["A", "A", "", ""], groups) == Plan {
+    placements: [:in_group(0), :in_group(0), :in_group(0), :left_over([])],
+    rooms_left: [2, 1],
+  }
+}
