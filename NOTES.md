@@ -19,6 +19,9 @@ None.
 13. Each member that's named as in the way is in that group, and has that verdict with the item.
 14. A lot ends up whole in one group if, at its first turn, some group or an allowed new one could take all of it.
 15. A delivery with no labels gets just the plan that placing its items one by one gives.
+16. Rules that are too mild to count as a clash add little to the time or memory for a plan or a list of clashes.
+17. The order in which tags are declared makes little difference to time or memory.
+18. A small call isn't slowed by rules and exceptions that don't fit its items, unless it's `explain`.
 
 ## Other rules
 - A tag may be declared before or after its parents, and repeating one on an item changes nothing.
@@ -30,3 +33,4 @@ None.
 - Equally severe reasons are in the rules' order. If a rule fits both ways, the way in which the first item has its first tag comes first, so swapping the items also swaps those two reasons.
 - If `place` is given several unknown names, it blames the outcome first, then the delivery's, and then the existing groups'.
 - No group can take a lot in which two items clash with each other (rule 11), so it isn't kept together.
+- An importer can't print a verdict, a plan or a definition whole, or read or write one as JSON. It uses their fields.

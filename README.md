@@ -158,11 +158,25 @@ Labels don't change the order of the items' turns.
 **Lots may also leave more over,** even items that are in no lot. Say that two groups have rooms 9 and 1, and no new one is allowed. Items of sizes 3, 1, 3 and 3 are all placed. But if the first two are a lot, both go to the larger group, and the last item is left over.
 
 ## Speed
-With 50,000 tags, 2,000 rules and 2,000 exceptions, `resolve` takes about 3 µs and a matrix lookup about 70 ns. A matrix of 100,000 items in 2,000 classes takes about a second to make, and keeps four bytes for each pair of classes. While it's being made, it needs about eight for each pair of a class and a different item. The time for `matrix` and `clashes` grows with the square of the number of different items, where only the tags that rules and exceptions mention count as a difference.
+| Call | Input | Takes about |
+|-|-|-|
+| `resolve` | 50,000 tags, 2,000 rules and 2,000 exceptions | 3 µs |
+| `matrix` | 100,000 items in 2,000 classes, under those rules | 0.1 s, and then 50 ns for a lookup |
+| `matrix`, `clashes` | 50,000 products that each have an exception | 50 ms |
+| `clashes` | 20,000 items with 6.6 million clashes | 0.3 s and 0.5 GB |
+| `place` | 20,000 items of 500 kinds among 1,000 groups of 20 members, in lots or not | 30 ms |
+| `place` | The same, but each item and member has a different five of 40 tags, under 20 rules that all count | 0.7 s and 150 MB |
+| `place` | One item beside 200,000 products that each have an exception | 0.1 s and 130 MB |
 
-The time for one pair grows with the two items' tags and ancestors, and with the rules that apply to them. Any number of other rules can share a broad tag with them, and a rule can have any number of exceptions. Only `explain` looks through them all.
+The time for one pair grows with the two items' tags and ancestors, and with the rules that apply to them. Any number of other rules can share a broad tag with them, and a rule can have any number of exceptions. Only `explain` looks through them all. Rules that are milder than `at_least` add little to a call, and the order in which tags are declared makes little difference.
 
-With about one rule for each kind, `place` takes about 40 ms for 20,000 items of 500 kinds among 1,000 groups of 20 members, or 0.6 s if no two members are alike. It asks the rules once for each pair of a delivered kind and any kind, and keeps the answers until it returns. Each item may then try every group. New groups cost nothing until they're opened. A plan keeps about 80 bytes for each obstacle, so if all of those items are left over with every group in their way, it takes 1.3 s and 1.6 GB. The same items take about as long in lots, whether they're one lot or 5,000.
+**Some costs grow with the square of the input.** Here items are of one *kind* if they have the same tags, counting only those that rules and their exceptions mention. In a call with `at_least`, only the rules that are that severe count.
+- **Pairs of kinds.** `matrix`, `clashes` and `place` compare each kind with all the others, but 64 at a time for each rule that fits it. If 100,000 acids and as many bases each have an exception, their matrix or clashes take about 3 s. It's as slow as a pair at a time if each kind comes under thousands of rules, as when every product has a rule of its own against a tag that they all have. Then 3,000 kinds take about a second, or three if each rule has its own outcome.
+- **Kinds that clash, in `place`.** It keeps up to a bit for each pair of a delivered kind and any kind, and counts the delivered kinds that clash one by one. With five times the items and members of the 40-tag plan above, it takes 13 s and about 2 GB.
+- **Items times groups.** In `place`, each item or lot may try every group, and each group keeps up to a bit for each delivered kind. 20,000 items that each need a group of their own take 0.4 s. New groups cost nothing until they're opened.
+- **Left-over items.** Each kind that's left over is compared with every member of each group that has room for it. A plan keeps about 80 bytes for each obstacle. If 20,000 items of 500 kinds have all 1,000 groups in their way, it takes 1 to 2 s and 1.6 GB. If nearly all the items and members differ, it takes 10 s and 3.4 GB.
+- **Clashes.** `clashes` needs 70 to 100 bytes for each pair that it lists.
+- **Classes.** A matrix keeps four bytes for each pair of classes. Making it takes a step and about eight bytes for each pair of a class and a kind, so 20,000 classes take 6 s and over 3 GB.
 
 ## What's proved
 The proofs cover each step from the definition and items that you give to the answers that you get. meaning.stet states what a definition means, and plan_meaning.stet what a plan has to be. They call none of the package's code.
@@ -188,13 +202,13 @@ The proofs cover each step from the definition and items that you give to the an
 - `lots` has to be empty, or have one label for each delivered item.
 - `rules.matrix` takes at most 1,431,655,765 outcomes, which is what fits in its four bytes for a pair.
 
-A program that says `must only panic explicitly` can make every call. One that says `must not panic` is refused, since stet doesn't apply this package's claims there.
+A program that says `must only panic explicitly` can make every call. One that says `must not panic` is refused, since stet doesn't apply this package's claims there. test/added_package.sh checks that the proofs pass in a project that has added the package and makes every call but `clashes`. slow/added_package.sh checks every call.
 
 **Only tested:**
 - Where `place` puts an item that has no label, or whose lot isn't kept together: that it waits for its turn, with the awkward items first, that it takes the lowest-numbered group that it can, and that it opens a group only when no other will do. So it's also only tested that a delivery with no labels gets just the plan that "Placing a delivery" describes.
 - What a `Problem` says: which name or cycle it blames, and its text.
 - The order of `explain`'s reasons where they're equally severe, and that `lifted_by` keeps the definition's order and its repeats.
 - The demo, that a large catalog works (test/large.stet), and that rules and exceptions don't slow the pairs that they don't fit (test/broad_tags.stet).
-- That 20,000 items of 500 kinds are placed quickly (test/large_delivery.stet). If nearly all of them have different sets of tags, it can take over a minute and several gigabytes, as REVIEWS.md shows.
+- That large deliveries are placed quickly (test/large_delivery.stet), that varied stocks take little time and memory, and that mild rules and the order of the tags add little to either (test/costs.sh).
 
 The tests also compare the answers with a separate, plain model of the spec, on random definitions that are valid and on damaged ones, and on random deliveries with and without lots. That's the check that meaning.stet and plan_meaning.stet say what was meant.

@@ -1,4 +1,5 @@
 # Reviews
+The ticket "A varied stock takes minutes and gigabytes" mended the bugs in the two reviews of 2027-01-07, and settled their questions as the package behaves.
 
 ## 2027-01-07, at 7dd2ac8
 I found one bug, of speed and memory, and no wrong answer.

@@ -125,6 +125,7 @@ fn Crowd.row_by_rule(self, item: Profile) -> Row {
   row
 }
 
+// Returns the ways that fit the item and any of the others.
 fn Crowd.ways_by_severity(self, item: Profile) -> Map<Size, List<Way>> {
   proved require @holders.are_of(@others)
   claim never panics

@@ -15,7 +15,7 @@ pub fn Profile.of(tags: [Size]) -> Profile {
   proved require is_ascending(tags)
   claim result.tags == tags
 
-  var sieve = BitSet.of_words(List.filled(sieve_size / 64, u64(0)))
+  var sieve = BitSet.of_words(List.filled(sieve_size / 64, u64(0)))  // It never has to grow.
   for tag in tags { sieve.add(tag % sieve_size) }
   Profile { tags, sieve }
 }
