@@ -21,7 +21,7 @@ None.
 15. A delivery with no labels gets just the plan that placing its items one by one gives.
 16. Rules that are too mild to count as a clash add little to the time or memory for a plan or a list of clashes.
 17. The order in which tags are declared makes little difference to time or memory.
-18. A small call isn't slowed by rules and exceptions that don't fit its items, unless it's `explain`.
+18. Many small calls on one large rule set stay quick.
 
 ## Other rules
 - A tag may be declared before or after its parents, and repeating one on an item changes nothing.

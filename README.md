@@ -172,7 +172,7 @@ The time for one pair grows with the two items' tags and ancestors, and with the
 
 **Some costs grow with the square of the input.** Here items are of one *kind* if they have the same tags, counting only those that rules and their exceptions mention. In a call with `at_least`, only the rules that are that severe count.
 - **Pairs of kinds.** `matrix`, `clashes` and `place` compare each kind with all the others, but 64 at a time for each rule that fits it. If 100,000 acids and as many bases each have an exception, their matrix or clashes take about 3 s. It's as slow as a pair at a time if each kind comes under thousands of rules, as when every product has a rule of its own against a tag that they all have. Then 3,000 kinds take about a second, or three if each rule has its own outcome.
-- **Kinds that clash, in `place`.** It keeps up to a bit for each pair of a delivered kind and any kind, and counts the delivered kinds that clash one by one. With five times the items and members of the 40-tag plan above, it takes 13 s and about 2 GB.
+- **Kinds that clash, in `place`.** It keeps up to a bit for each pair of a delivered kind and any kind, and counts the delivered kinds that clash one by one. With five times the items and members of the 40-tag plan above, it takes 15 s and 2.3 GB.
 - **Items times groups.** In `place`, each item or lot may try every group, and each group keeps up to a bit for each delivered kind. 20,000 items that each need a group of their own take 0.4 s. New groups cost nothing until they're opened.
 - **Left-over items.** Each kind that's left over is compared with every member of each group that has room for it. A plan keeps about 80 bytes for each obstacle. If 20,000 items of 500 kinds have all 1,000 groups in their way, it takes 1 to 2 s and 1.6 GB. If nearly all the items and members differ, it takes 10 s and 3.4 GB.
 - **Clashes.** `clashes` needs 70 to 100 bytes for each pair that it lists.

@@ -18,11 +18,12 @@ pub type Crowd {
   pub readonly limit: Size,
   // A few others aren't indexed, since it's quicker to decide each pair.
   holders: Holders,
+  askers: Holders,
   // A way that isn't here has its exceptions tried for one pair at a time.
   exemptions: Map<Way, Exemptions>,
 }
   claim @others.size <= few or @holders.are_of(@others)
-  claim are_exemptions_of(@book.rules, @holders, @exemptions)
+  claim are_exemptions_of(@book.rules, @askers, @holders, @exemptions)
 
 // `askers` are the profiles whose rows will be asked for. They only affect the speed.
 pub fn Crowd.new(book: Rulebook, others: [Profile], limit: Size, askers: [Profile]) -> Crowd {
@@ -30,36 +31,37 @@ pub fn Crowd.new(book: Rulebook, others: [Profile], limit: Size, askers: [Profil
   claim identical(result.book, book) and identical(result.others, others) and result.limit == limit
 
   if others.size <= few {
-    return Crowd { book, others, limit, holders: Holders.of([]), exemptions: Map() }
+    nobody = Holders.of([])
+    return Crowd { book, others, limit, holders: nobody, askers: nobody, exemptions: Map() }
   }
 
-  holders = Holders.of(others)
-  exemptions = exemptions_for(book, askers, holders, others.size, limit)
-  Crowd { book, others, limit, holders, exemptions }
+  (holders, asking) = (Holders.of(others), Holders.of(askers))
+  exemptions = exemptions_for(book, asking, holders, others.size, limit)
+  Crowd { book, others, limit, holders, askers: asking, exemptions }
 }
 
-// A rule's exceptions are only gone through if it fits more pairs than it has exceptions, so that a
-// small call stays quick however large the rule set is.
+// Indexes the exceptions of each way that fits more than a few of the others.
 fn exemptions_for(
   book: Rulebook,
-  askers: [Profile],
+  askers: Holders,
   others: Holders,
   other_count: Size,
   limit: Size,
 ) -> Map<Way, Exemptions> {
   claim never panics
-  claim are_exemptions_of(book.rules, others, result)
+  claim are_exemptions_of(book.rules, askers, others, result)
 
-  asking = Holders.of(askers)
+  tags = Set.of(askers.by_tag.keys() + others.by_tag.keys()).keys()
+  prove every tag: Size {
+    if askers.by_tag.has(tag) or others.by_tag.has(tag) { tags.has(tag) }
+  }
+
   var found = Map<Way, Exemptions>()
-  for way in ways_between(book, asking.by_tag.keys(), others, limit) {
+  for way in ways_between(book, askers.by_tag.keys(), others, limit) {
     rule = book.rules[way.rule]
-    if rule.exceptions.is_empty() { continue }
-    TagPair { first: own, second: other } = way.turned(rule.tags)
-    pair_count: i128 = asking.count(own) * others.count(other)
-    if others.count(other) > few and pair_count > rule.exceptions.size {
-      found[way] = Exemptions.new(rule, way, others, other_count)
-    }
+    if rule.exceptions.is_empty() or others.count(way.turned(rule.tags).second) <= few { continue }
+    exceptions = book.exceptions_among(way.rule, tags)
+    found[way] = Exemptions.new(rule, exceptions, way, askers, others, other_count)
   }
 
   found
@@ -70,7 +72,10 @@ pub fn Crowd.row(self, item: Profile) -> Row {
   claim never panics
   claim is_row_of(@book.rules, item.tags, @others, @limit, result)
 
-  if @others.size > few { return @row_by_rule(item) }
+  if @others.size > few and item.tags.all(tag => @askers.by_tag.has(tag)) {
+    return @row_by_rule(item)
+  }
+
   var row = Row.new()
   for at, other in @others {
     if @book.clash(item, other, @limit) is some(ruling) { row.add(ruling, BitSet.of([at])) }
@@ -81,7 +86,7 @@ pub fn Crowd.row(self, item: Profile) -> Row {
 
 // Items that get the same rulings get rows that match.
 fn Crowd.row_by_rule(self, item: Profile) -> Row {
-  proved require @holders.are_of(@others)
+  proved require @is_indexed_for(item)
   claim never panics
   claim is_row_of(@book.rules, item.tags, @others, @limit, result)
 
@@ -127,7 +132,7 @@ fn Crowd.row_by_rule(self, item: Profile) -> Row {
 
 // Returns the ways that fit the item and any of the others.
 fn Crowd.ways_by_severity(self, item: Profile) -> Map<Size, List<Way>> {
-  proved require @holders.are_of(@others)
+  proved require @is_indexed_for(item)
   claim never panics
   claim every severity, ways in result { severity >= @limit and @has_ways(item, ways, severity) }
   claim every other in @others {
@@ -157,7 +162,7 @@ fn Crowd.ways_by_severity(self, item: Profile) -> Map<Size, List<Way>> {
 
 // Returns the others that the item acts on in any of these ways, and those that act on it.
 fn Crowd.roles(self, item: Profile, ways: [Way]) -> (BitSet, BitSet) {
-  proved require @holders.are_of(@others) and every way in ways { @fits(item, way) }
+  proved require @is_indexed_for(item) and every way in ways { @fits(item, way) }
   claim never panics
   claim every at: Size {
     result.0.has(at) == any way in ways { way.acts(@book.rules) and @stands(item, way, at) }
@@ -180,7 +185,7 @@ fn Crowd.roles(self, item: Profile, ways: [Way]) -> (BitSet, BitSet) {
 
 // Returns the others that have the way's other tag, and for which no exception lifts it.
 fn Crowd.standing(self, item: Profile, way: Way) -> Subset {
-  proved require @holders.are_of(@others) and @fits(item, way)
+  proved require @is_indexed_for(item) and @fits(item, way)
   claim never panics
   claim every at: Size { result.has(at) == @stands(item, way, at) }
 
@@ -203,7 +208,7 @@ fn Crowd.standing(self, item: Profile, way: Way) -> Subset {
     prove every at, other in @others {
       exempt.has(at) == way.is_lifted(rule, item.tags, other.tags)
     } by {
-      exemptions_lift(exemptions, rule, way, @holders, @others, item.tags, at)
+      exemptions_lift(exemptions, rule, way, @askers, @holders, @others, item.tags, at)
     }
 
     left.remove_all(exempt)
@@ -253,6 +258,10 @@ pub spec fn is_row_of(
     }
 }
 
+spec fn Crowd.is_indexed_for(self, item: Profile) -> Bool {
+  @holders.are_of(@others) and @askers.include(item.tags)
+}
+
 spec fn Crowd.fits(self, item: Profile, way: Way) -> Bool {
   any tag in item.tags { way.starts_at(@book.rules, tag, @holders, @limit) }
 }
@@ -261,8 +270,13 @@ spec fn Crowd.stands(self, item: Profile, way: Way, at: Size) -> Bool {
   at < @others.size and way.stands(@book.rules, item.tags, @others[at].tags)
 }
 
-spec fn are_exemptions_of(rules: [Rule], others: Holders, by_way: Map<Way, Exemptions>) -> Bool {
+spec fn are_exemptions_of(
+  rules: [Rule],
+  askers: Holders,
+  others: Holders,
+  by_way: Map<Way, Exemptions>,
+) -> Bool {
   every way, exemptions in by_way {
-    way.rule < rules.size and exemptions.are_of(rules[way.rule], way, others)
+    way.rule < rules.size and exemptions.are_of(rules[way.rule], way, askers, others)
   }
 }

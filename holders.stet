@@ -52,6 +52,10 @@ pub fn Holders.add_to(self, edit found: BitSet, tags: [Size]) {
 
 pub spec fn Holders.have(self, tag: Size, at: Size) -> Bool { is_filed(@by_tag, tag, at) }
 
+pub spec fn Holders.include(self, tags: [Size]) -> Bool {
+  every tag in tags { @by_tag.has(tag) }
+}
+
 spec fn is_filed(by_tag: Map<Size, Subset>, tag: Size, at: Size) -> Bool {
   by_tag.get(tag) is some(positions) and positions.has(at)
 }

@@ -62,6 +62,8 @@ pub type Rulebook {
   rules_by_pair: Map<TagPair, List<Size>>,
   // Each rule's exceptions, in a form that's quick to test.
   exception_sets: List<Set<TagPair>>,
+  // The same in the order of their first tags, so that those of one tag are quick to find.
+  sorted_exceptions: List<List<TagPair>>,
   // For each tag, the severity of the worst rule that mentions it, itself or in an exception,
   // or -1.
   worst_mentions: List<Int>,
@@ -72,6 +74,8 @@ pub type Rulebook {
       @exception_sets[number].has(pair) == rule.exceptions.has(pair)
     }
   }
+  claim @sorted_exceptions.size == @rules.size
+    and every number, rule in @rules { is_sorting_of(@sorted_exceptions[number], rule.exceptions) }
   claim @worst_mentions.size == @rules_by_tag.size and are_mentions_of(@worst_mentions, @rules)
 
 pub fn Rulebook.new(take rules: List<Rule>, tag_count: Size) -> Rulebook {
@@ -82,8 +86,9 @@ pub fn Rulebook.new(take rules: List<Rule>, tag_count: Size) -> Rulebook {
   rules_by_tag = index_by_tag(rules, tag_count)
   rules_by_pair = index_by_pair(rules)
   exception_sets = rules.map(rule => Set.of(rule.exceptions))
+  sorted_exceptions = rules.map(rule => by_first_tag(rule.exceptions))
   worst_mentions = worst_mentions_of(rules, tag_count)
-  Rulebook { rules, rules_by_tag, rules_by_pair, exception_sets, worst_mentions }
+  Rulebook { rules, rules_by_tag, rules_by_pair, exception_sets, sorted_exceptions, worst_mentions }
 }
 
 fn index_by_tag(rules: [Rule], tag_count: Size) -> List<List<Size>> {
@@ -132,6 +137,13 @@ fn worst_first(rules: [Rule]) -> List<Size> {
   var order = List.filled_by(rules.size, number => Size(number))
   order.sort_by(number => -rules[number].severity)
   order
+}
+
+fn by_first_tag(pairs: [TagPair]) -> List<TagPair> {
+  claim never panics
+  claim is_sorting_of(result, pairs)
+
+  pairs.sorted_by(pair => pair.first)
 }
 
 fn worst_mentions_of(rules: [Rule], tag_count: Size) -> List<Int> {
@@ -212,6 +224,57 @@ fn at_least(rules: [Rule], numbers: [Size], limit: Size) -> [Size] {
   }
 
   numbers[..numbers.partition_point(number => rules[number].severity >= limit)]
+}
+
+// Returns the rule's exceptions that have only these tags, and maybe some more. The time grows with
+// how many it has for these tags, and not with how many it has in all.
+pub fn Rulebook.exceptions_among(self, number: Size, tags: [Size]) -> List<TagPair> {
+  proved require number < @rules.size
+  claim never panics
+  claim every pair in result { @rules[number].exceptions.has(pair) }
+  claim every pair in @rules[number].exceptions {
+    if tags.has(pair.first) and tags.has(pair.second) { result.has(pair) }
+  }
+
+  exceptions = @rules[number].exceptions
+  if exceptions.size <= tags.size { return exceptions }
+  var found = List<TagPair>()
+  for done, first in tags {
+    invariant every pair in found { exceptions.has(pair) }
+    invariant every pair in exceptions {
+      if tags[..done].has(pair.first) and tags.has(pair.second) { found.has(pair) }
+    }
+
+    found.append(@exceptions_from(number, first, tags))
+  }
+
+  found
+}
+
+fn Rulebook.exceptions_from(self, number: Size, first: Size, seconds: [Size]) -> List<TagPair> {
+  proved require number < @rules.size
+  claim never panics
+  claim every pair in result { @rules[number].exceptions.has(pair) }
+  claim every pair in @rules[number].exceptions {
+    if pair.first == first and seconds.has(pair.second) { result.has(pair) }
+  }
+
+  own = with_first_tag(@sorted_exceptions[number], first)
+  if own.size <= seconds.size { return own }
+  seconds.map(second => TagPair { first, second }).filter(pair => @exception_sets[number].has(pair))
+}
+
+fn with_first_tag(sorted: [TagPair], tag: Size) -> [TagPair] {
+  claim never panics
+  claim every pair in result { sorted.has(pair) }
+  claim if is_by_first_tag(sorted) {
+    every pair in sorted {
+      if pair.first == tag { result.has(pair) }
+    }
+  }
+
+  rest = sorted[sorted.partition_point(pair => pair.first < tag)..]
+  rest[..rest.partition_point(pair => pair.first <= tag)]
 }
 
 // Returns none if no rule stands between the two.
@@ -552,6 +615,18 @@ spec fn is_drawn_from(rules: [Rule], numbers: [Size], order: [Size], next: Int) 
     and if 0 <= next < order.size and order[next] < rules.size {
       every number in numbers { rules[number].severity >= rules[order[next]].severity }
     }
+}
+
+spec fn is_sorting_of(sorted: [TagPair], pairs: [TagPair]) -> Bool {
+  opaque
+
+  is_by_first_tag(sorted) and every pair: TagPair { sorted.has(pair) == pairs.has(pair) }
+}
+
+spec fn is_by_first_tag(pairs: [TagPair]) -> Bool {
+  every j in 0..pairs.size {
+    every i in 0..j { pairs[i].first <= pairs[j].first }
+  }
 }
 
 spec fn is_tag_index(index: [List<Size>], rules: [Rule]) -> Bool {

@@ -72,18 +72,27 @@ fn add_ways_of(edit found: List<Way>, rules: [Rule], numbers: [Size], tag: Size,
   }
 }
 
-// A rule's exceptions, for one way round. For each tag that an item may have, it has the others
+// A rule's exceptions, for one way round. For each tag that an asker has, it has the others
 // with which an exception for that tag lifts this way.
 pub type Exemptions { by_tag: Map<Size, Exempt> }
 
 // A long list of tags is looked up once, and not for each item.
 type Exempt = holders_of(List<Size>) | positions(BitSet)
 
-pub fn Exemptions.new(rule: Rule, way: Way, others: Holders, other_count: Size) -> Exemptions {
+// `exceptions` are those of the rule's that may fit the askers and the others.
+pub fn Exemptions.new(
+  rule: Rule,
+  exceptions: [TagPair],
+  way: Way,
+  askers: Holders,
+  others: Holders,
+  other_count: Size,
+) -> Exemptions {
+  proved require are_enough(rule, exceptions, askers, others)
   claim never panics
-  claim result.are_of(rule, way, others)
+  claim result.are_of(rule, way, askers, others)
 
-  partners = partners_by_tag(rule, way)
+  partners = partners_by_tag(rule, exceptions, way, askers, others)
   var by_tag = Map<Size, Exempt>()
   for tag, listed in partners {
     invariant every done, _ in partners { _rest.has(done) or by_tag.has(done) }
@@ -114,21 +123,34 @@ fn Exempt.new(partners: [Size], others: Holders, other_count: Size) -> Exempt {
   :positions(found)
 }
 
-// Returns the other side's tags that the exceptions pair with each tag on this side.
-fn partners_by_tag(rule: Rule, way: Way) -> Map<Size, List<Size>> {
+// Returns the others' tags that the exceptions pair with each of the askers'.
+fn partners_by_tag(
+  rule: Rule,
+  exceptions: [TagPair],
+  way: Way,
+  askers: Holders,
+  others: Holders,
+) -> Map<Size, List<Size>> {
   claim never panics
   claim every tag: Size {
     every other: Size {
       (result.get(tag) is some(listed) and listed.has(other))
-        == any pair in rule.exceptions { way.pairs(rule, pair, tag, other) }
+        == (askers.by_tag.has(tag)
+          and others.by_tag.has(other)
+          and any pair in exceptions { way.pairs(rule, pair, tag, other) })
     }
   }
 
   var partners = Map<Size, List<Size>>()
-  for exception in rule.exceptions {
+  for exception in exceptions {
     TagPair { first, second } = way.turned(exception)
-    partners.get_or_insert(first, []).push(second)
-    if rule.is_unordered() { partners.get_or_insert(second, []).push(first) }
+    if askers.by_tag.has(first) and others.by_tag.has(second) {
+      partners.get_or_insert(first, []).push(second)
+    }
+
+    if rule.is_unordered() and askers.by_tag.has(second) and others.by_tag.has(first) {
+      partners.get_or_insert(second, []).push(first)
+    }
   }
 
   partners
@@ -194,6 +216,21 @@ pub spec fn Way.pairs(self, rule: Rule, exception: TagPair, tag: Size, other: Si
   (first == tag and second == other) or (rule.is_unordered() and second == tag and first == other)
 }
 
+// Whether these are exceptions of the rule, and include each whose tags are both held by someone.
+pub spec fn are_enough(
+  rule: Rule,
+  exceptions: [TagPair],
+  askers: Holders,
+  others: Holders,
+) -> Bool {
+  (every pair in exceptions { rule.exceptions.has(pair) }) and every pair in rule.exceptions {
+    if (askers.by_tag.has(pair.first) or others.by_tag.has(pair.first))
+        and (askers.by_tag.has(pair.second) or others.by_tag.has(pair.second)) {
+      exceptions.has(pair)
+    }
+  }
+}
+
 pub spec fn Exemptions.cover(self, others: Holders, tag: Size, at: Size) -> Bool {
   @by_tag.get(tag) is some(exempt) and exempt.has(others, at)
 }
@@ -213,13 +250,21 @@ spec fn Exempt.has(self, others: Holders, at: Size) -> Bool {
   }
 }
 
-pub spec fn Exemptions.are_of(self, rule: Rule, way: Way, others: Holders) -> Bool {
+pub spec fn Exemptions.are_of(
+  self,
+  rule: Rule,
+  way: Way,
+  askers: Holders,
+  others: Holders,
+) -> Bool {
   opaque
 
   every tag: Size {
     every at: Size {
       @cover(others, tag, at) == any other: Size {
-        others.have(other, at) and any pair in rule.exceptions { way.pairs(rule, pair, tag, other) }
+        askers.by_tag.has(tag)
+          and others.have(other, at)
+          and any pair in rule.exceptions { way.pairs(rule, pair, tag, other) }
       }
     }
   }
@@ -230,12 +275,16 @@ pub proof fn exemptions_lift(
   exemptions: Exemptions,
   rule: Rule,
   way: Way,
+  askers: Holders,
   holders: Holders,
   others: [Profile],
   tags: [Size],
   at: Size,
 ) {
-  require exemptions.are_of(rule, way, holders) and holders.are_of(others) and at < others.size
+  require askers.include(tags)
+  require exemptions.are_of(rule, way, askers, holders)
+    and holders.are_of(others)
+    and at < others.size
   claim way.is_lifted(rule, tags, others[at].tags)
     == any tag in tags { exemptions.cover(holders, tag, at) }
 

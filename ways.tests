@@ -18,10 +18,20 @@ test "exceptions are found from either side, whether they're few or many" {
   }
 
   others = Holders.of(List.filled_by(60, at => Profile.of([0, 10 + at])) + [Profile.of([1])])
-  as_target = Exemptions.new(rule, Way { rule: 0, is_first: false }, others, 61)
+  as_target =
+    Exemptions.new(rule, rule.exceptions, Way { rule: 0, is_first: false }, others, others, 61)
   expect as_target.of_item([1], others).list() == approved
 
-  as_actor = Exemptions.new(rule, Way { rule: 0, is_first: true }, others, 61)
+  as_actor =
+    Exemptions.new(rule, rule.exceptions, Way { rule: 0, is_first: true }, others, others, 61)
   expect as_actor.of_item([0, 10], others).list() == [60]
   expect as_actor.of_item([0, 69], others).is_empty()
+}
+
+test "exceptions for tags that nobody has aren't gone through" {
+  exceptions = List.filled_by(50, at => TagPair { first: 10 + at, second: 1 })
+    + List.filled_by(50, at => TagPair { first: 0, second: 10 + at })
+  book = Rulebook.new([Rule { ..one_way(0, 1), exceptions }], 60)
+  expect book.exceptions_among(0, [0, 1, 20])
+    == [TagPair { first: 0, second: 20 }, TagPair { first: 20, second: 1 }]
 }
