@@ -414,6 +414,7 @@ pub spec fn RuleSet.knows(self, item: [Text]) -> Bool { meaning.are_declared(@gi
 
 // `resolve` sees all of a pair's tags, and agrees with a call that leaves out the mild rules'.
 proof fn resolve_gives_the_clash(rules: RuleSet, a: [Text], b: [Text], limit: Size) {
+  require a.size <= Size.max_items() and b.size <= Size.max_items()
   require rules.knows(a) and rules.knows(b)
   claim if rules.resolve(a, b) returns answer
       and rules.tags_of(a, limit) returns x
