@@ -202,7 +202,7 @@ The proofs cover each step from the definition and items that you give to the an
 - `lots` has to be empty, or have one label for each delivered item.
 - `rules.matrix` takes at most 1,431,655,765 outcomes, which is what fits in its four bytes for a pair.
 
-A program that says `must only panic explicitly` can make every call. One that says `must not panic` is refused, since stet doesn't apply this package's claims there. test/added_package.sh checks that the proofs pass in a project that has added the package and makes every call but `clashes`. slow/added_package.sh checks every call.
+A program that says `must only panic explicitly` can make every call. One that says `must not panic` is refused, since stet doesn't apply this package's claims there. slow/added_package.sh checks that the proofs pass in a project that has added the package, and test/added_package.sh runs most of that with the usual tests.
 
 **Only tested:**
 - Where `place` puts an item that has no label, or whose lot isn't kept together: that it waits for its turn, with the awkward items first, that it takes the lowest-numbered group that it can, and that it opens a group only when no other will do. So it's also only tested that a delivery with no labels gets just the plan that "Placing a delivery" describes.

@@ -1,17 +1,26 @@
 #!/bin/sh
 # Proves strict_importer.stet in a project of its own. A project that adds the package proves only
 # some of its claims, and without proofs/found, so a proof that passes here can still fail there.
-# To stay under a minute, this leaves out the call of `clashes`, unless it's given --whole.
+#
+# Unless it's given --whole, this leaves out two things, to stay under a minute: the call of
+# `clashes`, and the package's own `must` line, which takes `stet add` over a minute to prove again.
 set -e
-package=$PWD
 folder=$(mktemp -d)
 trap 'rm -rf "$folder"' EXIT
 
-edits='s|^import interactions|import local/interactions|'
-[ "$1" = --whole ] || edits="$edits; /rules\.clashes(/d"
-
 stet new "$folder/importer" tool empty
+package=$PWD
+edits='s|^import interactions|import local/interactions|'
+if [ "$1" != --whole ]; then
+  package=$folder/package
+  edits="$edits; /rules\.clashes(/d"
+  mkdir -p "$package/proofs"
+  cp ./*.stet "$package"
+  cp proofs/*.stet "$package/proofs"
+  sed '/^must only panic explicitly/d' interactions.stet > "$package/interactions.stet"
+fi
+
+sed "$edits" test/strict_importer.stet > "$folder/importer/src/main.stet"
 cd "$folder/importer"
 stet add "$package" local/interactions
-sed "$edits" "$package/test/strict_importer.stet" > src/main.stet
 stet prove
