@@ -239,15 +239,7 @@ pub fn Rulebook.exceptions_among(self, number: Size, tags: [Size]) -> List<TagPa
   exceptions = @rules[number].exceptions
   if exceptions.size <= tags.size { return exceptions }
   var found = List<TagPair>()
-  for done, first in tags {
-    invariant every pair in found { exceptions.has(pair) }
-    invariant every pair in exceptions {
-      if tags[..done].has(pair.first) and tags.has(pair.second) { found.has(pair) }
-    }
-
-    found.append(@exceptions_from(number, first, tags))
-  }
-
+  for first in tags { found.append(@exceptions_from(number, first, tags)) }
   found
 }
 

@@ -50,6 +50,7 @@ proof fn twins_share_cells(
     and every at: Size { rulings.ruling(at) == same.ruling(at) }
   claim is_right_row(rules, profiles, p, cells)
 
+  // The twin's cells and its row are both right, so they say the same.
   row_is_right(rules, profiles, twin, same)
 }
 
