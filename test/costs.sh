@@ -4,13 +4,13 @@ set -e
 folder=$(mktemp -d)
 trap 'rm -rf "$folder"' EXIT
 
-stet build test/costs/cases.stet -o "$folder/cases"
+stet build bench/cases.stet -o "$folder/cases"
 for name in varied_plan strict_varied_plan varied_clashes approved_matrix approved_clashes \
     approved_members hazards_first hazards_last many_mild_rules; do
   "$folder/cases" $name
 done
 
-stet build test/costs/comparisons.stet -o "$folder/comparisons"
+stet build bench/comparisons.stet -o "$folder/comparisons"
 for name in tag_order stock_size mild_rules variety; do
   for seed in 1 2; do
     echo "$name, seed $seed"
