@@ -1,32 +1,16 @@
-import interactions {
-  Amount, Definition, DeliveredItem, Group, NewGroups, Obstacle, Plan, RuleSet, Tag, Verdict,
-}
+import interactions { Amount, DeliveredItem, Group, NewGroups, Obstacle, Plan }
 import sim
 import tasks
-import ./samples { symmetric }
+import ./samples { item, no_new_groups, separate, stockroom }
 
 fn place(
   delivery: [DeliveredItem],
   lots: [Text],
   groups: [Group],
-  new_groups: NewGroups = NewGroups { at_most: 0, room: 100 },
+  new_groups: NewGroups = no_new_groups,
 ) -> Plan {
-  rules = RuleSet.new(Definition {
-    outcomes: ["separate"],
-    tags: [
-      Tag { name: "acid" },
-      Tag { name: "nitric", parents: ["acid"] },
-      Tag { name: "base" },
-      Tag { name: "metal" },
-      Tag { name: "food" },
-    ],
-    rules: [symmetric("acid", "base", "separate")],
-  })
-
-  rules.place(delivery, groups, new_groups, "separate", lots)
+  stockroom().place(delivery, groups, new_groups, "separate", lots)
 }
-
-fn item(tag: Str, size: Amount) -> DeliveredItem { DeliveredItem { tags: [tag], size } }
 
 fn food(sizes: [Amount]) -> List<DeliveredItem> { sizes.map(size => item("food", size)) }
 
@@ -50,7 +34,7 @@ test "only the very same label makes a lot, and an empty one doesn't" {
 }
 
 test "a lot passes a group where any of its items would clash" {
-  delivery = [item("food", 2), item("food", 1), item("nitric", 1)]
+  delivery = [item("food", 2), item("food", 1), item("nitric acid", 1)]
   groups = [Group { members: [["base"]], room: 10 }, Group { members: [], room: 10 }]
   expect place(delivery, ["A", "", "A"], groups) == all_placed([1, 0, 1], [9, 7])
 }
@@ -76,7 +60,7 @@ test "the items of a lot that fits nowhere wait for their own turns" {
 test "lots take their turns by their most awkward items, and can share a group" {
   delivery = [
     item("food", 5),
-    item("nitric", 1),
+    item("nitric acid", 1),
     item("base", 2),
     item("metal", 1),
     item("food", 2),
@@ -87,12 +71,11 @@ test "lots take their turns by their most awkward items, and can share a group" 
 }
 
 test "a lot whose own items clash isn't kept together" {
-  delivery = [item("nitric", 1), item("food", 1), item("base", 1)]
+  delivery = [item("nitric acid", 1), item("food", 1), item("base", 1)]
   expect place(delivery, ["A", "A", "A"], empty_groups([9]), NewGroups { at_most: 5, room: 9 })
     == all_placed([0, 0, 1], [7, 8])
 
-  verdict = Verdict { outcome: "separate", severity: 0, actor: :both }
-  acid = Obstacle { group: 0, member: :delivered(0), verdict }
+  acid = Obstacle { group: 0, member: :delivered(0), verdict: separate(:both) }
   expect place(delivery, ["A", "A", "A"], empty_groups([9])).placements
     == [:in_group(0), :in_group(0), :left_over([acid])]
 }

@@ -1,38 +1,11 @@
-import interactions {
-  Amount, Definition, DeliveredItem, Exception, Group, NewGroups, Obstacle, Plan, RuleSet, Tag,
-}
-import ./samples { caution, one_way, separate, symmetric }
-
-fn stockroom() -> RuleSet {
-  RuleSet.new(Definition {
-    outcomes: ["caution", "separate"],
-    tags: [
-      Tag { name: "acid" },
-      Tag { name: "vinegar", parents: ["acid"] },
-      Tag { name: "nitric", parents: ["acid"] },
-      Tag { name: "base" },
-      Tag { name: "metal" },
-      Tag { name: "food" },
-      Tag { name: "magnet" },
-    ],
-    rules: [
-      symmetric("acid", "base", "separate"),
-      one_way("acid", "metal", "caution"),
-      symmetric("magnet", "magnet", "separate"),
-    ],
-    exceptions: [Exception { rule: "acid with base", first: "vinegar", second: "base" }],
-  })
-}
-
-fn item(tag: Str, size: Amount) -> DeliveredItem { DeliveredItem { tags: [tag], size } }
+import interactions { Amount, Group, NewGroups, Obstacle, Plan }
+import ./samples { caution, item, no_new_groups, separate, stockroom }
 
 // Each member has one of the tags.
 fn shelf(tags: [Text], room: Amount) -> Group { Group { members: tags.map(tag => [tag]), room } }
 
-const no_new_groups = NewGroups { at_most: 0, room: 100 }
-
 test "an acid and a base aren't both given the same shelf" {
-  delivery = [item("nitric", 1), item("base", 1), item("vinegar", 1)]
+  delivery = [item("nitric acid", 1), item("base", 1), item("vinegar", 1)]
   plan =
     stockroom().place(delivery, [shelf([], 10)], NewGroups { at_most: 3, room: 10 }, "separate")
   expect plan.placements == [:in_group(0), :in_group(1), :in_group(0)]
@@ -40,7 +13,7 @@ test "an acid and a base aren't both given the same shelf" {
 }
 
 test "a stock is split from scratch, with the awkward items first" {
-  stock = [item("vinegar", 1), item("base", 1), item("metal", 1), item("nitric", 1)]
+  stock = [item("vinegar", 1), item("base", 1), item("metal", 1), item("nitric acid", 1)]
   plenty = NewGroups { at_most: 1_000_000_000, room: 10 }
   careful = stockroom().place(stock, [], plenty, "caution")
   expect careful.placements == [:in_group(1), :in_group(0), :in_group(0), :in_group(1)]
@@ -61,7 +34,7 @@ test "larger items go first, an exact fit is allowed, and one that fits nowhere 
 
 test "each group that has room for a left-over item names its worst clash" {
   shelves = [shelf(["metal", "base", "base"], 5), shelf(["food"], 0), shelf(["metal"], 1)]
-  plan = stockroom().place([item("nitric", 1)], shelves, no_new_groups, "caution")
+  plan = stockroom().place([item("nitric acid", 1)], shelves, no_new_groups, "caution")
   base = Obstacle { group: 0, member: :existing(1), verdict: separate(:both) }
   metal = Obstacle { group: 2, member: :existing(0), verdict: caution(:first) }
   expect plan.placements == [:left_over([base, metal])]
@@ -82,7 +55,7 @@ test "an item of size zero still clashes" {
 }
 
 test "the others are still placed after one is left over, and can then be in its way" {
-  delivery = [item("nitric", 3), item("base", 3), item("base", 2), item("metal", 1)]
+  delivery = [item("nitric acid", 3), item("base", 3), item("base", 2), item("metal", 1)]
   shelves = [shelf(["metal"], 3), shelf(["metal"], 9)]
   plan = stockroom().place(delivery, shelves, no_new_groups, "caution")
   base = Obstacle { group: 1, member: :delivered(2), verdict: separate(:both) }
@@ -91,7 +64,7 @@ test "the others are still placed after one is left over, and can then be in its
 }
 
 test "a clash that a group already has doesn't bar it, and no group is opened without need" {
-  shelves = [shelf(["nitric", "base"], 2)]
+  shelves = [shelf(["nitric acid", "base"], 2)]
   one_more = NewGroups { at_most: 1, room: 5 }
   expect stockroom().place([item("food", 1)], shelves, one_more, "separate")
     == Plan { placements: [:in_group(0)], rooms_left: [1] }
@@ -128,8 +101,8 @@ test "equal items count one by one, and an item doesn't count itself" {
   delivery = [
     item("magnet", 1),
     item("magnet", 1),
-    item("nitric", 1),
-    item("nitric", 1),
+    item("nitric acid", 1),
+    item("nitric acid", 1),
     item("base", 1),
   ]
   plan = stockroom().place(delivery, [], NewGroups { at_most: 5, room: 1 }, "separate")
@@ -147,7 +120,7 @@ test "sizes, rooms and the count of new groups can be as large as any Int" {
 
 test "in a tie, an existing member is named before a delivered one, and then the lower position" {
   // The later metal is placed first, and the acids last.
-  delivery = [item("metal", 2), item("metal", 3), item("nitric", 1), item("nitric", 1)]
+  delivery = [item("metal", 2), item("metal", 3), item("nitric acid", 1), item("nitric acid", 1)]
   shared =
     stockroom().place(delivery, [shelf(["food", "food", "metal"], 9)], no_new_groups, "caution")
   expect shared.placements[2]
@@ -160,8 +133,12 @@ test "in a tie, an existing member is named before a delivered one, and then the
 
 test "left-over items of one kind each list the groups that have room for their own size" {
   delivery = [item("metal", 2), item("metal", 1), item("metal", 3)]
-  plan = stockroom()
-    .place(delivery, [shelf(["nitric"], 1), shelf(["nitric"], 2)], no_new_groups, "caution")
+  plan = stockroom().place(
+    delivery,
+    [shelf(["nitric acid"], 1), shelf(["nitric acid"], 2)],
+    no_new_groups,
+    "caution",
+  )
   small = Obstacle { group: 0, member: :existing(0), verdict: caution(:second) }
   large = Obstacle { ..small, group: 1 }
   expect plan.placements == [:left_over([large]), :left_over([small, large]), :left_over([])]
