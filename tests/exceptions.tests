@@ -1,18 +1,35 @@
-import interactions { RuleSet, Tag }
-import ./samples { caution, isolate, one_way, separate, symmetric, warehouse_except }
+// An exception lifts only the rule that it names, and only the way round that it fits.
+import interactions { Clash, Definition, Exception, Reason, RuleSet, Tag, Verdict }
+import ./samples { caution, isolate, one_way, separate, symmetric, warehouse, warehouse_except }
+
+fn rules_except(exceptions: [Exception]) -> RuleSet {
+  RuleSet.new(Definition { ..warehouse(), exceptions })
+}
+
+fn no_heat(first: Str, second: Str) -> Exception {
+  Exception { rule: "acid with base", first, second }
+}
+
+fn heat(first_as: Str, second_as: Str, lifted_by: [Exception]) -> Reason {
+  Reason { rule: "acid with base", first_as, second_as, verdict: separate(:both), lifted_by }
+}
+
+fn expect_in_either_order(rules: RuleSet, a: [Text], b: [Text], verdict: Verdict?) {
+  expect rules.resolve(a, b) == verdict
+  expect rules.resolve(b, a) == verdict
+}
 
 test "an exception lifts its rule for its own tags only" {
-  rules = RuleSet.new(warehouse_except("acid with base", "vinegar", "base"))
-  expect rules.resolve(["vinegar"], ["base"]) is none
-  expect rules.resolve(["base"], ["vinegar"]) is none
+  rules = rules_except([no_heat("vinegar", "base")])
+  expect_in_either_order(rules, ["vinegar"], ["base"], none)
   expect rules.resolve(["acid"], ["base"]) == separate(:both)
   expect rules.resolve(["nitric acid"], ["base"]) == separate(:both)
 }
 
 test "an exception to a symmetric rule isn't turned round" {
-  rules = RuleSet.new(warehouse_except("acid with base", "base", "vinegar"))
-  expect rules.resolve(["vinegar"], ["base"]) == separate(:both)
-  expect rules.resolve(["base"], ["vinegar"]) == separate(:both)
+  rules = rules_except([no_heat("base", "vinegar")])
+  expect_in_either_order(rules, ["vinegar"], ["base"], separate(:both))
+  expect rules.explain(["vinegar"], ["base"]) == [heat("acid", "base", [])]
 
   // As written, it's for an acid that's also a base, beside a base that's also vinegar.
   expect rules.explain(["acid", "base"], ["vinegar", "base"]).map(reason => reason.lifted_by.size)
@@ -20,7 +37,7 @@ test "an exception to a symmetric rule isn't turned round" {
 }
 
 test "an exception leaves the rules that it doesn't name, whether milder or worse" {
-  rules = RuleSet.new(warehouse_except("acid with base", "vinegar", "base"))
+  rules = rules_except([no_heat("vinegar", "base")])
   expect rules.resolve(["vinegar", "smelly"], ["base", "food"]) == caution(:first)
   expect rules.resolve(["vinegar", "fuel"], ["base", "oxidizer"]) == isolate(:both)
 }
@@ -42,8 +59,8 @@ test "an exception to a one-way rule lifts it in one direction" {
 }
 
 test "an exception covers the whole item" {
-  rules = RuleSet.new(warehouse_except("acid with base", "vinegar", "base"))
-  expect rules.resolve(["vinegar", "nitric acid"], ["base"]) is none
+  rules = rules_except([no_heat("vinegar", "base")])
+  expect_in_either_order(rules, ["vinegar", "nitric acid"], ["base"], none)
 }
 
 test "an exception covers a tag that inherits it from just one of its parents" {
@@ -52,16 +69,28 @@ test "an exception covers a tag that inherits it from just one of its parents" {
   expect RuleSet.new(definition).resolve(["blend"], ["base"]) is none
 }
 
-test "an exception to a symmetric rule leaves the way round that it doesn't fit" {
-  rules = RuleSet.new(warehouse_except("acid with base", "vinegar", "base"))
+test "a symmetric rule that fits both ways round stands if either is left" {
+  vinegar = no_heat("vinegar", "base")
+  rules = rules_except([vinegar])
+  expect_in_either_order(rules, ["vinegar", "base"], ["nitric acid", "base"], separate(:both))
+  expect rules.explain(["vinegar", "base"], ["nitric acid", "base"])
+    == [heat("acid", "base", [vinegar]), heat("base", "acid", [])]
+  expect rules.resolve(["vinegar", "base"], ["vinegar", "base"]) is none
   expect rules.resolve(["vinegar", "base"], ["nitric acid"]) == separate(:both)
-  expect rules.resolve(["vinegar", "base"], ["nitric acid", "base"]) == separate(:both)
 }
 
-test "an exception to a symmetric rule ties its tags to the rule's" {
-  rules = RuleSet.new(warehouse_except("acid with base", "sealed", "food"))
-  expect rules.resolve(["acid", "sealed"], ["base", "food"]) is none
-  expect rules.resolve(["acid", "food"], ["base", "sealed"]) == separate(:both)
+test "each way round can be lifted by an exception of its own" {
+  (vinegar, nitric) = (no_heat("vinegar", "base"), no_heat("nitric acid", "base"))
+  rules = rules_except([vinegar, nitric])
+  expect_in_either_order(rules, ["vinegar", "base"], ["nitric acid", "base"], none)
+  expect rules.explain(["vinegar", "base"], ["nitric acid", "base"])
+    == [heat("acid", "base", [vinegar]), heat("base", "acid", [nitric])]
+}
+
+test "an exception's tags go with the rule's, in order" {
+  rules = rules_except([no_heat("sealed", "food")])
+  expect_in_either_order(rules, ["acid", "sealed"], ["base", "food"], none)
+  expect_in_either_order(rules, ["acid", "food"], ["base", "sealed"], separate(:both))
 }
 
 test "a symmetric rule between a tag and its ancestor has two ways round" {
@@ -76,6 +105,53 @@ test "a one-way rule with one tag on both sides has two ways round" {
   var definition = warehouse_except("metal on metal", "sealed", "metal")
   definition.rules.push(one_way("metal", "metal", "caution"))
   expect RuleSet.new(definition).resolve(["metal", "sealed"], ["metal"]) == caution(:second)
+}
+
+fn with_plugins_except(exception: Exception) -> RuleSet {
+  var definition = Definition { ..warehouse(), exceptions: [exception] }
+  definition.tags.push(Tag { name: "plugin" })
+  for name in ["lint", "format"] { definition.tags.push(Tag { name, parents: ["plugin"] }) }
+  definition.rules.push(symmetric("plugin", "plugin", "caution"))
+  RuleSet.new(definition)
+}
+
+test "a symmetric rule with one tag on both sides is lifted in either order" {
+  exception = Exception { rule: "plugin with plugin", first: "lint", second: "format" }
+  rules = with_plugins_except(exception)
+  expect_in_either_order(rules, ["lint"], ["format"], none)
+  expect rules.resolve(["lint"], ["lint"]) == caution(:both)
+
+  lifted = Reason {
+    rule: "plugin with plugin",
+    first_as: "plugin",
+    second_as: "plugin",
+    verdict: caution(:both),
+    lifted_by: [exception],
+  }
+
+  expect rules.explain(["lint"], ["format"]) == [lifted]
+  expect rules.explain(["format"], ["lint"]) == [lifted]
+}
+
+test "a way round that's left is a clash, and splits a class" {
+  rules = rules_except([no_heat("vinegar", "base")])
+  items: List<List<Text>> = [["vinegar", "base"], ["nitric acid", "base"], ["vinegar"], ["base"]]
+  expect rules.clashes(items, "separate") == [
+    Clash { first: 0, second: 1, verdict: separate(:both) },
+    Clash { first: 1, second: 3, verdict: separate(:both) },
+  ]
+  expect rules.matrix(items).members() == [[0, 3], [1], [2]]
+}
+
+test "a way round that's left keeps a newcomer out" {
+  rules = with_plugins_except(no_heat("vinegar", "base"))
+  groups: List<List<List<Text>>> = [
+    [["nitric acid", "base"]],
+    [["vinegar", "base"]],
+    [],
+    [["lint"], ["format"]],
+  ]
+  expect rules.joinable_groups(["vinegar", "base"], groups, "caution") == [1, 2, 3]
 }
 
 test "an exception with an unknown name is refused" {
