@@ -1,6 +1,8 @@
 // An exception lifts only the rule that it names, and only the way round that it fits.
 import interactions { Clash, Definition, Exception, Reason, RuleSet, Tag, Verdict }
-import ./samples { caution, isolate, one_way, separate, symmetric, warehouse, warehouse_except }
+import ./samples {
+  caution, isolate, one_way, separate, symmetric, warehouse, warehouse_except, workshop,
+}
 
 fn rules_except(exceptions: [Exception]) -> RuleSet {
   RuleSet.new(Definition { ..warehouse(), exceptions })
@@ -152,6 +154,29 @@ test "a way round that's left keeps a newcomer out" {
     [["lint"], ["format"]],
   ]
   expect rules.joinable_groups(["vinegar", "base"], groups, "caution") == [1, 2, 3]
+}
+
+// Five products make eight kinds, which are decided a pair at a time. Nine kinds are indexed.
+test "products that each have an exception share a class, and keep their other clashes" {
+  count: Size = each(5, 6)
+  products = List.filled_by(count, at => "p{at}")
+  var definition = workshop()
+  for name in products {
+    definition.tags.push(Tag { name, parents: ["acid"] })
+    definition.exceptions.push(Exception { rule: "heat", first: name, second: "base" })
+  }
+
+  rules = RuleSet.new(definition)
+  items: List<List<Text>> = (products + ["base", "metal", "acid"]).map(tag => [tag])
+  (base, metal, acid) = (count, Size(count + 1), Size(count + 2))
+  expect rules.matrix(items).members()
+    == [List.filled_by(count, at => Size(at)), [base], [metal], [acid]]
+
+  var clashes =
+    List.filled_by(count, first => Clash { first, second: metal, verdict: caution(:first) })
+  clashes.push(Clash { first: base, second: acid, verdict: separate(:both) })
+  clashes.push(Clash { first: metal, second: acid, verdict: caution(:second) })
+  expect rules.clashes(items, "caution") == clashes
 }
 
 test "an exception with an unknown name is refused" {

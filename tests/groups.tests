@@ -1,6 +1,6 @@
 import interactions { Clash, RuleSet }
 import ./model
-import ./samples { caution, isolate, separate, warehouse, warehouse_except }
+import ./samples { caution, isolate, separate, warehouse, warehouse_except, workshop }
 import ./worlds { World }
 
 test "a group's clashes are the pairs at the given outcome or a worse one" {
@@ -69,6 +69,12 @@ test "joinable_groups refuses an unknown name, even in a group that's ruled out"
   expect rules.joinable_groups([], [], "x") fails :unknown(:outcome, "x")
   expect rules.joinable_groups(["x"], [], "caution") fails :unknown(:tag, "x")
   expect rules.joinable_groups(["acid"], [[["base"], ["x"]]], "caution") fails :unknown(:tag, "x")
+}
+
+test "joinable_groups blames an unknown outcome first, and then the newcomer" {
+  rules = RuleSet.new(workshop())
+  expect rules.joinable_groups(["asid"], [[["bass"]]], "severe") fails :unknown(:outcome, "severe")
+  expect rules.joinable_groups(["asid"], [[["bass"]]], "caution") fails :unknown(:tag, "asid")
 }
 
 test "a group is offered just when joining it adds no clash" (seed: u64) {

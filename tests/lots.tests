@@ -1,7 +1,7 @@
-import interactions { Amount, DeliveredItem, Group, NewGroups, Obstacle, Plan }
+import interactions { Amount, DeliveredItem, Group, NewGroups, Obstacle, Plan, RuleSet }
 import sim
 import tasks
-import ./samples { item, no_new_groups, separate, stockroom }
+import ./samples { item, no_new_groups, separate, stockroom, workshop }
 
 fn place(
   delivery: [DeliveredItem],
@@ -107,4 +107,13 @@ test "a lot can cost another item its place" {
     placements: [:in_group(0), :in_group(0), :in_group(0), :left_over([])],
     rooms_left: [2, 1],
   }
+}
+
+test "a lot is only split by a rule that's severe enough to count" {
+  rules = RuleSet.new(workshop())
+  (delivery, groups) = ([item("acid", 2), item("metal", 2)], empty_groups([3, 4]))
+  expect rules.place(delivery, groups, no_new_groups, "separate", ["A", "A"])
+    == all_placed([1, 1], [3, 0])
+  expect rules.place(delivery, groups, no_new_groups, "caution", ["A", "A"])
+    == all_placed([0, 1], [1, 2])
 }

@@ -1,6 +1,8 @@
 import interactions { RuleSet }
+import sim
+import tasks
 import ./model
-import ./samples { caution, separate, symmetric, warehouse, warehouse_except }
+import ./samples { caution, separate, symmetric, warehouse, warehouse_except, workshop }
 import ./worlds { World }
 
 test "items that behave alike share a class, whatever their tags" {
@@ -40,6 +42,16 @@ test "a matrix can be empty, but can't have an unknown tag" {
   rules = RuleSet.new(warehouse())
   expect rules.matrix([]).members().is_empty()
   expect rules.matrix([["acid"], ["x"]]) fails :unknown(:tag, "x")
+}
+
+test "a class or an item that's out of range is the caller's mistake" {
+  matrix = RuleSet.new(workshop()).matrix([["acid"], ["acid"], ["base"]])
+  expect matrix.class_count() == 2 and matrix.between(0, 2) == separate(:both)
+
+  sim.allow_panics(3)
+  expect tasks.isolated(() => matrix.between_classes(0, 2)) fails tasks.StopReport { .. }
+  expect tasks.isolated(() => matrix.between(0, 3)) fails tasks.StopReport { .. }
+  expect tasks.isolated(() => matrix.class_of(3)) fails tasks.StopReport { .. }
 }
 
 test "a random matrix has the model's verdicts, in as few classes as can be" (seed: u64) {

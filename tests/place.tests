@@ -1,5 +1,5 @@
-import interactions { Amount, Group, NewGroups, Obstacle, Plan }
-import ./samples { caution, item, no_new_groups, separate, stockroom }
+import interactions { Amount, DeliveredItem, Group, NewGroups, Obstacle, Plan, RuleSet }
+import ./samples { caution, item, no_new_groups, separate, stockroom, workshop }
 
 // Each member has one of the tags.
 fn shelf(tags: [Text], room: Amount) -> Group { Group { members: tags.map(tag => [tag]), room } }
@@ -52,6 +52,13 @@ test "an item of size zero still clashes" {
   ]
   expect plan.placements == [:in_group(1), :in_group(2), :left_over(magnets)]
   expect plan.rooms_left == [5, 4, 4]
+}
+
+test "a new group with no room takes only items of size zero" {
+  delivery = [item("acid", 0), item("base", 0), DeliveredItem { tags: [], size: 1 }]
+  plan = RuleSet.new(workshop()).place(delivery, [], NewGroups { at_most: 3, room: 0 }, "caution")
+  expect plan.placements == [:in_group(0), :in_group(1), :left_over([])]
+  expect plan.rooms_left == [0, 0]
 }
 
 test "the others are still placed after one is left over, and can then be in its way" {

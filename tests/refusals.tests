@@ -2,6 +2,7 @@
 import interactions { Definition, Exception, Problem, RuleSet, Tag }
 import random
 import ./model
+import ./samples { workshop }
 import ./worlds { World }
 
 fn problem_with(definition: Definition) -> Problem? {
@@ -113,4 +114,16 @@ test "each hierarchy of three tags is refused just when it has a cycle" {
       }
     }
   }
+}
+
+test "of several problems, a cycle is blamed first, then an outcome, and then an exception's tag" {
+  var definition = workshop()
+  definition.exceptions.push(Exception { rule: "hot", first: "acid", second: "bass" })
+  expect RuleSet.new(definition) fails :unknown(:tag, "bass")
+
+  definition.outcomes.push("caution")
+  expect RuleSet.new(definition) fails :duplicate(:outcome, "caution")
+
+  definition.tags[2] = Tag { name: "metal", parents: ["metal"] }
+  expect RuleSet.new(definition) fails :tag_cycle(["metal"])
 }

@@ -1,4 +1,4 @@
-import interactions { Definition, Rule, RuleSet }
+import interactions { Definition, Rule, RuleSet, Tag, Verdict }
 import ./samples { caution, isolate, separate, symmetric, warehouse }
 
 test "a symmetric rule applies in either order, to inherited tags too" {
@@ -63,4 +63,14 @@ test "a definition with an unknown or repeated name is refused" {
 
 test "a definition can be empty" {
   expect RuleSet.new(Definition { outcomes: [], tags: [], rules: [] }).resolve([], []) is none
+}
+
+test "a name can be empty, and a tag, an outcome and a rule can share one" {
+  rules = RuleSet.new(Definition {
+    outcomes: [""],
+    tags: [Tag { name: "" }],
+    rules: [Rule { name: "", first: "", second: "", outcome: "" }],
+  })
+
+  expect rules.resolve([""], [""]) == Verdict { outcome: "", severity: 0, actor: :both }
 }
