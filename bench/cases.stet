@@ -4,6 +4,7 @@ import interactions {
   Definition, DeliveredItem, Exception, Group, NewGroups, Plan, Rule, RuleSet, Tag,
 }
 import ./measure { Fault, check, peak_megabytes, timed }
+import ./stores { groups_of_twenty }
 
 // The times are for the call alone, and leave room for a slow or busy machine. The memory is the
 // whole program's.
@@ -111,13 +112,6 @@ fn Case.fill_store(
   }
 }
 
-fn groups_of_twenty(count: Size, room: Size, member: fn(Int) -> List<Text>) -> List<Group> {
-  List.filled_by(count, group => Group {
-    members: List.filled_by(20, at => member(20 * group + at)),
-    room,
-  })
-}
-
 fn Case.place_varied(self, at_least: Str) -> Summary {
   sets = sets_of_five()
   lots = List.filled_by(20_000, n => "lot {n / 4}")
@@ -204,6 +198,6 @@ fn Case.has_right_answer(self) -> Bool {
 fn main() {
   [name] = Env.args() else panic("give a case's name")
   case = Case.from_name(name.utf8_lossy()) else panic("there's no such case")
-  check(case.has_right_answer(), :wrong_answer)
+  check(case.has_right_answer(), :wrong_answer(case.name))
   check(peak_megabytes() <= case.megabytes, :too_much_memory)
 }

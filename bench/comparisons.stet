@@ -1,30 +1,25 @@
 // Checks what a cost may depend on. This draws a store from a seed, and compares two costs as the
 // named check says, so the machine's speed doesn't matter.
 import interactions { Definition, DeliveredItem, Group, NewGroups, Rule, RuleSet, Tag }
-import ./measure { check, peak_megabytes, timed }
-import ./stores { Store, place_half, with_all_approved, with_mild_rules }
+import ./measure { best_time, check, peak_megabytes }
+import ./stores {
+  Store, group_size, groups_of_twenty, place_half, with_all_approved, with_mild_rules,
+}
 
 type Comparison = tag_order | stock_size | mild_rules | variety
 
 // The memory is the process's peak so far.
 data Cost { time: Duration, megabytes: Int }
 
-// Takes the best of three times, which leaves out what else the machine was doing.
-fn cost_of<E>(work: fn() fails E) -> Cost fails E {
-  var best = 1h
-  for _ in 0..3 {
-    start = Clock.monotonic()
-    work()
-    best = min(best, Clock.monotonic() - start)
-  }
-
-  Cost { time: best, megabytes: peak_megabytes() }
+fn Cost.of<E>(work: fn() fails E) -> Cost fails E {
+  time = best_time(work)
+  Cost { time, megabytes: peak_megabytes() }
 }
 
 // The call should cost about as much under the other rules as under the usual ones.
 fn check_alike<E>(call: Str, usual: RuleSet, other: RuleSet, work: fn(RuleSet) fails E) {
-  before = cost_of(() => work(usual))
-  after = cost_of(() => work(other))
+  before = Cost.of(() => work(usual))
+  after = Cost.of(() => work(other))
   Console.print(
     "{call}: {after.time} and {after.megabytes} MB, against {before.time} and {before.megabytes} MB"
   )
@@ -62,7 +57,7 @@ fn check_stock_size(seed: u64) {
   peaks = [50_000, 200_000].map(size => {
     Store { definition, items } = Store(seed, size)
     delivery = items[..20].map(tags => DeliveredItem { tags, size: 1 })
-    existing = items.chunks(20).map(members => Group { members, room: 5 })
+    existing = groups_of_twenty(size / group_size, 5, at => items[at])
     _ = RuleSet.new(definition)
       .place(delivery, existing, NewGroups { at_most: 0, room: 0 }, "separate")
     peak_megabytes()
@@ -100,13 +95,21 @@ fn check_variety(seed: u64) {
 
   (strict, lenient) = (RuleSet.new(definition), RuleSet.new(approved))
 
-  one_item = cost_of(() => { _ = items.map(other => strict.resolve(items[0], other)) })
+  one_item = Cost.of(() => { _ = items.map(other => strict.resolve(items[0], other)) })
   limit = one_item.time * items.size / 50
   for (call, Cost { time, megabytes }) in [
-    ("place", cost_of(() => place_half(strict, items))),
-    ("place, all approved", cost_of(() => place_half(lenient, items))),
-    ("clashes", cost_of(() => check(lenient.clashes(items, "separate").is_empty(), :wrong_answer))),
-    ("matrix", cost_of(() => check(lenient.matrix(items).class_count() == 4, :wrong_answer))),
+    ("place", Cost.of(() => place_half(strict, items))),
+    ("place, all approved", Cost.of(() => place_half(lenient, items))),
+    (
+      "clashes",
+      Cost.of(
+        () => check(lenient.clashes(items, "separate").is_empty(), :wrong_answer("the clashes"))
+      ),
+    ),
+    (
+      "matrix",
+      Cost.of(() => check(lenient.matrix(items).class_count() == 4, :wrong_answer("the classes"))),
+    ),
   ] {
     Console.print("{call}: {time} and {megabytes} MB, where {limit} is allowed")
     check(time <= limit, :too_slow)

@@ -51,6 +51,16 @@ fn a_rule(edit rng: random.Rng, name: Str, first: Str, second: Str) -> Rule {
   }
 }
 
+pub const group_size = 20
+
+// `member` gives each member's tags, by its position among all the groups' members.
+pub fn groups_of_twenty(count: Size, room: Size, member: fn(Int) -> List<Text>) -> List<Group> {
+  List.filled_by(count, group => Group {
+    members: List.filled_by(group_size, at => member(group_size * group + at)),
+    room,
+  })
+}
+
 // Places half of the items among groups of the other half, with as many new groups as it takes.
 pub fn place_half(rules: RuleSet, items: [List<Text>]) {
   delivery = items[..items.size / 2].map(tags => DeliveredItem { tags, size: 1 })

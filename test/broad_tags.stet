@@ -1,18 +1,7 @@
 // Checks that a pair isn't slowed by rules and exceptions that don't fit it, even where they share
 // a broad tag with it. Each time is compared with another, so the machine's speed doesn't matter.
 import interactions { Definition, Direction, Exception, Rule, RuleSet, Tag }
-
-// Returns the best of three times, which leaves out what else the machine was doing.
-fn time_of<E>(work: fn() fails E) -> Duration fails E {
-  var best = 1h
-  for _ in 0..3 {
-    start = Clock.monotonic()
-    work()
-    best = min(best, Clock.monotonic() - start)
-  }
-
-  best
-}
+import ../bench/measure { best_time }
 
 fn is_within(factor: Int, usual: Duration, found: Duration, what: Str) -> Bool {
   is_quick = found <= usual * factor
@@ -32,7 +21,7 @@ fn one_of_each(count: Size) -> List<List<Text>> { List.filled_by(count, i => ["p
 
 fn matrix_time(definition: Definition, items: [List<Text>]) -> Duration {
   rules = RuleSet.new(definition)
-  time_of(() => { _ = rules.matrix(items) })
+  best_time(() => { _ = rules.matrix(items) })
 }
 
 // A matrix of 2,000 plugins, each of which has a rule or an exception of its own.
@@ -108,7 +97,7 @@ fn call_time(rules: RuleSet, call: Call) -> Duration {
   items = one_of_each(installed_count)
   groups: List<List<List<Text>>> = items.map(item => [item])
   limits = ["warn", "refuse"]  // At the second, all the rules are too mild to be looked at.
-  time_of(() => {
+  best_time(() => {
     match call {
       :resolve => { _ = items.map(a => items.map(b => rules.resolve(a, b))) }
       :matrix => { _ = rules.matrix(items) }

@@ -1,6 +1,7 @@
 // Runs each call on a large catalog, checks that their answers agree, and prints their times.
 import interactions { Definition, Exception, Rule, RuleSet, Tag }
 import random
+import ../bench/measure { check, report }
 
 const family_count = 500
 const product_count = 50_000
@@ -46,49 +47,38 @@ fn an_item(edit rng: random.Rng) -> List<Text> {
   tags
 }
 
-fn timed<T: Owned, E>(label: Str, work: fn() -> T fails E) -> T fails E {
-  start = Clock.monotonic()
-  answer = work()
-  Console.print("{label}: {Clock.monotonic() - start}")
-  answer
-}
-
-fn check(holds: Bool, what: Str) {
-  if not holds { panic("wrong answer: {what}") }
-}
-
 fn main() {
   var rng = random.new(1)
   definition = catalog(edit rng)
   items = List.filled_by(item_count, _ => an_item(edit rng))
-  rules = timed("rule set", () => RuleSet.new(definition))
-  matrix = timed("matrix", () => rules.matrix(items))
+  rules = report("rule set", () => RuleSet.new(definition))
+  matrix = report("matrix", () => rules.matrix(items))
   Console.print("{item_count} items are in {matrix.class_count()} classes")
 
   pairs = List.filled_by(200_000, _ => (rng.below(item_count), rng.below(item_count)))
   resolved =
-    timed("200,000 resolves", () => pairs.map(((i, j)) => rules.resolve(items[i], items[j])))
-  looked_up = timed("200,000 lookups", () => pairs.map(((i, j)) => matrix.between(i, j)))
-  check(resolved == looked_up, "the matrix")
+    report("200,000 resolves", () => pairs.map(((i, j)) => rules.resolve(items[i], items[j])))
+  looked_up = report("200,000 lookups", () => pairs.map(((i, j)) => matrix.between(i, j)))
+  check(resolved == looked_up, :wrong_answer("the matrix"))
 
   group = items[..3_000]
-  clashes = timed("clashes among 3,000", () => rules.clashes(group, "isolate"))
+  clashes = report("clashes among 3,000", () => rules.clashes(group, "isolate"))
   var expected = 0
   for j in 0..group.size {
     for i in 0..j { expected += Int(matrix.between(i, j)?.outcome == "isolate") }
   }
 
-  check(expected > 0 and clashes.size == expected, "the number of clashes")
+  check(expected > 0 and clashes.size == expected, :wrong_answer("the number of clashes"))
 
   // Large groups are usually sound, and that mustn't take a look at every pair of items.
   sound = items.filter(item => item.size == 3)
   check(
-    timed("clashes among {sound.size}", () => rules.clashes(sound, "note")).is_empty(),
-    "a sound group",
+    report("clashes among {sound.size}", () => rules.clashes(sound, "note")).is_empty(),
+    :wrong_answer("a sound group"),
   )
 
   shelves = items.chunks(10).map(chunk => copy chunk)
-  offered = timed("10,000 groups", () => rules.joinable_groups(items[0], shelves, "separate"))
+  offered = report("10,000 groups", () => rules.joinable_groups(items[0], shelves, "separate"))
   var safe = List<Size>()
   for shelf in 0..shelves.size {
     if every i in 0..10 { (matrix.between(0, 10 * shelf + i)?.severity else 0) < 2 } {
@@ -96,5 +86,5 @@ fn main() {
     }
   }
 
-  check(not safe.is_empty() and offered == safe, "the groups that are offered")
+  check(not safe.is_empty() and offered == safe, :wrong_answer("the groups that are offered"))
 }

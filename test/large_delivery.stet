@@ -4,11 +4,12 @@ import interactions {
   Amount, Definition, DeliveredItem, Group, NewGroups, Plan, Rule, RuleSet, Tag,
 }
 import random
+import ../bench/measure { check, timed }
+import ../bench/stores { group_size, groups_of_twenty }
 
 const item_count = 20_000
 const kind_count = 500
 const group_count = 1_000
-const group_size = 20
 
 // A plan should take a few seconds at most. This leaves room for a slow or busy machine.
 const time_limit = 20s
@@ -29,17 +30,6 @@ fn apart(first: Str, second: Str) -> Rule {
   Rule { name: "{first} with {second}", first, second, outcome: "separate" }
 }
 
-fn groups_of(room: Amount, member: fn(Int) -> Text) -> List<Group> {
-  List.filled_by(group_count, group => Group {
-    members: List.filled_by(group_size, at => [member(group * group_size + at)]),
-    room,
-  })
-}
-
-fn check(holds: Bool, what: Str) {
-  if not holds { panic("wrong answer: {what}") }
-}
-
 fn checked_plan(
   label: Str,
   rules: RuleSet,
@@ -48,12 +38,10 @@ fn checked_plan(
   new_groups: NewGroups,
   lots: [Text] = [],
 ) -> Plan {
-  start = Clock.monotonic()
-  plan = rules.place(delivery, existing, new_groups, "separate", lots)
-  time = Clock.monotonic() - start
+  (plan, time) = timed(() => rules.place(delivery, existing, new_groups, "separate", lots))
   left_over = plan.placements.count(placement => placement is :left_over(_))
   Console.print("{label}: {time}, {plan.rooms_left.size} groups, {left_over} left over")
-  if time > time_limit { panic("too slow") }
+  check(time <= time_limit, :too_slow)
 
   var groups = copy existing
   groups.grow_to(plan.rooms_left.size, Group { members: [], room: new_groups.room })
@@ -65,8 +53,8 @@ fn checked_plan(
 
   for number, group in groups {
     before = rules.clashes(existing.get(number)?.members else [], "separate")
-    check(rules.clashes(group.members, "separate") == before, "a group's clashes")
-    check(group.room == plan.rooms_left[number], "a group's room")
+    check(rules.clashes(group.members, "separate") == before, :wrong_answer("a group's clashes"))
+    check(group.room == plan.rooms_left[number], :wrong_answer("a group's room"))
   }
 
   plan
@@ -84,22 +72,28 @@ fn check_lots(rules: RuleSet) {
     size: 1,
   })
 
-  var groups = groups_of(item_count, _ => "kind {2 * kind_count - 1}")
+  var groups = groups_of_twenty(group_count, item_count, _ => ["kind {2 * kind_count - 1}"])
   groups[group_count - 1].members.clear()
   no_more = NewGroups { at_most: 0, room: 0 }
   whole = checked_plan("one lot", rules, delivery, groups, no_more, labels_of(1))
-  check(whole.placements.all(placement => placement == :in_group(group_count - 1)), "a whole lot")
+  check(
+    whole.placements.all(placement => placement == :in_group(group_count - 1)),
+    :wrong_answer("a whole lot"),
+  )
 
   groups[group_count - 1].room -= 1
   split = checked_plan("one lot that fits nowhere", rules, delivery, groups, no_more, labels_of(1))
-  check(split == rules.place(delivery, groups, no_more, "separate"), "a lot that's split")
+  check(
+    split == rules.place(delivery, groups, no_more, "separate"),
+    :wrong_answer("a lot that's split"),
+  )
 
   lot_count = 5_000
-  small = groups_of(7, _ => "goods")
+  small = groups_of_twenty(group_count, 7, _ => ["goods"])
   more = NewGroups { at_most: lot_count, room: 7 }
   many = checked_plan("a group for each lot", rules, delivery, small, more, labels_of(lot_count))
   for at, placement in many.placements {
-    check(placement == :in_group(at % lot_count), "a lot's group")
+    check(placement == :in_group(at % lot_count), :wrong_answer("a lot's group"))
   }
 }
 
@@ -114,16 +108,18 @@ fn main() {
   no_more = NewGroups { at_most: 0, room: 0 }
   plenty = NewGroups { at_most: Int.max_value(), room: Int.max_value() }
 
-  tight = groups_of(90, _ => "kind {rng.below(kind_count)}")
+  tight = groups_of_twenty(group_count, 90, _ => ["kind {rng.below(kind_count)}"])
   _ = checked_plan("groups that fill up", rules, delivery, tight, no_more)
 
   _ = checked_plan("lots that fill them up", rules, delivery, tight, no_more, labels_of(5_000))
   _ = checked_plan("one lot whose items clash", rules, delivery, tight, no_more, labels_of(1))
 
-  varied = groups_of(90, at => "kind {at}")
+  varied = groups_of_twenty(group_count, 90, at => ["kind {at}"])
   _ = checked_plan("no two members alike", rules, delivery, varied, no_more)
 
-  guarded = groups_of(90, at => if at % group_size == group_size - 1 { "hazard" } else { "goods" })
+  guarded = groups_of_twenty(group_count, 90, at => [
+    if at % group_size == group_size - 1 { "hazard" } else { "goods" },
+  ])
   for placement in checked_plan(
     "every group in every item's way",
     rules,
@@ -132,12 +128,15 @@ fn main() {
     no_more,
   ).placements {
     :left_over(obstacles) = placement else panic("an item was placed beside a hazard")
-    check(obstacles.size == group_count, "the number of obstacles")
-    check(obstacles.all(obstacle => obstacle.member == :existing(group_size - 1)), "an obstacle")
+    check(obstacles.size == group_count, :wrong_answer("the number of obstacles"))
+    check(
+      obstacles.all(obstacle => obstacle.member == :existing(group_size - 1)),
+      :wrong_answer("an obstacle"),
+    )
   }
 
   few = checked_plan("a few large groups", rules, delivery, [], plenty)
-  check(few.rooms_left.size == 2, "the number of groups")
+  check(few.rooms_left.size == 2, :wrong_answer("the number of groups"))
 
   many = checked_plan(
     "a group for each item",
@@ -146,7 +145,7 @@ fn main() {
     [],
     plenty,
   )
-  check(many.rooms_left.size == item_count, "the number of groups")
+  check(many.rooms_left.size == item_count, :wrong_answer("the number of groups"))
 
   check_lots(rules)
 }
