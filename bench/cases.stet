@@ -1,5 +1,5 @@
 // Large stocks whose answers are known. This runs the one that's named, and checks its answer, its
-// time and its memory.
+// time and its memory. Given no name, it lists them all.
 import interactions {
   Definition, DeliveredItem, Exception, Group, NewGroups, Plan, Rule, RuleSet, Tag,
 }
@@ -196,6 +196,11 @@ fn Case.has_right_answer(self) -> Bool {
 }
 
 fn main() {
+  if Env.args().is_empty() {
+    for case in Case.all { Console.print(case.name) }
+    return
+  }
+
   [name] = Env.args() else panic("give a case's name")
   case = Case.from_name(name.utf8_lossy()) else panic("there's no such case")
   check(case.has_right_answer(), :wrong_answer(case.name))

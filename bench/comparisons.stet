@@ -1,5 +1,5 @@
 // Checks what a cost may depend on. This draws a store from a seed, and compares two costs as the
-// named check says, so the machine's speed doesn't matter.
+// named check says, so the machine's speed doesn't matter. Given no name, it lists them all.
 import interactions { Definition, DeliveredItem, Group, NewGroups, Rule, RuleSet, Tag }
 import ./measure { best_time, check, peak_megabytes }
 import ./stores {
@@ -118,6 +118,11 @@ fn check_variety(seed: u64) {
 }
 
 fn main() {
+  if Env.args().is_empty() {
+    for comparison in Comparison.all { Console.print(comparison.name) }
+    return
+  }
+
   [name, number] = Env.args() else panic("give a check's name and a seed")
   seed = number.to_u64() else panic("the seed isn't a number")
   match Comparison.from_name(name.utf8_lossy()) else panic("there's no such check") {

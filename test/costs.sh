@@ -5,13 +5,16 @@ folder=$(mktemp -d)
 trap 'rm -rf "$folder"' EXIT
 
 stet build bench/cases.stet -o "$folder/cases"
-for name in varied_plan strict_varied_plan varied_clashes approved_matrix approved_clashes \
-    approved_members hazards_first hazards_last many_mild_rules; do
+cases=$("$folder/cases")
+[ -n "$cases" ]
+for name in $cases; do
   "$folder/cases" $name
 done
 
 stet build bench/comparisons.stet -o "$folder/comparisons"
-for name in tag_order stock_size mild_rules variety; do
+comparisons=$("$folder/comparisons")
+[ -n "$comparisons" ]
+for name in $comparisons; do
   for seed in 1 2; do
     echo "$name, seed $seed"
     "$folder/comparisons" $name $seed
