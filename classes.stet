@@ -3,9 +3,10 @@
 part proofs/classes
 
 import ./crowd { Crowd, is_row_of }
+import ./profiles { Profile, is_ascending }
 import ./roster { Roster, is_numbered_in_order }
 import ./rows { Row }
-import ./rulebook { Actor, Profile, Rule, Rulebook, Ruling, is_ascending, is_right_ruling }
+import ./rulebook { Actor, Rule, Rulebook, Ruling, is_right_ruling }
 
 // A `Ruling?` packed into four bytes, since there's one for every pair.
 type Cell = u32

@@ -4,10 +4,9 @@ part proofs/crowd
 
 import bitset { BitSet }
 import ./holders { Holders }
+import ./profiles { Profile, is_ascending }
 import ./rows { Row }
-import ./rulebook {
-  Profile, Rule, Rulebook, Ruling, TagPair, acts_at, is_ascending, is_right_clash, stands,
-}
+import ./rulebook { Rule, Rulebook, Ruling, acts_at, is_right_clash, stands }
 import ./subsets { Subset, few }
 import ./ways { Exemptions, Way, exemptions_lift, ways_between }
 

@@ -3,9 +3,10 @@
 import ./classes { are_below }
 import ./crowd { Crowd }
 import ./names { Names }
+import ./profiles { Profile, is_ascending }
 import ./roster { Roster }
 import ./rows { Row }
-import ./rulebook { Profile, Rule, Rulebook, Ruling, is_ascending, is_right_ruling, must_part }
+import ./rulebook { Rule, Rulebook, Ruling, is_right_ruling, must_part }
 import ./verdict { Verdict, ruling_in }
 
 // Two items that have to be kept apart, by their positions in the group. `first` is the lower.

@@ -1,6 +1,6 @@
 // Which of a list of profiles have each tag.
 import bitset { BitSet }
-import ./rulebook { Profile }
+import ./profiles { Profile }
 import ./subsets { Subset }
 
 // A tag that none of the profiles has is left out.

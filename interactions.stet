@@ -21,9 +21,10 @@ import ./obstacles
 import ./placing
 import ./plan_meaning
 import ./plans
+import ./profiles { Profile, is_ascending }
 import ./proofs/plans as plan_proofs
 import ./reasons
-import ./rulebook { Profile, Rulebook, is_ascending, is_right_ruling }
+import ./rulebook { Rulebook, is_right_ruling }
 import ./verdict { ruling_in }
 
 pub type Definition = definition.Definition

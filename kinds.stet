@@ -4,8 +4,9 @@
 import ./classes { are_below }
 import ./crowd { Crowd }
 import ./plans { DeliveredItem, Group, Member }
+import ./profiles { Profile, is_ascending }
 import ./roster { are_positions_in, number_each }
-import ./rulebook { Profile, Rule, Rulebook, Ruling, is_ascending, is_right_clash, must_part }
+import ./rulebook { Rule, Rulebook, Ruling, is_right_clash, must_part }
 import ./subsets { Subset }
 
 pub type Kinds {

@@ -3,7 +3,8 @@ import ./definition { Definition, Exception }
 import ./meaning
 import ./names { Names }
 import ./numbering
-import ./rulebook { Actor, Profile, Rule, Ruling }
+import ./profiles { Profile }
+import ./rulebook { Actor, Rule, Ruling }
 import ./verdict { Verdict }
 
 // One way in which a rule applies to a pair.

@@ -1,7 +1,7 @@
 // A list of items, with those that have the same tags folded into one profile. A large stock has
 // far fewer profiles than items, so work that's done for each pair of profiles stays small.
 import bitset { BitSet }
-import ./rulebook { Profile, is_ascending }
+import ./profiles { Profile, is_ascending }
 
 pub type Roster { pub readonly profiles: List<Profile>, pub readonly profile_of: List<Size> }
   claim every profile in @profile_of { profile < @profiles.size }

@@ -1,32 +1,6 @@
 // Decides what happens to a pair of items. Tags, outcomes and rules all go by number here.
-import bitset { BitSet }
 import ./definition { Direction }
-
-// The tags that an item has or inherits, in a form that's quick both to list and to test. The sieve
-// has a bit for each tag, which many others share, and rules most of the rest out without a search.
-// A bit of its own for each would make an item cost more the later its tags were declared.
-pub type Profile { pub readonly tags: List<Size>, sieve: BitSet }
-  claim is_ascending(@tags)
-  claim every tag in @tags { @sieve.has(tag % sieve_size) }
-
-const sieve_size = 1024
-
-pub fn Profile.of(tags: [Size]) -> Profile {
-  proved require is_ascending(tags)
-  claim result.tags == tags
-
-  var sieve = BitSet.of_words(List.filled(sieve_size / 64, u64(0)))  // It never has to grow.
-  for tag in tags { sieve.add(tag % sieve_size) }
-  Profile { tags, sieve }
-}
-
-pub inline fn Profile.has(self, tag: Size) -> Bool {
-  claim result == @tags.has(tag)
-
-  @may_have(tag) and @tags.get(@tags.partition_point(each => each < tag)) == tag
-}
-
-fn Profile.may_have(self, tag: Size) -> Bool { @sieve.has(tag % sieve_size) }
+import ./profiles { Profile, is_ascending }
 
 pub data TagPair { first: Size, second: Size }
 
@@ -440,14 +414,6 @@ fn TagPair.fits(self, a: Profile, b: Profile) -> Bool {
 // list of its tags.
 
 pub spec fn Rulebook.tag_count(self) -> Int { @rules_by_tag.size }
-
-pub spec fn is_ascending(tags: [Size]) -> Bool {
-  opaque
-
-  every j in 0..tags.size {
-    every i in 0..j { tags[i] <= tags[j] }
-  }
-}
 
 // The ruling has the severity of the worst rule that stands, either way round, and its actors are
 // just the items that act at that severity.

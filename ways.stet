@@ -1,7 +1,8 @@
 // The ways round that rules fit an item, and the others with which each of those stands.
 import bitset { BitSet }
 import ./holders { Holders }
-import ./rulebook { Profile, Rule, Rulebook, TagPair, lifts, stands_this_way }
+import ./profiles { Profile }
+import ./rulebook { Rule, Rulebook, TagPair, lifts, stands_this_way }
 import ./subsets { is_dense }
 
 // A rule, and whether it's the rule's first tag that the item has, or its second.
