@@ -6,7 +6,9 @@ import ./crowd { Crowd, is_row_of }
 import ./profiles { Profile, is_ascending }
 import ./roster { Roster, is_numbered_in_order }
 import ./rows { Row }
-import ./rulebook { Actor, Rule, Rulebook, Ruling, is_right_ruling }
+import ./rule_meaning { are_below, is_right_ruling }
+import ./rulebook { Rulebook }
+import ./rulings { Actor, Rule, Ruling }
 
 // A `Ruling?` packed into four bytes, since there's one for every pair.
 type Cell = u32
@@ -221,10 +223,6 @@ pub spec fn Classes.of_items(self, i: Int, j: Int) -> Ruling? {
   require 0 <= i < @class_of.size and 0 <= j < @class_of.size
 
   unpack(@cells[@class_of[i]][@class_of[j]])
-}
-
-pub spec fn are_below(rules: [Rule], limit: Int) -> Bool {
-  every rule in rules { rule.severity < limit }
 }
 
 // Whether every severity in the table is below the limit.

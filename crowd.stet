@@ -6,7 +6,9 @@ import bitset { BitSet }
 import ./holders { Holders }
 import ./profiles { Profile, is_ascending }
 import ./rows { Row }
-import ./rulebook { Rule, Rulebook, Ruling, acts_at, is_right_clash, stands }
+import ./rule_meaning { acts_at, is_right_clash, stands }
+import ./rulebook { Rulebook }
+import ./rulings { Rule, Ruling }
 import ./subsets { Subset, few }
 import ./ways { Exemptions, Way, exemptions_lift, ways_between }
 

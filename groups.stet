@@ -1,12 +1,13 @@
 // Finds the pairs that have to be kept apart. Each item is the list of its tags' numbers, and
 // `limit` is the lowest severity that counts as a clash.
-import ./classes { are_below }
 import ./crowd { Crowd }
 import ./names { Names }
 import ./profiles { Profile, is_ascending }
 import ./roster { Roster }
 import ./rows { Row }
-import ./rulebook { Rule, Rulebook, Ruling, is_right_ruling, must_part }
+import ./rule_meaning { are_below, is_right_ruling, must_part }
+import ./rulebook { Rulebook }
+import ./rulings { Rule, Ruling }
 import ./verdict { Verdict, ruling_in }
 
 // Two items that have to be kept apart, by their positions in the group. `first` is the lower.

@@ -24,7 +24,9 @@ import ./plans
 import ./profiles { Profile, is_ascending }
 import ./proofs/plans as plan_proofs
 import ./reasons
-import ./rulebook { Rulebook, is_right_ruling }
+import ./rule_meaning { is_right_ruling }
+import ./rulebook { Rulebook }
+import ./rulings
 import ./verdict { ruling_in }
 
 pub type Definition = definition.Definition
@@ -35,7 +37,7 @@ pub type Direction = definition.Direction
 pub type Problem = definition.Problem
 pub type NameKind = definition.NameKind
 pub type Verdict = verdict.Verdict
-pub type Actor = rulebook.Actor
+pub type Actor = rulings.Actor
 pub type Reason = reasons.Reason
 pub type Matrix = matrix.Matrix
 pub type Clash = groups.Clash
@@ -297,7 +299,7 @@ pub fn RuleSet.joinable_groups(
 
     members = @tags_of_each(group, limit)
     prove every i in 0..group.size {
-      rulebook.must_part(@book.rules, profile.tags, members[i], limit)
+      rule_meaning.must_part(@book.rules, profile.tags, members[i], limit)
         == meaning.must_part(@given, newcomer, group[i], limit)
     } by {
       numbering.same_pairs_part(
@@ -421,7 +423,7 @@ proof fn resolve_gives_the_clash(rules: RuleSet, a: [Text], b: [Text], limit: Si
       and rules.tags_of(a, limit) returns x
       and rules.tags_of(b, limit) returns y {
     is_clash = answer is some(found) and found.severity >= limit
-    rulebook.must_part(rules.book.rules, x, y, limit) == is_clash
+    rule_meaning.must_part(rules.book.rules, x, y, limit) == is_clash
       and if is_clash { is_right_ruling(rules.book.rules, x, y, ruling_in(answer)) }
   } by {
     numbering.mild_tags_change_no_clash(

@@ -1,12 +1,13 @@
 // Sorts a delivery and the existing groups' members into kinds, and works out which kinds clash.
 // Items are of one kind if they have the same tags, so the rules are asked once for each kind,
 // however many items there are.
-import ./classes { are_below }
 import ./crowd { Crowd }
 import ./plans { DeliveredItem, Group, Member }
 import ./profiles { Profile, is_ascending }
 import ./roster { are_positions_in, number_each }
-import ./rulebook { Rule, Rulebook, Ruling, is_right_clash, must_part }
+import ./rule_meaning { are_below, is_right_clash, must_part }
+import ./rulebook { Rulebook }
+import ./rulings { Rule, Ruling }
 import ./subsets { Subset }
 
 pub type Kinds {

@@ -4,7 +4,8 @@ part proofs/numbering
 import ./definition { Definition, Exception, Problem }
 import ./meaning { has_tag, uses_declared_names }
 import ./names { Names }
-import ./rulebook { Rule, TagPair, is_mentioned }
+import ./rule_meaning { is_mentioned }
+import ./rulings { Rule, TagPair }
 import ./verdict { Verdict, ruling_in }
 
 // Returns the rules in their order, each with the exceptions that name it.

@@ -8,7 +8,8 @@ import ./placing { Layout, fits_nowhere, is_in }
 import ./plan_meaning { are_for_groups_with_room, comes_before }
 import ./plans { Amount, DeliveredItem, Member, Obstacle, Placement }
 import ./rows { Row }
-import ./rulebook { Rulebook, Ruling }
+import ./rulebook { Rulebook }
+import ./rulings { Ruling }
 import ./verdict { ruling_in }
 
 pub fn placements(

@@ -4,7 +4,7 @@ import ./meaning
 import ./names { Names }
 import ./numbering
 import ./profiles { Profile }
-import ./rulebook { Actor, Rule, Ruling }
+import ./rulings { Actor, Rule, Ruling }
 import ./verdict { Verdict }
 
 // One way in which a rule applies to a pair.

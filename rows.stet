@@ -1,6 +1,6 @@
 // One item's rulings with many others, as a set of the others' positions for each ruling.
 import bitset { BitSet }
-import ./rulebook { Ruling }
+import ./rulings { Ruling }
 
 // The others that have this ruling or an earlier layer's. So a ruling is found by binary search.
 data Layer { ruling: Ruling, others: BitSet }

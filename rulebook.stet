@@ -1,28 +1,9 @@
 // Decides what happens to a pair of items. Tags, outcomes and rules all go by number here.
-import ./definition { Direction }
 import ./profiles { Profile, is_ascending }
-
-pub data TagPair { first: Size, second: Size }
-
-pub fn TagPair.swapped(self) -> TagPair { TagPair { first: @second, second: @first } }
-
-pub data Rule { tags: TagPair, direction: Direction, severity: Size, exceptions: List<TagPair> }
-
-// Whether the rule has only one way round, since nothing tells its two sides apart.
-pub fn Rule.is_unordered(self) -> Bool { @direction == :symmetric and @tags.first == @tags.second }
-
-// Which of the two items acts on the other, in the order that the caller gave them.
-pub type Actor = first | second | both
-
-pub fn Actor.swapped(self) -> Actor {
-  match self {
-    :first => :second
-    :second => :first
-    :both => :both
-  }
+import ./rule_meaning {
+  acts_at, are_within, is_in, is_mentioned, is_right_clash, is_right_ruling, lifts, stands,
 }
-
-pub data Ruling { severity: Size, actor: Actor }
+import ./rulings { Rule, Ruling, TagPair }
 
 // Looking up a pair of tags takes about as long as trying this many rules or exceptions in turn.
 const lookup_cost = 4
@@ -130,24 +111,24 @@ fn worst_mentions_of(rules: [Rule], tag_count: Size) -> List<Int> {
     // The rules so far are noted, with all their exceptions.
     invariant worst.size == tag_count and are_mentions_of(worst, rules[..number])
 
-    rule.tags.mention(edit worst, rule.severity)
+    note(edit worst, rule.tags, rule.severity)
     for pair in rule.exceptions {
       invariant worst.size == tag_count and are_mentions_of(worst, rules[..number])
       invariant is_noted(worst, rule.tags, rule.severity)
 
-      pair.mention(edit worst, rule.severity)
+      note(edit worst, pair, rule.severity)
     }
   }
 
   worst
 }
 
-fn TagPair.mention(self, edit worst: [Int], severity: Size) {
-  proved require @first < worst.size and @second < worst.size
-  claim is_noted(worst, self, severity) and every tag, before in old worst { worst[tag] >= before }
+fn note(edit worst: [Int], pair: TagPair, severity: Size) {
+  proved require pair.first < worst.size and pair.second < worst.size
+  claim is_noted(worst, pair, severity) and every tag, before in old worst { worst[tag] >= before }
 
-  worst[@first] = max(worst[@first], severity)
-  worst[@second] = max(worst[@second], severity)
+  worst[pair.first] = max(worst[pair.first], severity)
+  worst[pair.second] = max(worst[pair.second], severity)
 }
 
 // Returns those of an item's tags that are mentioned by a rule of at least this severity, or by one
@@ -388,113 +369,9 @@ fn has_any_pair(pairs: Set<TagPair>, firsts: [Size], seconds: [Size]) -> Bool {
   firsts.any(first => seconds.any(second => pairs.has(TagPair { first, second })))
 }
 
-// Whether the exception lifts the way round in which a has this rule's first tag.
-pub fn Rule.is_lifted_by(self, exception: TagPair, a: Profile, b: Profile) -> Bool {
-  claim result == lifts(exception, self, a.tags, b.tags)
-
-  exception.fits(a, b) or (@is_unordered() and exception.fits(b, a))
-}
-
-// Whether the actor would act on the target if this rule had no exceptions.
-fn Rule.fits(self, actor: Profile, target: Profile) -> Bool {
-  claim result
-    == (have_tags(@tags, actor.tags, target.tags)
-      or (@direction == :symmetric and have_tags(@tags, target.tags, actor.tags)))
-
-  @tags.fits(actor, target) or (@direction == :symmetric and @tags.swapped().fits(actor, target))
-}
-
-fn TagPair.fits(self, a: Profile, b: Profile) -> Bool {
-  claim result == have_tags(self, a.tags, b.tags)
-
-  a.may_have(@first) and b.has(@second) and a.has(@first)  // This usually needs no search.
-}
-
-// The claims above are written in these terms, which are never compiled. They take each item as the
-// list of its tags.
+// The claims above are written in these terms, which are never compiled.
 
 pub spec fn Rulebook.tag_count(self) -> Int { @rules_by_tag.size }
-
-// The ruling has the severity of the worst rule that stands, either way round, and its actors are
-// just the items that act at that severity.
-pub spec fn is_right_ruling(rules: [Rule], a: [Size], b: [Size], ruling: Ruling?) -> Bool {
-  opaque
-
-  match ruling {
-    none => every rule in rules { not stands(rule, a, b) and not stands(rule, b, a) }
-    some(Ruling { severity, actor }) => (every rule in rules {
-      if stands(rule, a, b) or stands(rule, b, a) { rule.severity <= severity }
-    })
-      and (actor is :first | :both) == acts_at(rules, a, b, severity)
-      and (actor is :second | :both) == acts_at(rules, b, a, severity)
-  }
-}
-
-// There's a ruling just if the pair must part, and then it's the right one.
-pub spec fn is_right_clash(
-  rules: [Rule],
-  a: [Size],
-  b: [Size],
-  limit: Int,
-  clash: Ruling?,
-) -> Bool {
-  opaque
-
-  (clash is not none) == must_part(rules, a, b, limit)
-    and if clash is some(ruling) {
-      ruling.severity >= limit and is_right_ruling(rules, a, b, ruling)
-    }
-}
-
-// Whether either item harms the other by any rule that's severe enough. This doesn't ask which
-// wins.
-pub spec fn must_part(rules: [Rule], a: [Size], b: [Size], limit: Int) -> Bool {
-  any rule in rules {
-    rule.severity >= limit and (stands(rule, a, b) or stands(rule, b, a))
-  }
-}
-
-// Whether the actor acts on the target under this rule. For a symmetric one, either way round will
-// do.
-pub spec fn stands(rule: Rule, actor: [Size], target: [Size]) -> Bool {
-  stands_this_way(rule, actor, target)
-    or (rule.direction == :symmetric and stands_this_way(rule, target, actor))
-}
-
-pub spec fn stands_this_way(rule: Rule, a: [Size], b: [Size]) -> Bool {
-  have_tags(rule.tags, a, b) and every pair in rule.exceptions { not lifts(pair, rule, a, b) }
-}
-
-pub spec fn lifts(exception: TagPair, rule: Rule, a: [Size], b: [Size]) -> Bool {
-  is_unordered = rule.direction == :symmetric and rule.tags.first == rule.tags.second
-  have_tags(exception, a, b) or (is_unordered and have_tags(exception, b, a))
-}
-
-pub spec fn have_tags(pair: TagPair, a: [Size], b: [Size]) -> Bool {
-  a.has(pair.first) and b.has(pair.second)
-}
-
-pub spec fn acts_at(rules: [Rule], actor: [Size], target: [Size], severity: Int) -> Bool {
-  any rule in rules { rule.severity == severity and stands(rule, actor, target) }
-}
-
-pub spec fn is_mentioned(rules: [Rule], tag: Int, limit: Int) -> Bool {
-  any rule in rules {
-    rule.severity >= limit
-      and (is_in(rule.tags, tag) or any pair in rule.exceptions { is_in(pair, tag) })
-  }
-}
-
-pub spec fn is_in(pair: TagPair, tag: Int) -> Bool { tag == pair.first or tag == pair.second }
-
-// Whether the rules and their exceptions only have tags below the count.
-pub spec fn are_within(rules: [Rule], count: Int) -> Bool {
-  every rule in rules {
-    rule.tags.first < count
-      and rule.tags.second < count
-      and every pair in rule.exceptions { pair.first < count and pair.second < count }
-  }
-}
 
 spec fn are_mentions_of(worst: [Int], rules: [Rule]) -> Bool {
   every rule in rules {
@@ -612,13 +489,4 @@ spec fn is_indexed(rules_by_tag: [List<Size>], number: Int, rule: Rule) -> Bool 
 
 spec fn is_listed(rules_by_tag: [List<Size>], tag: Size, number: Int) -> Bool {
   tag < rules_by_tag.size and any listed in rules_by_tag[tag] { listed == number }
-}
-
-// No pair has two right rulings.
-pub proof fn ruling_is_unique(rules: [Rule], a: [Size], b: [Size], one: Ruling?, other: Ruling?) {
-  about is_right_ruling(rules, a, b, one), is_right_ruling(rules, a, b, other)
-
-  require is_right_ruling(rules, a, b, one) and is_right_ruling(rules, a, b, other)
-
-  claim one == other
 }

@@ -1,6 +1,6 @@
 // The answer for a pair, as the user gets it.
 import ./names { Names }
-import ./rulebook { Actor, Ruling }
+import ./rulings { Actor, Ruling }
 
 // The severity is the outcome's position in the definition, so a larger one is worse.
 pub data Verdict { outcome: Text, severity: Size, actor: Actor }

@@ -2,7 +2,9 @@
 import bitset { BitSet }
 import ./holders { Holders }
 import ./profiles { Profile }
-import ./rulebook { Rule, Rulebook, TagPair, lifts, stands_this_way }
+import ./rule_meaning { lifts, stands_this_way }
+import ./rulebook { Rulebook }
+import ./rulings { Rule, TagPair }
 import ./subsets { is_dense }
 
 // A rule, and whether it's the rule's first tag that the item has, or its second.

@@ -17,12 +17,12 @@ proof fn rule_has_ways(crowd: Crowd, item: Profile, number: Size, at: Size) {
   require crowd.holders.are_of(crowd.others) and number < rules.size and at < crowd.others.size
 
   claim if rules[number].severity >= crowd.limit
-      and rulebook.stands_this_way(rules[number], item.tags, crowd.others[at].tags) {
+      and rule_meaning.stands_this_way(rules[number], item.tags, crowd.others[at].tags) {
     crowd.stands(item, forward, at) and crowd.fits(item, forward)
   }
 
   claim if rules[number].severity >= crowd.limit
-      and rulebook.stands_this_way(rules[number], crowd.others[at].tags, item.tags) {
+      and rule_meaning.stands_this_way(rules[number], crowd.others[at].tags, item.tags) {
     crowd.stands(item, backward, at) and crowd.fits(item, backward)
   }
 }
@@ -41,10 +41,10 @@ proof fn ways_give_roles(crowd: Crowd, item: Profile, ways: [Way], severity: Siz
 
   prove every number, rule in rules {
     if rule.severity == severity {
-      (if rulebook.stands_this_way(rule, item.tags, crowd.others[at].tags) {
+      (if rule_meaning.stands_this_way(rule, item.tags, crowd.others[at].tags) {
         ways.has(Way { rule: number, is_first: true })
       })
-        and if rulebook.stands_this_way(rule, crowd.others[at].tags, item.tags) {
+        and if rule_meaning.stands_this_way(rule, crowd.others[at].tags, item.tags) {
           ways.has(Way { rule: number, is_first: false })
         }
     }

@@ -51,7 +51,7 @@ pub proof fn same_exceptions_lift(
 
   claim is_rule_of(given, given.exceptions, named, rules[number])
   claim every i, pair in rules[number].exceptions {
-    rulebook.lifts(pair, rules[number], x, y) == meaning.lifts(given.tags, own[i], named, a, b)
+    rule_meaning.lifts(pair, rules[number], x, y) == meaning.lifts(given.tags, own[i], named, a, b)
   }
 }
 
@@ -65,7 +65,7 @@ proof fn same_rule_stands(
   number: Int,
 ) {
   require 0 <= number < rules.size and stand_for(given, rules, a, x, b, y, rules[number].severity)
-  claim rulebook.stands(rules[number], x, y) == meaning.acts(given, given.rules[number], a, b)
+  claim rule_meaning.stands(rules[number], x, y) == meaning.acts(given, given.rules[number], a, b)
 
   same_exceptions_lift(given, rules, a, x, b, y, number)
   same_exceptions_lift(given, rules, b, y, a, x, number)
@@ -82,7 +82,7 @@ pub proof fn same_verdict(
   limit: Int,
 ) {
   require stand_for(given, rules, a, x, b, y, limit) and limit <= (verdict?.severity else 0)
-  require rulebook.is_right_ruling(rules, x, y, ruling_in(verdict))
+  require rule_meaning.is_right_ruling(rules, x, y, ruling_in(verdict))
   require if verdict is some(found) { given.outcomes.get(found.severity) == found.outcome }
   claim meaning.is_right_verdict(given, a, b, verdict)
 
@@ -102,8 +102,8 @@ pub proof fn same_rules_stand(
   claim rules.size == given.rules.size
   claim every number, rule in rules {
     if rule.severity >= limit {
-      rulebook.stands(rule, x, y) == meaning.acts(given, given.rules[number], a, b)
-        and rulebook.stands(rule, y, x) == meaning.acts(given, given.rules[number], b, a)
+      rule_meaning.stands(rule, x, y) == meaning.acts(given, given.rules[number], a, b)
+        and rule_meaning.stands(rule, y, x) == meaning.acts(given, given.rules[number], b, a)
     }
   } by {
     same_rule_stands(given, rules, a, x, b, y, number)
@@ -126,7 +126,7 @@ pub proof fn same_pairs_part(
   limit: Int,
 ) {
   require stand_for(given, rules, a, x, b, y, limit)
-  claim rulebook.must_part(rules, x, y, limit) == meaning.must_part(given, a, b, limit)
+  claim rule_meaning.must_part(rules, x, y, limit) == meaning.must_part(given, a, b, limit)
 
   same_rules_stand(given, rules, a, x, b, y, limit)
 }
@@ -142,21 +142,21 @@ pub proof fn mild_tags_change_no_clash(
   y: [Size],
   all_y: [Size],
   limit: Size,
-  ruling: rulebook.Ruling?,
+  ruling: rulings.Ruling?,
 ) {
   require stand_for(given, rules, a, x, b, y, limit)
     and stand_for(given, rules, a, all_x, b, all_y, 0)
-  require rulebook.is_right_ruling(rules, all_x, all_y, ruling)
-  claim rulebook.must_part(rules, x, y, limit)
+  require rule_meaning.is_right_ruling(rules, all_x, all_y, ruling)
+  claim rule_meaning.must_part(rules, x, y, limit)
     == (ruling is some(found) and found.severity >= limit)
   claim if ruling is some(found) and found.severity >= limit {
-    rulebook.is_right_ruling(rules, x, y, ruling)
+    rule_meaning.is_right_ruling(rules, x, y, ruling)
   }
 
   prove every rule in rules {
     if rule.severity >= limit {
-      rulebook.stands(rule, x, y) == rulebook.stands(rule, all_x, all_y)
-        and rulebook.stands(rule, y, x) == rulebook.stands(rule, all_y, all_x)
+      rule_meaning.stands(rule, x, y) == rule_meaning.stands(rule, all_x, all_y)
+        and rule_meaning.stands(rule, y, x) == rule_meaning.stands(rule, all_y, all_x)
     }
   } by {
     same_rules_stand(given, rules, a, x, b, y, limit)

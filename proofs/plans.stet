@@ -5,8 +5,9 @@ import ../numbering
 import ../obstacles
 import ../placing { Job, Layout }
 import ../plan_meaning { Request }
-import ../plans { Member, Obstacle, Plan }
-import ../rulebook { Rule, Ruling }
+import ../plans { Obstacle, Plan }
+import ../rule_meaning
+import ../rulings { Rule, Ruling }
 import ../verdict { Verdict, ruling_in }
 
 // Whether a clash between two kinds, or the lack of one, is what the definition says of these
@@ -65,7 +66,7 @@ proof fn same_clash(
   clash: Ruling?,
 ) {
   require numbering.stand_for(asked.given, rules, a, x, b, y, asked.limit)
-  require rulebook.is_right_clash(rules, x, y, asked.limit, clash)
+  require rule_meaning.is_right_clash(rules, x, y, asked.limit, clash)
   claim is_clash_of(asked, a, b, clash)
 
   numbering.same_pairs_part(asked.given, rules, a, x, b, y, asked.limit)
