@@ -61,7 +61,7 @@ fn exemptions_for(
   for way in ways_between(book, askers.by_tag.keys(), others, limit) {
     rule = book.rules[way.rule]
     if rule.exceptions.is_empty() or others.count(way.turned(rule.tags).second) <= few { continue }
-    exceptions = book.exceptions_among(way.rule, tags)
+    exceptions = book.exceptions[way.rule].among(rule, tags)
     found[way] = Exemptions.new(rule, exceptions, way, askers, others, other_count)
   }
 
@@ -234,10 +234,12 @@ fn Crowd.is_lifted(self, item: Profile, way: Way, other: Profile) -> Bool {
   claim never panics
   claim result == way.is_lifted(@book.rules[way.rule], item.tags, other.tags)
 
+  rule = @book.rules[way.rule]
+  exceptions = @book.exceptions[way.rule]
   if way.is_first {
-    @book.is_lifted(way.rule, item, other)
+    exceptions.lifts(rule, item, other)
   } else {
-    @book.is_lifted(way.rule, other, item)
+    exceptions.lifts(rule, other, item)
   }
 }
 

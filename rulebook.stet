@@ -1,12 +1,10 @@
 // Decides what happens to a pair of items. Tags, outcomes and rules all go by number here.
+import ./exception_index { ExceptionIndex }
 import ./profiles { Profile, is_ascending }
 import ./rule_meaning {
-  acts_at, are_within, is_in, is_mentioned, is_right_clash, is_right_ruling, lifts, stands,
+  acts_at, are_within, is_in, is_mentioned, is_right_clash, is_right_ruling, stands,
 }
-import ./rulings { Rule, Ruling, TagPair }
-
-// Looking up a pair of tags takes about as long as trying this many rules or exceptions in turn.
-const lookup_cost = 4
+import ./rulings { Rule, Ruling, TagPair, lookup_cost }
 
 pub type Rulebook {
   pub readonly rules: List<Rule>,
@@ -15,22 +13,15 @@ pub type Rulebook {
   rules_by_tag: List<List<Size>>,
   // The same for each pair of tags, in either order.
   rules_by_pair: Map<TagPair, List<Size>>,
-  // Each rule's exceptions, in a form that's quick to test.
-  exception_sets: List<Set<TagPair>>,
-  // The same in the order of their first tags, so that those of one tag are quick to find.
-  sorted_exceptions: List<List<TagPair>>,
+  // One for each rule.
+  pub readonly exceptions: List<ExceptionIndex>,
   // For each tag, the severity of the worst rule that mentions it, itself or in an exception,
   // or -1.
   worst_mentions: List<Int>,
 }
   claim is_tag_index(@rules_by_tag, @rules) and is_pair_index(@rules_by_pair, @rules)
-  claim @exception_sets.size == @rules.size and every number, rule in @rules {
-    every pair: TagPair {
-      @exception_sets[number].has(pair) == rule.exceptions.has(pair)
-    }
-  }
-  claim @sorted_exceptions.size == @rules.size
-    and every number, rule in @rules { is_sorting_of(@sorted_exceptions[number], rule.exceptions) }
+  claim @exceptions.size == @rules.size
+    and every number, rule in @rules { @exceptions[number].is_of(rule) }
   claim @worst_mentions.size == @rules_by_tag.size and are_mentions_of(@worst_mentions, @rules)
 
 pub fn Rulebook.new(take rules: List<Rule>, tag_count: Size) -> Rulebook {
@@ -40,10 +31,9 @@ pub fn Rulebook.new(take rules: List<Rule>, tag_count: Size) -> Rulebook {
 
   rules_by_tag = index_by_tag(rules, tag_count)
   rules_by_pair = index_by_pair(rules)
-  exception_sets = rules.map(rule => Set.of(rule.exceptions))
-  sorted_exceptions = rules.map(rule => by_first_tag(rule.exceptions))
+  exceptions = rules.map(rule => ExceptionIndex.of(rule))
   worst_mentions = worst_mentions_of(rules, tag_count)
-  Rulebook { rules, rules_by_tag, rules_by_pair, exception_sets, sorted_exceptions, worst_mentions }
+  Rulebook { rules, rules_by_tag, rules_by_pair, exceptions, worst_mentions }
 }
 
 fn index_by_tag(rules: [Rule], tag_count: Size) -> List<List<Size>> {
@@ -92,13 +82,6 @@ fn worst_first(rules: [Rule]) -> List<Size> {
   var order = List.filled_by(rules.size, number => Size(number))
   order.sort_by(number => -rules[number].severity)
   order
-}
-
-fn by_first_tag(pairs: [TagPair]) -> List<TagPair> {
-  claim never panics
-  claim is_sorting_of(result, pairs)
-
-  pairs.sorted_by(pair => pair.first)
 }
 
 fn worst_mentions_of(rules: [Rule], tag_count: Size) -> List<Int> {
@@ -179,49 +162,6 @@ fn at_least(rules: [Rule], numbers: [Size], limit: Size) -> [Size] {
   }
 
   numbers[..numbers.partition_point(number => rules[number].severity >= limit)]
-}
-
-// Returns the rule's exceptions that have only these tags, and maybe some more. The time grows with
-// how many it has for these tags, and not with how many it has in all.
-pub fn Rulebook.exceptions_among(self, number: Size, tags: [Size]) -> List<TagPair> {
-  proved require number < @rules.size
-  claim never panics
-  claim every pair in result { @rules[number].exceptions.has(pair) }
-  claim every pair in @rules[number].exceptions {
-    if tags.has(pair.first) and tags.has(pair.second) { result.has(pair) }
-  }
-
-  exceptions = @rules[number].exceptions
-  if exceptions.size <= tags.size { return exceptions }
-  var found = List<TagPair>()
-  for first in tags { found.append(@exceptions_from(number, first, tags)) }
-  found
-}
-
-fn Rulebook.exceptions_from(self, number: Size, first: Size, seconds: [Size]) -> List<TagPair> {
-  proved require number < @rules.size
-  claim never panics
-  claim every pair in result { @rules[number].exceptions.has(pair) }
-  claim every pair in @rules[number].exceptions {
-    if pair.first == first and seconds.has(pair.second) { result.has(pair) }
-  }
-
-  own = with_first_tag(@sorted_exceptions[number], first)
-  if own.size <= seconds.size { return own }
-  seconds.map(second => TagPair { first, second }).filter(pair => @exception_sets[number].has(pair))
-}
-
-fn with_first_tag(sorted: [TagPair], tag: Size) -> [TagPair] {
-  claim never panics
-  claim every pair in result { sorted.has(pair) }
-  claim if is_by_first_tag(sorted) {
-    every pair in sorted {
-      if pair.first == tag { result.has(pair) }
-    }
-  }
-
-  rest = sorted[sorted.partition_point(pair => pair.first < tag)..]
-  rest[..rest.partition_point(pair => pair.first <= tag)]
 }
 
 // Returns none if no rule stands between the two.
@@ -339,34 +279,12 @@ fn Rulebook.acts(self, number: Size, actor: Profile, target: Profile) -> Bool {
   claim result == stands(@rules[number], actor.tags, target.tags)
 
   rule = @rules[number]
-  if rule.tags.fits(actor, target) and not @is_lifted(number, actor, target) { return true }
-  if rule.direction == :one_way or rule.is_unordered() { return false }
-  rule.tags.fits(target, actor) and not @is_lifted(number, target, actor)
-}
-
-// Whether an exception lifts the way round in which a has this rule's first tag. A few are tried in
-// turn, and many are looked up.
-pub fn Rulebook.is_lifted(self, number: Size, a: Profile, b: Profile) -> Bool {
-  proved require number < @rules.size
-  claim never panics
-  claim result
-    == any pair in @rules[number].exceptions { lifts(pair, @rules[number], a.tags, b.tags) }
-
-  rule = @rules[number]
-  pair_count: i128 = a.tags.size * b.tags.size
-  if rule.exceptions.size <= lookup_cost * pair_count {
-    return rule.exceptions.any(pair => rule.is_lifted_by(pair, a, b))
+  if rule.tags.fits(actor, target) and not @exceptions[number].lifts(rule, actor, target) {
+    return true
   }
 
-  exceptions = @exception_sets[number]
-  has_any_pair(exceptions, a.tags, b.tags)
-    or (rule.is_unordered() and has_any_pair(exceptions, b.tags, a.tags))
-}
-
-fn has_any_pair(pairs: Set<TagPair>, firsts: [Size], seconds: [Size]) -> Bool {
-  claim result == any pair in pairs { firsts.has(pair.first) and seconds.has(pair.second) }
-
-  firsts.any(first => seconds.any(second => pairs.has(TagPair { first, second })))
+  if rule.direction == :one_way or rule.is_unordered() { return false }
+  rule.tags.fits(target, actor) and not @exceptions[number].lifts(rule, target, actor)
 }
 
 // The claims above are written in these terms, which are never compiled.
@@ -450,18 +368,6 @@ spec fn is_drawn_from(rules: [Rule], numbers: [Size], order: [Size], next: Int) 
     and if 0 <= next < order.size and order[next] < rules.size {
       every number in numbers { rules[number].severity >= rules[order[next]].severity }
     }
-}
-
-spec fn is_sorting_of(sorted: [TagPair], pairs: [TagPair]) -> Bool {
-  opaque
-
-  is_by_first_tag(sorted) and every pair: TagPair { sorted.has(pair) == pairs.has(pair) }
-}
-
-spec fn is_by_first_tag(pairs: [TagPair]) -> Bool {
-  every j in 0..pairs.size {
-    every i in 0..j { pairs[i].first <= pairs[j].first }
-  }
 }
 
 spec fn is_tag_index(index: [List<Size>], rules: [Rule]) -> Bool {

@@ -47,3 +47,6 @@ pub fn Actor.swapped(self) -> Actor {
 }
 
 pub data Ruling { severity: Size, actor: Actor }
+
+// Looking up a pair of tags takes about as long as trying this many rules or exceptions in turn.
+pub const lookup_cost = 4

@@ -27,11 +27,3 @@ test "exceptions are found from either side, whether they're few or many" {
   expect as_actor.of_item([0, 10], others).list() == [60]
   expect as_actor.of_item([0, 69], others).is_empty()
 }
-
-test "exceptions for tags that nobody has aren't gone through" {
-  exceptions = List.filled_by(50, at => TagPair { first: 10 + at, second: 1 })
-    + List.filled_by(50, at => TagPair { first: 0, second: 10 + at })
-  book = Rulebook.new([Rule { ..one_way(0, 1), exceptions }], 60)
-  expect book.exceptions_among(0, [0, 1, 20])
-    == [TagPair { first: 0, second: 20 }, TagPair { first: 20, second: 1 }]
-}
