@@ -4,6 +4,7 @@ part proofs/crowd
 
 import bitset { BitSet }
 import ./holders { Holders }
+import ./pairs
 import ./profiles { Profile, is_ascending }
 import ./rows { Row }
 import ./rule_meaning { acts_at, is_right_clash, stands }
@@ -79,7 +80,7 @@ pub fn Crowd.row(self, item: Profile) -> Row {
 
   var row = Row.new()
   for at, other in @others {
-    if @book.clash(item, other, @limit) is some(ruling) { row.add(ruling, BitSet.of([at])) }
+    if pairs.clash(@book, item, other, @limit) is some(ruling) { row.add(ruling, BitSet.of([at])) }
   }
 
   row

@@ -2,6 +2,7 @@
 // `limit` is the lowest severity that counts as a clash.
 import ./crowd { Crowd }
 import ./names { Names }
+import ./pairs
 import ./profiles { Profile, is_ascending }
 import ./roster { Roster }
 import ./rows { Row }
@@ -152,7 +153,7 @@ pub fn can_join(book: Rulebook, newcomer: Profile, members: [List<Size>], limit:
   claim never panics
   claim result == is_safe(book.rules, newcomer.tags, members, limit)
 
-  members.all(member => book.clash(newcomer, Profile.of(member), limit) is none)
+  members.all(member => pairs.clash(book, newcomer, Profile.of(member), limit) is none)
 }
 
 // The claims above are written in these terms, which are never compiled.

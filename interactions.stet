@@ -18,6 +18,7 @@ import ./meaning
 import ./names { Names }
 import ./numbering
 import ./obstacles
+import ./pairs
 import ./placing
 import ./plan_meaning
 import ./plans
@@ -111,7 +112,7 @@ pub fn RuleSet.resolve(self, first: [Text], second: [Text]) -> Verdict? fails Pr
 
   claim if succeeds and result is some(found) { found.outcome == @outcomes.name(found.severity) }
 
-  ruling = try @book.decide(@profile_of(first), @profile_of(second))
+  ruling = try pairs.decide(@book, @profile_of(first), @profile_of(second))
   verdict.of(ruling, @outcomes)
 }
 

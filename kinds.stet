@@ -2,6 +2,7 @@
 // Items are of one kind if they have the same tags, so the rules are asked once for each kind,
 // however many items there are.
 import ./crowd { Crowd }
+import ./pairs
 import ./plans { DeliveredItem, Group, Member }
 import ./profiles { Profile, is_ascending }
 import ./roster { are_positions_in, number_each }
@@ -143,7 +144,7 @@ fn row_of(book: Rulebook, profile: Profile, others: [Profile], limit: Size) -> L
     is_right_clash(book.rules, profile.tags, other.tags, limit, result[at])
   }
 
-  others.map(other => book.clash(profile, other, limit))
+  others.map(other => pairs.clash(book, profile, other, limit))
 }
 
 // Returns the delivered kinds that this kind clashes with.

@@ -1,10 +1,8 @@
-// Decides what happens to a pair of items. Tags, outcomes and rules all go by number here.
+// A definition's rules, indexed by the tags that they mention. A rule goes by its position.
 import ./exception_index { ExceptionIndex }
-import ./profiles { Profile, is_ascending }
-import ./rule_meaning {
-  acts_at, are_within, is_in, is_mentioned, is_right_clash, is_right_ruling, stands,
-}
-import ./rulings { Rule, Ruling, TagPair, lookup_cost }
+import ./profiles { is_ascending }
+import ./rule_meaning { are_within, is_in, is_mentioned }
+import ./rulings { Rule, TagPair }
 
 pub type Rulebook {
   pub readonly rules: List<Rule>,
@@ -127,164 +125,38 @@ pub fn Rulebook.relevant(self, tags: Set<Size>, limit: Size) -> List<Size> {
   tags.keys().filter(tag => @worst_mentions[tag] >= limit).sorted()
 }
 
-// Returns the rules of at least this severity that have the tag on either side.
-pub fn Rulebook.rules_on(self, tag: Size, limit: Size) -> [Size] {
+// Returns the rules that have the tag on either side, the worst first.
+pub fn Rulebook.rules_on(self, tag: Size) -> [Size] {
   claim never panics
-  claim every number in result { number < @rules.size and @rules[number].severity >= limit }
+  claim are_worst_first(@rules, result)
   claim every number, rule in @rules {
-    if rule.severity >= limit and is_in(rule.tags, tag) { result.has(number) }
+    if is_in(rule.tags, tag) { result.has(number) }
   }
 
-  numbers = @rules_by_tag.get(tag) else return []
-  at_least(@rules, numbers, limit)
+  @rules_by_tag.get(tag) else []
 }
 
-// Returns the rules of at least this severity that have these two tags, in either order.
-pub fn Rulebook.rules_between(self, tags: TagPair, limit: Size) -> [Size] {
+// Returns the rules that have these two tags in either order, the worst first.
+pub fn Rulebook.rules_between(self, tags: TagPair) -> [Size] {
   claim never panics
-  claim every number in result { number < @rules.size and @rules[number].severity >= limit }
+  claim are_worst_first(@rules, result)
   claim every number, rule in @rules {
-    if rule.severity >= limit and (rule.tags == tags or rule.tags.swapped() == tags) {
-      result.has(number)
-    }
+    if rule.tags == tags or rule.tags.swapped() == tags { result.has(number) }
   }
 
-  numbers = @rules_by_pair.get(tags) else return []
-  at_least(@rules, numbers, limit)
+  @rules_by_pair.get(tags) else []
 }
 
-fn at_least(rules: [Rule], numbers: [Size], limit: Size) -> [Size] {
-  proved require are_worst_first(rules, numbers)
-  claim never panics
-  claim every number in result { numbers.has(number) and rules[number].severity >= limit }
-  claim every number in numbers {
-    if rules[number].severity >= limit { result.has(number) }
-  }
-
-  numbers[..numbers.partition_point(number => rules[number].severity >= limit)]
-}
-
-// Returns none if no rule stands between the two.
-pub fn Rulebook.decide(self, first: Profile, second: Profile) -> Ruling? {
-  claim is_right_ruling(@rules, first.tags, second.tags, result)
-  claim never panics
-
-  @clash(first, second, 0)
-}
-
-// Returns the pair's ruling, if it's at least this severe.
-pub fn Rulebook.clash(self, first: Profile, second: Profile, limit: Size) -> Ruling? {
-  claim is_right_clash(@rules, first.tags, second.tags, limit, result)
-  claim never panics
-
-  match (@worst_from(first, second, limit), @worst_from(second, first, limit)) {
-    (none, none) => none
-    (some(forward), none) => Ruling { severity: forward, actor: :first }
-    (none, some(backward)) => Ruling { severity: backward, actor: :second }
-    (some(forward), some(backward)) => Ruling {
-      severity: max(forward, backward),
-      actor: if forward > backward { :first } else if forward < backward { :second } else { :both },
-    }
-  }
-}
-
-// Returns the severity of the worst that the actor does to the target, if it's at least the limit.
-fn Rulebook.worst_from(self, actor: Profile, target: Profile, limit: Size) -> Size? {
-  claim never panics
-  claim every rule in @rules {
-    if stands(rule, actor.tags, target.tags) { covers(result, limit, rule) }
-  }
-
-  claim if result is some(severity) {
-    severity >= limit and acts_at(@rules, actor.tags, target.tags, severity)
-  }
-
-  var worst: Size? = none
-  for tags_done, tag in actor.tags {
-    // `worst` is from a rule that stands, and no worse one stands on a tag that's done.
-    invariant if worst is some(severity) {
-      severity >= limit and acts_at(@rules, actor.tags, target.tags, severity)
-    }
-
-    invariant every done in actor.tags[..tags_done] {
-      every other in target.tags {
-        covers_pair(worst, limit, @rules, done, other, actor.tags, target.tags)
-      }
-    }
-
-    @raise_on_tag(edit worst, limit, tag, actor, target)
-  }
-
-  worst
-}
-
-// Raises `worst` by the rules between one of the actor's tags and any of the target's.
-fn Rulebook.raise_on_tag(
-  self,
-  edit worst: Size?,
-  limit: Size,
-  tag: Size,
-  actor: Profile,
-  target: Profile,
-) {
-  claim never panics
-  claim every other in target.tags {
-    covers_pair(worst, limit, @rules, tag, other, actor.tags, target.tags)
-  }
-
-  claim is_raised(old worst, worst, limit, @rules, actor.tags, target.tags)
-
-  // A broad tag can have far more rules than the target has tags, and then they're looked up.
-  on_tag = @rules_by_tag.get(tag) else return
-  if on_tag.size <= lookup_cost * target.tags.size {
-    @raise(edit worst, limit, on_tag, actor, target)
-    return
-  }
-
-  for others_done, other in target.tags {
-    invariant every done in target.tags[..others_done] {
-      covers_pair(worst, limit, @rules, tag, done, actor.tags, target.tags)
-    }
-
-    numbers = @rules_by_pair.get(TagPair { first: tag, second: other }) else continue
-    @raise(edit worst, limit, numbers, actor, target)
-  }
-}
-
-// Raises `worst` to the severity of each of these rules under which the actor acts on the target.
-fn Rulebook.raise(
-  self,
-  edit worst: Size?,
-  limit: Size,
-  numbers: [Size],
-  actor: Profile,
-  target: Profile,
-) {
+// Leaves out those of these rules that are milder than the limit.
+pub fn Rulebook.at_least(self, limit: Size, numbers: [Size]) -> [Size] {
   proved require are_worst_first(@rules, numbers)
   claim never panics
-  claim covers_all(worst, limit, @rules, numbers, actor.tags, target.tags)
-  claim is_raised(old worst, worst, limit, @rules, actor.tags, target.tags)
-
-  for number in numbers {
-    rule = @rules[number]
-    if rule.severity < limit or (worst is some(severity) and severity >= rule.severity) { return }
-    if rule.fits(actor, target) and @acts(number, actor, target) { worst = rule.severity }
-  }
-}
-
-// Whether the actor acts on the target under this rule. Each way round is judged by itself.
-fn Rulebook.acts(self, number: Size, actor: Profile, target: Profile) -> Bool {
-  proved require number < @rules.size
-  claim never panics
-  claim result == stands(@rules[number], actor.tags, target.tags)
-
-  rule = @rules[number]
-  if rule.tags.fits(actor, target) and not @exceptions[number].lifts(rule, actor, target) {
-    return true
+  claim every number in result { numbers.has(number) and @rules[number].severity >= limit }
+  claim every number in numbers {
+    if @rules[number].severity >= limit { result.has(number) }
   }
 
-  if rule.direction == :one_way or rule.is_unordered() { return false }
-  rule.tags.fits(target, actor) and not @exceptions[number].lifts(rule, target, actor)
+  numbers[..numbers.partition_point(number => @rules[number].severity >= limit)]
 }
 
 // The claims above are written in these terms, which are never compiled.
@@ -305,58 +177,7 @@ spec fn is_noted(worst: [Int], pair: TagPair, severity: Int) -> Bool {
     and worst[pair.second] >= severity
 }
 
-// Whether `later` is the same as `earlier`, or else is from a worse rule that stands.
-spec fn is_raised(
-  earlier: Size?,
-  later: Size?,
-  limit: Int,
-  rules: [Rule],
-  a: [Size],
-  b: [Size],
-) -> Bool {
-  later == earlier
-    or (later is some(severity)
-      and severity >= max(limit, earlier else 0)
-      and acts_at(rules, a, b, severity))
-}
-
-spec fn covers(worst: Size?, limit: Int, rule: Rule) -> Bool {
-  rule.severity < limit or rule.severity <= (worst else -1)
-}
-
-spec fn covers_all(
-  worst: Size?,
-  limit: Int,
-  rules: [Rule],
-  numbers: [Size],
-  a: [Size],
-  b: [Size],
-) -> Bool {
-  every number in numbers {
-    if number < rules.size and stands(rules[number], a, b) { covers(worst, limit, rules[number]) }
-  }
-}
-
-// Whether `worst` covers each rule that stands and is between these two tags.
-spec fn covers_pair(
-  worst: Size?,
-  limit: Int,
-  rules: [Rule],
-  first: Size,
-  second: Size,
-  a: [Size],
-  b: [Size],
-) -> Bool {
-  pair = TagPair { first, second }
-  every rule in rules {
-    if (rule.tags == pair or (rule.direction == :symmetric and rule.tags.swapped() == pair))
-        and stands(rule, a, b) {
-      covers(worst, limit, rule)
-    }
-  }
-}
-
-spec fn are_worst_first(rules: [Rule], numbers: [Size]) -> Bool {
+pub spec fn are_worst_first(rules: [Rule], numbers: [Size]) -> Bool {
   (every number in numbers { number < rules.size }) and every j in 0..numbers.size {
     every i in 0..j { rules[numbers[i]].severity >= rules[numbers[j]].severity }
   }

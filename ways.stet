@@ -34,7 +34,7 @@ fn add_ways_from(edit found: List<Way>, book: Rulebook, tag: Size, others: Holde
   }
 
   // A broad tag can have far more rules than the others have tags, and then they're looked up.
-  numbers = book.rules_on(tag, limit)
+  numbers = book.at_least(limit, book.rules_on(tag))
   if numbers.size <= others.by_tag.size {
     add_ways_of(edit found, book.rules, numbers, tag, others)
     return
@@ -55,7 +55,7 @@ fn add_ways_from(edit found: List<Way>, book: Rulebook, tag: Size, others: Holde
       }
     }
 
-    between = book.rules_between(TagPair { first: tag, second: other }, limit)
+    between = book.at_least(limit, book.rules_between(TagPair { first: tag, second: other }))
     add_ways_of(edit found, book.rules, between, tag, others)
   }
 }
