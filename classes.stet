@@ -3,12 +3,12 @@
 part proofs/classes
 
 import ./crowd { Crowd, is_row_of }
-import ./profiles { Profile, is_ascending }
+import ./profiles { Profile, is_nondecreasing }
 import ./roster { Roster, is_numbered_in_order }
 import ./rows { Row }
 import ./rule_meaning { are_below, is_right_ruling }
 import ./rulebook { Rulebook }
-import ./rulings { Actor, Rule, Ruling }
+import ./rulings { Actor, Rule, Ruling, any_severity }
 
 // A `Ruling?` packed into four bytes, since there's one for every pair.
 type Cell = u32
@@ -41,10 +41,11 @@ pub type Classes { pub readonly class_of: List<Size>, cells: List<List<Cell>> }
   }
 
 pub fn Classes.new(book: Rulebook, items: [List<Size>]) -> Classes {
-  proved require are_below(book.rules, max_outcomes) and every item in items { is_ascending(item) }
+  proved require are_below(book.rules, max_outcomes)
+    and every item in items { is_nondecreasing(item) }
   claim never panics
-  claim every limit: Size {
-    if are_below(book.rules, limit) { result.is_below(limit) }
+  claim every outcome_count: Size {
+    if are_below(book.rules, outcome_count) { result.is_below(outcome_count) }
   }
 
   claim result.class_of.size == items.size
@@ -72,8 +73,8 @@ pub fn Classes.new(book: Rulebook, items: [List<Size>]) -> Classes {
 fn merge(book: Rulebook, profiles: [Profile]) -> Classes {
   proved require are_below(book.rules, max_outcomes)
   claim never panics
-  claim every limit: Size {
-    if are_below(book.rules, limit) { result.is_below(limit) }
+  claim every outcome_count: Size {
+    if are_below(book.rules, outcome_count) { result.is_below(outcome_count) }
   }
 
   claim result.class_of.size == profiles.size
@@ -159,7 +160,7 @@ fn distinct_rows(book: Rulebook, profiles: [Profile]) -> (Set<List<Cell>>, List<
   claim are_rows_of(book.rules, profiles, result.0.keys(), result.1)
   claim result.2.size == result.0.size and are_examples_of(result.1, result.2)
 
-  crowd = Crowd.new(book, profiles, 0, askers: profiles)
+  crowd = Crowd.new(book, profiles, any_severity, askers: profiles)
   var seen = Map<u64, Size>()
   var rows = Set<List<Cell>>(), class_of = List<Size>(), examples = List<Size>()
   for number in 0..profiles.size {
@@ -225,11 +226,11 @@ pub spec fn Classes.of_items(self, i: Int, j: Int) -> Ruling? {
   unpack(@cells[@class_of[i]][@class_of[j]])
 }
 
-// Whether every severity in the table is below the limit.
-pub spec fn Classes.is_below(self, limit: Int) -> Bool {
+// Whether every severity in the table is that of one of this many outcomes.
+pub spec fn Classes.is_below(self, outcome_count: Int) -> Bool {
   every row in @cells {
     every cell in row {
-      if unpack(cell) is some(ruling) { ruling.severity < limit }
+      if unpack(cell) is some(ruling) { ruling.severity < outcome_count }
     }
   }
 }

@@ -5,7 +5,7 @@ part proofs/crowd
 import bitset { BitSet }
 import ./holders { Holders }
 import ./pairs
-import ./profiles { Profile, is_ascending }
+import ./profiles { Profile, is_nondecreasing }
 import ./rows { Row }
 import ./rule_meaning { acts_at, is_right_clash, stands }
 import ./rulebook { Rulebook }

@@ -3,7 +3,7 @@
 import ./crowd { Crowd }
 import ./names { Names }
 import ./pairs
-import ./profiles { Profile, is_ascending }
+import ./profiles { Profile, is_nondecreasing }
 import ./roster { Roster }
 import ./rows { Row }
 import ./rule_meaning { are_below, is_right_ruling, must_part }
@@ -19,7 +19,7 @@ data Opponent { at: Size, ruling: Ruling }
 
 pub fn clashes(book: Rulebook, items: [List<Size>], limit: Size, outcomes: Names) -> List<Clash> {
   proved require are_below(book.rules, outcomes.all.size)
-  proved require every item in items { is_ascending(item) }
+  proved require every item in items { is_nondecreasing(item) }
   claim never panics
 
   // Each clash is real, none is missed, and none is repeated.
@@ -149,7 +149,7 @@ fn opponents_in(row: Row, roster: Roster, items_of: [List<Size>], start: Size) -
 
 // Whether the newcomer clashes with none of the members.
 pub fn can_join(book: Rulebook, newcomer: Profile, members: [List<Size>], limit: Size) -> Bool {
-  proved require every member in members { is_ascending(member) }
+  proved require every member in members { is_nondecreasing(member) }
   claim never panics
   claim result == is_safe(book.rules, newcomer.tags, members, limit)
 

@@ -22,12 +22,12 @@ import ./pairs
 import ./placing
 import ./plan_meaning
 import ./plans
-import ./profiles { Profile, is_ascending }
+import ./profiles { Profile, is_nondecreasing }
 import ./proofs/plans as plan_proofs
 import ./reasons
 import ./rule_meaning { is_right_ruling }
 import ./rulebook { Rulebook }
-import ./rulings
+import ./rulings { any_severity }
 import ./verdict { ruling_in }
 
 pub type Definition = definition.Definition
@@ -95,18 +95,18 @@ pub fn RuleSet.resolve(self, first: [Text], second: [Text]) -> Verdict? fails Pr
       @given,
       @book.rules,
       first,
-      @tags_of(first, 0),
+      @tags_of(first, any_severity),
       second,
-      @tags_of(second, 0),
+      @tags_of(second, any_severity),
       result,
-      0,
+      any_severity,
     )
   }
 
   // The same by number, which is how the other calls' proofs compare their answers with this one.
   claim if succeeds {
-    @tags_of(first, 0) returns a
-      and @tags_of(second, 0) returns b
+    @tags_of(first, any_severity) returns a
+      and @tags_of(second, any_severity) returns b
       and is_right_ruling(@book.rules, a, b, ruling_in(result))
   }
 
@@ -166,16 +166,16 @@ pub fn RuleSet.matrix(self, items: [List<Text>]) -> Matrix fails Problem {
       @given,
       @book.rules,
       items[i],
-      @tags_of(items[i], 0),
+      @tags_of(items[i], any_severity),
       items[j],
-      @tags_of(items[j], 0),
+      @tags_of(items[j], any_severity),
       result.between(i, j),
-      0,
+      any_severity,
     )
   }
 
   if @outcomes.all.size > classes.max_outcomes { too_many_outcomes(self) }
-  matrix.of(Classes.new(@book, @tags_of_each(items, 0)), @outcomes)
+  matrix.of(Classes.new(@book, @tags_of_each(items, any_severity)), @outcomes)
 }
 
 // As a `require`, this limit would be for each importer to prove.
@@ -385,13 +385,16 @@ pub fn RuleSet.place(
   plan
 }
 
-fn RuleSet.profile_of(self, item: [Text]) -> Profile fails Problem { Profile.of(@tags_of(item, 0)) }
+fn RuleSet.profile_of(self, item: [Text]) -> Profile fails Problem {
+  Profile.of(@tags_of(item, any_severity))
+}
 
 fn RuleSet.tags_of_each(self, items: [List<Text>], limit: Size) -> List<List<Size>> fails Problem {
   claim succeeds == items.all(item => @knows(item))
   claim if succeeds {
     result.size == items.size and every i, item in items {
-      numbering.are_tags_of(@given, @book.rules, item, result[i], limit) and is_ascending(result[i])
+      numbering.are_tags_of(@given, @book.rules, item, result[i], limit)
+        and is_nondecreasing(result[i])
     }
   }
 
@@ -407,7 +410,7 @@ fn RuleSet.tags_of_each(self, items: [List<Text>], limit: Size) -> List<List<Siz
 fn RuleSet.tags_of(self, item: [Text], limit: Size) -> List<Size> fails Problem {
   claim succeeds == @knows(item)
   claim if succeeds {
-    numbering.are_tags_of(@given, @book.rules, item, result, limit) and is_ascending(result)
+    numbering.are_tags_of(@given, @book.rules, item, result, limit) and is_nondecreasing(result)
   }
 
   @book.relevant(@hierarchy.with_ancestors(item), limit)
@@ -432,10 +435,10 @@ proof fn resolve_gives_the_clash(rules: RuleSet, a: [Text], b: [Text], limit: Si
       rules.book.rules,
       a,
       rules.tags_of(a, limit),
-      rules.tags_of(a, 0),
+      rules.tags_of(a, any_severity),
       b,
       rules.tags_of(b, limit),
-      rules.tags_of(b, 0),
+      rules.tags_of(b, any_severity),
       limit,
       ruling_in(rules.resolve(a, b)),
     )

@@ -4,7 +4,7 @@
 import ./crowd { Crowd }
 import ./pairs
 import ./plans { DeliveredItem, Group, Member }
-import ./profiles { Profile, is_ascending }
+import ./profiles { Profile, is_nondecreasing }
 import ./roster { are_positions_in, number_each }
 import ./rule_meaning { are_below, is_right_clash, must_part }
 import ./rulebook { Rulebook }
@@ -45,9 +45,9 @@ pub fn Kinds.new(
   members: [List<List<Size>>],
   limit: Size,
 ) -> Kinds {
-  proved require every item in delivery { is_ascending(item) }
+  proved require every item in delivery { is_nondecreasing(item) }
   proved require every group in members {
-    every item in group { is_ascending(item) }
+    every item in group { is_nondecreasing(item) }
   }
 
   claim never panics
@@ -62,7 +62,7 @@ pub fn Kinds.new(
   delivered_count = distinct.size
   for at, group in members {
     invariant existing.size == at and delivered_count <= distinct.size
-    invariant every tags in distinct.keys() { is_ascending(tags) }
+    invariant every tags in distinct.keys() { is_nondecreasing(tags) }
     invariant are_positions_in(distinct.keys(), delivery, delivered)
     invariant every done in 0..at {
       are_positions_in(distinct.keys(), members[done], existing[done])

@@ -5,7 +5,7 @@ import ./definition { Definition, Exception, Problem }
 import ./meaning { has_tag, uses_declared_names }
 import ./names { Names }
 import ./rule_meaning { is_mentioned }
-import ./rulings { Rule, TagPair }
+import ./rulings { Rule, TagPair, any_severity }
 import ./verdict { Verdict, ruling_in }
 
 // Returns the rules in their order, each with the exceptions that name it.

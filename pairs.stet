@@ -2,14 +2,14 @@
 import ./profiles { Profile }
 import ./rule_meaning { acts_at, is_right_clash, is_right_ruling, stands }
 import ./rulebook { Rulebook, are_worst_first }
-import ./rulings { Rule, Ruling, TagPair, lookup_cost }
+import ./rulings { Rule, Ruling, TagPair, any_severity, lookup_cost }
 
 // Returns none if no rule stands between the two.
 pub fn decide(book: Rulebook, first: Profile, second: Profile) -> Ruling? {
   claim is_right_ruling(book.rules, first.tags, second.tags, result)
   claim never panics
 
-  clash(book, first, second, 0)
+  clash(book, first, second, any_severity)
 }
 
 // Returns the pair's ruling, if it's at least this severe.

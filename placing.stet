@@ -5,7 +5,7 @@ import bitset { BitSet }
 import ./kinds { Kinds }
 import ./plan_meaning { labeled, lot_of, size_of, starting_room, total }
 import ./plans { Amount, DeliveredItem, Group, NewGroups }
-import ./subsets { is_rising }
+import ./subsets { is_strictly_increasing }
 
 // Each item's group, or none if it's left over, and the room that each group has left.
 pub data Layout { group_of: List<Size?>, rooms: List<Amount> }

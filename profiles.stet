@@ -5,13 +5,13 @@ import bitset { BitSet }
 // has a bit for each tag, which many others share, and rules most of the rest out without a search.
 // A bit of its own for each would make an item cost more the later its tags were declared.
 pub type Profile { pub readonly tags: List<Size>, sieve: BitSet }
-  claim is_ascending(@tags)
+  claim is_nondecreasing(@tags)
   claim every tag in @tags { @sieve.has(tag % sieve_size) }
 
 const sieve_size = 1024
 
 pub fn Profile.of(tags: [Size]) -> Profile {
-  proved require is_ascending(tags)
+  proved require is_nondecreasing(tags)
   claim result.tags == tags
 
   var sieve = BitSet.of_words(List.filled(sieve_size / 64, u64(0)))  // It never has to grow.
@@ -30,10 +30,11 @@ pub fn Profile.may_have(self, tag: Size) -> Bool { @sieve.has(tag % sieve_size) 
 
 // The claims above are written in these terms, which are never compiled.
 
-pub spec fn is_ascending(tags: [Size]) -> Bool {
+// Whether these are in order. Repeats are allowed.
+pub spec fn is_nondecreasing(numbers: [Size]) -> Bool {
   opaque
 
-  every j in 0..tags.size {
-    every i in 0..j { tags[i] <= tags[j] }
+  every j in 0..numbers.size {
+    every i in 0..j { numbers[i] <= numbers[j] }
   }
 }

@@ -4,7 +4,7 @@ import ./meaning
 import ./names { Names }
 import ./numbering
 import ./profiles { Profile }
-import ./rulings { Actor, Rule, Ruling }
+import ./rulings { Actor, Rule, Ruling, any_severity }
 import ./verdict { Verdict }
 
 // One way in which a rule applies to a pair.
@@ -157,5 +157,5 @@ pub spec fn Question.is_numbered_as(
   b: Profile,
 ) -> Bool {
   numbering.are_names_of(@given, words.tags, words.outcomes, words.rules)
-    and numbering.stand_for(@given, rules, @a, a.tags, @b, b.tags, 0)
+    and numbering.stand_for(@given, rules, @a, a.tags, @b, b.tags, any_severity)
 }

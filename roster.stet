@@ -1,14 +1,14 @@
 // A list of items, with those that have the same tags folded into one profile. A large stock has
 // far fewer profiles than items, so work that's done for each pair of profiles stays small.
 import bitset { BitSet }
-import ./profiles { Profile, is_ascending }
+import ./profiles { Profile, is_nondecreasing }
 
 pub type Roster { pub readonly profiles: List<Profile>, pub readonly profile_of: List<Size> }
   claim every profile in @profile_of { profile < @profiles.size }
   claim is_numbered_in_order(@profile_of, @profiles.size)
 
 pub fn Roster.of(items: [List<Size>]) -> Roster {
-  proved require every item in items { is_ascending(item) }
+  proved require every item in items { is_nondecreasing(item) }
   claim never panics
   claim result.profile_of.size == items.size
   claim every profile in result.profiles { items.has(profile.tags) }

@@ -86,9 +86,18 @@ pub fn Row.fingerprint(self) -> u64 {
   hash
 }
 
+// This is 2^64 divided by the golden ratio. It's odd, so multiplying by it loses nothing, and its
+// bits are well spread, so each bit of a word affects many of the higher ones.
+const golden_multiplier: u64 = 0x9e37_79b9_7f4a_7c15
+
+// A product only carries upward, so its high bits are folded back down. About half a word will do.
+const fold_shift = 29
+
+// A poor mix would only cost time, since rows with one fingerprint are still compared.
 fn mixed(hash: u64, word: u64) -> u64 {
-  product = (hash ^ word) *% 0x9e37_79b9_7f4a_7c15 +% 1
-  product ^ (product >> 29)
+  // Without the 1, a hash of zero would stay the same through any number of empty words.
+  product = (hash ^ word) *% golden_multiplier +% 1
+  product ^ (product >> fold_shift)
 }
 
 // The claims above are written in these terms, which are never compiled.

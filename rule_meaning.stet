@@ -85,8 +85,9 @@ pub spec fn are_within(rules: [Rule], count: Int) -> Bool {
   }
 }
 
-pub spec fn are_below(rules: [Rule], limit: Int) -> Bool {
-  every rule in rules { rule.severity < limit }
+// Whether every rule's severity is that of one of this many outcomes.
+pub spec fn are_below(rules: [Rule], outcome_count: Int) -> Bool {
+  every rule in rules { rule.severity < outcome_count }
 }
 
 // No pair has two right rulings.

@@ -1,6 +1,6 @@
 // A definition's rules, indexed by the tags that they mention. A rule goes by its position.
 import ./exception_index { ExceptionIndex }
-import ./profiles { is_ascending }
+import ./profiles { is_nondecreasing }
 import ./rule_meaning { are_within, is_in, is_mentioned }
 import ./rulings { Rule, TagPair }
 
@@ -117,7 +117,7 @@ fn note(edit worst: [Int], pair: TagPair, severity: Size) {
 // get equal lists.
 pub fn Rulebook.relevant(self, tags: Set<Size>, limit: Size) -> List<Size> {
   proved require every tag in tags { tag < @tag_count() }
-  claim is_ascending(result) and every tag in result { tags.has(tag) }
+  claim is_nondecreasing(result) and every tag in result { tags.has(tag) }
   claim every tag in tags {
     if is_mentioned(@rules, tag, limit) { result.has(tag) }
   }

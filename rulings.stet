@@ -48,5 +48,8 @@ pub fn Actor.swapped(self) -> Actor {
 
 pub data Ruling { severity: Size, actor: Actor }
 
+// A limit is the lowest severity that counts, so at this one every rule does.
+pub const any_severity = 0
+
 // Looking up a pair of tags takes about as long as trying this many rules or exceptions in turn.
 pub const lookup_cost = 4

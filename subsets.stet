@@ -45,7 +45,7 @@ pub fn Subset.count(self) -> Size {
 pub fn Subset.list(self) -> List<Size> {
   claim never panics
   claim every at: Size { result.has(at) == @has(at) }
-  claim if @is_in_order() { is_rising(result) }
+  claim if @is_in_order() { is_strictly_increasing(result) }
 
   match self {
     :sparse(positions) => positions
@@ -76,10 +76,11 @@ pub fn Subset.has(self, at: Size) -> Bool {
 // The claims above are written in these terms, which are never compiled.
 
 pub spec fn Subset.is_in_order(self) -> Bool {
-  if self is :sparse(positions) { is_rising(positions) }
+  if self is :sparse(positions) { is_strictly_increasing(positions) }
 }
 
-pub spec fn is_rising(positions: [Size]) -> Bool {
+// Whether these are in order, and none is repeated.
+pub spec fn is_strictly_increasing(positions: [Size]) -> Bool {
   every j in 0..positions.size {
     every i in 0..j { positions[i] < positions[j] }
   }

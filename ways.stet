@@ -4,7 +4,7 @@ import ./holders { Holders }
 import ./profiles { Profile }
 import ./rule_meaning { lifts, stands_this_way }
 import ./rulebook { Rulebook }
-import ./rulings { Rule, TagPair }
+import ./rulings { Rule, TagPair, any_severity }
 import ./subsets { is_dense }
 
 // A rule, and whether it's the rule's first tag that the item has, or its second.
@@ -65,7 +65,8 @@ fn add_ways_of(edit found: List<Way>, rules: [Rule], numbers: [Size], tag: Size,
   claim never panics
   claim every way: Way {
     found.has(way)
-      == ((old found).has(way) or (numbers.has(way.rule) and way.starts_at(rules, tag, others, 0)))
+      == ((old found).has(way)
+        or (numbers.has(way.rule) and way.starts_at(rules, tag, others, any_severity)))
   }
 
   for rule in numbers {

@@ -21,7 +21,7 @@ proof fn columns_agree(
 // If every severity counts, a row has each pair's own ruling.
 proof fn row_is_right(rules: [Rule], profiles: [Profile], p: Size, row: Row) {
   require p < profiles.size <= Size.max_items()
-    and is_row_of(rules, profiles[p].tags, profiles, 0, row)
+    and is_row_of(rules, profiles[p].tags, profiles, any_severity, row)
   claim every q, other in profiles {
     is_right_ruling(rules, profiles[p].tags, other.tags, row.ruling(q))
   }
@@ -44,8 +44,9 @@ proof fn twins_share_cells(
   cells: [Cell],
 ) {
   require p < profiles.size <= Size.max_items()
-    and is_row_of(rules, profiles[p].tags, profiles, 0, rulings)
-  require twin < profiles.size and is_row_of(rules, profiles[twin].tags, profiles, 0, same)
+    and is_row_of(rules, profiles[p].tags, profiles, any_severity, rulings)
+  require twin < profiles.size
+    and is_row_of(rules, profiles[twin].tags, profiles, any_severity, same)
   require is_right_row(rules, profiles, twin, cells)
     and every at: Size { rulings.ruling(at) == same.ruling(at) }
   claim is_right_row(rules, profiles, p, cells)

@@ -85,7 +85,9 @@ proof fn level_settles(
   earlier: Ruling?,
   later: Ruling?,
 ) {
-  require 0 <= level < severities.size and is_ascending(severities) and severities[level] >= limit
+  require 0 <= level < severities.size
+    and is_nondecreasing(severities)
+    and severities[level] >= limit
   require is_settled(rules, a, b, limit, severities, level + 1, earlier)
   require later
     == (earlier else rows.ruling_of(

@@ -27,7 +27,7 @@ pub proof fn same_tags_fit(
   number: Int,
 ) {
   require are_rules_of(given, given.exceptions, rules)
-    and are_tags_of(given, rules, item, numbers, 0)
+    and are_tags_of(given, rules, item, numbers, any_severity)
   require 0 <= number < rules.size
   claim numbers.has(rules[number].tags.first)
     == has_tag(given.tags, item, given.rules[number].first)
@@ -145,7 +145,7 @@ pub proof fn mild_tags_change_no_clash(
   ruling: rulings.Ruling?,
 ) {
   require stand_for(given, rules, a, x, b, y, limit)
-    and stand_for(given, rules, a, all_x, b, all_y, 0)
+    and stand_for(given, rules, a, all_x, b, all_y, any_severity)
   require rule_meaning.is_right_ruling(rules, all_x, all_y, ruling)
   claim rule_meaning.must_part(rules, x, y, limit)
     == (ruling is some(found) and found.severity >= limit)
@@ -160,6 +160,6 @@ pub proof fn mild_tags_change_no_clash(
     }
   } by {
     same_rules_stand(given, rules, a, x, b, y, limit)
-    same_rules_stand(given, rules, a, all_x, b, all_y, 0)
+    same_rules_stand(given, rules, a, all_x, b, all_y, any_severity)
   }
 }

@@ -29,7 +29,7 @@ proof fn load_grows(
 // Different kinds' counts add up to the number of items that are of any of them.
 proof fn counts_add_up(counts: [Int], kinds: [Size], listed: [Size]) {
   require are_counts_of(counts, kinds)
-    and is_rising(listed)
+    and is_strictly_increasing(listed)
     and every kind in listed { kind < counts.size }
   claim listed.sum(kind => counts[kind]) == kinds.count(kind => listed.has(kind))
 
