@@ -2,10 +2,10 @@
 // item is the list of its tags' numbers.
 part proofs/classes
 
-import ./crowd { Crowd, is_row_of }
+import ./crowd { Crowd }
 import ./profiles { Profile, is_nondecreasing }
 import ./roster { Roster, is_numbered_in_order }
-import ./rows { Row }
+import ./rows { Row, is_row_of }
 import ./rule_meaning { are_below, is_right_ruling }
 import ./rulebook { Rulebook }
 import ./rulings { Actor, Rule, Ruling, any_severity }

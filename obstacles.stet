@@ -1,13 +1,13 @@
 // Says what's in the way of each item that a finished layout leaves over.
 part proofs/obstacles
 
-import ./crowd { Crowd, is_row_of }
+import ./crowd { Crowd }
 import ./kinds { Kinds }
 import ./names { Names }
 import ./placing { Layout, fits_nowhere, is_in }
 import ./plan_meaning { are_for_groups_with_room, comes_before }
 import ./plans { Amount, DeliveredItem, Member, Obstacle, Placement }
-import ./rows { Row }
+import ./rows { Row, is_row_of }
 import ./rulebook { Rulebook }
 import ./rulings { Ruling }
 import ./verdict { ruling_in }

@@ -1,6 +1,8 @@
 // One item's rulings with many others, as a set of the others' positions for each ruling.
 import bitset { BitSet }
-import ./rulings { Ruling }
+import ./profiles { Profile }
+import ./rule_meaning { is_right_clash }
+import ./rulings { Rule, Ruling }
 
 // The others that have this ruling or an earlier layer's. So a ruling is found by binary search.
 data Layer { ruling: Ruling, others: BitSet }
@@ -129,4 +131,20 @@ spec fn are_nested(layers: [Layer]) -> Bool {
       }
     }
   }
+}
+
+// Whether the row has the item's clash with each of the others, and nothing past them.
+pub spec fn is_row_of(
+  rules: [Rule],
+  item: [Size],
+  others: [Profile],
+  limit: Int,
+  row: Row,
+) -> Bool {
+  (every at, other in others {
+    is_right_clash(rules, item, other.tags, limit, row.ruling(at))
+  })
+    and every at: Size {
+      if row.opponents.has(at) { at < others.size }
+    }
 }

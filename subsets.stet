@@ -6,7 +6,7 @@ pub type Subset = sparse(List<Size>) | dense(BitSet)
 const bits_in_word = 64
 
 // A list this short is as quick as any bits.
-pub const few = 8
+const short_list_size = 8
 
 pub fn Subset.of(bits: BitSet) -> Subset {
   claim never panics
@@ -32,7 +32,7 @@ pub fn Subset.add(edit self, position: Size, span: Size) {
 }
 
 // Whether a bit for each of `span` positions is better than a list of this length.
-pub fn is_dense(length: Size, span: Size) -> Bool { length > few + span / bits_in_word }
+pub fn is_dense(length: Size, span: Size) -> Bool { length > short_list_size + span / bits_in_word }
 
 // A position that was added twice may count twice.
 pub fn Subset.count(self) -> Size {

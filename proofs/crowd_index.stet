@@ -1,56 +1,56 @@
 // The lemmas that tie a row that's made a rule at a time to each pair's own ruling.
-part of crowd
+part of crowd_index
 
 // Whether these are just the ways of this severity that fit the item and any of the others.
-spec fn Crowd.has_ways(self, item: Profile, ways: [Way], severity: Int) -> Bool {
+spec fn CrowdIndex.has_ways(self, item: Profile, ways: [Way], severity: Int) -> Bool {
   every way: Way {
     ways.has(way) == (@fits(item, way) and @book.rules[way.rule].severity == severity)
   }
 }
 
 // A rule stands just when one of its two ways does, and then that way fits.
-proof fn rule_has_ways(crowd: Crowd, item: Profile, number: Size, at: Size) {
-  spec rules = crowd.book.rules
+proof fn rule_has_ways(index: CrowdIndex, item: Profile, number: Size, at: Size) {
+  spec rules = index.book.rules
   spec forward = Way { rule: number, is_first: true }
   spec backward = Way { rule: number, is_first: false }
 
-  require crowd.holders.are_of(crowd.others) and number < rules.size and at < crowd.others.size
+  require number < rules.size and at < index.others.size
 
-  claim if rules[number].severity >= crowd.limit
-      and rule_meaning.stands_this_way(rules[number], item.tags, crowd.others[at].tags) {
-    crowd.stands(item, forward, at) and crowd.fits(item, forward)
+  claim if rules[number].severity >= index.limit
+      and rule_meaning.stands_this_way(rules[number], item.tags, index.others[at].tags) {
+    index.stands(item, forward, at) and index.fits(item, forward)
   }
 
-  claim if rules[number].severity >= crowd.limit
-      and rule_meaning.stands_this_way(rules[number], crowd.others[at].tags, item.tags) {
-    crowd.stands(item, backward, at) and crowd.fits(item, backward)
+  claim if rules[number].severity >= index.limit
+      and rule_meaning.stands_this_way(rules[number], index.others[at].tags, item.tags) {
+    index.stands(item, backward, at) and index.fits(item, backward)
   }
 }
 
 // One severity's ways say who acts at that severity.
-proof fn ways_give_roles(crowd: Crowd, item: Profile, ways: [Way], severity: Size, at: Size) {
-  spec rules = crowd.book.rules
+proof fn ways_give_roles(index: CrowdIndex, item: Profile, ways: [Way], severity: Size, at: Size) {
+  spec rules = index.book.rules
 
-  require crowd.holders.are_of(crowd.others) and at < crowd.others.size
-  require severity >= crowd.limit and crowd.has_ways(item, ways, severity)
+  require at < index.others.size
+  require severity >= index.limit and index.has_ways(item, ways, severity)
 
-  claim acts_at(rules, item.tags, crowd.others[at].tags, severity)
-    == any way in ways { way.acts(rules) and crowd.stands(item, way, at) }
-  claim acts_at(rules, crowd.others[at].tags, item.tags, severity)
-    == any way in ways { way.is_acted_on(rules) and crowd.stands(item, way, at) }
+  claim acts_at(rules, item.tags, index.others[at].tags, severity)
+    == any way in ways { way.acts(rules) and index.stands(item, way, at) }
+  claim acts_at(rules, index.others[at].tags, item.tags, severity)
+    == any way in ways { way.is_acted_on(rules) and index.stands(item, way, at) }
 
   prove every number, rule in rules {
     if rule.severity == severity {
-      (if rule_meaning.stands_this_way(rule, item.tags, crowd.others[at].tags) {
+      (if rule_meaning.stands_this_way(rule, item.tags, index.others[at].tags) {
         ways.has(Way { rule: number, is_first: true })
       })
-        and if rule_meaning.stands_this_way(rule, crowd.others[at].tags, item.tags) {
+        and if rule_meaning.stands_this_way(rule, index.others[at].tags, item.tags) {
           ways.has(Way { rule: number, is_first: false })
         }
     }
   } by {
     // A way that stands with one of the others fits, so it's listed.
-    rule_has_ways(crowd, item, number, at)
+    rule_has_ways(index, item, number, at)
   }
 }
 
