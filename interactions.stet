@@ -12,7 +12,6 @@ import ./classes { Classes }
 import ./definition
 import ./groups
 import ./hierarchy { Hierarchy, has_own_tag, has_parent_too }
-import ./kinds { Kinds }
 import ./matrix
 import ./meaning
 import ./names { Names }
@@ -28,6 +27,7 @@ import ./reasons
 import ./rule_meaning { is_right_ruling }
 import ./rulebook { Rulebook }
 import ./rulings { any_severity }
+import ./stock { Stock }
 import ./verdict { ruling_in }
 
 pub type Definition = definition.Definition
@@ -368,19 +368,19 @@ pub fn RuleSet.place(
   limit = @outcomes.number(at_least)
   items = delivery.map(item => @tags_of(item.tags, limit))
   members = existing.map(group => @tags_of_each(group.members, limit))
-  kinds = Kinds.new(@book, items, members, limit)
+  stock = Stock.new(@book, items, members, limit)
   prove limit == asked.limit
-  proof plan_proofs.same_kinds(asked, @book.rules, items, members, kinds)
-  job = placing.Job { kinds, delivery, existing, new_groups, labels: lots }
+  proof plan_proofs.same_stock(asked, @book.rules, items, members, stock)
+  job = placing.Job { stock, delivery, existing, new_groups, labels: lots }
   layout = placing.lay_out(job)
   spec finished = layout
   plan = Plan {
-    placements: obstacles.placements(@book, kinds, delivery, layout, @outcomes),
+    placements: obstacles.placements(@book, stock, delivery, layout, @outcomes),
     rooms_left: layout.rooms,
   }
 
-  proof plan_proofs.same_layout(asked, kinds, finished, plan)
-  proof plan_proofs.same_obstacles(asked, kinds, finished, plan)
+  proof plan_proofs.same_layout(asked, stock, finished, plan)
+  proof plan_proofs.same_obstacles(asked, stock, finished, plan)
   proof plan_proofs.same_lots(asked, job, finished, plan)
   plan
 }

@@ -2,7 +2,6 @@
 part proofs/obstacles
 
 import ./crowd { Crowd }
-import ./kinds { Kinds }
 import ./names { Names }
 import ./placing { Layout, fits_nowhere, is_in }
 import ./plan_meaning { are_for_groups_with_room, comes_before }
@@ -10,33 +9,34 @@ import ./plans { Amount, DeliveredItem, Member, Obstacle, Placement }
 import ./rows { Row, is_row_of }
 import ./rulebook { Rulebook }
 import ./rulings { Ruling }
+import ./stock { Stock }
 import ./verdict { ruling_in }
 
 pub fn placements(
   book: Rulebook,
-  kinds: Kinds,
+  stock: Stock,
   delivery: [DeliveredItem],
   layout: Layout,
   outcomes: Names,
 ) -> List<Placement> {
-  proved require delivery.size == kinds.delivered.size and is_layout_of(kinds, layout)
-  proved require kinds.are_under(book) and kinds.are_below(outcomes.all.size)
+  proved require delivery.size == stock.delivered.size and is_layout_of(stock, layout)
+  proved require stock.are_under(book) and stock.are_below(outcomes.all.size)
   proved require every at, item in delivery {
-    if layout.group_of[at] is none { fits_nowhere(kinds, layout, kinds.delivered[at], item.size) }
+    if layout.group_of[at] is none { fits_nowhere(stock, layout, stock.delivered[at], item.size) }
   }
 
   claim never panics
   claim are_placements_of(layout, result)
-  claim have_right_obstacles(kinds, delivery, layout, outcomes.all.keys(), result)
+  claim have_right_obstacles(stock, delivery, layout, outcomes.all.keys(), result)
 
   // Items of one kind meet the same obstacles, so they're found once, for the kind's smallest item.
-  smallest = smallest_left_over(kinds, delivery, layout)
-  by_kind = obstacles_by_kind(book, kinds, smallest, layout, outcomes)
+  smallest = smallest_left_over(stock, delivery, layout)
+  by_kind = obstacles_by_kind(book, stock, smallest, layout, outcomes)
   var found = List<Placement>()
   for at, item in delivery {
     found.push(match layout.group_of[at] {
       some(group) => :in_group(group)
-      none => :left_over(with_room_for(item.size, by_kind[kinds.delivered[at]], layout.rooms))
+      none => :left_over(with_room_for(item.size, by_kind[stock.delivered[at]], layout.rooms))
     })
   }
 
@@ -46,34 +46,34 @@ pub fn placements(
 // Returns what's in the way of an item of each kind, with that kind's size if it has one.
 fn obstacles_by_kind(
   book: Rulebook,
-  kinds: Kinds,
+  stock: Stock,
   sizes: [Amount?],
   layout: Layout,
   outcomes: Names,
 ) -> List<List<Obstacle>> {
-  proved require sizes.size == kinds.delivered_count and is_layout_of(kinds, layout)
-  proved require kinds.are_under(book) and kinds.are_below(outcomes.all.size)
+  proved require sizes.size == stock.delivered_count and is_layout_of(stock, layout)
+  proved require stock.are_under(book) and stock.are_below(outcomes.all.size)
   proved require every kind, wanted in sizes {
-    if wanted is some(size) { fits_nowhere(kinds, layout, kind, size) }
+    if wanted is some(size) { fits_nowhere(stock, layout, kind, size) }
   }
 
   claim never panics
   claim result.size == sizes.size
   claim every kind, wanted in sizes {
     if wanted is some(size) {
-      are_obstacles(kinds, layout, outcomes.all.keys(), kind, size, result[kind])
+      are_obstacles(stock, layout, outcomes.all.keys(), kind, size, result[kind])
     }
   }
 
   var found = List.filled(sizes.size, List<Obstacle>())
   if sizes.all(size => size is none) { return found }
-  members = members_of_each(kinds, layout)
-  crowd = Crowd.new(book, kinds.profiles, kinds.limit, askers: kinds.profiles[..sizes.size])
+  members = members_of_each(stock, layout)
+  crowd = Crowd.new(book, stock.profiles, stock.limit, askers: stock.profiles[..sizes.size])
   for kind, wanted in sizes {
     size = wanted else continue
-    row = crowd.row(kinds.profiles[kind])
-    proof row_is_for_kind(book, kinds, kind, row)
-    found[kind] = obstacles_to(kinds, kind, row, size, members, layout, outcomes)
+    row = crowd.row(stock.profiles[kind])
+    proof row_is_for_kind(book, stock, kind, row)
+    found[kind] = obstacles_to(stock, kind, row, size, members, layout, outcomes)
   }
 
   found
@@ -93,16 +93,16 @@ fn with_room_for(size: Amount, obstacles: [Obstacle], rooms: [Amount]) -> List<O
 }
 
 // Returns each group's members, in the order that settles a tie.
-fn members_of_each(kinds: Kinds, layout: Layout) -> List<List<Member>> {
-  proved require is_layout_of(kinds, layout)
+fn members_of_each(stock: Stock, layout: Layout) -> List<List<Member>> {
+  proved require is_layout_of(stock, layout)
   claim never panics
-  claim are_members(kinds, layout, result)
+  claim are_members(stock, layout, result)
 
-  var members = kinds.existing.map(group => List.filled_by(group.size, at => Member.existing(at)))
+  var members = stock.existing.map(group => List.filled_by(group.size, at => Member.existing(at)))
   members.grow_to(layout.rooms.size, [])
   prove every number, listed in members {
     every member: Member {
-      if has_member(kinds, layout.group_of[..0], number, member) { listed.has(member) }
+      if has_member(stock, layout.group_of[..0], number, member) { listed.has(member) }
     }
   } by {
     if member is :existing(at) { prove listed[at] == member }
@@ -110,7 +110,7 @@ fn members_of_each(kinds: Kinds, layout: Layout) -> List<List<Member>> {
 
   for at, placed in layout.group_of {
     invariant every number, listed in members {
-      lists_members(kinds, layout.group_of[..at], number, listed)
+      lists_members(stock, layout.group_of[..at], number, listed)
     }
 
     if placed is some(group) { members[group].push(:delivered(at)) }
@@ -120,27 +120,27 @@ fn members_of_each(kinds: Kinds, layout: Layout) -> List<List<Member>> {
 }
 
 // Returns the size of each kind's smallest item that's left over, if it has one.
-fn smallest_left_over(kinds: Kinds, delivery: [DeliveredItem], layout: Layout) -> List<Amount?> {
-  proved require delivery.size == kinds.delivered.size and is_layout_of(kinds, layout)
+fn smallest_left_over(stock: Stock, delivery: [DeliveredItem], layout: Layout) -> List<Amount?> {
+  proved require delivery.size == stock.delivered.size and is_layout_of(stock, layout)
   claim never panics
-  claim result.size == kinds.delivered_count
+  claim result.size == stock.delivered_count
   claim every at, item in delivery {
     if layout.group_of[at] is none {
-      result[kinds.delivered[at]] is some(size) and size <= item.size
+      result[stock.delivered[at]] is some(size) and size <= item.size
     }
   }
 
   claim every kind, least in result {
     if least is some(size) {
       any at, item in delivery {
-        layout.group_of[at] is none and kinds.delivered[at] == kind and item.size == size
+        layout.group_of[at] is none and stock.delivered[at] == kind and item.size == size
       }
     }
   }
 
-  var smallest = List<Amount?>.filled(kinds.delivered_count, none)
+  var smallest = List<Amount?>.filled(stock.delivered_count, none)
   for at, item in delivery {
-    kind = kinds.delivered[at]
+    kind = stock.delivered[at]
     if layout.group_of[at] is none {
       smallest[kind] = min(smallest[kind] else item.size, item.size)
     }
@@ -151,7 +151,7 @@ fn smallest_left_over(kinds: Kinds, delivery: [DeliveredItem], layout: Layout) -
 
 // Returns what's in the way of such an item, in each group that has room for it.
 fn obstacles_to(
-  kinds: Kinds,
+  stock: Stock,
   kind: Size,
   row: Row,
   size: Amount,
@@ -159,21 +159,21 @@ fn obstacles_to(
   layout: Layout,
   outcomes: Names,
 ) -> List<Obstacle> {
-  proved require kind < kinds.delivered_count
-    and is_row_for(kinds, kind, row)
-    and kinds.are_below(outcomes.all.size)
-  proved require are_members(kinds, layout, members) and fits_nowhere(kinds, layout, kind, size)
+  proved require kind < stock.delivered_count
+    and is_row_for(stock, kind, row)
+    and stock.are_below(outcomes.all.size)
+  proved require are_members(stock, layout, members) and fits_nowhere(stock, layout, kind, size)
   claim never panics
-  claim are_obstacles(kinds, layout, outcomes.all.keys(), kind, size, result)
+  claim are_obstacles(stock, layout, outcomes.all.keys(), kind, size, result)
 
   var found = List<Obstacle>()
   for group, room in layout.rooms {
     invariant every obstacle in found {
-      is_obstacle(kinds, layout, outcomes.all.keys(), kind, obstacle)
+      is_obstacle(stock, layout, outcomes.all.keys(), kind, obstacle)
     }
 
-    proof barred_by_member(kinds, layout, kind, group, members[group])
-    if room >= size and worst_among(kinds, kind, row, group, members[group]) is some(worst) {
+    proof barred_by_member(stock, layout, kind, group, members[group])
+    if room >= size and worst_among(stock, kind, row, group, members[group]) is some(worst) {
       found.push(Obstacle {
         group,
         member: worst.member,
@@ -188,16 +188,16 @@ fn obstacles_to(
 data Opponent { member: Member, ruling: Ruling }
 
 // Returns the first of the group's members with which this kind clashes most severely.
-fn worst_among(kinds: Kinds, kind: Size, row: Row, group: Size, members: [Member]) -> Opponent? {
-  proved require kind < kinds.delivered_count and is_row_for(kinds, kind, row)
-  proved require every member in members { kinds.has_member(group, member) }
+fn worst_among(stock: Stock, kind: Size, row: Row, group: Size, members: [Member]) -> Opponent? {
+  proved require kind < stock.delivered_count and is_row_for(stock, kind, row)
+  proved require every member in members { stock.has_member(group, member) }
   proved require is_in_order(members)
   claim never panics
-  claim is_worst_among(kinds, kind, group, members, result)
+  claim is_worst_among(stock, kind, group, members, result)
 
   var worst: Opponent? = none
   for member in members {
-    ruling = row.get(kinds.of_member(group, member)) else continue
+    ruling = row.get(stock.kind_of(group, member)) else continue
     if worst is some(found) and found.ruling.severity >= ruling.severity { continue }
     worst = Opponent { member, ruling }
   }
@@ -207,14 +207,14 @@ fn worst_among(kinds: Kinds, kind: Size, row: Row, group: Size, members: [Member
 
 // The claims above are written in these terms, which are never compiled.
 
-spec fn is_row_for(kinds: Kinds, kind: Int, row: Row) -> Bool {
-  every other in 0..kinds.profiles.size { row.ruling(other) == kinds.ruling(kind, other) }
+spec fn is_row_for(stock: Stock, kind: Int, row: Row) -> Bool {
+  every other in 0..stock.profiles.size { row.ruling(other) == stock.ruling(kind, other) }
 }
 
 // Whether the layout has all the items and the existing groups, and each item's group.
-pub spec fn is_layout_of(kinds: Kinds, layout: Layout) -> Bool {
-  layout.group_of.size == kinds.delivered.size
-    and kinds.existing.size <= layout.rooms.size
+pub spec fn is_layout_of(stock: Stock, layout: Layout) -> Bool {
+  layout.group_of.size == stock.delivered.size
+    and stock.existing.size <= layout.rooms.size
     and every placed in layout.group_of {
       if placed is some(group) { group < layout.rooms.size }
     }
@@ -231,23 +231,23 @@ pub spec fn are_placements_of(layout: Layout, found: [Placement]) -> Bool {
 }
 
 pub spec fn have_right_obstacles(
-  kinds: Kinds,
+  stock: Stock,
   delivery: [DeliveredItem],
   layout: Layout,
   outcomes: [Text],
   found: [Placement],
 ) -> Bool {
   found.size <= delivery.size
-    and found.size <= kinds.delivered.size
+    and found.size <= stock.delivered.size
     and every at, placement in found {
       if placement is :left_over(obstacles) {
-        are_obstacles(kinds, layout, outcomes, kinds.delivered[at], delivery[at].size, obstacles)
+        are_obstacles(stock, layout, outcomes, stock.delivered[at], delivery[at].size, obstacles)
       }
     }
 }
 
 pub spec fn are_obstacles(
-  kinds: Kinds,
+  stock: Stock,
   layout: Layout,
   outcomes: [Text],
   kind: Int,
@@ -255,11 +255,11 @@ pub spec fn are_obstacles(
   found: [Obstacle],
 ) -> Bool {
   are_for_groups_with_room(found, layout.rooms, size)
-    and every obstacle in found { is_obstacle(kinds, layout, outcomes, kind, obstacle) }
+    and every obstacle in found { is_obstacle(stock, layout, outcomes, kind, obstacle) }
 }
 
 pub spec fn is_obstacle(
-  kinds: Kinds,
+  stock: Stock,
   layout: Layout,
   outcomes: [Text],
   kind: Int,
@@ -268,12 +268,12 @@ pub spec fn is_obstacle(
   opaque
 
   Obstacle { group, member, verdict: found } = obstacle
-  has_member(kinds, layout.group_of, group, member)
-    and kinds.ruling(kind, kinds.of_member(group, member)) == ruling_in(found)
+  has_member(stock, layout.group_of, group, member)
+    and stock.ruling(kind, stock.kind_of(group, member)) == ruling_in(found)
     and outcomes.get(found.severity) == found.outcome
     and every other: Member {
-      if has_member(kinds, layout.group_of, group, other) {
-        not beats(other, kinds.ruling(kind, kinds.of_member(group, other)), member, found.severity)
+      if has_member(stock, layout.group_of, group, other) {
+        not beats(other, stock.ruling(kind, stock.kind_of(group, other)), member, found.severity)
       }
     }
 }
@@ -286,39 +286,39 @@ pub spec fn beats(member: Member, clash: Ruling?, rival: Member, severity: Int) 
 }
 
 spec fn is_worst_among(
-  kinds: Kinds,
+  stock: Stock,
   kind: Int,
   group: Size,
   members: [Member],
   worst: Opponent?,
 ) -> Bool {
-  require every member in members { kinds.has_member(group, member) }
+  require every member in members { stock.has_member(group, member) }
 
   match worst {
-    none => every other in members { not kinds.part(kind, kinds.of_member(group, other)) }
+    none => every other in members { not stock.part(kind, stock.kind_of(group, other)) }
     some(Opponent { member, ruling }) => members.has(member)
-      and kinds.ruling(kind, kinds.of_member(group, member)) == ruling
+      and stock.ruling(kind, stock.kind_of(group, member)) == ruling
       and every other in members {
-        not beats(other, kinds.ruling(kind, kinds.of_member(group, other)), member, ruling.severity)
+        not beats(other, stock.ruling(kind, stock.kind_of(group, other)), member, ruling.severity)
       }
   }
 }
 
-spec fn are_members(kinds: Kinds, layout: Layout, members: [List<Member>]) -> Bool {
+spec fn are_members(stock: Stock, layout: Layout, members: [List<Member>]) -> Bool {
   members.size == layout.rooms.size
-    and every group, listed in members { lists_members(kinds, layout.group_of, group, listed) }
+    and every group, listed in members { lists_members(stock, layout.group_of, group, listed) }
 }
 
-spec fn lists_members(kinds: Kinds, group_of: [Size?], group: Int, listed: [Member]) -> Bool {
+spec fn lists_members(stock: Stock, group_of: [Size?], group: Int, listed: [Member]) -> Bool {
   is_in_order(listed)
-    and (every member in listed { has_member(kinds, group_of, group, member) })
+    and (every member in listed { has_member(stock, group_of, group, member) })
     and every member: Member {
-      if has_member(kinds, group_of, group, member) { listed.has(member) }
+      if has_member(stock, group_of, group, member) { listed.has(member) }
     }
 }
 
-pub spec fn has_member(kinds: Kinds, group_of: [Size?], group: Int, member: Member) -> Bool {
-  kinds.has_member(group, member) and if member is :delivered(at) { is_in(group_of, at, group) }
+pub spec fn has_member(stock: Stock, group_of: [Size?], group: Int, member: Member) -> Bool {
+  stock.has_member(group, member) and if member is :delivered(at) { is_in(group_of, at, group) }
 }
 
 spec fn is_in_order(members: [Member]) -> Bool {

@@ -2,9 +2,9 @@
 part proofs/placing
 
 import bitset { BitSet }
-import ./kinds { Kinds }
 import ./plan_meaning { labeled, lot_of, size_of, starting_room, total }
 import ./plans { Amount, DeliveredItem, Group, NewGroups }
+import ./stock { Stock }
 import ./subsets { is_strictly_increasing }
 
 // Each item's group, or none if it's left over, and the room that each group has left.
@@ -12,7 +12,7 @@ pub data Layout { group_of: List<Size?>, rooms: List<Amount> }
 
 // What's to be laid out. An item that's past the end of `labels` has none.
 pub data Job {
-  kinds: read Kinds,
+  stock: read Stock,
   delivery: [DeliveredItem],
   existing: [Group],
   new_groups: NewGroups,
@@ -20,18 +20,18 @@ pub data Job {
 }
 
 pub fn lay_out(job: Job) -> Layout {
-  proved require job.kinds.are_for(job.delivery, job.existing)
+  proved require job.stock.is_for(job.delivery, job.existing)
   proved require job.labels.size <= job.delivery.size
   claim never panics
-  claim result.is_sound(job.kinds, job.delivery, job.existing, job.new_groups)
+  claim result.is_sound(job.stock, job.delivery, job.existing, job.new_groups)
   claim every item in 0..job.delivery.size { keeps_lot(job, result.group_of, item) }
 
-  Job { kinds, delivery, existing, new_groups, labels } = job
+  Job { stock, delivery, existing, new_groups, labels } = job
   var draft = Draft {
     group_of: List<Size?>.filled(delivery.size, none),
     spaces: List.filled_by(
       existing.size,
-      at => Space(kinds, kinds.existing[at], existing[at].room),
+      at => Space(stock, stock.existing[at], existing[at].room),
     ),
     unopened: new_groups,
   }
@@ -137,20 +137,20 @@ fn Draft.place_together(edit self, job: Job, items: [Int]) {
     if (old self).is_misfit(job, at) { @is_misfit(job, at) }
   }
 
-  Job { kinds, delivery, .. } = job
+  Job { stock, delivery, .. } = job
   prove every number in @spaces.size..job.group_limit() { load(delivery, @group_of, number) == 0 }
   size = total_size(delivery, items) else return
-  item_kinds = compatible_kinds(kinds, items) else return
+  item_kinds = compatible_kinds(stock, items) else return
   group = @spaces.find_where(space => space.can_take(item_kinds, size)) else @spaces.size
   if group == @spaces.size {
     if @unopened.at_most == 0 or size > @unopened.room { return }
     @unopened.at_most -= 1
-    @spaces.push(Space(kinds, [], @unopened.room))
+    @spaces.push(Space(stock, [], @unopened.room))
   }
 
   spec opened = self
   prove every item in items {
-    not is_barred(kinds, @group_of, group, kinds.delivered[item])
+    not is_barred(stock, @group_of, group, stock.delivered[item])
   }
 
   for done, item in items {
@@ -164,7 +164,7 @@ fn Draft.place_together(edit self, job: Job, items: [Int]) {
     invariant @has_right_spaces(job)
     invariant every number, space in @spaces { space.room <= opened.spaces[number].room }
 
-    @spaces[group].add(kinds, kinds.delivered[item], delivery[item].size)
+    @spaces[group].add(stock, stock.delivered[item], delivery[item].size)
     spec earlier = @group_of
     @group_of[item] = group
     prove every number in 0..@spaces.size {
@@ -191,31 +191,31 @@ fn total_size(delivery: [DeliveredItem], items: [Int]) -> Amount? {
 }
 
 // Returns the items' kinds, each once, or none if two of the items clash.
-fn compatible_kinds(kinds: Kinds, items: [Int]) -> List<Size>? {
-  proved require are_positions(items, kinds.delivered.size)
+fn compatible_kinds(stock: Stock, items: [Int]) -> List<Size>? {
+  proved require are_positions(items, stock.delivered.size)
   claim never panics
-  claim (result is not none) == get_along(kinds, items)
+  claim (result is not none) == get_along(stock, items)
   claim if result is some(listed) {
-    (every item in items { listed.has(kinds.delivered[item]) }) and every kind in listed {
-      any item in items { kinds.delivered[item] == kind }
+    (every item in items { listed.has(stock.delivered[item]) }) and every kind in listed {
+      any item in items { stock.delivered[item] == kind }
     }
   }
 
   var found = Set<Size>(), barred = BitSet.new()
   for done, item in items {
-    invariant get_along(kinds, items[..done])
-    invariant every earlier in items[..done] { found.has(kinds.delivered[earlier]) }
+    invariant get_along(stock, items[..done])
+    invariant every earlier in items[..done] { found.has(stock.delivered[earlier]) }
     invariant every kind in found {
-      any earlier in items[..done] { kinds.delivered[earlier] == kind }
+      any earlier in items[..done] { stock.delivered[earlier] == kind }
     }
 
     invariant every kind: Size {
-      barred.has(kind) == any other in found { kinds.part(kind, other) }
+      barred.has(kind) == any other in found { stock.part(kind, other) }
     }
 
-    kind = kinds.delivered[item]
+    kind = stock.delivered[item]
     if barred.has(kind) { return none }
-    if found.add(kind) { kinds.opponents_of(kind).add_to(edit barred) }
+    if found.add(kind) { stock.opponents_of(kind).add_to(edit barred) }
   }
 
   found.keys()
@@ -224,16 +224,16 @@ fn compatible_kinds(kinds: Kinds, items: [Int]) -> List<Size>? {
 // What a group can still take. `barred` has the delivered kinds that clash with anyone in it.
 type Space { room: Amount, barred: BitSet }
 
-fn Space.new(kinds: Kinds, members: [Size], room: Amount) -> Space {
-  proved require every member in members { kinds.has(member) }
+fn Space.new(stock: Stock, members: [Size], room: Amount) -> Space {
+  proved require every member in members { stock.has(member) }
   claim never panics
   claim result.room == room
-  claim every kind in 0..kinds.delivered_count {
-    result.barred.has(kind) == any member in members { kinds.part(kind, member) }
+  claim every kind in 0..stock.delivered_count {
+    result.barred.has(kind) == any member in members { stock.part(kind, member) }
   }
 
   var space = Space { room, barred: BitSet.new() }
-  for member in members { space.add(kinds, member, 0) }
+  for member in members { space.add(stock, member, 0) }
   space
 }
 
@@ -241,21 +241,21 @@ fn Space.can_take(self, item_kinds: [Size], size: Amount) -> Bool {
   size <= @room and not item_kinds.any(kind => @barred.has(kind))
 }
 
-fn Space.add(edit self, kinds: Kinds, member: Size, size: Amount) {
-  proved require kinds.has(member) and size <= @room
+fn Space.add(edit self, stock: Stock, member: Size, size: Amount) {
+  proved require stock.has(member) and size <= @room
   claim never panics
   claim @room == old @room - size
-  claim every kind in 0..kinds.delivered_count {
-    @barred.has(kind) == ((old @barred).has(kind) or kinds.part(kind, member))
+  claim every kind in 0..stock.delivered_count {
+    @barred.has(kind) == ((old @barred).has(kind) or stock.part(kind, member))
   }
 
   @room -= size
-  kinds.opponents_of(member).add_to(edit @barred)
+  stock.opponents_of(member).add_to(edit @barred)
 }
 
 // Returns the delivery's positions, in the order that they're placed in.
 fn awkward_first(job: Job) -> List<Int> {
-  proved require job.kinds.delivered.size == job.delivery.size
+  proved require job.stock.delivered.size == job.delivery.size
   claim never panics
   claim every item in result { 0 <= item < job.delivery.size }
   claim every item in 0..job.delivery.size { result.has(item) }
@@ -265,39 +265,39 @@ fn awkward_first(job: Job) -> List<Int> {
     }
   }
 
-  Job { kinds, delivery, .. } = job
-  per_kind = items_per_kind(kinds)
-  counts = List.filled_by(kinds.delivered_count, kind => opponent_count(kinds, kind, per_kind))
-  prove every item, kind in kinds.delivered { counts[kind] == awkwardness(kinds, item) } by {
-    count_by_kind(kinds, item)
+  Job { stock, delivery, .. } = job
+  per_kind = items_per_kind(stock)
+  counts = List.filled_by(stock.delivered_count, kind => opponent_count(stock, kind, per_kind))
+  prove every item, kind in stock.delivered { counts[kind] == awkwardness(stock, item) } by {
+    count_by_kind(stock, item)
   }
 
   var order = List.filled_by(delivery.size, item => item)
-  order.sort_by(item => (-counts[kinds.delivered[item]], -delivery[item].size, item))
+  order.sort_by(item => (-counts[stock.delivered[item]], -delivery[item].size, item))
   order
 }
 
-fn items_per_kind(kinds: Kinds) -> List<Int> {
+fn items_per_kind(stock: Stock) -> List<Int> {
   claim never panics
-  claim are_counts_of(result, kinds.delivered) and result.size == kinds.delivered_count
+  claim are_counts_of(result, stock.delivered) and result.size == stock.delivered_count
 
-  var counts = List.filled(kinds.delivered_count, 0)
-  for kind in kinds.delivered { counts[kind] += 1 }
+  var counts = List.filled(stock.delivered_count, 0)
+  for kind in stock.delivered { counts[kind] += 1 }
   counts
 }
 
 // How many of the delivery's other items an item of this kind clashes with.
-fn opponent_count(kinds: Kinds, kind: Size, per_kind: [Int]) -> Int {
-  proved require kind < kinds.delivered_count
-  proved require are_counts_of(per_kind, kinds.delivered) and per_kind.size == kinds.delivered_count
+fn opponent_count(stock: Stock, kind: Size, per_kind: [Int]) -> Int {
+  proved require kind < stock.delivered_count
+  proved require are_counts_of(per_kind, stock.delivered) and per_kind.size == stock.delivered_count
   claim never panics
   claim result
-    == kinds.delivered.count(other => kinds.part(kind, other)) - Int(kinds.part(kind, kind))
+    == stock.delivered.count(other => stock.part(kind, other)) - Int(stock.part(kind, kind))
 
-  opponents = kinds.opponents_of(kind)
+  opponents = stock.opponents_of(kind)
   listed = opponents.list()
-  proof counts_add_up(per_kind, kinds.delivered, listed)
-  proof count_same(kinds.delivered, other => listed.has(other), other => kinds.part(kind, other))
+  proof counts_add_up(per_kind, stock.delivered, listed)
+  proof count_same(stock.delivered, other => listed.has(other), other => stock.part(kind, other))
   listed.sum(other => per_kind[other]) - Int(opponents.has(kind))
 }
 
@@ -306,22 +306,22 @@ fn opponent_count(kinds: Kinds, kind: Size, per_kind: [Int]) -> Int {
 
 pub spec fn Layout.is_sound(
   self,
-  kinds: Kinds,
+  stock: Stock,
   delivery: [DeliveredItem],
   existing: [Group],
   new_groups: NewGroups,
 ) -> Bool {
   @group_of.size == delivery.size
-    and kinds.delivered.size == delivery.size
+    and stock.delivered.size == delivery.size
     and uses_groups(@group_of, existing.size, new_groups, @rooms.size)
-    and adds_no_clash(kinds, @group_of)
+    and adds_no_clash(stock, @group_of)
     and (every group, room in @rooms {
       load(delivery, @group_of, group) + room == starting_room(existing, new_groups, group)
     })
     and every at, item in delivery {
       if @group_of[at] is none {
         (@rooms.size - existing.size == new_groups.at_most or item.size > new_groups.room)
-          and fits_nowhere(kinds, self, kinds.delivered[at], item.size)
+          and fits_nowhere(stock, self, stock.delivered[at], item.size)
       }
     }
 }
@@ -369,10 +369,10 @@ pub spec fn is_placed_before(
 pub spec fn could_take(job: Job, group: Int, present: [Int], lot: [Int]) -> Bool {
   total(job.delivery, present) + total(job.delivery, lot)
       <= starting_room(job.existing, job.new_groups, group)
-    and every item, kind in job.kinds.delivered {
+    and every item, kind in job.stock.delivered {
       if lot.has(item) {
-        not has_existing_opponent(job.kinds, group, kind) and every other in 0..job.delivery.size {
-          if present.has(other) or lot.has(other) { not are_opponents(job.kinds, item, other) }
+        not has_existing_opponent(job.stock, group, kind) and every other in 0..job.delivery.size {
+          if present.has(other) or lot.has(other) { not are_opponents(job.stock, item, other) }
         }
       }
     }
@@ -393,10 +393,10 @@ spec fn fit_in(job: Job, group_of: [Size?], items: [Int], group: Int) -> Bool {
   load(job.delivery, group_of, group) + total(job.delivery, items)
       <= starting_room(job.existing, job.new_groups, group)
     and (every item in items {
-      0 <= item < job.kinds.delivered.size
-        and not is_barred(job.kinds, group_of, group, job.kinds.delivered[item])
+      0 <= item < job.stock.delivered.size
+        and not is_barred(job.stock, group_of, group, job.stock.delivered[item])
     })
-    and get_along(job.kinds, items)
+    and get_along(job.stock, items)
 }
 
 pub spec fn are_all_in(group_of: [Size?], items: [Int], group: Int) -> Bool {
@@ -406,30 +406,30 @@ pub spec fn are_all_in(group_of: [Size?], items: [Int], group: Int) -> Bool {
 pub spec fn goes_before(job: Job, a: Int, b: Int) -> Bool {
   opaque
 
-  (-awkwardness(job.kinds, a), -size_of(job.delivery, a), a)
-    < (-awkwardness(job.kinds, b), -size_of(job.delivery, b), b)
+  (-awkwardness(job.stock, a), -size_of(job.delivery, a), a)
+    < (-awkwardness(job.stock, b), -size_of(job.delivery, b), b)
 }
 
-pub spec fn awkwardness(kinds: Kinds, item: Int) -> Int {
+pub spec fn awkwardness(stock: Stock, item: Int) -> Int {
   opaque
 
-  range_list(0, kinds.delivered.size).count(other => are_opponents(kinds, item, other))
+  range_list(0, stock.delivered.size).count(other => are_opponents(stock, item, other))
 }
 
-pub spec fn are_opponents(kinds: Kinds, a: Int, b: Int) -> Bool {
+pub spec fn are_opponents(stock: Stock, a: Int, b: Int) -> Bool {
   a != b
-    and 0 <= a < kinds.delivered.size
-    and 0 <= b < kinds.delivered.size
-    and kinds.part(kinds.delivered[a], kinds.delivered[b])
+    and 0 <= a < stock.delivered.size
+    and 0 <= b < stock.delivered.size
+    and stock.part(stock.delivered[a], stock.delivered[b])
 }
 
 spec fn Draft.is_sound(self, job: Job) -> Bool {
-  job.kinds.are_for(job.delivery, job.existing)
+  job.stock.is_for(job.delivery, job.existing)
     and @group_of.size == job.delivery.size
     and @unopened.room == job.new_groups.room
     and @spaces.size + @unopened.at_most == job.existing.size + job.new_groups.at_most
     and uses_groups(@group_of, job.existing.size, job.new_groups, @spaces.size)
-    and adds_no_clash(job.kinds, @group_of)
+    and adds_no_clash(job.stock, @group_of)
     and @has_right_spaces(job)
 }
 
@@ -438,18 +438,18 @@ spec fn Draft.has_right_spaces(self, job: Job) -> Bool {
   every number, space in @spaces {
     load(job.delivery, @group_of, number) + space.room
         == starting_room(job.existing, job.new_groups, number)
-      and every kind in 0..job.kinds.delivered_count {
-        space.barred.has(kind) == is_barred(job.kinds, @group_of, number, kind)
+      and every kind in 0..job.stock.delivered_count {
+        space.barred.has(kind) == is_barred(job.stock, @group_of, number, kind)
       }
   }
 }
 
 spec fn Draft.is_misfit(self, job: Job, item: Int) -> Bool {
-  require 0 <= item < job.kinds.delivered.size
+  require 0 <= item < job.stock.delivered.size
 
   size = size_of(job.delivery, item)
   (@unopened.at_most == 0 or size > @unopened.room) and every space in @spaces {
-    size > space.room or space.barred.has(job.kinds.delivered[item])
+    size > space.room or space.barred.has(job.stock.delivered[item])
   }
 }
 
@@ -464,12 +464,12 @@ spec fn are_positions(items: [Int], size: Int) -> Bool {
   }
 }
 
-pub spec fn get_along(kinds: Kinds, items: [Int]) -> Bool {
-  require every item in items { 0 <= item < kinds.delivered.size }
+pub spec fn get_along(stock: Stock, items: [Int]) -> Bool {
+  require every item in items { 0 <= item < stock.delivered.size }
 
   every a in items {
     every b in items {
-      a == b or not kinds.part(kinds.delivered[a], kinds.delivered[b])
+      a == b or not stock.part(stock.delivered[a], stock.delivered[b])
     }
   }
 }
@@ -490,30 +490,30 @@ pub spec fn uses_groups(
     }
 }
 
-pub spec fn adds_no_clash(kinds: Kinds, group_of: [Size?]) -> Bool {
-  every item, kind in kinds.delivered {
+pub spec fn adds_no_clash(stock: Stock, group_of: [Size?]) -> Bool {
+  every item, kind in stock.delivered {
     if item < group_of.size and group_of[item] is some(group) {
-      not has_existing_opponent(kinds, group, kind) and every at, other in kinds.delivered {
-        if at != item and is_in(group_of, at, group) { not kinds.part(kind, other) }
+      not has_existing_opponent(stock, group, kind) and every at, other in stock.delivered {
+        if at != item and is_in(group_of, at, group) { not stock.part(kind, other) }
       }
     }
   }
 }
 
-pub spec fn fits_nowhere(kinds: Kinds, layout: Layout, kind: Int, size: Int) -> Bool {
+pub spec fn fits_nowhere(stock: Stock, layout: Layout, kind: Int, size: Int) -> Bool {
   every group, room in layout.rooms {
-    size > room or is_barred(kinds, layout.group_of, group, kind)
+    size > room or is_barred(stock, layout.group_of, group, kind)
   }
 }
 
-pub spec fn is_barred(kinds: Kinds, group_of: [Size?], group: Int, kind: Int) -> Bool {
-  has_existing_opponent(kinds, group, kind)
-    or any at, other in kinds.delivered { is_in(group_of, at, group) and kinds.part(kind, other) }
+pub spec fn is_barred(stock: Stock, group_of: [Size?], group: Int, kind: Int) -> Bool {
+  has_existing_opponent(stock, group, kind)
+    or any at, other in stock.delivered { is_in(group_of, at, group) and stock.part(kind, other) }
 }
 
-pub spec fn has_existing_opponent(kinds: Kinds, group: Int, kind: Int) -> Bool {
-  0 <= group < kinds.existing.size
-    and any member in kinds.existing[group] { kinds.part(kind, member) }
+pub spec fn has_existing_opponent(stock: Stock, group: Int, kind: Int) -> Bool {
+  0 <= group < stock.existing.size
+    and any member in stock.existing[group] { stock.part(kind, member) }
 }
 
 pub spec fn load(delivery: [DeliveredItem], group_of: [Size?], group: Int) -> Int {

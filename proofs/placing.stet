@@ -40,11 +40,11 @@ proof fn counts_add_up(counts: [Int], kinds: [Size], listed: [Size]) {
 }
 
 // An item's opponents are the items of the kinds that clash with its own, apart from itself.
-proof fn count_by_kind(kinds: Kinds, item: Int) {
-  require 0 <= item < kinds.delivered.size
-  claim awkwardness(kinds, item)
-    == kinds.delivered.count(other => kinds.part(kinds.delivered[item], other))
-      - Int(kinds.part(kinds.delivered[item], kinds.delivered[item]))
+proof fn count_by_kind(stock: Stock, item: Int) {
+  require 0 <= item < stock.delivered.size
+  claim awkwardness(stock, item)
+    == stock.delivered.count(other => stock.part(stock.delivered[item], other))
+      - Int(stock.part(stock.delivered[item], stock.delivered[item]))
 }
 
 // Whether each item that was placed is still in the same group.
@@ -55,7 +55,7 @@ spec fn is_part_of(earlier: [Size?], later: [Size?]) -> Bool {
 
 // A lot that's given the first group that can take it, at its first turn, is kept as it should be.
 proof fn lot_is_kept(job: Job, earlier: [Size?], later: [Size?], item: Int) {
-  require job.labels.size <= job.delivery.size and job.kinds.delivered.size == job.delivery.size
+  require job.labels.size <= job.delivery.size and job.stock.delivered.size == job.delivery.size
   require earlier.size == job.delivery.size and is_part_of(earlier, later)
   require every other, placed in earlier {
     if placed is some(group) { is_placed_before(job, earlier, other, item, group) }
@@ -91,7 +91,7 @@ proof fn lot_is_kept(job: Job, earlier: [Size?], later: [Size?], item: Int) {
 
 // A lot that fits beside those items also fits in a group that has only some of them.
 proof fn fits_beside_fewer(job: Job, group_of: [Size?], group: Int, present: [Int], lot: [Int]) {
-  require job.kinds.delivered.size == job.delivery.size
+  require job.stock.delivered.size == job.delivery.size
   require every item in lot { 0 <= item < job.delivery.size }
   require every other in 0..job.delivery.size {
     if is_in(group_of, other, group) { present.has(other) and not lot.has(other) }

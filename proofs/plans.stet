@@ -1,5 +1,4 @@
 // The lemmas that turn what's proved of kinds and layouts into what's claimed of a plan.
-import ../kinds { Kinds }
 import ../meaning
 import ../numbering
 import ../obstacles
@@ -8,6 +7,7 @@ import ../plan_meaning { Request }
 import ../plans { Obstacle, Plan }
 import ../rule_meaning
 import ../rulings { Rule, Ruling }
+import ../stock { Stock }
 import ../verdict { Verdict, ruling_in }
 
 // Whether a clash between two kinds, or the lack of one, is what the definition says of these
@@ -33,14 +33,14 @@ pub spec fn is_as_severe(asked: Request, a: [Text], b: [Text], clash: Ruling?) -
 }
 
 // Whether the kinds clash just as the request's items do.
-pub spec fn are_kinds_of(asked: Request, kinds: Kinds) -> Bool {
-  kinds.are_for(asked.delivery, asked.existing) and every at, item in asked.delivery {
+pub spec fn is_stock_of(asked: Request, stock: Stock) -> Bool {
+  stock.is_for(asked.delivery, asked.existing) and every at, item in asked.delivery {
     (every other_at, other in asked.delivery {
       is_clash_of(
         asked,
         item.tags,
         other.tags,
-        kinds.ruling(kinds.delivered[at], kinds.delivered[other_at]),
+        stock.ruling(stock.delivered[at], stock.delivered[other_at]),
       )
     })
       and every number, group in asked.existing {
@@ -49,7 +49,7 @@ pub spec fn are_kinds_of(asked: Request, kinds: Kinds) -> Bool {
             asked,
             item.tags,
             member,
-            kinds.ruling(kinds.delivered[at], kinds.existing[number][position]),
+            stock.ruling(stock.delivered[at], stock.existing[number][position]),
           )
         }
       }
@@ -84,20 +84,20 @@ proof fn same_clash(
   }
 }
 
-pub proof fn same_kinds(
+pub proof fn same_stock(
   asked: Request,
   rules: [Rule],
   items: [List<Size>],
   members: [List<List<Size>>],
-  kinds: Kinds,
+  stock: Stock,
 ) {
   spec given = asked.given
 
   require meaning.are_distinct(given.outcomes)
     and meaning.are_distinct(given.tags.map(tag => tag.name))
   require numbering.are_rules_of(given, given.exceptions, rules)
-  require kinds.are_for(asked.delivery, asked.existing)
-    and kinds.follow(rules, items, members, asked.limit)
+  require stock.is_for(asked.delivery, asked.existing)
+    and stock.follow(rules, items, members, asked.limit)
   require every at, item in asked.delivery {
     numbering.are_tags_of(given, rules, item.tags, items[at], asked.limit)
   }
@@ -108,7 +108,7 @@ pub proof fn same_kinds(
     }
   }
 
-  claim are_kinds_of(asked, kinds)
+  claim is_stock_of(asked, stock)
 
   prove every at, item in asked.delivery {
     every other_at, other in asked.delivery {
@@ -116,11 +116,11 @@ pub proof fn same_kinds(
         asked,
         item.tags,
         other.tags,
-        kinds.ruling(kinds.delivered[at], kinds.delivered[other_at]),
+        stock.ruling(stock.delivered[at], stock.delivered[other_at]),
       )
     }
   } by {
-    spec clash = kinds.ruling(kinds.delivered[at], kinds.delivered[other_at])
+    spec clash = stock.ruling(stock.delivered[at], stock.delivered[other_at])
     same_clash(asked, rules, item.tags, items[at], other.tags, items[other_at], clash)
   }
 
@@ -131,19 +131,19 @@ pub proof fn same_kinds(
           asked,
           item.tags,
           member,
-          kinds.ruling(kinds.delivered[at], kinds.existing[number][position]),
+          stock.ruling(stock.delivered[at], stock.existing[number][position]),
         )
       }
     }
   } by {
-    spec clash = kinds.ruling(kinds.delivered[at], kinds.existing[number][position])
+    spec clash = stock.ruling(stock.delivered[at], stock.existing[number][position])
     same_clash(asked, rules, item.tags, items[at], member, members[number][position], clash)
   }
 }
 
-pub proof fn same_layout(asked: Request, kinds: Kinds, layout: Layout, plan: Plan) {
-  require are_kinds_of(asked, kinds)
-    and layout.is_sound(kinds, asked.delivery, asked.existing, asked.new_groups)
+pub proof fn same_layout(asked: Request, stock: Stock, layout: Layout, plan: Plan) {
+  require is_stock_of(asked, stock)
+    and layout.is_sound(stock, asked.delivery, asked.existing, asked.new_groups)
   require obstacles.are_placements_of(layout, plan.placements) and plan.rooms_left == layout.rooms
   claim plan_meaning.is_complete(asked, plan)
   claim plan_meaning.adds_no_clash(asked, plan)
@@ -151,11 +151,11 @@ pub proof fn same_layout(asked: Request, kinds: Kinds, layout: Layout, plan: Pla
   claim plan_meaning.leaves_only_misfits(asked, plan)
 }
 
-pub proof fn same_obstacles(asked: Request, kinds: Kinds, layout: Layout, plan: Plan) {
-  require are_kinds_of(asked, kinds)
+pub proof fn same_obstacles(asked: Request, stock: Stock, layout: Layout, plan: Plan) {
+  require is_stock_of(asked, stock)
   require obstacles.are_placements_of(layout, plan.placements) and plan.rooms_left == layout.rooms
   require obstacles.have_right_obstacles(
-    kinds, asked.delivery, layout, asked.given.outcomes, plan.placements,
+    stock, asked.delivery, layout, asked.given.outcomes, plan.placements,
   )
   claim plan_meaning.has_right_obstacles(asked, plan)
 
@@ -170,7 +170,7 @@ pub proof fn same_obstacles(asked: Request, kinds: Kinds, layout: Layout, plan: 
       prove every obstacle in listed {
         plan_meaning.is_right_obstacle(asked, plan, asked.delivery[at].tags, obstacle)
       } by {
-        same_obstacle(asked, kinds, layout, plan, at, obstacle)
+        same_obstacle(asked, stock, layout, plan, at, obstacle)
       }
     }
   }
@@ -178,20 +178,20 @@ pub proof fn same_obstacles(asked: Request, kinds: Kinds, layout: Layout, plan: 
 
 proof fn same_obstacle(
   asked: Request,
-  kinds: Kinds,
+  stock: Stock,
   layout: Layout,
   plan: Plan,
   at: Int,
   obstacle: Obstacle,
 ) {
-  require are_kinds_of(asked, kinds) and 0 <= at < asked.delivery.size
+  require is_stock_of(asked, stock) and 0 <= at < asked.delivery.size
   require obstacles.are_placements_of(layout, plan.placements)
-  require obstacles.is_obstacle(kinds, layout, asked.given.outcomes, kinds.delivered[at], obstacle)
+  require obstacles.is_obstacle(stock, layout, asked.given.outcomes, stock.delivered[at], obstacle)
   claim plan_meaning.is_right_obstacle(asked, plan, asked.delivery[at].tags, obstacle)
 }
 
 pub spec fn is_job_of(asked: Request, job: Job) -> Bool {
-  are_kinds_of(asked, job.kinds)
+  is_stock_of(asked, job.stock)
     and job.delivery == asked.delivery
     and job.existing == asked.existing
     and job.new_groups == asked.new_groups
@@ -276,6 +276,6 @@ proof fn same_order(asked: Request, job: Job) {
   }
 
   prove every item: Int {
-    asked.opponent_count(item) == placing.awkwardness(job.kinds, item)
+    asked.opponent_count(item) == placing.awkwardness(job.stock, item)
   }
 }

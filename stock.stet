@@ -11,7 +11,7 @@ import ./rulebook { Rulebook }
 import ./rulings { Rule, Ruling }
 import ./subsets { Subset }
 
-pub type Kinds {
+pub type Stock {
   // The kind of each delivered item. These kinds have the lowest numbers.
   pub readonly delivered: List<Size>,
   // The kind of each member of each existing group.
@@ -39,12 +39,12 @@ pub type Kinds {
   }
 
 // Each item is the list of its tags' numbers, and `limit` is the lowest severity that's a clash.
-pub fn Kinds.new(
+pub fn Stock.new(
   book: Rulebook,
   delivery: [List<Size>],
   members: [List<List<Size>>],
   limit: Size,
-) -> Kinds {
+) -> Stock {
   proved require every item in delivery { is_nondecreasing(item) }
   proved require every group in members {
     every item in group { is_nondecreasing(item) }
@@ -95,7 +95,7 @@ pub fn Kinds.new(
     }
   }
 
-  Kinds {
+  Stock {
     delivered,
     existing,
     profiles,
@@ -148,7 +148,7 @@ fn row_of(book: Rulebook, profile: Profile, others: [Profile], limit: Size) -> L
 }
 
 // Returns the delivered kinds that this kind clashes with.
-pub fn Kinds.opponents_of(self, other: Size) -> read Subset {
+pub fn Stock.opponents_of(self, other: Size) -> read Subset {
   proved require @has(other)
   claim every kind: Size { result.has(kind) == @part(kind, other) }
   claim result.is_in_order()
@@ -156,7 +156,7 @@ pub fn Kinds.opponents_of(self, other: Size) -> read Subset {
   @opponents[other]
 }
 
-pub fn Kinds.of_member(self, group: Size, member: Member) -> Size {
+pub fn Stock.kind_of(self, group: Size, member: Member) -> Size {
   proved require @has_member(group, member)
   claim @has(result)
 
@@ -168,7 +168,7 @@ pub fn Kinds.of_member(self, group: Size, member: Member) -> Size {
 
 // The claims above are written in these terms, which are never compiled.
 
-pub spec fn Kinds.has(self, kind: Int) -> Bool { kind < @profiles.size }
+pub spec fn Stock.has(self, kind: Int) -> Bool { kind < @profiles.size }
 
 spec fn are_opponents(
   rules: [Rule],
@@ -197,7 +197,7 @@ spec fn are_opponents_in(clashes: [List<Ruling?>], opponents: [Subset]) -> Bool 
 }
 
 // Whether the kinds clash just as the rules say of their profiles.
-pub spec fn Kinds.are_under(self, book: Rulebook) -> Bool {
+pub spec fn Stock.are_under(self, book: Rulebook) -> Bool {
   opaque
 
   every kind in 0..@delivered_count {
@@ -207,14 +207,14 @@ pub spec fn Kinds.are_under(self, book: Rulebook) -> Bool {
   }
 }
 
-pub spec fn Kinds.has_member(self, group: Int, member: Member) -> Bool {
+pub spec fn Stock.has_member(self, group: Int, member: Member) -> Bool {
   match member {
     :existing(at) => 0 <= group < @existing.size and at < @existing[group].size
     :delivered(at) => at < @delivered.size
   }
 }
 
-pub spec fn Kinds.ruling(self, kind: Int, other: Int) -> Ruling? {
+pub spec fn Stock.ruling(self, kind: Int, other: Int) -> Ruling? {
   if 0 <= kind < @clashes.size and 0 <= other < @clashes[kind].size {
     @clashes[kind][other]
   } else {
@@ -222,10 +222,10 @@ pub spec fn Kinds.ruling(self, kind: Int, other: Int) -> Ruling? {
   }
 }
 
-pub spec fn Kinds.part(self, kind: Int, other: Int) -> Bool { @ruling(kind, other) is not none }
+pub spec fn Stock.part(self, kind: Int, other: Int) -> Bool { @ruling(kind, other) is not none }
 
 // Whether every severity in the table is below the count.
-pub spec fn Kinds.are_below(self, count: Int) -> Bool {
+pub spec fn Stock.are_below(self, count: Int) -> Bool {
   every row in @clashes {
     every clash in row {
       if clash is some(ruling) { ruling.severity < count }
@@ -234,14 +234,14 @@ pub spec fn Kinds.are_below(self, count: Int) -> Bool {
 }
 
 // Whether there's a kind for each of these items and members.
-pub spec fn Kinds.are_for(self, delivery: [DeliveredItem], existing: [Group]) -> Bool {
+pub spec fn Stock.is_for(self, delivery: [DeliveredItem], existing: [Group]) -> Bool {
   @delivered.size == delivery.size
     and @existing.size == existing.size
     and every number, group in existing { @existing[number].size == group.members.size }
 }
 
 // Whether each delivered item's kind clashes with the others' just as the rules say of the items.
-pub spec fn Kinds.follow(
+pub spec fn Stock.follow(
   self,
   rules: [Rule],
   delivery: [List<Size>],
