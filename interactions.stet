@@ -370,12 +370,12 @@ pub fn RuleSet.place(
   members = existing.map(group => @tags_of_each(group.members, limit))
   stock = Stock.new(@book, items, members, limit)
   prove limit == asked.limit
-  proof plan_proofs.same_stock(asked, @book.rules, items, members, stock)
+  proof plan_proofs.same_stock(asked, items, members, stock)
   job = placing.Job { stock, delivery, existing, new_groups, labels: lots }
   layout = placing.lay_out(job)
   spec finished = layout
   plan = Plan {
-    placements: obstacles.placements(@book, stock, delivery, layout, @outcomes),
+    placements: obstacles.placements(stock, delivery, layout, @outcomes),
     rooms_left: layout.rooms,
   }
 

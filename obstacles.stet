@@ -7,20 +7,20 @@ import ./placing { Layout, fits_nowhere, is_in }
 import ./plan_meaning { are_for_groups_with_room, comes_before }
 import ./plans { Amount, DeliveredItem, Member, Obstacle, Placement }
 import ./rows { Row, is_row_of }
+import ./rule_meaning { are_below }
 import ./rulebook { Rulebook }
 import ./rulings { Ruling }
 import ./stock { Stock }
 import ./verdict { ruling_in }
 
 pub fn placements(
-  book: Rulebook,
   stock: Stock,
   delivery: [DeliveredItem],
   layout: Layout,
   outcomes: Names,
 ) -> List<Placement> {
   proved require delivery.size == stock.delivered.size and is_layout_of(stock, layout)
-  proved require stock.are_under(book) and stock.are_below(outcomes.all.size)
+  proved require are_below(stock.book.rules, outcomes.all.size)
   proved require every at, item in delivery {
     if layout.group_of[at] is none { fits_nowhere(stock, layout, stock.delivered[at], item.size) }
   }
@@ -31,7 +31,7 @@ pub fn placements(
 
   // Items of one kind meet the same obstacles, so they're found once, for the kind's smallest item.
   smallest = smallest_left_over(stock, delivery, layout)
-  by_kind = obstacles_by_kind(book, stock, smallest, layout, outcomes)
+  by_kind = obstacles_by_kind(stock, smallest, layout, outcomes)
   var found = List<Placement>()
   for at, item in delivery {
     found.push(match layout.group_of[at] {
@@ -45,14 +45,13 @@ pub fn placements(
 
 // Returns what's in the way of an item of each kind, with that kind's size if it has one.
 fn obstacles_by_kind(
-  book: Rulebook,
   stock: Stock,
   sizes: [Amount?],
   layout: Layout,
   outcomes: Names,
 ) -> List<List<Obstacle>> {
   proved require sizes.size == stock.delivered_count and is_layout_of(stock, layout)
-  proved require stock.are_under(book) and stock.are_below(outcomes.all.size)
+  proved require are_below(stock.book.rules, outcomes.all.size)
   proved require every kind, wanted in sizes {
     if wanted is some(size) { fits_nowhere(stock, layout, kind, size) }
   }
@@ -68,11 +67,11 @@ fn obstacles_by_kind(
   var found = List.filled(sizes.size, List<Obstacle>())
   if sizes.all(size => size is none) { return found }
   members = members_of_each(stock, layout)
-  crowd = Crowd.new(book, stock.profiles, stock.limit, askers: stock.profiles[..sizes.size])
+  crowd = Crowd.new(stock.book, stock.profiles, stock.limit, askers: stock.profiles[..sizes.size])
   for kind, wanted in sizes {
     size = wanted else continue
     row = crowd.row(stock.profiles[kind])
-    proof row_is_for_kind(book, stock, kind, row)
+    proof row_is_for_kind(stock, kind, row)
     found[kind] = obstacles_to(stock, kind, row, size, members, layout, outcomes)
   }
 
@@ -161,7 +160,7 @@ fn obstacles_to(
 ) -> List<Obstacle> {
   proved require kind < stock.delivered_count
     and is_row_for(stock, kind, row)
-    and stock.are_below(outcomes.all.size)
+    and are_below(stock.book.rules, outcomes.all.size)
   proved require are_members(stock, layout, members) and fits_nowhere(stock, layout, kind, size)
   claim never panics
   claim are_obstacles(stock, layout, outcomes.all.keys(), kind, size, result)

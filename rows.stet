@@ -1,7 +1,7 @@
 // One item's rulings with many others, as a set of the others' positions for each ruling.
 import bitset { BitSet }
 import ./profiles { Profile }
-import ./rule_meaning { is_right_clash }
+import ./rule_meaning { is_right_clash, ruling_of }
 import ./rulings { Rule, Ruling }
 
 // The others that have this ruling or an earlier layer's. So a ruling is found by binary search.
@@ -105,15 +105,6 @@ fn mixed(hash: u64, word: u64) -> u64 {
 // The claims above are written in these terms, which are never compiled.
 
 pub spec fn Row.ruling(self, at: Size) -> Ruling? { ruling_among(@layers, at) }
-
-pub spec fn ruling_of(severity: Size, acts: Bool, is_acted_on: Bool) -> Ruling? {
-  match (acts, is_acted_on) {
-    (true, true) => Ruling { severity, actor: :both }
-    (true, false) => Ruling { severity, actor: :first }
-    (false, true) => Ruling { severity, actor: :second }
-    (false, false) => none
-  }
-}
 
 spec fn ruling_among(layers: [Layer], at: Size) -> Ruling? {
   opaque

@@ -35,6 +35,27 @@ pub spec fn is_right_clash(
     }
 }
 
+// The pair's ruling, if it's at least this severe.
+pub spec fn clash_of(rules: [Rule], a: [Size], b: [Size], limit: Int) -> Ruling? {
+  opaque
+
+  claim is_right_clash(rules, a, b, limit, result)
+
+  standing =
+    rules.filter(rule => rule.severity >= limit and (stands(rule, a, b) or stands(rule, b, a)))
+  severity = try standing.map(rule => rule.severity).max()
+  ruling_of(severity, acts_at(rules, a, b, severity), acts_at(rules, b, a, severity))
+}
+
+pub spec fn ruling_of(severity: Size, acts: Bool, is_acted_on: Bool) -> Ruling? {
+  match (acts, is_acted_on) {
+    (true, true) => Ruling { severity, actor: :both }
+    (true, false) => Ruling { severity, actor: :first }
+    (false, true) => Ruling { severity, actor: :second }
+    (false, false) => none
+  }
+}
+
 // Whether either item harms the other by any rule that's severe enough. This doesn't ask which
 // wins.
 pub spec fn must_part(rules: [Rule], a: [Size], b: [Size], limit: Int) -> Bool {

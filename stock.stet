@@ -2,16 +2,16 @@
 // Items are of one kind if they have the same tags, so the rules are asked once for each kind,
 // however many items there are.
 import ./crowd { Crowd }
-import ./pairs
 import ./plans { DeliveredItem, Group, Member }
 import ./profiles { Profile, is_nondecreasing }
 import ./roster { are_positions_in, number_each }
-import ./rule_meaning { are_below, is_right_clash, must_part }
+import ./rule_meaning { clash_of, must_part }
 import ./rulebook { Rulebook }
 import ./rulings { Rule, Ruling }
 import ./subsets { Subset }
 
 pub type Stock {
+  pub readonly book: read Rulebook,
   // The kind of each delivered item. These kinds have the lowest numbers.
   pub readonly delivered: List<Size>,
   // The kind of each member of each existing group.
@@ -24,19 +24,13 @@ pub type Stock {
   pub readonly limit: Size,
   // For each kind, the delivered kinds that it clashes with.
   opponents: List<Subset>,
-  // A row for each delivered kind, and a column for every kind. It would be far too large to keep.
-  clashes: ProofOnly<List<List<Ruling?>>>,
 }
-  claim @delivered_count == @clashes.size and @delivered_count <= @profiles.size
-  claim @opponents.size == @profiles.size and are_opponents_in(@clashes, @opponents)
-  claim every kind in @delivered { kind < @clashes.size }
-  claim every row in @clashes { row.size == @profiles.size }
+  claim @delivered_count <= @profiles.size
+  claim every kind in @delivered { kind < @delivered_count }
   claim every group in @existing {
     every kind in group { kind < @profiles.size }
   }
-  claim every a in 0..@clashes.size {
-    every b in 0..@clashes.size { (@clashes[a][b] is none) == (@clashes[b][a] is none) }
-  }
+  claim are_opponents_of_each(@book.rules, @profiles, @delivered_count, @limit, @opponents)
 
 // Each item is the list of its tags' numbers, and `limit` is the lowest severity that's a clash.
 pub fn Stock.new(
@@ -51,11 +45,8 @@ pub fn Stock.new(
   }
 
   claim never panics
-  claim result.are_under(book)
-  claim result.follow(book.rules, delivery, members, limit)
-  claim every count: Size {
-    if are_below(book.rules, count) { result.are_below(count) }
-  }
+  claim identical(result.book, book) and result.limit == limit
+  claim result.stands_for(delivery, members)
 
   var distinct = Set<List<Size>>(), existing = List<List<Size>>()
   delivered = number_each(edit distinct, delivery)
@@ -73,37 +64,7 @@ pub fn Stock.new(
 
   profiles = distinct.keys().map(tags => Profile.of(tags))
   opponents = opponents_of_each(book, profiles, delivered_count, limit)
-  spec clashes = profiles[..delivered_count].map(profile => row_of(book, profile, profiles, limit))
-  prove every row in clashes { row.size == profiles.size }
-  prove every kind, row in clashes {
-    every other, clash in row {
-      (clash is not none) == must_part(book.rules, profiles[kind].tags, profiles[other].tags, limit)
-    }
-  }
-
-  prove every kind, row in clashes {
-    every other, clash in row {
-      is_right_clash(book.rules, distinct.keys()[kind], distinct.keys()[other], limit, clash)
-    }
-  }
-
-  prove every row in clashes {
-    every clash in row {
-      if clash is some(ruling) {
-        any rule in book.rules { rule.severity == ruling.severity }
-      }
-    }
-  }
-
-  Stock {
-    delivered,
-    existing,
-    profiles,
-    delivered_count,
-    limit,
-    opponents,
-    clashes: proof_only(clashes),
-  }
+  Stock { book, delivered, existing, profiles, delivered_count, limit, opponents }
 }
 
 // Returns the delivered kinds that each kind clashes with.
@@ -115,10 +76,7 @@ fn opponents_of_each(
 ) -> List<Subset> {
   proved require delivered_count <= profiles.size
   claim never panics
-  claim result.size == profiles.size
-  claim every other, found in result {
-    are_opponents(book.rules, profiles[other], profiles[..delivered_count], limit, found)
-  }
+  claim are_opponents_of_each(book.rules, profiles, delivered_count, limit, result)
 
   crowd = Crowd.new(book, profiles[..delivered_count], limit, askers: profiles)
   var opponents = List<Subset>()
@@ -134,17 +92,6 @@ fn opponents_of_each(
   }
 
   opponents
-}
-
-// Only proofs call this.
-fn row_of(book: Rulebook, profile: Profile, others: [Profile], limit: Size) -> List<Ruling?> {
-  claim never panics
-  claim result.size == others.size
-  claim every at, other in others {
-    is_right_clash(book.rules, profile.tags, other.tags, limit, result[at])
-  }
-
-  others.map(other => pairs.clash(book, profile, other, limit))
 }
 
 // Returns the delivered kinds that this kind clashes with.
@@ -185,26 +132,20 @@ spec fn are_opponents(
   }
 }
 
-spec fn are_opponents_in(clashes: [List<Ruling?>], opponents: [Subset]) -> Bool {
+spec fn are_opponents_of_each(
+  rules: [Rule],
+  profiles: [Profile],
+  delivered_count: Size,
+  limit: Int,
+  opponents: [Subset],
+) -> Bool {
   opaque
 
-  every other, found in opponents {
-    found.is_in_order() and every kind: Size {
-      found.has(kind)
-        == (kind < clashes.size and other < clashes[kind].size and clashes[kind][other] is not none)
+  delivered_count <= profiles.size
+    and opponents.size == profiles.size
+    and every other, found in opponents {
+      are_opponents(rules, profiles[other], profiles[..delivered_count], limit, found)
     }
-  }
-}
-
-// Whether the kinds clash just as the rules say of their profiles.
-pub spec fn Stock.are_under(self, book: Rulebook) -> Bool {
-  opaque
-
-  every kind in 0..@delivered_count {
-    every other, profile in @profiles {
-      is_right_clash(book.rules, @profiles[kind].tags, profile.tags, @limit, @ruling(kind, other))
-    }
-  }
 }
 
 pub spec fn Stock.has_member(self, group: Int, member: Member) -> Bool {
@@ -214,24 +155,18 @@ pub spec fn Stock.has_member(self, group: Int, member: Member) -> Bool {
   }
 }
 
+// The clash between a delivered kind and any other, by the rules.
 pub spec fn Stock.ruling(self, kind: Int, other: Int) -> Ruling? {
-  if 0 <= kind < @clashes.size and 0 <= other < @clashes[kind].size {
-    @clashes[kind][other]
+  opaque
+
+  if 0 <= kind < @delivered_count and 0 <= other < @profiles.size {
+    clash_of(@book.rules, @profiles[kind].tags, @profiles[other].tags, @limit)
   } else {
     none
   }
 }
 
 pub spec fn Stock.part(self, kind: Int, other: Int) -> Bool { @ruling(kind, other) is not none }
-
-// Whether every severity in the table is below the count.
-pub spec fn Stock.are_below(self, count: Int) -> Bool {
-  every row in @clashes {
-    every clash in row {
-      if clash is some(ruling) { ruling.severity < count }
-    }
-  }
-}
 
 // Whether there's a kind for each of these items and members.
 pub spec fn Stock.is_for(self, delivery: [DeliveredItem], existing: [Group]) -> Bool {
@@ -240,31 +175,23 @@ pub spec fn Stock.is_for(self, delivery: [DeliveredItem], existing: [Group]) -> 
     and every number, group in existing { @existing[number].size == group.members.size }
 }
 
-// Whether each delivered item's kind clashes with the others' just as the rules say of the items.
-pub spec fn Stock.follow(
-  self,
-  rules: [Rule],
-  delivery: [List<Size>],
-  members: [List<List<Size>>],
-  limit: Int,
-) -> Bool {
-  @delivered.size == delivery.size
+// Whether each of these items and members has the tags of its kind.
+pub spec fn Stock.stands_for(self, delivery: [List<Size>], members: [List<List<Size>>]) -> Bool {
+  are_kinds_of(@profiles, delivery, @delivered)
     and @existing.size == members.size
-    and (every number, group in members { @existing[number].size == group.size })
-    and every at, item in delivery {
-      (every other_at, other in delivery {
-        is_right_clash(rules, item, other, limit, @ruling(@delivered[at], @delivered[other_at]))
-      })
-        and every number, group in members {
-          every position, member in group {
-            is_right_clash(
-              rules,
-              item,
-              member,
-              limit,
-              @ruling(@delivered[at], @existing[number][position]),
-            )
-          }
-        }
-    }
+    and every number, group in members { are_kinds_of(@profiles, group, @existing[number]) }
+}
+
+spec fn are_kinds_of(profiles: [Profile], items: [List<Size>], kinds: [Size]) -> Bool {
+  kinds.size == items.size
+    and every i, kind in kinds { kind < profiles.size and profiles[kind].tags == items[i] }
+}
+
+// Two delivered kinds clash in both orders, or in neither.
+pub proof fn parting_is_mutual(stock: Stock, kind: Int, other: Int) {
+  about stock.ruling(kind, other)
+
+  require 0 <= kind < stock.delivered_count and 0 <= other < stock.delivered_count
+
+  claim stock.part(kind, other) == stock.part(other, kind)
 }

@@ -90,7 +90,7 @@ proof fn level_settles(
     and severities[level] >= limit
   require is_settled(rules, a, b, limit, severities, level + 1, earlier)
   require later
-    == (earlier else rows.ruling_of(
+    == (earlier else rule_meaning.ruling_of(
       severities[level],
       acts_at(rules, a, b, severities[level]),
       acts_at(rules, b, a, severities[level]),

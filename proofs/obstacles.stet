@@ -20,8 +20,8 @@ proof fn barred_by_member(stock: Stock, layout: Layout, kind: Size, group: Size,
 }
 
 // A row that's worked out for a kind has the rulings that the kind was placed by.
-proof fn row_is_for_kind(book: Rulebook, stock: Stock, kind: Size, row: Row) {
-  require stock.are_under(book) and kind < stock.delivered_count
-  require is_row_of(book.rules, stock.profiles[kind].tags, stock.profiles, stock.limit, row)
+proof fn row_is_for_kind(stock: Stock, kind: Size, row: Row) {
+  require kind < stock.delivered_count
+  require is_row_of(stock.book.rules, stock.profiles[kind].tags, stock.profiles, stock.limit, row)
   claim is_row_for(stock, kind, row)
 }

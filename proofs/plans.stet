@@ -86,18 +86,19 @@ proof fn same_clash(
 
 pub proof fn same_stock(
   asked: Request,
-  rules: [Rule],
   items: [List<Size>],
   members: [List<List<Size>>],
   stock: Stock,
 ) {
   spec given = asked.given
+  spec rules = stock.book.rules
 
   require meaning.are_distinct(given.outcomes)
     and meaning.are_distinct(given.tags.map(tag => tag.name))
   require numbering.are_rules_of(given, given.exceptions, rules)
   require stock.is_for(asked.delivery, asked.existing)
-    and stock.follow(rules, items, members, asked.limit)
+    and stock.stands_for(items, members)
+    and stock.limit == asked.limit
   require every at, item in asked.delivery {
     numbering.are_tags_of(given, rules, item.tags, items[at], asked.limit)
   }
