@@ -3,8 +3,9 @@
 part proofs/classes
 
 import ./crowd { Crowd }
+import ./kinds { is_numbered_in_order }
 import ./profiles { Profile, is_nondecreasing }
-import ./roster { Roster, is_numbered_in_order }
+import ./roster { Roster }
 import ./rows { Row, is_row_of }
 import ./rule_meaning { are_below, is_right_ruling }
 import ./rulebook { Rulebook }
@@ -56,19 +57,19 @@ pub fn Classes.new(book: Rulebook, items: [List<Size>]) -> Classes {
   }
 
   roster = Roster.of(items)
-  Classes { class_of, cells } = merge(book, roster.profiles)
-  prove every at, profile in roster.profile_of {
-    every lower in 0..class_of[profile] {
-      any earlier in 0..at { class_of[roster.profile_of[earlier]] == lower }
+  Classes { class_of, cells } = merge(book, roster.kinds.profiles)
+  prove every at, kind in roster.kind_of {
+    every lower in 0..class_of[kind] {
+      any earlier in 0..at { class_of[roster.kind_of[earlier]] == lower }
     }
   } by {
-    prove any before in 0..profile { class_of[before] == lower }
+    prove any before in 0..kind { class_of[before] == lower }
   }
 
-  Classes { class_of: roster.profile_of.map(profile => class_of[profile]), cells }
+  Classes { class_of: roster.kind_of.map(kind => class_of[kind]), cells }
 }
 
-// Sorts profiles into classes. A profile's row has its rulings with every profile, and equal rows
+// Sorts kinds into classes. A kind's row has its rulings with every kind, and equal rows
 // make one class. Only rows need comparing, since each column is a row with its roles swapped.
 fn merge(book: Rulebook, profiles: [Profile]) -> Classes {
   proved require are_below(book.rules, max_outcomes)
@@ -152,7 +153,7 @@ fn merge(book: Rulebook, profiles: [Profile]) -> Classes {
   Classes { class_of, cells }
 }
 
-// Returns the different rows, which of them each profile has, and the first profile to have each.
+// Returns the different rows, which of them each kind has, and the first kind to have each.
 fn distinct_rows(book: Rulebook, profiles: [Profile]) -> (Set<List<Cell>>, List<Size>, List<Size>) {
   proved require are_below(book.rules, max_outcomes)
   claim never panics
@@ -170,7 +171,7 @@ fn distinct_rows(book: Rulebook, profiles: [Profile]) -> (Set<List<Cell>>, List<
     invariant are_examples_of(class_of, examples)
     invariant every _, earlier in seen { earlier < number }
 
-    // Writing a row out takes a step for every profile, so it's skipped for one that has been seen.
+    // Writing a row out takes a step for every kind, so it's skipped for one that has been seen.
     rulings = crowd.row(profiles[number])
     twin = copy seen.get_or_insert(rulings.fingerprint(), number)
     if twin < number and rulings.matches(crowd.row(profiles[twin])) {

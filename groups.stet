@@ -30,7 +30,7 @@ pub fn clashes(book: Rulebook, items: [List<Size>], limit: Size, outcomes: Names
   roster = Roster.of(items)
   opponents = opponents_of_each(book, roster, limit)
   var found = List<Clash>()
-  for first, profile in roster.profile_of {
+  for first, kind in roster.kind_of {
     // The clashes so far are real, and come before any that this pass adds.
     invariant every clash in found {
       is_real(book.rules, items, limit, outcomes, clash) and clash.first < first
@@ -43,31 +43,29 @@ pub fn clashes(book: Rulebook, items: [List<Size>], limit: Size, outcomes: Names
     invariant is_in_order(found)
 
     // The item's opponents are in order. A project that has added the package needs this step.
-    prove every i in 1..opponents[profile].size {
-      opponents[profile][i - 1].at < opponents[profile][i].at
-    }
+    prove every i in 1..opponents[kind].size { opponents[kind][i - 1].at < opponents[kind][i].at }
 
     // None of them is missing. Such a project needs this one too.
     prove every second, other in items {
       if second > first and must_part(book.rules, items[first], other, limit) {
-        any opponent in opponents[profile] { opponent.at == second }
+        any opponent in opponents[kind] { opponent.at == second }
       }
     } by {
       // The roster has the items' own tags.
       prove roster.tags(first) == items[first] and roster.tags(second) == other
     }
 
-    for done, Opponent { at: second, ruling } in opponents[profile] {
+    for done, Opponent { at: second, ruling } in opponents[kind] {
       // The clashes so far are real, and come before any with this opponent or a later one.
       invariant every clash in found { is_real(book.rules, items, limit, outcomes, clash) }
       invariant every clash in found {
         clash.first < first
-          or (clash.first == first and done > 0 and clash.second <= opponents[profile][done - 1].at)
+          or (clash.first == first and done > 0 and clash.second <= opponents[kind][done - 1].at)
       }
 
       // The earlier items' clashes are all still listed, and so are this one's so far.
       invariant has_all_before(book.rules, items, limit, found, first)
-      invariant every opponent in opponents[profile][..done] {
+      invariant every opponent in opponents[kind][..done] {
         if opponent.at > first { lists(found, first, opponent.at) }
       }
 
@@ -83,26 +81,27 @@ pub fn clashes(book: Rulebook, items: [List<Size>], limit: Size, outcomes: Names
   found
 }
 
-// Returns the items that each profile clashes with, in order, from its own first item on.
+// Returns the items that each kind clashes with, in order, from its own first item on.
 fn opponents_of_each(book: Rulebook, roster: Roster, limit: Size) -> List<List<Opponent>> {
   claim never panics
-  claim result.size == roster.profiles.size
-  claim every first, profile in roster.profile_of {
-    are_opponents(book.rules, roster, limit, first, result[profile])
+  claim result.size == roster.kinds.count()
+  claim every first, kind in roster.kind_of {
+    are_opponents(book.rules, roster, limit, first, result[kind])
   }
 
-  crowd = Crowd.new(book, roster.profiles, limit, askers: roster.profiles)
+  profiles = roster.kinds.profiles
+  crowd = Crowd.new(book, profiles, limit, askers: profiles)
   items_of = roster.items_of_each()
   var found = List<List<Opponent>>()
-  for number, profile in roster.profiles {
-    invariant found.size == number
-    invariant every first, done in roster.profile_of {
-      if done < number { are_opponents(book.rules, roster, limit, first, found[done]) }
+  for kind, profile in profiles {
+    invariant found.size == kind
+    invariant every first, done in roster.kind_of {
+      if done < kind { are_opponents(book.rules, roster, limit, first, found[done]) }
     }
 
-    opponents = opponents_in(crowd.row(profile), roster, items_of, items_of[number].min() else 0)
-    prove every first, own in roster.profile_of {
-      if own == number { are_opponents(book.rules, roster, limit, first, opponents) }
+    opponents = opponents_in(crowd.row(profile), roster, items_of, items_of[kind].min() else 0)
+    prove every first, own in roster.kind_of {
+      if own == kind { are_opponents(book.rules, roster, limit, first, opponents) }
     }
 
     found.push(opponents)
@@ -120,11 +119,10 @@ fn opponents_in(row: Row, roster: Roster, items_of: [List<Size>], start: Size) -
 
   claim never panics
   claim every opponent in result {
-    opponent.at < roster.profile_of.size
-      and row.ruling(roster.profile_of[opponent.at]) == opponent.ruling
+    opponent.at < roster.kind_of.size and row.ruling(roster.kind_of[opponent.at]) == opponent.ruling
   }
 
-  claim every at, other in roster.profile_of {
+  claim every at, other in roster.kind_of {
     if at >= start and row.ruling(other) is not none {
       any opponent in result { opponent.at == at }
     }
@@ -137,10 +135,10 @@ fn opponents_in(row: Row, roster: Roster, items_of: [List<Size>], start: Size) -
   var found = List<Opponent>()
   for done, at in positions {
     invariant found.size == done and every i, opponent in found {
-      opponent.at == positions[i] and row.ruling(roster.profile_of[positions[i]]) == opponent.ruling
+      opponent.at == positions[i] and row.ruling(roster.kind_of[positions[i]]) == opponent.ruling
     }
 
-    ruling = row.get(roster.profile_of[at]) else panic("an opponent has a ruling")
+    ruling = row.get(roster.kind_of[at]) else panic("an opponent has a ruling")
     found.push(Opponent { at, ruling })
   }
 
@@ -173,13 +171,13 @@ spec fn are_opponents(
 ) -> Bool {
   opaque
 
-  0 <= first < roster.profile_of.size
+  0 <= first < roster.kind_of.size
     and (every opponent in found {
-      opponent.at < roster.profile_of.size
+      opponent.at < roster.kind_of.size
         and opponent.ruling.severity >= limit
         and is_right_ruling(rules, roster.tags(first), roster.tags(opponent.at), opponent.ruling)
     })
-    and (every at in first + 1..roster.profile_of.size {
+    and (every at in first + 1..roster.kind_of.size {
       if must_part(rules, roster.tags(first), roster.tags(at), limit) {
         any opponent in found { opponent.at == at }
       }

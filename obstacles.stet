@@ -67,10 +67,11 @@ fn obstacles_by_kind(
   var found = List.filled(sizes.size, List<Obstacle>())
   if sizes.all(size => size is none) { return found }
   members = members_of_each(stock, layout)
-  crowd = Crowd.new(stock.book, stock.profiles, stock.limit, askers: stock.profiles[..sizes.size])
+  profiles = stock.kinds.profiles
+  crowd = Crowd.new(stock.book, profiles, stock.limit, askers: profiles[..sizes.size])
   for kind, wanted in sizes {
     size = wanted else continue
-    row = crowd.row(stock.profiles[kind])
+    row = crowd.row(profiles[kind])
     proof row_is_for_kind(stock, kind, row)
     found[kind] = obstacles_to(stock, kind, row, size, members, layout, outcomes)
   }
@@ -207,7 +208,7 @@ fn worst_among(stock: Stock, kind: Size, row: Row, group: Size, members: [Member
 // The claims above are written in these terms, which are never compiled.
 
 spec fn is_row_for(stock: Stock, kind: Int, row: Row) -> Bool {
-  every other in 0..stock.profiles.size { row.ruling(other) == stock.ruling(kind, other) }
+  every other in 0..stock.kinds.count() { row.ruling(other) == stock.ruling(kind, other) }
 }
 
 // Whether the layout has all the items and the existing groups, and each item's group.

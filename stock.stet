@@ -1,10 +1,9 @@
-// Sorts a delivery and the existing groups' members into kinds, and works out which kinds clash.
-// Items are of one kind if they have the same tags, so the rules are asked once for each kind,
-// however many items there are.
+// A delivery and the existing groups' members, by kind, and which of those kinds clash. The rules
+// are asked once for each kind, however many items there are.
 import ./crowd { Crowd }
+import ./kinds { Kinds }
 import ./plans { DeliveredItem, Group, Member }
 import ./profiles { Profile, is_nondecreasing }
-import ./roster { are_positions_in, number_each }
 import ./rule_meaning { clash_of, must_part }
 import ./rulebook { Rulebook }
 import ./rulings { Rule, Ruling }
@@ -12,12 +11,11 @@ import ./subsets { Subset }
 
 pub type Stock {
   pub readonly book: read Rulebook,
+  pub readonly kinds: Kinds,
   // The kind of each delivered item. These kinds have the lowest numbers.
   pub readonly delivered: List<Size>,
   // The kind of each member of each existing group.
   pub readonly existing: List<List<Size>>,
-  // Each kind's tags.
-  pub readonly profiles: List<Profile>,
   // How many different kinds the delivery has.
   pub readonly delivered_count: Size,
   // The lowest severity that's a clash.
@@ -25,12 +23,12 @@ pub type Stock {
   // For each kind, the delivered kinds that it clashes with.
   opponents: List<Subset>,
 }
-  claim @delivered_count <= @profiles.size
+  claim @delivered_count <= @kinds.count()
   claim every kind in @delivered { kind < @delivered_count }
   claim every group in @existing {
-    every kind in group { kind < @profiles.size }
+    every kind in group { kind < @kinds.count() }
   }
-  claim are_opponents_of_each(@book.rules, @profiles, @delivered_count, @limit, @opponents)
+  claim are_opponents_of_each(@book.rules, @kinds.profiles, @delivered_count, @limit, @opponents)
 
 // Each item is the list of its tags' numbers, and `limit` is the lowest severity that's a clash.
 pub fn Stock.new(
@@ -48,23 +46,19 @@ pub fn Stock.new(
   claim identical(result.book, book) and result.limit == limit
   claim result.stands_for(delivery, members)
 
-  var distinct = Set<List<Size>>(), existing = List<List<Size>>()
-  delivered = number_each(edit distinct, delivery)
-  delivered_count = distinct.size
+  var kinds = Kinds.new(), existing = List<List<Size>>()
+  delivered = kinds.add_all(delivery)
+  delivered_count = kinds.count()
   for at, group in members {
-    invariant existing.size == at and delivered_count <= distinct.size
-    invariant every tags in distinct.keys() { is_nondecreasing(tags) }
-    invariant are_positions_in(distinct.keys(), delivery, delivered)
-    invariant every done in 0..at {
-      are_positions_in(distinct.keys(), members[done], existing[done])
-    }
+    invariant existing.size == at and delivered_count <= kinds.count()
+    invariant kinds.describe(delivery, delivered)
+    invariant every done in 0..at { kinds.describe(members[done], existing[done]) }
 
-    existing.push(number_each(edit distinct, group))
+    existing.push(kinds.add_all(group))
   }
 
-  profiles = distinct.keys().map(tags => Profile.of(tags))
-  opponents = opponents_of_each(book, profiles, delivered_count, limit)
-  Stock { book, delivered, existing, profiles, delivered_count, limit, opponents }
+  opponents = opponents_of_each(book, kinds.profiles, delivered_count, limit)
+  Stock { book, kinds, delivered, existing, delivered_count, limit, opponents }
 }
 
 // Returns the delivered kinds that each kind clashes with.
@@ -115,7 +109,7 @@ pub fn Stock.kind_of(self, group: Size, member: Member) -> Size {
 
 // The claims above are written in these terms, which are never compiled.
 
-pub spec fn Stock.has(self, kind: Int) -> Bool { kind < @profiles.size }
+pub spec fn Stock.has(self, kind: Int) -> Bool { kind < @kinds.count() }
 
 spec fn are_opponents(
   rules: [Rule],
@@ -159,8 +153,8 @@ pub spec fn Stock.has_member(self, group: Int, member: Member) -> Bool {
 pub spec fn Stock.ruling(self, kind: Int, other: Int) -> Ruling? {
   opaque
 
-  if 0 <= kind < @delivered_count and 0 <= other < @profiles.size {
-    clash_of(@book.rules, @profiles[kind].tags, @profiles[other].tags, @limit)
+  if 0 <= kind < @delivered_count and 0 <= other < @kinds.count() {
+    clash_of(@book.rules, @kinds.profiles[kind].tags, @kinds.profiles[other].tags, @limit)
   } else {
     none
   }
@@ -177,14 +171,9 @@ pub spec fn Stock.is_for(self, delivery: [DeliveredItem], existing: [Group]) -> 
 
 // Whether each of these items and members has the tags of its kind.
 pub spec fn Stock.stands_for(self, delivery: [List<Size>], members: [List<List<Size>>]) -> Bool {
-  are_kinds_of(@profiles, delivery, @delivered)
+  @kinds.describe(delivery, @delivered)
     and @existing.size == members.size
-    and every number, group in members { are_kinds_of(@profiles, group, @existing[number]) }
-}
-
-spec fn are_kinds_of(profiles: [Profile], items: [List<Size>], kinds: [Size]) -> Bool {
-  kinds.size == items.size
-    and every i, kind in kinds { kind < profiles.size and profiles[kind].tags == items[i] }
+    and every number, group in members { @kinds.describe(group, @existing[number]) }
 }
 
 // Two delivered kinds clash in both orders, or in neither.

@@ -1,7 +1,7 @@
-// The lemmas about merging profiles into classes.
+// The lemmas about merging kinds into classes.
 part of classes
 
-// If two profiles share a row, then any other row's cell for one of them is right for the other.
+// If two kinds share a row, then any other row's cell for one of them is right for the other.
 proof fn columns_agree(
   rules: [Rule],
   profiles: [Profile],
@@ -33,7 +33,7 @@ proof fn row_is_right(rules: [Rule], profiles: [Profile], p: Size, row: Row) {
   }
 }
 
-// If two profiles have the same rulings, the cells for one are right for the other.
+// If two kinds have the same rulings, the cells for one are right for the other.
 proof fn twins_share_cells(
   rules: [Rule],
   profiles: [Profile],

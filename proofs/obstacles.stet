@@ -22,6 +22,12 @@ proof fn barred_by_member(stock: Stock, layout: Layout, kind: Size, group: Size,
 // A row that's worked out for a kind has the rulings that the kind was placed by.
 proof fn row_is_for_kind(stock: Stock, kind: Size, row: Row) {
   require kind < stock.delivered_count
-  require is_row_of(stock.book.rules, stock.profiles[kind].tags, stock.profiles, stock.limit, row)
+  require is_row_of(
+    stock.book.rules,
+    stock.kinds.profiles[kind].tags,
+    stock.kinds.profiles,
+    stock.limit,
+    row,
+  )
   claim is_row_for(stock, kind, row)
 }
