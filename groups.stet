@@ -1,6 +1,7 @@
 // Finds the pairs that have to be kept apart. Each item is the list of its tags' numbers, and
 // `limit` is the lowest severity that counts as a clash.
 import ./crowd { Crowd }
+import ./definition { Problem }
 import ./names { Names }
 import ./pairs
 import ./profiles { Profile, is_nondecreasing }
@@ -9,6 +10,7 @@ import ./rows { Row }
 import ./rule_meaning { are_below, is_right_ruling, must_part }
 import ./rulebook { Rulebook }
 import ./rulings { Rule, Ruling }
+import ./subsets { is_strictly_increasing }
 import ./verdict { Verdict, ruling_in }
 
 // Two items that have to be kept apart, by their positions in the group. `first` is the lower.
@@ -145,8 +147,45 @@ fn opponents_in(row: Row, roster: Roster, items_of: [List<Size>], start: Size) -
   found
 }
 
+// Returns the positions of the groups where the newcomer clashes with nobody, in order. Their
+// members are numbered by `members_of` one group at a time, so that a large stock takes no more
+// memory.
+pub fn joinable(
+  book: Rulebook,
+  newcomer: Profile,
+  existing: [List<List<Text>>],
+  limit: Size,
+  members_of: pure fn([List<Text>]) -> List<List<Size>> fails Problem,
+) -> List<Size> fails Problem {
+  claim never panics
+  claim succeeds == every group in existing { members_of(group) succeeds }
+  claim if succeeds {
+    is_strictly_increasing(result) and every at in result { at < existing.size }
+  }
+
+  claim if succeeds {
+    every at, group in existing {
+      members_of(group) returns members
+        and result.has(at) == is_safe(book.rules, newcomer.tags, members, limit)
+    }
+  }
+
+  var found = List<Size>()
+  for at, group in existing {
+    invariant is_strictly_increasing(found) and every offered in found { offered < at }
+    invariant every done in 0..at {
+      members_of(existing[done]) returns members
+        and found.has(done) == is_safe(book.rules, newcomer.tags, members, limit)
+    }
+
+    if can_join(book, newcomer, members_of(group), limit) { found.push(at) }
+  }
+
+  found
+}
+
 // Whether the newcomer clashes with none of the members.
-pub fn can_join(book: Rulebook, newcomer: Profile, members: [List<Size>], limit: Size) -> Bool {
+fn can_join(book: Rulebook, newcomer: Profile, members: [List<Size>], limit: Size) -> Bool {
   proved require every member in members { is_nondecreasing(member) }
   claim never panics
   claim result == is_safe(book.rules, newcomer.tags, members, limit)

@@ -3,10 +3,14 @@
 //
 // An item is the list of its tags' names. Each call fails with a Problem if it's given a name that
 // the definition doesn't have, since ignoring a misspelled tag would make its item look harmless.
+//
+// A call's claims are its promises. The lemmas that they cite after `by` are in proofs/.
 
 pub module
 
 must only panic explicitly
+
+part proofs/interactions
 
 import ./classes { Classes }
 import ./definition
@@ -91,16 +95,7 @@ pub fn RuleSet.resolve(self, first: [Text], second: [Text]) -> Verdict? fails Pr
 
   // The most severe rule that applies wins, unless an exception names it.
   claim if succeeds { meaning.is_right_verdict(@given, first, second, result) } by {
-    numbering.same_verdict(
-      @given,
-      @book.rules,
-      first,
-      @tags_of(first, any_severity),
-      second,
-      @tags_of(second, any_severity),
-      result,
-      any_severity,
-    )
+    verdict_holds_by_name(self, first, second, result)
   }
 
   // The same by number, which is how the other calls' proofs compare their answers with this one.
@@ -162,16 +157,7 @@ pub fn RuleSet.matrix(self, items: [List<Text>]) -> Matrix fails Problem {
       }
     }
   } by {
-    numbering.same_verdict(
-      @given,
-      @book.rules,
-      items[i],
-      @tags_of(items[i], any_severity),
-      items[j],
-      @tags_of(items[j], any_severity),
-      result.between(i, j),
-      any_severity,
-    )
+    verdict_holds_by_name(self, items[i], items[j], result.between(i, j))
   }
 
   if @outcomes.all.size > classes.max_outcomes { too_many_outcomes(self) }
@@ -202,13 +188,7 @@ pub fn RuleSet.clashes(self, group: [List<Text>], at_least: Str) -> List<Clash> 
         }
     }
   } by {
-    prove clash.first < clash.second < group.size
-    resolve_gives_the_clash(
-      self,
-      group[clash.first],
-      group[clash.second],
-      @outcomes.number(at_least),
-    )
+    resolve_gives_the_clash(self, group[clash.first], group[clash.second], at_least)
   }
 
   claim if succeeds {
@@ -221,7 +201,7 @@ pub fn RuleSet.clashes(self, group: [List<Text>], at_least: Str) -> List<Clash> 
       }
     }
   } by {
-    resolve_gives_the_clash(self, group[i], group[j], @outcomes.number(at_least))
+    resolve_gives_the_clash(self, group[i], group[j], at_least)
   }
 
   claim if succeeds {
@@ -239,18 +219,7 @@ pub fn RuleSet.clashes(self, group: [List<Text>], at_least: Str) -> List<Clash> 
       }
     }
   } by {
-    spec x = @tags_of(group[i], @outcomes.number(at_least))
-    spec y = @tags_of(group[j], @outcomes.number(at_least))
-    prove @outcomes.number(at_least) == meaning.severity_of(@given, at_least)
-    numbering.same_pairs_part(
-      @given,
-      @book.rules,
-      group[i],
-      x,
-      group[j],
-      y,
-      @outcomes.number(at_least),
-    )
+    clash_holds_by_name(self, group[i], group[j], at_least)
   }
 
   limit = @outcomes.number(at_least)
@@ -283,6 +252,8 @@ pub fn RuleSet.joinable_groups(
       result.has(at)
         == meaning.can_join(@given, newcomer, group, meaning.severity_of(@given, at_least))
     }
+  } by {
+    joining_holds_by_name(self, newcomer, group, @outcomes.number(at_least))
   }
 
   claim if succeeds {
@@ -291,35 +262,7 @@ pub fn RuleSet.joinable_groups(
 
   limit = @outcomes.number(at_least)
   profile = Profile.of(@tags_of(newcomer, limit))
-  var found = List<Size>()
-  for at, group in existing {
-    invariant every offered in found { offered < at }
-    invariant every done in 0..at {
-      found.has(done) == meaning.can_join(@given, newcomer, existing[done], limit)
-    }
-
-    members = @tags_of_each(group, limit)
-    prove every i in 0..group.size {
-      rule_meaning.must_part(@book.rules, profile.tags, members[i], limit)
-        == meaning.must_part(@given, newcomer, group[i], limit)
-    } by {
-      numbering.same_pairs_part(
-        @given,
-        @book.rules,
-        newcomer,
-        profile.tags,
-        group[i],
-        members[i],
-        limit,
-      )
-    }
-
-    prove groups.is_safe(@book.rules, profile.tags, members, limit)
-      == meaning.can_join(@given, newcomer, group, limit)
-    if groups.can_join(@book, profile, members, limit) { found.push(at) }
-  }
-
-  found
+  groups.joinable(@book, profile, existing, limit, group => @tags_of_each(group, limit))
 }
 
 // Plans a whole delivery. The items that clash with the most others go first, and each takes the
@@ -369,8 +312,6 @@ pub fn RuleSet.place(
   items = delivery.map(item => @tags_of(item.tags, limit))
   members = existing.map(group => @tags_of_each(group.members, limit))
   stock = Stock.new(@book, items, members, limit)
-  prove limit == asked.limit
-  proof plan_proofs.same_stock(asked, items, members, stock)
   job = placing.Job { stock, delivery, existing, new_groups, labels: lots }
   layout = placing.lay_out(job)
   spec finished = layout
@@ -379,9 +320,7 @@ pub fn RuleSet.place(
     rooms_left: layout.rooms,
   }
 
-  proof plan_proofs.same_layout(asked, stock, finished, plan)
-  proof plan_proofs.same_obstacles(asked, stock, finished, plan)
-  proof plan_proofs.same_lots(asked, job, finished, plan)
+  proof plan_proofs.same_plan(asked, items, members, job, finished, plan)
   plan
 }
 
@@ -418,32 +357,6 @@ fn RuleSet.tags_of(self, item: [Text], limit: Size) -> List<Size> fails Problem 
 
 // Whether all of the item's tags are in the definition.
 pub spec fn RuleSet.knows(self, item: [Text]) -> Bool { meaning.are_declared(@given.tags, item) }
-
-// `resolve` sees all of a pair's tags, and agrees with a call that leaves out the mild rules'.
-proof fn resolve_gives_the_clash(rules: RuleSet, a: [Text], b: [Text], limit: Size) {
-  require a.size <= Size.max_items() and b.size <= Size.max_items()
-  require rules.knows(a) and rules.knows(b)
-  claim if rules.resolve(a, b) returns answer
-      and rules.tags_of(a, limit) returns x
-      and rules.tags_of(b, limit) returns y {
-    is_clash = answer is some(found) and found.severity >= limit
-    rule_meaning.must_part(rules.book.rules, x, y, limit) == is_clash
-      and if is_clash { is_right_ruling(rules.book.rules, x, y, ruling_in(answer)) }
-  } by {
-    numbering.mild_tags_change_no_clash(
-      rules.given,
-      rules.book.rules,
-      a,
-      rules.tags_of(a, limit),
-      rules.tags_of(a, any_severity),
-      b,
-      rules.tags_of(b, limit),
-      rules.tags_of(b, any_severity),
-      limit,
-      ruling_in(rules.resolve(a, b)),
-    )
-  }
-}
 
 // Swapping the two items swaps their roles and changes nothing else.
 pub proof fn swapping_only_swaps_roles(rules: RuleSet, a: [Text], b: [Text]) {

@@ -10,6 +10,61 @@ import ../rulings { Rule, Ruling }
 import ../stock { Stock }
 import ../verdict { Verdict, ruling_in }
 
+// A plan that's right for the items' kinds is right by the definition.
+pub proof fn same_plan(
+  asked: Request,
+  items: [List<Size>],
+  members: [List<List<Size>>],
+  job: Job,
+  layout: Layout,
+  plan: Plan,
+) {
+  require is_numbering_of(asked, items, members, job.stock)
+  require job.delivery == asked.delivery and job.existing == asked.existing
+  require job.new_groups == asked.new_groups and job.labels == asked.labels
+  require layout.is_sound(job.stock, asked.delivery, asked.existing, asked.new_groups)
+  require every item in 0..job.delivery.size { placing.keeps_lot(job, layout.group_of, item) }
+  require obstacles.are_placements_of(layout, plan.placements) and plan.rooms_left == layout.rooms
+  require obstacles.have_right_obstacles(
+    job.stock, asked.delivery, layout, asked.given.outcomes, plan.placements,
+  )
+
+  claim plan_meaning.is_complete(asked, plan) and plan_meaning.leaves_only_misfits(asked, plan)
+  claim plan_meaning.adds_no_clash(asked, plan) and plan_meaning.rooms_add_up(asked, plan)
+  claim plan_meaning.has_right_obstacles(asked, plan)
+  claim plan_meaning.keeps_lots_together(asked, plan)
+
+  same_stock(asked, items, members, job.stock)
+  same_layout(asked, job.stock, layout, plan)
+  same_obstacles(asked, job.stock, layout, plan)
+  same_lots(asked, job, layout, plan)
+}
+
+// Whether the stock was made from the request's rules, and from its items' and members' own tags.
+pub spec fn is_numbering_of(
+  asked: Request,
+  items: [List<Size>],
+  members: [List<List<Size>>],
+  stock: Stock,
+) -> Bool {
+  given = asked.given
+  rules = stock.book.rules
+  meaning.are_distinct(given.outcomes)
+    and meaning.are_distinct(given.tags.map(tag => tag.name))
+    and numbering.are_rules_of(given, given.exceptions, rules)
+    and stock.is_for(asked.delivery, asked.existing)
+    and stock.stands_for(items, members)
+    and stock.limit == asked.limit
+    and (every at, item in asked.delivery {
+      numbering.are_tags_of(given, rules, item.tags, items[at], asked.limit)
+    })
+    and every number, group in asked.existing {
+      every at, member in group.members {
+        numbering.are_tags_of(given, rules, member, members[number][at], asked.limit)
+      }
+    }
+}
+
 // Whether a clash between two kinds, or the lack of one, is what the definition says of these
 // items.
 pub spec fn is_clash_of(asked: Request, a: [Text], b: [Text], clash: Ruling?) -> Bool {
@@ -84,30 +139,15 @@ proof fn same_clash(
   }
 }
 
-pub proof fn same_stock(
+proof fn same_stock(
   asked: Request,
   items: [List<Size>],
   members: [List<List<Size>>],
   stock: Stock,
 ) {
-  spec given = asked.given
   spec rules = stock.book.rules
 
-  require meaning.are_distinct(given.outcomes)
-    and meaning.are_distinct(given.tags.map(tag => tag.name))
-  require numbering.are_rules_of(given, given.exceptions, rules)
-  require stock.is_for(asked.delivery, asked.existing)
-    and stock.stands_for(items, members)
-    and stock.limit == asked.limit
-  require every at, item in asked.delivery {
-    numbering.are_tags_of(given, rules, item.tags, items[at], asked.limit)
-  }
-
-  require every number, group in asked.existing {
-    every at, member in group.members {
-      numbering.are_tags_of(given, rules, member, members[number][at], asked.limit)
-    }
-  }
+  require is_numbering_of(asked, items, members, stock)
 
   claim is_stock_of(asked, stock)
 
@@ -142,7 +182,7 @@ pub proof fn same_stock(
   }
 }
 
-pub proof fn same_layout(asked: Request, stock: Stock, layout: Layout, plan: Plan) {
+proof fn same_layout(asked: Request, stock: Stock, layout: Layout, plan: Plan) {
   require is_stock_of(asked, stock)
     and layout.is_sound(stock, asked.delivery, asked.existing, asked.new_groups)
   require obstacles.are_placements_of(layout, plan.placements) and plan.rooms_left == layout.rooms
@@ -152,7 +192,7 @@ pub proof fn same_layout(asked: Request, stock: Stock, layout: Layout, plan: Pla
   claim plan_meaning.leaves_only_misfits(asked, plan)
 }
 
-pub proof fn same_obstacles(asked: Request, stock: Stock, layout: Layout, plan: Plan) {
+proof fn same_obstacles(asked: Request, stock: Stock, layout: Layout, plan: Plan) {
   require is_stock_of(asked, stock)
   require obstacles.are_placements_of(layout, plan.placements) and plan.rooms_left == layout.rooms
   require obstacles.have_right_obstacles(
@@ -199,7 +239,7 @@ pub spec fn is_job_of(asked: Request, job: Job) -> Bool {
     and job.labels == asked.labels
 }
 
-pub proof fn same_lots(asked: Request, job: Job, layout: Layout, plan: Plan) {
+proof fn same_lots(asked: Request, job: Job, layout: Layout, plan: Plan) {
   require is_job_of(asked, job) and obstacles.are_placements_of(layout, plan.placements)
   require every item in 0..job.delivery.size { placing.keeps_lot(job, layout.group_of, item) }
   claim plan_meaning.keeps_lots_together(asked, plan)
