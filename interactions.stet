@@ -392,14 +392,8 @@ pub proof fn no_hazard_is_played_down(
   }
 
   has_own_tag(given.tags, b, rule.second)
-  if a.has(rule.first) {
-    has_own_tag(given.tags, a, rule.first)
-  } else {
-    has_own_tag(given.tags, a, kind.name)
-    has_parent_too(given.tags, a, kind, rule.first)
-  }
-
-  prove meaning.acts(given, rule, a, b)
+  has_own_or_parent_tag(given.tags, a, kind, rule.first)
+  verdict_is_no_milder(given, rule, a, b)
 }
 
 // An exception never hides a way round of a rule that it doesn't fit, whatever other tags the items
@@ -419,5 +413,5 @@ pub proof fn no_way_round_is_hidden(given: Definition, rule: Rule, a: [Text], b:
     answer is some(found) and given.outcomes[..found.severity + 1].has(rule.outcome)
   }
 
-  prove meaning.acts(given, rule, a, b)
+  verdict_is_no_milder(given, rule, a, b)
 }

@@ -141,6 +141,12 @@ fn Draft.place_together(edit self, job: Job, items: [Int]) {
   prove every number in @spaces.size..job.group_limit() { load(delivery, @group_of, number) == 0 }
   size = total_size(delivery, items) else return
   item_kinds = compatible_kinds(stock, items) else return
+
+  // No group that the items fit in is passed over. A project that has added the package needs this.
+  prove every number, space in @spaces {
+    if fit_in(job, @group_of, items, number) { space.can_take(item_kinds, size) }
+  }
+
   group = @spaces.find_where(space => space.can_take(item_kinds, size)) else @spaces.size
   if group == @spaces.size {
     if @unopened.at_most == 0 or size > @unopened.room { return }
@@ -174,6 +180,9 @@ fn Draft.place_together(edit self, job: Job, items: [Int]) {
       load_grows(delivery, earlier, @group_of, item, number)
     }
   }
+
+  // This is the group that `takes_first_group` asks for.
+  prove are_all_in(@group_of, items, group)
 }
 
 // Returns none if the total is too large for an Int, and so for any group.

@@ -41,10 +41,28 @@ pub spec fn clash_of(rules: [Rule], a: [Size], b: [Size], limit: Int) -> Ruling?
 
   claim is_right_clash(rules, a, b, limit, result)
 
-  standing =
-    rules.filter(rule => rule.severity >= limit and (stands(rule, a, b) or stands(rule, b, a)))
-  severity = try standing.map(rule => rule.severity).max()
+  severity = try worst_severity(rules, a, b)
+  if severity < limit { return none }
   ruling_of(severity, acts_at(rules, a, b, severity), acts_at(rules, b, a, severity))
+}
+
+// The severity of the worst rule that stands, either way round.
+spec fn worst_severity(rules: [Rule], a: [Size], b: [Size]) -> Size? {
+  opaque
+
+  claim every rule in rules {
+    if stands(rule, a, b) or stands(rule, b, a) { rule.severity <= (result else -1) }
+  }
+
+  claim if result is some(worst) { acts_at(rules, a, b, worst) or acts_at(rules, b, a, worst) }
+
+  last = try rules.last()
+  earlier = worst_severity(rules[..rules.size - 1], a, b)
+  if stands(last, a, b) or stands(last, b, a) {
+    max(last.severity, earlier else 0)
+  } else {
+    earlier
+  }
 }
 
 pub spec fn ruling_of(severity: Size, acts: Bool, is_acted_on: Bool) -> Ruling? {

@@ -96,3 +96,25 @@ proof fn resolve_gives_the_clash(rules: RuleSet, a: [Text], b: [Text], at_least:
     )
   }
 }
+
+// A pair gets the outcome of any rule that stands between them, or a worse one.
+proof fn verdict_is_no_milder(given: Definition, rule: Rule, a: [Text], b: [Text]) {
+  require a.size <= Size.max_items() and b.size <= Size.max_items()
+  require given.rules.has(rule) and meaning.acts(given, rule, a, b)
+  claim if RuleSet.new(given) returns rules and rules.resolve(a, b) returns answer {
+    answer is some(found) and given.outcomes[..found.severity + 1].has(rule.outcome)
+  }
+}
+
+// An item has a tag that's its own, or a parent of one of its own.
+proof fn has_own_or_parent_tag(tags: [Tag], item: [Text], child: Tag, name: Text) {
+  require item.has(name) or (tags.has(child) and item.has(child.name) and child.parents.has(name))
+  claim meaning.has_tag(tags, item, name)
+
+  if item.has(name) {
+    has_own_tag(tags, item, name)
+  } else {
+    has_own_tag(tags, item, child.name)
+    has_parent_too(tags, item, child, name)
+  }
+}
