@@ -1,6 +1,6 @@
 // A list of items, by kind.
 import bitset { BitSet }
-import ./kinds { Kinds, is_numbered_in_order }
+import ./kinds { Kinds, Sorter, is_numbered_in_order }
 import ./profiles { is_nondecreasing }
 
 pub type Roster { pub readonly kinds: Kinds, pub readonly kind_of: List<Size> }
@@ -14,9 +14,9 @@ pub fn Roster.of(items: [List<Size>]) -> Roster {
   claim every profile in result.kinds.profiles { items.has(profile.tags) }
   claim every i in 0..items.size { result.tags(i) == items[i] }
 
-  var kinds = Kinds.new()
-  kind_of = kinds.add_all(items)
-  Roster { kinds, kind_of }
+  var sorter = Sorter.new()
+  kind_of = sorter.sort(items)
+  Roster { kinds: sorter.kinds(), kind_of }
 }
 
 // Returns the positions of each kind's items.

@@ -1,7 +1,7 @@
 // A delivery and the existing groups' members, by kind, and which of those kinds clash. The rules
 // are asked once for each kind, however many items there are.
 import ./crowd { Crowd }
-import ./kinds { Kinds }
+import ./kinds { Kinds, Sorter, are_kinds_of }
 import ./plans { DeliveredItem, Group, Member }
 import ./profiles { Profile, is_nondecreasing }
 import ./rule_meaning { clash_of, must_part }
@@ -46,17 +46,18 @@ pub fn Stock.new(
   claim identical(result.book, book) and result.limit == limit
   claim result.stands_for(delivery, members)
 
-  var kinds = Kinds.new(), existing = List<List<Size>>()
-  delivered = kinds.add_all(delivery)
-  delivered_count = kinds.count()
+  var sorter = Sorter.new(), existing = List<List<Size>>()
+  delivered = sorter.sort(delivery)
+  delivered_count = sorter.count()
   for at, group in members {
-    invariant existing.size == at and delivered_count <= kinds.count()
-    invariant kinds.describe(delivery, delivered)
-    invariant every done in 0..at { kinds.describe(members[done], existing[done]) }
+    invariant existing.size == at and delivered_count <= sorter.count()
+    invariant are_kinds_of(sorter.tags(), delivery, delivered)
+    invariant every done in 0..at { are_kinds_of(sorter.tags(), members[done], existing[done]) }
 
-    existing.push(kinds.add_all(group))
+    existing.push(sorter.sort(group))
   }
 
+  kinds = sorter.kinds()
   opponents = opponents_of_each(book, kinds.profiles, delivered_count, limit)
   Stock { book, kinds, delivered, existing, delivered_count, limit, opponents }
 }
