@@ -1,8 +1,18 @@
 # interactions
 
-A Stet package that decides what happens when two tagged things meet, checks groups for pairs that must be kept apart, and places a delivery among them. It suits stored goods, game objects and plugins. You give it a hierarchy of tags, outcomes ranked by severity, rules for pairs of tags, and exceptions.
+This Stet package decides what happens when two tagged things meet, such as stored goods, game objects or plugins. You give it a hierarchy of tags, outcomes ranked by severity, rules for pairs of tags, and exceptions. It then says what any two items do to each other, finds the pairs in a group that must be kept apart, and plans where a delivery can safely go.
 
-Add it to a project with `stet add PATH_TO_THIS_FOLDER local/interactions`.
+It's proved that the answers follow your rules, that no clash is missed, and that a plan adds no clash and overfills no group. Which of the safe groups a single item gets, what a refusal says, and the speed are only tested. [What's proved](#whats-proved) has the details.
+
+## Getting started
+In an empty folder, create a program and add the package to it. `stet add` takes a while the first time, since it proves parts of the package again. Expect one to two minutes.
+
+```sh
+stet new . tool empty
+stet add PATH_TO_THIS_FOLDER local/interactions
+```
+
+Replace src/main.stet with this:
 
 ```stet
 import local/interactions { Definition, Exception, Rule, RuleSet, Tag }
@@ -40,7 +50,35 @@ fn main() {
 }
 ```
 
-demo/main.stet is a longer example. Build it with `stet build demo/main.stet -o tmp/demo`, and run `tmp/demo`.
+Then run it:
+
+```sh
+stet run
+```
+```text
+caution, second acts
+keep 0 from 2
+[2]
+[[0, 2], [1]]
+```
+
+The vinegar rusts the metal, because it's an acid. The acid has to be kept from the base, but the vinegar has an exception. Of the three shelves, the vinegar can only join number 2, which has no metal. With no base around, the acid and the vinegar behave alike, so they share a class of the matrix.
+
+demo/main.stet is a longer example. In this package's folder, build it with `stet build demo/main.stet -o tmp/demo`, and run `tmp/demo`.
+
+## Before you rely on it
+- **Write an exception's tags in the rule's order,** even if the rule is symmetric. One that's written backwards is accepted, and doesn't lift what you meant it to.
+- **An exception covers the whole item.** One for vinegar also lets off a kit of vinegar and nitric acid, so list such a kit as several items. See [Writing an exception](#writing-an-exception).
+- **A narrower rule doesn't beat a broader one.** The most severe rule wins, unless an exception lifts it.
+- **A group that you're offered may already have a clash.** `joinable_groups` and `place` only avoid adding one. Use `clashes` to check what's there.
+- **A plan may not be the best one.** Another may need fewer groups, or leave less over. [Keeping lots together](#keeping-a-lot-together) can make both worse.
+- **Some costs grow with the square of the input.** Tens of thousands of items that all differ can take seconds and gigabytes. See [Speed](#speed).
+- **A wrong name is a `Problem` that you can catch, but these mistakes cause a panic:**
+  - You give a matrix a position or a class that's out of range.
+  - A size, a room or `at_most` is negative. Give an overfull group a room of 0.
+  - `lots` isn't empty, and doesn't have one label for each delivered item.
+  - You ask for a matrix under more than 1,431,655,765 outcomes, which is what fits in its four bytes for a pair.
+- **A program that says `must not panic` is refused,** since stet doesn't apply this package's claims there. One that says `must only panic explicitly` can make every call.
 
 ## Calls
 | Call | What it returns |
@@ -157,6 +195,33 @@ Labels don't change the order of the items' turns.
 
 **Lots may also leave more over,** even items that are in no lot. Say that two groups have rooms 9 and 1, and no new one is allowed. Items of sizes 3, 1, 3 and 3 are all placed. But if the first two are a lot, both go to the larger group, and the last item is left over.
 
+## What's proved
+The proofs cover each step from the definition and items that you give to the answers that you get. meaning.stet states what a definition means, and plan_meaning.stet what a plan has to be. They call none of the package's code.
+- `RuleSet.new` accepts a definition just when no name is declared twice or used without being declared, and no tag is its own ancestor. The other calls that take names fail just when one is unknown.
+- An item counts as having its own tags and all their ancestors, and no others.
+- `resolve` gives the outcome of the most severe rule that applies and isn't lifted, or none if there's no such rule. Its actors are just the items that act at that severity.
+- If a rule fits a pair one way round, and none of its exceptions fits that way, the pair gets that rule's outcome or a worse one.
+- Swapping the two items swaps their roles in the verdict and changes nothing else in it.
+- `explain` lists each way round that a rule fits, once and most severe first, with just the exceptions that lift that way. It lists nothing else.
+- `matrix.between` gives the same verdict as `resolve` for every pair, and `between_classes` agrees with it.
+- Two items share a class just when they get the same verdict with every item in the list. Classes are numbered in the order of their first items, and `members` lists just each class's items, in order.
+- `clashes` lists every pair at or above the limit, once and in order, with the verdict that `resolve` gives, and no other pair.
+- `joinable_groups` offers a group just when no rule at or above the limit stands between the newcomer and any member, in either direction. It lists each once, in order.
+- `place` puts no item with an existing member or another item that it clashes with. What it puts in a group fits in the room that the group had, and the room left is just the difference.
+- Each delivered item is in one of the plan's groups, or is left over. It's left over only if no group of the finished plan could take it, and nor could a new one that's still allowed. No more groups are opened than are allowed, and none of them is empty.
+- If any group can take all of a lot when the first of its items has its turn, the lot ends up whole in the lowest-numbered such group. A new group counts, if one is still allowed.
+- A left-over item has an obstacle for just the groups that have room for it, in order. The member that's named is in that group, clashes with the item, and has that verdict with it. Nobody there clashes with it more severely, and a tie is settled as described above.
+- Each of these calls ends without a panic, unless it's given one of the arguments that "Before you rely on it" says will cause one. The proofs don't cover running out of memory, or how long a call takes.
+
+## What's only tested
+- In `place`, an item that has no label, or whose lot isn't kept together, waits for its turn, with the awkward items first. It takes the lowest-numbered group that it can, and opens a group only when no other will do. So it's also only tested that a delivery with no labels gets just the plan that "Placing a delivery" describes.
+- A `Problem` blames the right name or cycle, and has the right text.
+- `explain` gives equally severe reasons in the rules' order, and `lifted_by` keeps the definition's order and its repeats.
+- The demo and a large catalog work (test/large.stet), and rules and exceptions don't slow the pairs that they don't fit (test/broad_tags.stet).
+- Large deliveries are placed quickly (test/large_delivery.stet). Varied stocks take little time and memory, and mild rules and the order of the tags add little to either (test/costs.sh).
+
+The tests also compare the answers with a separate, plain model of the spec, on random definitions that are valid and on damaged ones, and on random deliveries with and without lots. That's the check that meaning.stet and plan_meaning.stet say what was meant.
+
 ## Speed
 | Call | Input | Takes about |
 |-|-|-|
@@ -178,37 +243,19 @@ The time for one pair grows with the two items' tags and ancestors, and with the
 - **Clashes.** `clashes` needs 70 to 100 bytes for each pair that it lists.
 - **Classes.** A matrix keeps four bytes for each pair of classes. Making it takes a step and about eight bytes for each pair of a class and a kind, so 20,000 classes take 6 s and over 3 GB.
 
-## What's proved
-The proofs cover each step from the definition and items that you give to the answers that you get. meaning.stet states what a definition means, and plan_meaning.stet what a plan has to be. They call none of the package's code.
-- `RuleSet.new` accepts a definition just when no name is declared twice or used without being declared, and no tag is its own ancestor. The other calls that take names fail just when one is unknown.
-- An item counts as having its own tags and all their ancestors, and no others.
-- `resolve` gives the outcome of the most severe rule that applies and isn't lifted, or none if there's no such rule. Its actors are just the items that act at that severity.
-- If a rule fits a pair one way round, and none of its exceptions fits that way, the pair gets that rule's outcome or a worse one.
-- Swapping the two items swaps their roles in the verdict and changes nothing else in it.
-- `explain` lists each way round that a rule fits, once and most severe first, with just the exceptions that lift that way. It lists nothing else.
-- `matrix.between` gives the same verdict as `resolve` for every pair, and `between_classes` agrees with it.
-- Two items share a class just when they get the same verdict with every item in the list. Classes are numbered in the order of their first items, and `members` lists just each class's items, in order.
-- `clashes` lists every pair at or above the limit, once and in order, with the verdict that `resolve` gives, and no other pair.
-- `joinable_groups` offers a group just when no rule at or above the limit stands between the newcomer and any member, in either direction. It lists each once, in order.
-- `place` puts no item with an existing member or another item that it clashes with. What it puts in a group fits in the room that the group had, and the room left is just the difference.
-- Each delivered item is in one of the plan's groups, or is left over. It's left over only if no group of the finished plan could take it, and nor could a new one that's still allowed. No more groups are opened than are allowed, and none of them is empty.
-- If any group can take all of a lot when the first of its items has its turn, the lot ends up whole in the lowest-numbered such group. A new group counts, if one is still allowed.
-- A left-over item has an obstacle for just the groups that have room for it, in order. The member that's named is in that group, clashes with the item, and has that verdict with it. Nobody there clashes with it more severely, and a tie is settled as described above.
-- Each of these calls ends without a panic, provided that it passes the checks below. The proofs don't cover running out of memory, or how long a call takes.
+## Working on the package
+Start at interactions.stet, which has the public calls and their claims. The other modules are private:
 
-**Checked at run time,** with a panic:
-- A position or a class that's given to a matrix has to be in range.
-- A size, a room or `at_most` can't be negative, so give an overfull group a room of 0.
-- `lots` has to be empty, or have one label for each delivered item.
-- `rules.matrix` takes at most 1,431,655,765 outcomes, which is what fits in its four bytes for a pair.
+| Job | Modules |
+|-|-|
+| The types that callers see | definition, verdict, matrix, plans |
+| Checking a definition, and numbering its names | names, hierarchy, cycles, numbering |
+| Keeping the numbered rules and items | rulings, rulebook, exception_index, profiles |
+| Deciding and explaining one pair | pairs, reasons |
+| Deciding one item against many | crowd, crowd_index, ways, holders, rows, subsets |
+| Sorting items into kinds | kinds, and roster for a list or stock for a plan |
+| Classes, clashes and joinable groups | classes, groups |
+| Plans | placing, obstacles |
+| The terms that claims use | meaning, plan_meaning, rule_meaning, with lemmas in proofs/ |
 
-A program that says `must only panic explicitly` can make every call. One that says `must not panic` is refused, since stet doesn't apply this package's claims there. slow/added_package.sh checks that the proofs pass in a project that has added the package, and test/added_package.sh runs most of that with the usual tests.
-
-**Only tested:**
-- Where `place` puts an item that has no label, or whose lot isn't kept together: that it waits for its turn, with the awkward items first, that it takes the lowest-numbered group that it can, and that it opens a group only when no other will do. So it's also only tested that a delivery with no labels gets just the plan that "Placing a delivery" describes.
-- What a `Problem` says: which name or cycle it blames, and its text.
-- The order of `explain`'s reasons where they're equally severe, and that `lifted_by` keeps the definition's order and its repeats.
-- The demo, that a large catalog works (test/large.stet), and that rules and exceptions don't slow the pairs that they don't fit (test/broad_tags.stet).
-- That large deliveries are placed quickly (test/large_delivery.stet), that varied stocks take little time and memory, and that mild rules and the order of the tags add little to either (test/costs.sh).
-
-The tests also compare the answers with a separate, plain model of the spec, on random definitions that are valid and on damaged ones, and on random deliveries with and without lots. That's the check that meaning.stet and plan_meaning.stet say what was meant.
+To check a change, run `stet prove --thorough` and `stet test --thorough --scripts`. A proof that passes here can still fail in a project that has added the package. test/added_package.sh checks most of that with the usual tests. After changing a proof, check all of it with an empty cache, by running `STET_CACHE=$(mktemp -d) slow/added_package.sh`.
