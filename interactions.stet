@@ -391,6 +391,7 @@ pub proof fn no_hazard_is_played_down(
     answer is some(found) and given.outcomes[..found.severity + 1].has(rule.outcome)
   }
 
+  // The items have the rule's tags, so it stands.
   has_own_tag(given.tags, b, rule.second)
   has_own_or_parent_tag(given.tags, a, kind, rule.first)
   verdict_is_no_milder(given, rule, a, b)

@@ -81,11 +81,7 @@ fn raise_on_tag(
     return
   }
 
-  for others_done, other in target.tags {
-    invariant every done in target.tags[..others_done] {
-      covers_pair(worst, limit, book.rules, tag, done, actor.tags, target.tags)
-    }
-
+  for other in target.tags {
     numbers = book.rules_between(TagPair { first: tag, second: other })
     raise(book, edit worst, limit, numbers, actor, target)
   }

@@ -50,6 +50,7 @@ pub fn Stock.new(
   delivered = sorter.sort(delivery)
   delivered_count = sorter.count()
   for at, group in members {
+    // Sorting more members leaves the kinds of the earlier items as they were.
     invariant existing.size == at and delivered_count <= sorter.count()
     invariant are_kinds_of(sorter.tags(), delivery, delivered)
     invariant every done in 0..at { are_kinds_of(sorter.tags(), members[done], existing[done]) }

@@ -111,6 +111,7 @@ proof fn has_own_or_parent_tag(tags: [Tag], item: [Text], child: Tag, name: Text
   require item.has(name) or (tags.has(child) and item.has(child.name) and child.parents.has(name))
   claim meaning.has_tag(tags, item, name)
 
+  // The tag is either no steps from one of the item's own, or one.
   if item.has(name) {
     has_own_tag(tags, item, name)
   } else {
